@@ -1,0 +1,15 @@
+# Notes
+
+## Open questions
+- **Does time before a waiter arrives count toward its holding period?** Here it doesn't: the period starts when the waiter arrives, at the earliest. That can make a script wait longer, but never releases it early.
+- **Do reports outlast a restart of the daemon?** Here they do, until their own expiry, since a test may take hours to repeat. Only the holding periods start again.
+- **May one team report another team's fact?** Here anyone who can open the socket may report any fact, and the latest report wins.
+- **What would it mean to negate a holding period?** `not (a held for 5m)` would come true through a mere lapse, so it's refused. `not a held for 5m` is allowed, and means that `a` has been false for that long.
+
+## Rules that must always hold
+1. I'm released only when my whole condition is true at one moment. Facts that were true at different times don't add up.
+2. An expired fact is unknown. It never helps to release me, even under `not`.
+3. Any lapse, however short, restarts my holding period from zero. So does any time that the daemon was down.
+4. Once my condition has held for long enough, I'm released, without anyone having to report again.
+5. While I wait, I'm told which facts are in my way.
+6. A report that was accepted outlasts a crash, and a restart never brings back one that has expired or been replaced.
