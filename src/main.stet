@@ -1,0 +1,57 @@
+// The command line, and the exit codes.
+import cli
+import error
+import io
+import settings
+import system
+import ./client
+import ./daemon
+import ./protocol { Refusal }
+
+// Lets scripts wait until a whole set of expiring readiness reports holds.
+data Holds {
+  socket: cli.File?,  // the daemon's socket, if not $HOLDS_SOCKET
+  command: Command,
+}
+
+Holds is cli.Cli { socket as "--socket PATH", command as "COMMAND" }
+
+type Command =
+  | serve  // run the daemon
+  // say that a fact is true or false, and for how long
+  | report(name: Text, value: Text, lifetime: Duration)
+  | facts  // list the facts that are known
+
+table Exit | code: u8 {
+  done     | 0
+  refused  | 2
+  failed   | 3
+}
+
+fn main() -> u8 {
+  holds = cli.read<Holds>("holds") catch e { return cli.report(e) }
+  socket = holds.socket?.path()
+    else settings.path("HOLDS_SOCKET")
+    else return cli.report(cli.invalid("holds", "give --socket PATH, or set HOLDS_SOCKET"))
+
+  exit = run(socket, holds.command) catch e {
+    return match e {
+      Refusal(refusal) =>
+        io.report(Exit.refused.code, "holds: {system.unquoted_line(refusal.reason)}")
+      error.Error(failure) => io.report(Exit.failed.code, "holds: {failure}")
+    }
+  }
+
+  exit.code
+}
+
+fn run(socket: Path, command: Command) -> Exit {
+  match command {
+    :serve => if not daemon.serve(socket) { return :failed }
+    :report(name, value, lifetime) =>
+      client.report(socket, name, protocol.parse_value(value), lifetime)
+    :facts => for line in client.list_facts(socket) { Console.print(line) }
+  }
+
+  :done
+}
