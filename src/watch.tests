@@ -1,0 +1,176 @@
+import ./parser
+
+fn watching(text: Str) -> Watch {
+  Watch.new(parser.parse(text) catch e { panic("{e.reason}") }, Map(), 0s)
+}
+
+fn Watch.report(edit self, at: Uptime, name: Str, value: Bool, lifetime: Duration) {
+  @advance(at)
+  @hear(name, Report { value, expires: at + lifetime })
+}
+
+fn Watch.is_met_at(edit self, at: Uptime) -> Bool {
+  @advance(at)
+  @is_met()
+}
+
+test "facts that were true at different times don't add up" {
+  var watch = watching("all(a, b)")
+  watch.report(0s, "a", true, 10s)
+  watch.report(10s, "b", true, 10s)
+  expect not watch.is_met()
+  watch.report(19s, "a", true, 10s)
+  expect watch.is_met()
+}
+
+test "an expired fact is unknown, even under `not`" {
+  var watch = watching(each("not a", "any(a, not a)", "not all(a, b)", "not a held for 0s"))
+  expect not watch.is_met()
+  watch.report(0s, "a", false, 10s)
+  expect watch.is_met()
+  watch.report(1s, "a", each(true, false), 10s)
+  expect not watch.is_met_at(11s)
+}
+
+test "a renewal in time keeps the holding period going" {
+  var watch = watching("a held for 15s")
+  watch.report(0s, "a", true, 10s)
+  watch.report(10s - 1us, "a", true, 10s)
+  expect watch.next_change() == 15s
+  expect not watch.is_met_at(15s - 1us) and watch.is_met_at(15s)
+}
+
+test "a lapse restarts the holding period, even one that takes no time" {
+  var watch = watching("a held for 15s")
+  watch.report(0s, "a", true, each(10s, 9s))
+  watch.report(10s, "a", true, 1h)
+  expect not watch.is_met_at(25s - 1us) and watch.is_met_at(25s)
+
+  watch.report(30s, "a", false, 1h)
+  watch.report(30s, "a", true, 1h)
+  expect not watch.is_met_at(45s - 1us) and watch.is_met_at(45s)
+}
+
+test "one part can take over from another, but not after a gap" {
+  gap = each(0us, 1us)
+  var watch = watching("any(a, b held for 10s) held for 20s")
+  watch.report(0s, "a", true, 10s - gap)
+  watch.report(0s, "b", true, 1h)
+  expect watch.is_met_at(20s) == (gap == 0us)
+}
+
+test "a period or a lifetime can be thousands of years long" {
+  var watch = watching("a held for 36500y")
+  watch.report(24h * 365 * 100, "a", true, forever)
+  expect not watch.is_met_at(24h * 365 * 30_000)
+}
+
+// The model is written from the spec's words. It has a real `not`, with three truth values, and
+// keeps what was known at every second and after every report.
+
+type Name = a | b | c
+type Seconds = Int where 0 <= it <= 5
+
+type Formula =
+  | fact(Name)
+  | negation(Formula)
+  | all_of(Formula, Formula)
+  | any_of(Formula, Formula)
+  | two_of(Formula, Formula, Formula)
+  | held(Formula, Seconds)
+
+type Step = report(Name, Bool, Seconds) | affirm(Name, Seconds) | pass(Seconds)
+type Truth = yes | no | unknown
+data Snapshot { second: Int, known: Map<Name, Bool> }
+
+fn Formula.source(self) -> Text {
+  match self {
+    :fact(name) => name.name
+    :negation(inner) => "not ({inner.source()})"
+    :all_of(x, y) => "all({x.source()}, {y.source()})"
+    :any_of(x, y) => "any({x.source()}, {y.source()})"
+    :two_of(x, y, z) => "at least 2 of ({x.source()}, {y.source()}, {z.source()})"
+    :held(inner, seconds) => "({inner.source()}) held for {seconds}s"
+  }
+}
+
+fn vote(needed: Int, votes: [Truth]) -> Truth {
+  if votes.count(each => each is :yes) >= needed { return :yes }
+  if votes.count(each => each is not :no) < needed { :no } else { :unknown }
+}
+
+fn Formula.truth(self, past: [Snapshot]) -> Truth {
+  latest = past[past.size - 1]
+  match self {
+    :fact(name) => if (latest.known.get(name) else return :unknown) { :yes } else { :no }
+    :negation(inner) => match inner.truth(past) {
+      :yes => :no
+      :no => :yes
+      :unknown => :unknown
+    }
+    :all_of(x, y) => vote(2, [x.truth(past), y.truth(past)])
+    :any_of(x, y) => vote(1, [x.truth(past), y.truth(past)])
+    :two_of(x, y, z) => vote(2, [x.truth(past), y.truth(past), z.truth(past)])
+    :held(inner, seconds) => {
+      for first in reverse 0..past.size {
+        if inner.truth(past[..first + 1]) is not :yes { break }
+        if latest.second - past[first].second >= seconds { return :yes }
+      }
+
+      :unknown
+    }
+  }
+}
+
+type Model { second: Int = 0, said: Map<Name, (Bool, Int)> = Map(), past: List<Snapshot> = [] }
+
+fn Model.take_snapshot(edit self) {
+  var known = Map<Name, Bool>()
+  for name, (value, expires) in @said {
+    if @second < expires { known[name] = value }
+  }
+
+  @past.push(Snapshot { second: @second, known })
+}
+
+fn Model.report(edit self, edit watch: Watch, name: Name, value: Bool, lifetime: Seconds) {
+  @said[name] = (value, @second + lifetime)
+  @take_snapshot()
+  watch.report(@second * 1s, name.name, value, lifetime * 1s)
+}
+
+test "a watch agrees with a model that remembers every second" (
+  formula: Formula,
+  steps: List<Step>,
+) {
+  condition = parser.parse(formula.source()) catch e {
+    expect e.reason.contains("can't be negated") or e.reason.contains("same condition twice")
+    return
+  }
+
+  var watch = Watch.new(condition, Map(), 0s), model = Model {}
+  model.take_snapshot()
+  for step in steps {
+    match step {
+      :report(name, value, lifetime) => model.report(edit watch, name, value, lifetime)
+      :affirm(name, extra) => model.report(edit watch, name, true, max(extra, 3))
+      :pass(seconds) => {
+        was_met = watch.is_met()
+        next_change = watch.next_change() else forever
+        for _ in 0..seconds {
+          model.second += 1
+          model.take_snapshot()
+
+          // A waiter that sleeps until the next change misses nothing.
+          if model.second * 1s < next_change {
+            expect (formula.truth(model.past) is :yes) == was_met
+          }
+        }
+
+        watch.advance(model.second * 1s)
+      }
+    }
+
+    expect watch.is_met() == (formula.truth(model.past) is :yes)
+  }
+}
