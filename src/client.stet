@@ -4,9 +4,11 @@ import net
 import streams
 import system
 import tasks
+import ./parser
 import ./protocol { Refusal, Request }
 
 const reply_timeout = 15s
+const reconnect_delay = 250ms
 
 // A request that has been sent, and whose replies can be read.
 type Call { connection: net.Conn, lines: streams.LineReader }
@@ -48,4 +50,29 @@ pub fn list_facts(socket: Path) -> List<Text> {
       facts.push(reply.strip_prefix("fact ") else fail unexpected_reply())
     }
   })
+}
+
+// Returns true once the daemon releases this waiter, or false if the time runs out first. If the
+// daemon is down or goes down, this asks again when it's back, so holding periods start from zero.
+pub fn wait(socket: Path, condition: Str, timeout: Duration) -> Bool {
+  _ = parser.parse(condition)  // A mistake is reported at once, even if the daemon is down.
+  tasks.limit_waits(timeout, () => {
+    var last_problem = ""
+    loop {
+      wait_once(socket, condition) catch error.Error(problem) {
+        if tasks.is_canceled() { return false }
+        if "{problem}" != last_problem { Log.line("holds: {problem}; trying again") }
+        last_problem = "{problem}"
+        if tasks.sleep(reconnect_delay) is not :woke { return false }
+        continue
+      }
+
+      return true
+    }
+  })
+}
+
+fn wait_once(socket: Path, condition: Str) {
+  var call = Call.start(socket, :wait(condition))
+  if call.next_reply() != "released" { fail unexpected_reply() }
 }

@@ -2,8 +2,10 @@
 import net
 import shared_state
 import server/listener { Connection }
-import ./board { Shared }
+import ./board { Shared, WaiterId }
+import ./conditions { Condition }
 import ./facts { Report, uptime }
+import ./parser
 import ./protocol { Refusal, Request }
 
 const options = listener.Options { files_per_connection: 0, shutdown_timeout: 4s }
@@ -37,11 +39,36 @@ fn handle_connection(edit connection: Connection) {
 fn answer(edit connection: Connection, request: Request) {
   match request {
     :report(name, value, lifetime) => {
-      report = Report { value, expires: uptime() + lifetime }
-      shared_state.change(Shared, (board, _) => board.report(name, report))
+      now = uptime()
+      report = Report { value, expires: now + lifetime }
+      shared_state.change(Shared, (board, tx) => board.report(edit tx, name, report, now))
       connection.send("ok\n")
     }
+    :wait(condition) => wait(edit connection, parser.parse(condition))
     :facts => connection.send(list_facts())
+  }
+}
+
+// However its connection ends, a waiter is taken off the board.
+unique type Waiter { id: WaiterId } cleanup leave(id)
+
+fn leave(id: WaiterId) { shared_state.change(Shared, (board, _) => board.leave(id)) }
+
+fn wait(edit connection: Connection, condition: Condition) {
+  arrived = uptime()
+  waiter = Waiter { id: shared_state.change(Shared, (board, _) => board.join(condition, arrived)) }
+  loop {
+    now = uptime()
+    :waiting(next_change) = shared_state.change(Shared, (board, _) => board.status(waiter.id, now))
+      else return connection.send("released\n")
+
+    connection.mark_idle()  // so that a shutdown doesn't wait for this client
+    woken_by = connection.wait_for_input_or(
+      board.news_for(waiter.id),
+      if next_change is some(at) { at - uptime() } else { forever },
+      () => shared_state.read(Shared, board => board.has_news(waiter.id)),
+    )
+    if woken_by is :input { fail Refusal { reason: "nothing can be sent during a wait" } }
   }
 }
 

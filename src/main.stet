@@ -20,12 +20,22 @@ type Command =
   | serve  // run the daemon
   // say that a fact is true or false, and for how long
   | report(name: Text, value: Text, lifetime: Duration)
+  // wait for a condition, such as 'all(a, not b) held for 5m'
+  | wait(condition: Text, WaitOptions)
   | facts  // list the facts that are known
 
-table Exit | code: u8 {
-  done     | 0
-  refused  | 2
-  failed   | 3
+data WaitOptions {
+  timeout: Timeout?,  // give up after this long, and exit with 1
+}
+
+WaitOptions is cli.Cli { timeout as "--timeout DURATION" }
+type Timeout = Duration where it > 0s, "has to be more than 0s"
+
+table Exit  | code: u8 {
+  done      | 0
+  timed_out | 1
+  refused   | 2
+  failed    | 3
 }
 
 fn main() -> u8 {
@@ -50,6 +60,14 @@ fn run(socket: Path, command: Command) -> Exit {
     :serve => if not daemon.serve(socket) { return :failed }
     :report(name, value, lifetime) =>
       client.report(socket, name, protocol.parse_value(value), lifetime)
+    :wait(condition, options) => {
+      if not client.wait(socket, condition, options.timeout else forever) {
+        Log.line("holds: timed out")
+        return :timed_out
+      }
+
+      Console.line("released")
+    }
     :facts => for line in client.list_facts(socket) { Console.print(line) }
   }
 

@@ -86,3 +86,103 @@ test "a command fails with 3 if there's no daemon" with scenarios {
     expect run_command(each("facts", "report a true 1m")).exit_code == 3
   })
 }
+
+fn start_waiter(condition: Str) -> HostProcess {
+  waiter = start_command("wait '{condition}'")
+  wait(10ms)
+  waiter
+}
+
+// Expects the waiter to be released after this long, to within a tenth of a second.
+fn expect_release(waiter: HostProcess, after: Duration) {
+  if after > 0s { expect waiter.wait_for_exit(after - 100ms) is none }
+  expect waiter.wait_for_exit(200ms) == 0
+  expect waiter.stdout().ends_with("released\n")
+}
+
+test "a waiter is released when its facts hold together" with scenarios {
+  with_daemon(() => {
+    waiter = start_waiter("all(battery, at least 2 of (a, b, c), not fault)")
+    for arguments in ["battery true 5s", "a true 1m", "c true 1m"] { report(arguments) }
+    expect waiter.wait_for_exit(5s) is none
+    report("fault false 1m")
+    expect waiter.wait_for_exit(5s) is none
+    report("battery true 5s")
+    expect_release(waiter, 0s)
+    expect_release(start_waiter("battery"), 0s)
+  })
+}
+
+test "a holding period ends by itself, and starts when the waiter arrives" with scenarios {
+  with_daemon(() => {
+    report("a true 1h")
+    wait(20s)
+    expect_release(start_waiter("a held for 2m"), 2m)
+  })
+}
+
+test "a lapse between two reports in one packet restarts the holding period" with scenarios {
+  with_daemon(() => {
+    report("a true 1h")
+    waiter = start_waiter("a held for 10s")
+    wait(5s)
+    _ = exchange("report a {each("false 1h", "true 0s")}\nreport a true 1h\n")
+    expect_release(waiter, 9s)  // The exchange took a second.
+  })
+}
+
+test "a waiter gives up at its timeout, whether or not there's a daemon" with scenarios {
+  with_machine(() => {
+    if each(true, false) { _ = start_daemon() }
+    waiter = start_command("wait --timeout 5s a")
+    expect waiter.wait_for_exit(4900ms) is none and waiter.wait_for_exit(200ms) == 1
+    expect waiter.stderr().ends_with("holds: timed out\n")
+  })
+}
+
+test "a bad condition is refused by the command and by the daemon" with scenarios {
+  with_machine(() => {
+    expect run_command("wait 'a held 5s'")
+      == CommandResult { exit_code: 2, stderr: "holds: expected `for`, at column 8\n" }
+    _ = start_daemon()
+    expect exchange("wait a held 5s\n") == "refused expected `for`, at column 8\n"
+    expect exchange("wait a\nfacts\n").ends_with("refused nothing can be sent during a wait\n")
+  })
+}
+
+test "a condition can span lines" with scenarios {
+  with_daemon(() => {
+    report("b true 1m")
+    expect_release(start_waiter("any(\n  a,\n  b\n)\n"), 0s)
+  })
+}
+
+test "a waiter outlasts the daemon, and its holding period starts again" with scenarios {
+  with_machine(() => {
+    daemon = start_daemon()
+    report("a true 1h")
+    waiter = start_waiter("a held for 10s")
+    wait(8s)
+    daemon.signal(each(:term, :kill))
+    expect daemon.wait_for_exit(500ms) is not none
+    _ = start_daemon()
+    wait(1s)
+    report("a true 1h")
+    expect_release(waiter, 10s)
+  })
+}
+
+test "teams report and scripts wait at the same time" with scenarios {
+  with_daemon(() => {
+    commands = [
+      "wait --timeout 1m 'all(a, b)'",
+      "wait --timeout 1m 'all(a, b, not c) held for 2s'",
+      "wait --timeout 5s 'all(a, c)'",
+      "report a true 1h",
+      "report b true 1h",
+      "report c false 1h",
+    ]
+    codes = simulate(only: [], () => tasks.map(commands, command => run_command(command).exit_code))
+    expect codes == [0, 0, 1, 0, 0, 0]
+  })
+}

@@ -4,7 +4,10 @@ import ./facts
 
 pub const max_request_size = 64 << 10
 
-pub type Request = report(name: Text, value: Bool, lifetime: Duration) | facts
+pub type Request =
+  | report(name: Text, value: Bool, lifetime: Duration)
+  | wait(condition: Text)
+  | facts
 
 // Why a request can't be carried out, in words for the person who made it.
 pub data Refusal { reason: Text }
@@ -25,8 +28,11 @@ pub fn Request.parse(line: [u8]) -> Request {
       check_name(name)
       :report(name, parse_value(value), parse_lifetime(lifetime))
     }
+    ["wait", ..] => :wait(text.trim().trim_prefix("wait").trim())
     ["facts"] => :facts
-    else => fail Refusal { reason: "expected `report NAME true|false LIFETIME` or `facts`" }
+    else => fail Refusal {
+      reason: "expected `report NAME true|false LIFETIME`, `wait CONDITION` or `facts`",
+    }
   }
 }
 
@@ -46,6 +52,7 @@ fn parse_lifetime(word: Str) -> Duration {
 pub fn Request.line(self) -> Text {
   match self {
     :report(name, value, lifetime) => "report {name} {value} {time.format_duration(lifetime)}\n"
+    :wait(condition) => "wait {condition.words().list().join(" ")}\n"
     :facts => "facts\n"
   }
 }
