@@ -5,7 +5,7 @@ import tasks
 import ./conditions { Condition }
 import ./facts { Report, Uptime }
 import ./protocol { Refusal }
-import ./watch { Watch }
+import ./watch { Blocker, Watch }
 
 const max_facts = 100_000
 const news = tasks.Notify.new()
@@ -68,14 +68,15 @@ pub fn Board.join(edit self, condition: Condition, now: Uptime) -> WaiterId {
 
 pub fn Board.leave(edit self, id: WaiterId) { @waiters.remove(id) }
 
-pub type Status = released | waiting(next_change: Uptime?)
+pub type Status = released | waiting(blockers: List<Blocker>, next_change: Uptime?)
 
 // A release isn't remembered, so a waiter is never let go for a moment that has already passed.
 pub fn Board.status(edit self, id: WaiterId, now: Uptime) -> Status {
   edit waiter = @waiters.at_to_edit(id)
   waiter.has_news = false
   waiter.watch.advance(now)
-  if waiter.watch.is_met() { :released } else { :waiting(waiter.watch.next_change()) }
+  if waiter.watch.is_met() { return :released }
+  :waiting(waiter.watch.blockers(), waiter.watch.next_change())
 }
 
 pub fn Board.has_news(self, id: WaiterId) -> Bool { @waiters.at(id).has_news }

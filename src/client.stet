@@ -52,6 +52,7 @@ pub fn list_facts(socket: Path) -> List<Text> {
   })
 }
 
+// Prints which facts are in the way, each time that changes.
 // Returns true once the daemon releases this waiter, or false if the time runs out first. If the
 // daemon is down or goes down, this asks again when it's back, so holding periods start from zero.
 pub fn wait(socket: Path, condition: Str, timeout: Duration) -> Bool {
@@ -74,5 +75,10 @@ pub fn wait(socket: Path, condition: Str, timeout: Duration) -> Bool {
 
 fn wait_once(socket: Path, condition: Str) {
   var call = Call.start(socket, :wait(condition))
-  if call.next_reply() != "released" { fail unexpected_reply() }
+  loop {
+    reply = call.next_reply()
+    if reply == "released" { return }
+    if not reply.starts_with("waiting ") { fail unexpected_reply() }
+    Console.print(reply)
+  }
 }

@@ -7,6 +7,7 @@ import ./conditions { Condition }
 import ./facts { Report, uptime }
 import ./parser
 import ./protocol { Refusal, Request }
+import ./watch { Blocker }
 
 const options = listener.Options { files_per_connection: 0, shutdown_timeout: 4s }
 
@@ -57,11 +58,16 @@ fn leave(id: WaiterId) { shared_state.change(Shared, (board, _) => board.leave(i
 fn wait(edit connection: Connection, condition: Condition) {
   arrived = uptime()
   waiter = Waiter { id: shared_state.change(Shared, (board, _) => board.join(condition, arrived)) }
+  var told = List<Blocker>()
   loop {
     now = uptime()
-    :waiting(next_change) = shared_state.change(Shared, (board, _) => board.status(waiter.id, now))
-      else return connection.send("released\n")
+    :waiting(blockers, next_change) = shared_state.change(
+      Shared,
+      (board, _) => board.status(waiter.id, now),
+    ) else return connection.send("released\n")
 
+    if blockers != told { connection.send(protocol.waiting_line(blockers, now)) }
+    told = blockers
     connection.mark_idle()  // so that a shutdown doesn't wait for this client
     woken_by = connection.wait_for_input_or(
       board.news_for(waiter.id),

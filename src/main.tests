@@ -133,10 +133,12 @@ test "a lapse between two reports in one packet restarts the holding period" wit
 
 test "a waiter gives up at its timeout, whether or not there's a daemon" with scenarios {
   with_machine(() => {
-    if each(true, false) { _ = start_daemon() }
+    has_daemon = each(true, false)
+    if has_daemon { _ = start_daemon() }
     waiter = start_command("wait --timeout 5s a")
     expect waiter.wait_for_exit(4900ms) is none and waiter.wait_for_exit(200ms) == 1
     expect waiter.stderr().ends_with("holds: timed out\n")
+    expect waiter.stderr().count("trying again") == if has_daemon { 0 } else { 1 }
   })
 }
 
@@ -184,5 +186,25 @@ test "teams report and scripts wait at the same time" with scenarios {
     ]
     codes = simulate(only: [], () => tasks.map(commands, command => run_command(command).exit_code))
     expect codes == [0, 0, 1, 0, 0, 0]
+  })
+}
+
+test "a waiter is told what's in the way, as facts change and lapse" with scenarios {
+  with_daemon(() => {
+    waiter = start_waiter("all(battery, not fault) held for 10s")
+    report("fault true 1m")
+    report("battery true 5s")
+    report("battery true 5s")  // Neither this nor the next changes what's in the way.
+    report("other true 5s")
+    report("fault false 1m")
+    wait(6s)
+    expect waiter.stdout() == """
+      waiting battery=unknown fault=unknown
+      waiting battery=unknown fault=true
+      waiting fault=true
+      waiting battery=holding:10s fault=holding:10s
+      waiting battery=unknown
+
+      """
   })
 }

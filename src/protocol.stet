@@ -1,6 +1,7 @@
 // The lines that pass over the socket. README.md describes them.
 import time
-import ./facts
+import ./facts { Uptime }
+import ./watch { Blocker }
 
 pub const max_request_size = 64 << 10
 
@@ -55,6 +56,19 @@ pub fn Request.line(self) -> Text {
     :wait(condition) => "wait {condition.words().list().join(" ")}\n"
     :facts => "facts\n"
   }
+}
+
+pub fn waiting_line(blockers: [Blocker], now: Uptime) -> Text {
+  var line = "waiting"
+  for Blocker { name, reason } in blockers {
+    line.add(match reason {
+      :unknown => " {name}=unknown"
+      :reported(value) => " {name}={value}"
+      :holding(until) => " {name}=holding:{time_left(until - now)}"
+    })
+  }
+
+  line + "\n"
 }
 
 // Rounds up, so that some time never reads as none.

@@ -106,3 +106,52 @@ fn Watch.look(edit self, now: Uptime) {
   @progress = progress_of(@condition, @progress, @reports, now)
   @now = now
 }
+
+// A fact that is in a waiter's way.
+pub data Blocker { name: Text, reason: Reason }
+
+pub type Reason =
+  | unknown                 // It has expired, or was never reported.
+  | reported(Bool)          // It has this value, and the condition wants the other.
+  | holding(until: Uptime)  // It's as it should be, but a holding period isn't over.
+
+// The facts that are in the way, in the order that the condition names them. A part that's already
+// true contributes none, so the rest of a satisfied `any` or `at least` is left out.
+pub fn Watch.blockers(self) -> List<Blocker> { Set.of(@blockers_in(@condition, @progress)).keys() }
+
+fn Watch.blockers_in(self, condition: Condition, progress: Progress) -> List<Blocker> {
+  if progress.since is not none { return [] }
+  match condition {
+    :fact(name, _) => {
+      if @reports.get(name) is some(report) and report.is_current(@now) {
+        [Blocker { name, reason: :reported(report.value) }]
+      } else {
+        [Blocker { name, reason: :unknown }]
+      }
+    }
+    :at_least(_, parts) => {
+      var blockers = List<Blocker>()
+      for index, part in parts { blockers += @blockers_in(part, progress.parts[index]) }
+      blockers
+    }
+    :held(part, period) => {
+      inner = progress.parts[0]
+      since = inner.since else return @blockers_in(part, inner)
+      supporters(part, inner).map(name => Blocker { name, reason: :holding(since + period) })
+    }
+  }
+}
+
+// The facts that make a condition true, or none at all if it isn't.
+fn supporters(condition: Condition, progress: Progress) -> List<Text> {
+  if progress.since is none { return [] }
+  match condition {
+    :fact(name, _) => [name]
+    :at_least(_, parts) => {
+      var names = List<Text>()
+      for index, part in parts { names += supporters(part, progress.parts[index]) }
+      names
+    }
+    :held(part, _) => supporters(part, progress.parts[0])
+  }
+}

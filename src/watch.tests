@@ -65,6 +65,32 @@ test "a period or a lifetime can be thousands of years long" {
   expect not watch.is_met_at(24h * 365 * 30_000)
 }
 
+fn blocker(name: Str, reason: Reason) -> Blocker { Blocker { name, reason } }
+
+test "only the facts that matter are in the way" {
+  var watch = watching("all(at least 2 of (a, b, c), not d, any(a, b))")
+  watch.report(0s, "b", true, 10s)
+  watch.report(0s, "c", false, 1h)
+  watch.report(0s, "d", true, 1h)
+  fault = blocker("d", :reported(true))
+  expect watch.blockers() == [blocker("a", :unknown), blocker("c", :reported(false)), fault]
+  watch.report(0s, "a", true, 5s)
+  expect watch.blockers() == [fault]
+  watch.advance(10s)
+  expect watch.blockers()
+    == [blocker("a", :unknown), blocker("b", :unknown), blocker("c", :reported(false)), fault]
+}
+
+test "a fact that only has to last is in the way until its holding period ends" {
+  var watch = watching("all(any(a, b), c) held for 10s")
+  watch.report(1s, "b", true, 1h)
+  expect watch.blockers() == [blocker("c", :unknown)]
+  watch.report(2s, "c", true, 1h)
+  expect watch.blockers() == [blocker("b", :holding(12s)), blocker("c", :holding(12s))]
+  watch.advance(12s)
+  expect watch.blockers().is_empty()
+}
+
 // The model is written from the spec's words. It has a real `not`, with three truth values, and
 // keeps what was known at every second and after every report.
 
@@ -172,5 +198,15 @@ test "a watch agrees with a model that remembers every second" (
     }
 
     expect watch.is_met() == (formula.truth(model.past) is :yes)
+    expect watch.blockers().is_empty() == watch.is_met()
+    for Blocker { name, reason } in watch.blockers() {
+      known =
+        model.past[model.past.size - 1].known.get(Name.from_name(name) else panic("no such fact"))
+      match reason {
+        :unknown => expect known is none
+        :reported(value) => expect known == value
+        :holding(until) => expect known is not none and until > model.second * 1s
+      }
+    }
   }
 }
