@@ -1,13 +1,18 @@
-// The state that all connections share: the facts, and who is waiting on them. It's told the time,
-// and never waits.
+// The state that all connections share: the facts, and who is waiting on them.
 import shared_state { SharedState, Table, Tx, Visitor }
 import tasks
 import ./conditions { Condition }
-import ./facts { Report, Uptime }
+import ./facts { Report, Uptime, uptime }
 import ./protocol { Refusal }
 import ./watch { Blocker, Watch }
 
 const max_facts = 100_000
+
+// A daemon that hasn't run for longer than this was down, though its process lived: it was stopped,
+// starved of the processor, or on a machine that slept. It couldn't have heard bad news meanwhile.
+const max_silence = 1s
+const heartbeat_interval = 250ms
+
 const news = tasks.Notify.new()
 
 pub shared port Shared = SharedState<Board>
@@ -21,6 +26,8 @@ pub type Board {
   reports: Table<Text, Report> = Table(),
   waiters: Table<WaiterId, Waiter> = Table(),
   next_id: WaiterId = 0,
+  pub readonly now: Uptime,  // when the daemon last ran
+  up_since: Uptime,          // when it last came back from being down
 }
 
 fn Board.visit_tables(edit self, edit visitor: Visitor) {
@@ -28,11 +35,44 @@ fn Board.visit_tables(edit self, edit visitor: Visitor) {
   @waiters.visit(edit visitor)
 }
 
-pub fn new() -> SharedState<Board> { shared_state.new(Board {}, Board.visit_tables) }
+pub fn new() -> SharedState<Board> {
+  now = uptime()
+  shared_state.new(Board { now, up_since: now }, Board.visit_tables)
+}
+
+// Every change goes through here, so none can act on an old time, or before downtime is noticed.
+pub fn change<R: Owned, E>(f: pure fn(edit Board, edit Tx) -> R fails E) -> R fails E {
+  now = uptime()
+  shared_state.change(Shared, (board, tx) => {
+    board.set_time(edit tx, now)
+    f(edit board, edit tx)
+  })
+}
+
+pub fn read<R: Owned>(f: pure fn(Board) -> R) -> R { shared_state.read(Shared, f) }
+
+// Shows that the daemon is running, even when nothing happens, until it's canceled.
+pub fn keep_time() {
+  while tasks.sleep(heartbeat_interval) is :woke {
+    change((_, _) => {})
+  }
+}
+
+fn Board.set_time(edit self, edit tx: Tx, now: Uptime) {
+  require now >= @now
+
+  if now - @now > max_silence {
+    tx.log_after_commit("holds: didn't run for {now - @now}, so holding periods start again")
+    @up_since = now
+    for id in @waiters.keys() { tx.wake_all(news_for(id)) }
+  }
+
+  @now = now
+}
 
 // Replaces whatever was known about a fact. Every watch hears of it here, and not when its waiter's
 // task next runs, by which time a second report could have hidden a lapse.
-pub fn Board.report(edit self, edit tx: Tx, name: Str, report: Report, now: Uptime) {
+pub fn Board.report(edit self, edit tx: Tx, name: Str, report: Report) {
   if @reports.size() >= max_facts and not @reports.has(name) {
     fail Refusal { reason: "there are already {max_facts} facts" }
   }
@@ -40,7 +80,7 @@ pub fn Board.report(edit self, edit tx: Tx, name: Str, report: Report, now: Upti
   @reports.put(name, report)
   for id in @waiters.keys_where((_, waiter) => waiter.names.has(name)) {
     edit waiter = @waiters.at_to_edit(id)
-    waiter.watch.advance(now)
+    waiter.watch.advance(@up_since, @now)
     waiter.watch.hear(name, report)
     waiter.has_news = true
     tx.wake_all(news_for(id))
@@ -53,7 +93,7 @@ pub fn Board.current_reports(self, now: Uptime) -> List<(Text, Report)> {
   names.map(name => (name, @reports.at(name)))
 }
 
-pub fn Board.join(edit self, condition: Condition, now: Uptime) -> WaiterId {
+pub fn Board.join(edit self, condition: Condition) -> WaiterId {
   names = Set.of(condition.names())
   var reports = Map<Text, Report>()
   for name in names {
@@ -62,7 +102,7 @@ pub fn Board.join(edit self, condition: Condition, now: Uptime) -> WaiterId {
 
   id = @next_id
   @next_id += 1
-  @waiters.put(id, Waiter { names, watch: Watch.new(condition, reports, now) })
+  @waiters.put(id, Waiter { names, watch: Watch.new(condition, reports, @now) })
   id
 }
 
@@ -71,15 +111,18 @@ pub fn Board.leave(edit self, id: WaiterId) { @waiters.remove(id) }
 pub type Status = released | waiting(blockers: List<Blocker>, next_change: Uptime?)
 
 // A release isn't remembered, so a waiter is never let go for a moment that has already passed.
-pub fn Board.status(edit self, id: WaiterId, now: Uptime) -> Status {
+pub fn Board.status(edit self, id: WaiterId) -> Status {
   edit waiter = @waiters.at_to_edit(id)
   waiter.has_news = false
-  waiter.watch.advance(now)
+  waiter.watch.advance(@up_since, @now)
   if waiter.watch.is_met() { return :released }
   :waiting(waiter.watch.blockers(), waiter.watch.next_change())
 }
 
-pub fn Board.has_news(self, id: WaiterId) -> Bool { @waiters.at(id).has_news }
+pub fn Board.has_news(self, id: WaiterId) -> Bool {
+  waiter = @waiters.at(id)
+  waiter.has_news or waiter.watch.now < @up_since
+}
 
 // This is woken when `has_news` becomes true.
 pub fn news_for(id: WaiterId) -> tasks.Notify { news.derive(id) }

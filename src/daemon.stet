@@ -1,6 +1,5 @@
 // Serves the socket: reads each request, applies it to the board, and replies.
 import net
-import shared_state
 import server/listener { Connection }
 import ./board { Shared, WaiterId }
 import ./conditions { Condition }
@@ -21,6 +20,7 @@ pub fn serve(socket: Path) -> Bool {
       _ => Console.line("ready"),
       handle_connection,
       send_goodbye,
+      background: board.keep_time,
     )
   }
 }
@@ -40,9 +40,8 @@ fn handle_connection(edit connection: Connection) {
 fn answer(edit connection: Connection, request: Request) {
   match request {
     :report(name, value, lifetime) => {
-      now = uptime()
-      report = Report { value, expires: now + lifetime }
-      shared_state.change(Shared, (board, tx) => board.report(edit tx, name, report, now))
+      report = Report { value, expires: uptime() + lifetime }
+      board.change((state, tx) => state.report(edit tx, name, report))
       connection.send("ok\n")
     }
     :wait(condition) => wait(edit connection, parser.parse(condition))
@@ -53,26 +52,25 @@ fn answer(edit connection: Connection, request: Request) {
 // However its connection ends, a waiter is taken off the board.
 unique type Waiter { id: WaiterId } cleanup leave(id)
 
-fn leave(id: WaiterId) { shared_state.change(Shared, (board, _) => board.leave(id)) }
+fn leave(id: WaiterId) { board.change((state, _) => state.leave(id)) }
 
 fn wait(edit connection: Connection, condition: Condition) {
-  arrived = uptime()
-  waiter = Waiter { id: shared_state.change(Shared, (board, _) => board.join(condition, arrived)) }
+  waiter = Waiter { id: board.change((state, _) => state.join(condition)) }
   var told = List<Blocker>()
   loop {
-    now = uptime()
-    :waiting(blockers, next_change) = shared_state.change(
-      Shared,
-      (board, _) => board.status(waiter.id, now),
-    ) else return connection.send("released\n")
+    :waiting(blockers, next_change) =
+      board.change((state, _) => state.status(waiter.id)) else return connection.send("released\n")
 
-    if blockers != told { connection.send(protocol.waiting_line(blockers, now)) }
+    if blockers != told {
+      connection.send(protocol.waiting_line(blockers, board.read(state => state.now)))
+    }
+
     told = blockers
     connection.mark_idle()  // so that a shutdown doesn't wait for this client
     woken_by = connection.wait_for_input_or(
       board.news_for(waiter.id),
       if next_change is some(at) { at - uptime() } else { forever },
-      () => shared_state.read(Shared, board => board.has_news(waiter.id)),
+      () => board.read(state => state.has_news(waiter.id)),
     )
     if woken_by is :input { fail Refusal { reason: "nothing can be sent during a wait" } }
   }
@@ -81,7 +79,7 @@ fn wait(edit connection: Connection, condition: Condition) {
 fn list_facts() -> Text {
   now = uptime()
   var lines = ""
-  for (name, report) in shared_state.read(Shared, board => board.current_reports(now)) {
+  for (name, report) in board.read(state => state.current_reports(now)) {
     lines.add("fact {name} {report.value} {protocol.time_left(report.expires - now)}\n")
   }
 

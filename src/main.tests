@@ -2,7 +2,7 @@
 import net
 import tasks
 import server/scenarios {
-  CommandResult, HostProcess, becomes_true, main_host, run_command, start_command, wait,
+  CommandResult, HostProcess, becomes_true, main_host, move_clock, run_command, start_command, wait,
 }
 
 fn with_machine(scene: fn()) {
@@ -206,5 +206,50 @@ test "a waiter is told what's in the way, as facts change and lapse" with scenar
       waiting battery=unknown
 
       """
+  })
+}
+
+test "a pause of the whole machine restarts a holding period" with scenarios {
+  with_daemon(() => {
+    report("a true 1h")
+    waiter = start_waiter("a held for 10s")
+    wait(5s)
+    length = each(1100ms, 30s)
+    main_host().pause(length)
+    wait(length)
+    expect_release(waiter, 10s)
+    expect waiter.stdout() == "waiting a=holding:10s\nwaiting a=holding:10s\nreleased\n"
+  })
+}
+
+test "a daemon that's stopped and continued restarts a holding period" with scenarios {
+  with_machine(() => {
+    daemon = start_daemon()
+    report("a true 1h")
+    waiter = start_waiter("a held for 10s")
+    daemon.signal(:stop)
+    wait(20s)
+    daemon.signal(:cont)
+    expect_release(waiter, 10s)
+  })
+}
+
+test "a brief pause is only a delay" with scenarios {
+  with_daemon(() => {
+    report("a true 1h")
+    waiter = start_waiter("a held for 10s")
+    main_host().pause(500ms)
+    expect_release(waiter, 10s)
+  })
+}
+
+test "setting the date neither ends a holding period nor keeps a fact alive" with scenarios {
+  with_daemon(() => {
+    report("a true 15s")
+    waiter = start_waiter("a held for 10s")
+    move_clock(each(1h, -1h))
+    expect_release(waiter, 10s)
+    wait(5s)
+    expect known_facts() == ""
   })
 }

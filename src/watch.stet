@@ -85,10 +85,12 @@ pub fn Watch.hear(edit self, name: Str, report: Report) {
   @look(@now)
 }
 
-// Lets time pass in which no report arrived.
-pub fn Watch.advance(edit self, until: Uptime) {
-  require until >= @now
+// Lets time pass in which no report arrived. If the daemon has been down since the latest look, and
+// came back at `up_since`, every holding period starts again from then.
+pub fn Watch.advance(edit self, up_since: Uptime, until: Uptime) {
+  require until >= @now, until >= up_since
 
+  if @now < up_since { self = Watch.new(@condition, @reports, up_since) }
   while @now < until { @look(min(@next_change() else until, until)) }
 }
 

@@ -5,12 +5,12 @@ fn watching(text: Str) -> Watch {
 }
 
 fn Watch.report(edit self, at: Uptime, name: Str, value: Bool, lifetime: Duration) {
-  @advance(at)
+  @advance(0s, at)
   @hear(name, Report { value, expires: at + lifetime })
 }
 
 fn Watch.is_met_at(edit self, at: Uptime) -> Bool {
-  @advance(at)
+  @advance(0s, at)
   @is_met()
 }
 
@@ -51,6 +51,15 @@ test "a lapse restarts the holding period, even one that takes no time" {
   expect not watch.is_met_at(45s - 1us) and watch.is_met_at(45s)
 }
 
+test "downtime restarts every holding period, even one that was over" {
+  var watch = watching("all(a held for 5s, b)")
+  watch.report(0s, "a", true, 1h)
+  watch.advance(0s, each(4s, 6s))
+  watch.advance(20s, 21s)
+  watch.report(21s, "b", true, 1h)
+  expect not watch.is_met_at(25s - 1us) and watch.is_met_at(25s)
+}
+
 test "one part can take over from another, but not after a gap" {
   gap = each(0us, 1us)
   var watch = watching("any(a, b held for 10s) held for 20s")
@@ -76,7 +85,7 @@ test "only the facts that matter are in the way" {
   expect watch.blockers() == [blocker("a", :unknown), blocker("c", :reported(false)), fault]
   watch.report(0s, "a", true, 5s)
   expect watch.blockers() == [fault]
-  watch.advance(10s)
+  watch.advance(0s, 10s)
   expect watch.blockers()
     == [blocker("a", :unknown), blocker("b", :unknown), blocker("c", :reported(false)), fault]
 }
@@ -87,7 +96,7 @@ test "a fact that only has to last is in the way until its holding period ends" 
   expect watch.blockers() == [blocker("c", :unknown)]
   watch.report(2s, "c", true, 1h)
   expect watch.blockers() == [blocker("b", :holding(12s)), blocker("c", :holding(12s))]
-  watch.advance(12s)
+  watch.advance(0s, 12s)
   expect watch.blockers().is_empty()
 }
 
@@ -105,7 +114,7 @@ type Formula =
   | two_of(Formula, Formula, Formula)
   | held(Formula, Seconds)
 
-type Step = report(Name, Bool, Seconds) | affirm(Name, Seconds) | pass(Seconds)
+type Step = report(Name, Bool, Seconds) | affirm(Name, Seconds) | pass(Seconds) | outage(Seconds)
 type Truth = yes | no | unknown
 data Snapshot { second: Int, known: Map<Name, Bool> }
 
@@ -180,6 +189,12 @@ test "a watch agrees with a model that remembers every second" (
     match step {
       :report(name, value, lifetime) => model.report(edit watch, name, value, lifetime)
       :affirm(name, extra) => model.report(edit watch, name, true, max(extra, 3))
+      :outage(extra) => {
+        model.second += 1 + extra
+        model.past.clear()
+        model.take_snapshot()
+        watch.advance(model.second * 1s, model.second * 1s)
+      }
       :pass(seconds) => {
         was_met = watch.is_met()
         next_change = watch.next_change() else forever
@@ -193,7 +208,7 @@ test "a watch agrees with a model that remembers every second" (
           }
         }
 
-        watch.advance(model.second * 1s)
+        watch.advance(0s, model.second * 1s)
       }
     }
 
