@@ -2,7 +2,7 @@
 
 ## Open questions
 - **Does time before a waiter arrives count toward its holding period?** Here it doesn't: the period starts when the waiter arrives, at the earliest. That can make a script wait longer, but never releases it early.
-- **Do reports outlast a restart of the daemon?** Here they do, until their own expiry, since a test may take hours to repeat. Only the holding periods start again.
+- **Do reports outlast a restart of the daemon?** Here they do, until their own expiry, since a test may take hours to repeat. Only the holding periods start again. But if the date at a restart is before a report was saved, its age can't be known, so the fact is unknown. After a reboot, its age is judged mostly by the date.
 - **May one team report another team's fact?** Here anyone who can open the socket may report any fact, and the latest report wins.
 - **What would it mean to negate a holding period?** `not (a held for 5m)` would come true through a mere lapse, so it's refused. `not a held for 5m` is allowed, and means that `a` has been false for that long.
 

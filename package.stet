@@ -4,4 +4,6 @@ stet 55 sha384:26ddffcae810c9e652173bd82c143449b901fbec22662ef3d37be99e9c436ea6b
 limits src/main.stet
   may connect to $--socket, $HOLDS_SOCKET
   may listen on $--socket, $HOLDS_SOCKET
+  may read $--socket, $BACKUP_SENT
+  may edit $--data
   only src/board may use shared_state.change

@@ -13,11 +13,18 @@ const max_facts = 100_000
 const max_silence = 1s
 const heartbeat_interval = 250ms
 
+const sweep_interval = 10s
+
 const news = tasks.Notify.new()
+const report_changed = tasks.Notify.new()
+const report_saved = tasks.Notify.new()
 
 pub shared port Shared = SharedState<Board>
 
 pub type WaiterId = Int
+
+// Counts the changes to the reports.
+pub type Version = Int
 
 // `has_news` is set if the watch has changed since the waiter last asked for its status.
 type Waiter { names: Set<Text>, watch: Watch, has_news: Bool = false }
@@ -26,6 +33,9 @@ pub type Board {
   reports: Table<Text, Report> = Table(),
   waiters: Table<WaiterId, Waiter> = Table(),
   next_id: WaiterId = 0,
+  changed: Table<Text, Version> = Table(),  // the facts whose latest change isn't on disk yet
+  version: Version = 0,
+  saved_version: Version = 0,
   pub readonly now: Uptime,  // when the daemon last ran
   up_since: Uptime,          // when it last came back from being down
 }
@@ -33,6 +43,7 @@ pub type Board {
 fn Board.visit_tables(edit self, edit visitor: Visitor) {
   @reports.visit(edit visitor)
   @waiters.visit(edit visitor)
+  @changed.visit(edit visitor)
 }
 
 pub fn new() -> SharedState<Board> {
@@ -58,6 +69,11 @@ pub fn keep_time() {
   }
 }
 
+// Makes room by dropping the reports that have expired, until it's canceled.
+pub fn keep_sweeping() {
+  while tasks.sleep(sweep_interval) is :woke { change((board, tx) => board.sweep(edit tx)) }
+}
+
 fn Board.set_time(edit self, edit tx: Tx, now: Uptime) {
   require now >= @now
 
@@ -71,19 +87,30 @@ fn Board.set_time(edit self, edit tx: Tx, now: Uptime) {
 }
 
 // Replaces whatever was known about a fact. Every watch hears of it here, and not when its waiter's
-// task next runs, by which time a second report could have hidden a lapse.
-pub fn Board.report(edit self, edit tx: Tx, name: Str, report: Report) {
+// task next runs, by which time a second report could have hidden a lapse. Returns the version
+// that has to be saved for the report to be safe.
+pub fn Board.report(edit self, edit tx: Tx, name: Str, report: Report) -> Version {
   if @reports.size() >= max_facts and not @reports.has(name) {
     fail Refusal { reason: "there are already {max_facts} facts" }
   }
 
   @reports.put(name, report)
+  @mark_changed(edit tx, name)
   for id in @waiters.keys_where((_, waiter) => waiter.names.has(name)) {
     edit waiter = @waiters.at_to_edit(id)
     waiter.watch.advance(@up_since, @now)
     waiter.watch.hear(name, report)
     waiter.has_news = true
     tx.wake_all(news_for(id))
+  }
+
+  @version
+}
+
+fn Board.sweep(edit self, edit tx: Tx) {
+  for name in @reports.keys_where((_, report) => not report.is_current(@now)) {
+    @reports.remove(name)
+    @mark_changed(edit tx, name)
   }
 }
 
@@ -126,3 +153,32 @@ pub fn Board.has_news(self, id: WaiterId) -> Bool {
 
 // This is woken when `has_news` becomes true.
 pub fn news_for(id: WaiterId) -> tasks.Notify { news.derive(id) }
+
+fn Board.mark_changed(edit self, edit tx: Tx, name: Str) {
+  @version += 1
+  @changed.put(name, @version)
+  tx.wake_all(report_changed)
+}
+
+// What the disk needs to be as of `version`. A fact with no report has been dropped.
+pub data Unsaved { reports: List<(Text, Report?)>, version: Version }
+
+pub fn Board.unsaved(self) -> Unsaved {
+  Unsaved { reports: @changed.keys().map(name => (name, @reports.get(name))), version: @version }
+}
+
+pub fn Board.mark_saved(edit self, edit tx: Tx, version: Version) {
+  @changed.retain((_, changed_in) => changed_in > version)
+  @saved_version = version
+  tx.wake_all(report_saved)
+}
+
+// Returns false if it's canceled first.
+pub fn wait_for_unsaved() -> Bool {
+  report_changed.wait_until(forever, () => read(board => board.saved_version < board.version))
+}
+
+// Returns false if the time runs out first.
+pub fn wait_until_saved(version: Version, timeout: Duration) -> Bool {
+  report_saved.wait_until(timeout, () => read(board => board.saved_version >= version))
+}

@@ -1,26 +1,33 @@
 // Serves the socket: reads each request, applies it to the board, and replies.
 import net
+import tasks
 import server/listener { Connection }
+import server/saved_state
 import ./board { Shared, WaiterId }
 import ./conditions { Condition }
 import ./facts { Report, uptime }
 import ./parser
 import ./protocol { Refusal, Request }
+import ./storage { database }
 import ./watch { Blocker }
 
 const options = listener.Options { files_per_connection: 0, shutdown_timeout: 4s }
+const save_timeout = 5s
 
 // Runs until SIGTERM or SIGINT. Returns false if it couldn't listen.
-pub fn serve(socket: Path) -> Bool {
-  with Shared = board.new() {
-    listener.serve(
-      net.socket_at(socket),
-      0,
-      options,
-      _ => Console.line("ready"),
-      handle_connection,
-      send_goodbye,
-      background: board.keep_time,
+pub fn serve(socket: Path, data: Path) -> Bool {
+  with saved_state.Store = database.open_in(data), Shared = board.new() {
+    storage.restore()
+    database.upkeep().run(
+      () => listener.serve(
+        net.socket_at(socket),
+        0,
+        options,
+        _ => Console.line("ready"),
+        handle_connection,
+        send_goodbye,
+        background: () => tasks.all(board.keep_time, board.keep_sweeping, storage.keep_saving),
+      )
     )
   }
 }
@@ -39,13 +46,20 @@ fn handle_connection(edit connection: Connection) {
 
 fn answer(edit connection: Connection, request: Request) {
   match request {
-    :report(name, value, lifetime) => {
-      report = Report { value, expires: uptime() + lifetime }
-      board.change((state, tx) => state.report(edit tx, name, report))
-      connection.send("ok\n")
-    }
+    :report(name, value, lifetime) =>
+      take_report(edit connection, name, Report { value, expires: uptime() + lifetime })
     :wait(condition) => wait(edit connection, parser.parse(condition))
     :facts => connection.send(list_facts())
+  }
+}
+
+fn take_report(edit connection: Connection, name: Str, report: Report) {
+  version = board.change((state, tx) => state.report(edit tx, name, report))
+  connection.flush()
+  if board.wait_until_saved(version, save_timeout) {
+    connection.send("ok\n")
+  } else {
+    connection.send("failed the report is in effect, but hasn't been saved\n")
   }
 }
 

@@ -17,12 +17,18 @@ data Holds {
 Holds is cli.Cli { socket as "--socket PATH", command as "COMMAND" }
 
 type Command =
-  | serve  // run the daemon
+  | serve(ServeOptions)  // run the daemon
   // say that a fact is true or false, and for how long
   | report(name: Text, value: Text, lifetime: Duration)
   // wait for a condition, such as 'all(a, not b) held for 5m'
   | wait(condition: Text, WaitOptions)
   | facts  // list the facts that are known
+
+data ServeOptions {
+  data: cli.File,  // the folder to save reports in
+}
+
+ServeOptions is cli.Cli { data as "--data FOLDER" }
 
 data WaitOptions {
   timeout: Timeout?,  // give up after this long, and exit with 1
@@ -57,7 +63,7 @@ fn main() -> u8 {
 
 fn run(socket: Path, command: Command) -> Exit {
   match command {
-    :serve => if not daemon.serve(socket) { return :failed }
+    :serve(options) => if not daemon.serve(socket, options.data.path()) { return :failed }
     :report(name, value, lifetime) =>
       client.report(socket, name, protocol.parse_value(value), lifetime)
     :wait(condition, options) => {

@@ -2,7 +2,8 @@
 import net
 import tasks
 import server/scenarios {
-  CommandResult, HostProcess, becomes_true, main_host, move_clock, run_command, start_command, wait,
+  CommandResult, HostProcess, becomes_true, main_host, move_clock, power_loss, run_command,
+  set_disk_fault, start_command, stored_rows, wait,
 }
 
 fn with_machine(scene: fn()) {
@@ -10,7 +11,7 @@ fn with_machine(scene: fn()) {
 }
 
 fn start_daemon() -> HostProcess {
-  daemon = start_command("serve")
+  daemon = start_command("serve --data data")
   expect becomes_true(5s, () => daemon.stdout() == "ready\n")
   daemon
 }
@@ -167,10 +168,12 @@ test "a waiter outlasts the daemon, and its holding period starts again" with sc
     wait(8s)
     daemon.signal(each(:term, :kill))
     expect daemon.wait_for_exit(500ms) is not none
-    _ = start_daemon()
-    wait(1s)
-    report("a true 1h")
-    expect_release(waiter, 10s)
+    wait(5s)
+    _ = start_command("serve --data data")
+    expect waiter.wait_for_exit(9900ms) is none
+
+    // It may take a quarter of a second to find that the daemon is back.
+    expect waiter.wait_for_exit(500ms) == 0
   })
 }
 
@@ -251,5 +254,103 @@ test "setting the date neither ends a holding period nor keeps a fact alive" wit
     expect_release(waiter, 10s)
     wait(5s)
     expect known_facts() == ""
+  })
+}
+
+test "reports outlast a power failure, and age meanwhile" with scenarios {
+  with_daemon(() => {
+    for arguments in [
+      "a true 1m", "b true 1h", "b false 2m", "c true 10s", "d true 1h", "d true 0s",
+    ] {
+      report(arguments)
+    }
+
+    power_loss()
+    wait(20s)
+    _ = start_daemon()
+    expect known_facts() == "a true 40s\nb false 1m40s\n"
+  })
+}
+
+test "setting the date back during a restart doesn't bring back an expired fact" with scenarios {
+  with_machine(() => {
+    daemon = start_daemon()
+    report("a true 5s")
+    daemon.signal(:kill)
+    wait(6s)
+    move_clock(each(-5s, -1h))
+    _ = start_daemon()
+    expect known_facts() == ""
+  })
+}
+
+test "an expired report is dropped from the disk" with scenarios {
+  with_daemon(() => {
+    report("a true 5s")
+    report("b true 1m")
+    wait(15s)
+    expect stored_rows("reports").size == 1
+  })
+}
+
+test "bad news counts even if the disk is full, and is saved once there's room" with scenarios {
+  with_daemon(() => {
+    report("a true 1h")
+    waiter = start_waiter("a held for 3s")
+    set_disk_fault(:full)
+    expect run_command("report a false 1h") == CommandResult {
+      exit_code: 3,
+      stderr: "holds: the report is in effect, but hasn't been saved\n",
+    }
+
+    expect waiter.exit_code() is none and waiter.stdout().ends_with("waiting a=false\n")
+
+    set_disk_fault(:ok)
+    wait(2s)
+    power_loss()
+    _ = start_daemon()
+    expect known_facts().starts_with("a false ")
+  })
+}
+
+test "whatever fails, a report that was accepted isn't undone" with scenarios {
+  with_machine(() => {
+    main_host().start_service("serve --data data")
+    wait(1s)
+    report("a true 1h")
+    report("untouched true 1h")
+    commands = ["report a false 1h", "report b true 1h"]
+
+    // A new date can't be told from time that passed while the power was off. The next test has it.
+    codes = simulate(
+      except: [:clock_jump],
+      () => tasks.map(commands, command => run_command(command).exit_code),
+    )
+    power_loss()
+    main_host().start()
+    wait(1s)
+
+    known = known_facts()
+    expect known.contains("untouched true")
+    if codes[0] == 0 { expect known.contains("a false") }
+    if codes[1] == 0 { expect known.contains("b true") }
+  })
+}
+
+test "a report whose age can't be known after a restart is unknown" with scenarios {
+  with_daemon(() => {
+    report("a true 1h")
+    power_loss()
+    move_clock(-1m)
+    _ = start_daemon()
+    expect known_facts() == ""
+  })
+}
+
+test "a second daemon can't share the socket or the data" with scenarios {
+  with_daemon(() => {
+    arguments = each("serve --data other", "--socket other.sock serve --data data")
+    expect run_command(arguments).exit_code == 3
+    report("a true 1m")
   })
 }
