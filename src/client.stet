@@ -4,6 +4,7 @@ import net
 import streams
 import system
 import tasks
+import ./facts { uptime }
 import ./parser
 import ./protocol { Refusal, Request }
 
@@ -35,7 +36,7 @@ fn unexpected_reply() -> error.Error { error.other("the daemon's reply makes no 
 pub fn report(socket: Path, name: Str, value: Bool, lifetime: Duration) {
   protocol.check_name(name)  // A space or a line break in it would make another request.
   tasks.limit_waits(reply_timeout, () => {
-    var call = Call.start(socket, :report(name, value, lifetime))
+    var call = Call.start(socket, :report(name, value, lifetime, uptime()))
     if call.next_reply() != "ok" { fail unexpected_reply() }
   })
 }
@@ -43,11 +44,11 @@ pub fn report(socket: Path, name: Str, value: Bool, lifetime: Duration) {
 // Returns a line for each fact that's known.
 pub fn list_facts(socket: Path) -> List<Text> {
   tasks.limit_waits(reply_timeout, () => {
-    var call = Call.start(socket, :facts), facts = List<Text>()
+    var call = Call.start(socket, :facts), lines = List<Text>()
     loop {
       reply = call.next_reply()
-      if reply == "ok" { return facts }
-      facts.push(reply.strip_prefix("fact ") else fail unexpected_reply())
+      if reply == "ok" { return lines }
+      lines.push(reply.strip_prefix("fact ") else fail unexpected_reply())
     }
   })
 }
@@ -77,7 +78,11 @@ fn wait_once(socket: Path, condition: Str) {
   var call = Call.start(socket, :wait(condition))
   loop {
     reply = call.next_reply()
-    if reply == "released" { return }
+    if protocol.parse_release(reply) is some(sent) {
+      if protocol.is_stale(sent, uptime()) { fail error.other("the release was read too late") }
+      return
+    }
+
     if not reply.starts_with("waiting ") { fail unexpected_reply() }
     Console.print(reply)
   }

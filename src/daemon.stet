@@ -5,7 +5,7 @@ import server/listener { Connection }
 import server/saved_state
 import ./board { Shared, WaiterId }
 import ./conditions { Condition }
-import ./facts { Report, uptime }
+import ./facts { Report, Uptime, uptime }
 import ./parser
 import ./protocol { Refusal, Request }
 import ./storage { database }
@@ -46,21 +46,41 @@ fn handle_connection(edit connection: Connection) {
 
 fn answer(edit connection: Connection, request: Request) {
   match request {
-    :report(name, value, lifetime) =>
-      take_report(edit connection, name, Report { value, expires: uptime() + lifetime })
+    :report(name, value, lifetime, sent) =>
+      take_report(edit connection, name, value, lifetime, sent else uptime())
     :wait(condition) => wait(edit connection, parser.parse(condition))
     :facts => connection.send(list_facts())
   }
 }
 
-fn take_report(edit connection: Connection, name: Str, report: Report) {
+fn take_report(
+  edit connection: Connection,
+  name: Str,
+  value: Bool,
+  lifetime: Duration,
+  sent: Uptime,
+) {
+  now = uptime()
+  if sent > now {
+    fail Refusal { reason: "the report's time of sending is in the future" }
+  }
+
+  // A stale report may have been overtaken by a newer one, but it may also be the latest news. Only
+  // "unknown" is safe in both cases.
+  is_stale = protocol.is_stale(sent, now)
+  report = Report { value, expires: if is_stale { now } else { sent + lifetime } }
   version = board.change((state, tx) => state.report(edit tx, name, report))
   connection.flush()
-  if board.wait_until_saved(version, save_timeout) {
-    connection.send("ok\n")
-  } else {
-    connection.send("failed the report is in effect, but hasn't been saved\n")
-  }
+  is_saved = board.wait_until_saved(version, save_timeout)
+  connection.send(
+    if is_stale {
+      "failed the report arrived too late, so the fact is now unknown\n"
+    } else if is_saved {
+      "ok\n"
+    } else {
+      "failed the report is in effect, but hasn't been saved\n"
+    }
+  )
 }
 
 // However its connection ends, a waiter is taken off the board.
@@ -72,13 +92,9 @@ fn wait(edit connection: Connection, condition: Condition) {
   waiter = Waiter { id: board.change((state, _) => state.join(condition)) }
   var told = List<Blocker>()
   loop {
-    :waiting(blockers, next_change) =
-      board.change((state, _) => state.status(waiter.id)) else return connection.send("released\n")
-
-    if blockers != told {
-      connection.send(protocol.waiting_line(blockers, board.read(state => state.now)))
-    }
-
+    (status, now) = board.change((state, _) => (state.status(waiter.id), state.now))
+    :waiting(blockers, next_change) = status else return connection.send(protocol.release_line(now))
+    if blockers != told { connection.send(protocol.waiting_line(blockers, now)) }
     told = blockers
     connection.mark_idle()  // so that a shutdown doesn't wait for this client
     woken_by = connection.wait_for_input_or(

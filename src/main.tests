@@ -354,3 +354,43 @@ test "a second daemon can't share the socket or the data" with scenarios {
     report("a true 1m")
   })
 }
+
+test "a report's lifetime counts from when it was sent" with scenarios {
+  with_machine(() => {
+    daemon = start_daemon()
+    daemon.signal(:stop)
+    reporter = start_command("report a true 10s")
+    wait(4s)
+    daemon.signal(:cont)
+    expect reporter.wait_for_exit(100ms) == 0
+    expect known_facts() == "a true 6s\n"
+    expect exchange("report a true 1m 1000h\n").starts_with("refused the report's time of sending")
+  })
+}
+
+test "a report that was stuck in the socket makes its fact unknown" with scenarios {
+  with_machine(() => {
+    daemon = start_daemon()
+    report("a true 1h")
+    daemon.signal(:stop)
+    reporter = start_command("report a {each(true, false)} 1h")
+    wait(each(6s, 1m))
+    daemon.signal(:cont)
+    wait(100ms)
+    expect reporter.exit_code() == 3
+    expect known_facts() == ""
+  })
+}
+
+test "a waiter that was stopped doesn't act on an old release" with scenarios {
+  with_daemon(() => {
+    waiter = start_waiter("a")
+    waiter.signal(:stop)
+    report("a true 10s")
+    wait(20s)
+    waiter.signal(:cont)
+    expect waiter.wait_for_exit(5s) is none
+    report("a true 10s")
+    expect_release(waiter, 0s)
+  })
+}

@@ -5,8 +5,14 @@ import ./watch { Blocker }
 
 pub const max_request_size = 64 << 10
 
+// A message can sit in the socket for any length of time, if its reader is stopped. So a report and
+// a release each say when they were sent, and one that's older than this isn't believed.
+const max_delay = 5s
+
+pub fn is_stale(sent: Uptime, now: Uptime) -> Bool { now - sent > max_delay }
+
 pub type Request =
-  | report(name: Text, value: Bool, lifetime: Duration)
+  | report(name: Text, value: Bool, lifetime: Duration, sent: Uptime?)
   | wait(condition: Text)
   | facts
 
@@ -25,16 +31,25 @@ pub fn check_name(name: Str) {
 pub fn Request.parse(line: [u8]) -> Request {
   text = line.utf8() else fail Refusal { reason: "a request has to be UTF-8" }
   match text.words().list() {
-    ["report", name, value, lifetime] => {
-      check_name(name)
-      :report(name, parse_value(value), parse_lifetime(lifetime))
-    }
+    ["report", name, value, lifetime] => parse_report(name, value, lifetime, none)
+    ["report", name, value, lifetime, sent] =>
+      parse_report(name, value, lifetime, parse_uptime(sent))
     ["wait", ..] => :wait(text.trim().trim_prefix("wait").trim())
     ["facts"] => :facts
     else => fail Refusal {
       reason: "expected `report NAME true|false LIFETIME`, `wait CONDITION` or `facts`",
     }
   }
+}
+
+fn parse_report(name: Str, value: Str, lifetime: Str, sent: Uptime?) -> Request {
+  check_name(name)
+  :report(name, parse_value(value), parse_lifetime(lifetime), sent)
+}
+
+fn parse_uptime(word: Str) -> Uptime {
+  time.parse_duration(word)
+    else fail Refusal { reason: "a time of sending is the machine's uptime, such as 5021.37s" }
 }
 
 pub fn parse_value(word: Str) -> Bool {
@@ -52,10 +67,20 @@ fn parse_lifetime(word: Str) -> Duration {
 
 pub fn Request.line(self) -> Text {
   match self {
-    :report(name, value, lifetime) => "report {name} {value} {time.format_duration(lifetime)}\n"
+    :report(name, value, lifetime, sent) => {
+      stamp = if sent is some(at) { " {at}" } else { "" }
+      "report {name} {value} {time.format_duration(lifetime)}{stamp}\n"
+    }
     :wait(condition) => "wait {condition.words().list().join(" ")}\n"
     :facts => "facts\n"
   }
+}
+
+pub fn release_line(sent: Uptime) -> Text { "released {sent}\n" }
+
+// Returns when the release was sent, or none if this line isn't one.
+pub fn parse_release(line: Str) -> Uptime? {
+  time.parse_duration(try line.strip_prefix("released "))
 }
 
 pub fn waiting_line(blockers: [Blocker], now: Uptime) -> Text {
