@@ -27,7 +27,7 @@ pub type WaiterId = Int
 pub type Version = Int
 
 // `has_news` is set if the watch has changed since the waiter last asked for its status.
-type Waiter { names: Set<Text>, watch: Watch, has_news: Bool = false }
+type Waiter { names: Frozen<Set<Text>>, watch: Watch, has_news: Bool = false }
 
 pub type Board {
   reports: Table<Text, Report> = Table(),
@@ -121,9 +121,9 @@ pub fn Board.current_reports(self, now: Uptime) -> List<(Text, Report)> {
 }
 
 pub fn Board.join(edit self, condition: Condition) -> WaiterId {
-  names = Set.of(condition.names())
+  names = Frozen.of(Set.of(condition.names()))
   var reports = Map<Text, Report>()
-  for name in names {
+  for name in names.value {
     if @reports.get(name) is some(report) { reports[name] = report }
   }
 

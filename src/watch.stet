@@ -64,17 +64,18 @@ fn earlier(first: Uptime?, second: Uptime?) -> Uptime? {
   min(first else return second, second else return first)
 }
 
+// The board copies a watch to change it, so the large parts that it can share are frozen.
 pub type Watch {
-  condition: Condition,
+  condition: Frozen<Condition>,
   reports: Map<Text, Report>,
-  progress: Progress,
+  progress: Frozen<Progress>,
   pub readonly now: Uptime,  // the time of the latest look
 }
 
 // Starts to watch, with every holding period at zero. `reports` has what's known of the facts.
 pub fn Watch.new(take condition: Condition, take reports: Map<Text, Report>, now: Uptime) -> Watch {
-  progress = progress_of(condition, none, reports, now)
-  Watch { condition, reports, progress, now }
+  progress = Frozen.of(progress_of(condition, none, reports, now))
+  Watch { condition: Frozen.of(condition), reports, progress, now }
 }
 
 pub fn Watch.is_met(self) -> Bool { @progress.since is not none }
@@ -90,7 +91,7 @@ pub fn Watch.hear(edit self, name: Str, report: Report) {
 pub fn Watch.advance(edit self, up_since: Uptime, until: Uptime) {
   require until >= @now, until >= up_since
 
-  if @now < up_since { self = Watch.new(@condition, @reports, up_since) }
+  if @now < up_since { @restart(up_since) }
   while @now < until { @look(min(@next_change() else until, until)) }
 }
 
@@ -104,8 +105,13 @@ pub fn Watch.next_change(self) -> Uptime? {
   first
 }
 
+fn Watch.restart(edit self, now: Uptime) {
+  @progress = Frozen.of(progress_of(@condition, none, @reports, now))
+  @now = now
+}
+
 fn Watch.look(edit self, now: Uptime) {
-  @progress = progress_of(@condition, @progress, @reports, now)
+  @progress = Frozen.of(progress_of(@condition, @progress.value, @reports, now))
   @now = now
 }
 
