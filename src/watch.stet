@@ -5,10 +5,21 @@
 // it's asked.
 import ./conditions { Condition }
 import ./facts { Report, Uptime }
+import ./meaning { Look, is_in_order, is_true, misses_no_expiry, no_hold_ends, true_since }
 
 // How a condition stands. `since` is when it last became true, or none if it isn't true. `parts`
 // has the same for each of the condition's parts.
 data Progress { since: Uptime?, parts: List<Progress> }
+
+// Whether `progress` is right, for a condition and all of its parts, after these looks.
+spec fn describes(progress: Progress, condition: Condition, looks: [Look]) -> Bool {
+  progress.since == true_since(condition, looks) and match condition {
+    :fact(_, _) => true
+    :at_least(_, parts) => progress.parts.size == parts.size
+      and every index in 0..parts.size { describes(progress.parts[index], parts[index], looks) }
+    :held(part, _) => progress.parts.size == 1 and describes(progress.parts[0], part, looks)
+  }
+}
 
 // Returns how a condition stands now, given how it stood at the last look, if there was one.
 fn progress_of(
@@ -16,41 +27,74 @@ fn progress_of(
   before: read Progress?,
   reports: Map<Text, Report>,
   now: Uptime,
+  past: ProofOnly<List<Look>>,
 ) -> Progress {
+  spec looks = past + [Look { at: now, reports }]
+  proved require is_in_order(looks)
+  proved require if before is some(last) {
+    describes(last, condition, past)
+  } else {
+    past.size == 0
+  }
+
+  claim describes(result, condition, looks)
+
   var parts = List<Progress>()
-  is_true = match condition {
+  is_met = match condition {
     :fact(name, wanted) =>
       reports.get(name) is some(report) and report.is_current(now) and report.value == wanted
     :at_least(count, conditions) => {
       for index, part in conditions {
-        parts.push(progress_of(part, before?.parts[index], reports, now))
+        invariant parts.size == index
+        invariant every done in 0..index { describes(parts[done], conditions[done], looks) }
+
+        parts.push(progress_of(part, before?.parts[index], reports, now, past))
       }
 
       parts.count(part => part.since is not none) >= count
     }
     :held(part, period) => {
-      parts.push(progress_of(part, before?.parts[0], reports, now))
+      parts.push(progress_of(part, before?.parts[0], reports, now, past))
+      proof meaning.holding_needs_one_time(part, period, looks)
       parts[0].since is some(since) and now - since >= period
     }
   }
 
-  Progress { since: if is_true { before?.since else now } else { none }, parts }
+  Progress { since: if is_met { before?.since else now } else { none }, parts }
 }
 
 // When the first of the holding periods that are under way will end.
-fn next_hold_end(condition: Condition, progress: Progress) -> Uptime? {
+fn next_hold_end(
+  condition: Condition,
+  progress: Progress,
+  looks: ProofOnly<List<Look>>,
+) -> Uptime? {
+  proved require looks.size > 0, is_in_order(looks), describes(progress, condition, looks)
+  claim if result is some(end) { end >= looks[looks.size - 1].at }
+  claim every moment: Uptime {
+    if is_before(moment, result) { no_hold_ends(condition, looks, moment) }
+  }
+
   match condition {
     :fact(_, _) => none
     :at_least(_, parts) => {
       var first: Uptime? = none
       for index, part in parts {
-        first = earlier(first, next_hold_end(part, progress.parts[index]))
+        invariant if first is some(end) { end >= looks[looks.size - 1].at }
+        invariant every moment: Uptime {
+          if is_before(moment, first) {
+            every done in 0..index { no_hold_ends(parts[done], looks, moment) }
+          }
+        }
+
+        first = earlier(first, next_hold_end(part, progress.parts[index], looks))
       }
 
       first
     }
     :held(part, period) => {
-      inner = next_hold_end(part, progress.parts[0])
+      inner = next_hold_end(part, progress.parts[0], looks)
+      proof meaning.holding_needs_one_time(part, period, looks)
       if progress.since is none and progress.parts[0].since is some(since) {
         earlier(inner, since + period)
       } else {
@@ -60,36 +104,70 @@ fn next_hold_end(condition: Condition, progress: Progress) -> Uptime? {
   }
 }
 
+// No deadline means never.
+spec fn is_before(moment: Uptime, deadline: Uptime?) -> Bool {
+  deadline is none or deadline is some(at) and moment < at
+}
+
 fn earlier(first: Uptime?, second: Uptime?) -> Uptime? {
   min(first else return second, second else return first)
 }
 
 // The board copies a watch to change it, so the large parts that it can share are frozen.
 pub type Watch {
-  condition: Frozen<Condition>,
-  reports: Map<Text, Report>,
+  pub readonly condition: Frozen<Condition>,
+  pub readonly reports: Map<Text, Report>,
   progress: Frozen<Progress>,
-  pub readonly now: Uptime,  // the time of the latest look
+  pub readonly now: Uptime,                   // the time of the latest look
+  pub readonly looks: ProofOnly<List<Look>>,  // every look since it began or restarted
 }
+  claim @looks.size > 0 and @looks[@looks.size - 1].at == @now
+  claim identical(@looks[@looks.size - 1].reports, @reports)
+  claim is_in_order(@looks) and misses_no_expiry(@looks)
+  claim describes(@progress, @condition, @looks)
 
 // Starts to watch, with every holding period at zero. `reports` has what's known of the facts.
 pub fn Watch.new(take condition: Condition, take reports: Map<Text, Report>, now: Uptime) -> Watch {
-  progress = Frozen.of(progress_of(condition, none, reports, now))
-  Watch { condition: Frozen.of(condition), reports, progress, now }
+  claim result.condition.value == condition and identical(result.reports, reports)
+  claim result.looks.size == 1 and result.now == now
+
+  progress = Frozen.of(progress_of(condition, none, reports, now, proof_only([])))
+  looks: ProofOnly<List<Look>> = proof_only([Look { at: now, reports }])
+  Watch { condition: Frozen.of(condition), reports, progress, now, looks }
 }
 
-pub fn Watch.is_met(self) -> Bool { @progress.since is not none }
+pub fn Watch.is_met(self) -> Bool {
+  claim result == is_true(@condition, @looks)
+
+  @progress.since is not none
+}
 
 // Takes in a report that arrives at the time of the latest look.
 pub fn Watch.hear(edit self, name: Str, report: Report) {
+  claim @reports.get(name) == report
+  claim every other: Text {
+    other == name or @reports.get(other) == (old @reports).get(other)
+  }
+
+  claim identical(@looks, old @looks + [Look { at: old @now, reports: @reports }])
+
   @reports[name] = report
-  @look(@now)
+  @progress = Frozen.of(progress_of(@condition, @progress.value, @reports, @now, @looks))
+  @looks = proof_only(@looks + [Look { at: @now, reports: @reports }])
 }
 
 // Lets time pass in which no report arrived. If the daemon has been down since the latest look, and
 // came back at `up_since`, every holding period starts again from then.
 pub fn Watch.advance(edit self, up_since: Uptime, until: Uptime) {
   require until >= @now, until >= up_since
+  claim @now == until and identical(@reports, old @reports)
+
+  // Nothing from before the downtime counts. If there was none, nothing is forgotten.
+  claim if old @now < up_since {
+    @looks[0].at == up_since
+  } else {
+    (old @looks).is_prefix_of(@looks)
+  }
 
   if @now < up_since { @restart(up_since) }
   while @now < until { @look(min(@next_change() else until, until)) }
@@ -97,7 +175,22 @@ pub fn Watch.advance(edit self, up_since: Uptime, until: Uptime) {
 
 // The next time that anything changes, unless a report arrives first.
 pub fn Watch.next_change(self) -> Uptime? {
-  var first = next_hold_end(@condition, @progress)
+  claim if result is some(at) { at >= @now }
+  claim every _, report in @reports {
+    if report.expires > @now { result is some(at) and at <= report.expires }
+  }
+
+  // A waiter that sleeps until then misses nothing.
+  claim every moment: Uptime {
+    if @now <= moment and is_before(moment, result) {
+      is_true(@condition, @looks + [Look { at: moment, reports: @reports }])
+        == is_true(@condition, @looks)
+    }
+  } by {
+    meaning.nothing_changes(@condition, @looks, Look { at: moment, reports: @reports })
+  }
+
+  var first = next_hold_end(@condition, @progress, @looks)
   for _, report in @reports {
     if report.is_current(@now) { first = earlier(first, report.expires) }
   }
@@ -106,12 +199,17 @@ pub fn Watch.next_change(self) -> Uptime? {
 }
 
 fn Watch.restart(edit self, now: Uptime) {
-  @progress = Frozen.of(progress_of(@condition, none, @reports, now))
+  @progress = Frozen.of(progress_of(@condition, none, @reports, now, proof_only([])))
+  @looks = proof_only([Look { at: now, reports: @reports }])
   @now = now
 }
 
 fn Watch.look(edit self, now: Uptime) {
-  @progress = Frozen.of(progress_of(@condition, @progress.value, @reports, now))
+  proved require now >= @now
+  proved require every _, report in @reports { not (@now < report.expires < now) }
+
+  @progress = Frozen.of(progress_of(@condition, @progress.value, @reports, now, @looks))
+  @looks = proof_only(@looks + [Look { at: now, reports: @reports }])
   @now = now
 }
 
