@@ -3,6 +3,7 @@ import shared_state { SharedState, Table, Tx, Visitor }
 import tasks
 import ./conditions { Condition }
 import ./facts { Report, Uptime, uptime }
+import ./meaning
 import ./protocol { Refusal }
 import ./watch { Blocker, Watch }
 
@@ -139,6 +140,10 @@ pub type Status = released | waiting(blockers: List<Blocker>, next_change: Uptim
 
 // A release isn't remembered, so a waiter is never let go for a moment that has already passed.
 pub fn Board.status(edit self, id: WaiterId) -> Status {
+  claim @waiters.get(id) is some(after)
+    and after.watch.now == @now
+    and (result is :released) == meaning.is_true(after.watch.condition, after.watch.looks)
+
   edit waiter = @waiters.at_to_edit(id)
   waiter.has_news = false
   waiter.watch.advance(@up_since, @now)

@@ -98,3 +98,66 @@ pub proof fn nothing_changes(condition: Condition, looks: [Look], next: Look) {
     }
   }
 }
+
+// The harm that must never happen, however the rules above are worded.
+
+// Forgetting facts, at any of the looks, never makes a condition true. So neither does an expiry,
+// wherever the condition had a `not`.
+pub proof fn a_lapse_never_helps(condition: Condition, lapsed: [Look], full: [Look]) {
+  require lapsed.size == full.size
+  require every index in 0..full.size { knows_no_more(lapsed[index], full[index]) }
+  claim if is_true(condition, lapsed) { is_true(condition, full) }
+
+  match condition {
+    :fact(_, _) => {}
+    :at_least(_, parts) => {
+      prove every part in parts {
+        if is_true(part, lapsed) { is_true(part, full) }
+      } by {
+        a_lapse_never_helps(part, lapsed, full)
+      }
+    }
+    :held(part, _) => {
+      prove every index in 0..full.size {
+        if is_true(part, lapsed[..index + 1]) { is_true(part, full[..index + 1]) }
+      } by {
+        a_lapse_never_helps(part, lapsed[..index + 1], full[..index + 1])
+      }
+    }
+  }
+}
+
+pub spec fn knows_no_more(lapsed: Look, full: Look) -> Bool {
+  lapsed.at == full.at and every name: Text {
+    every value: Bool {
+      if is_known(lapsed, name, value) { is_known(full, name, value) }
+    }
+  }
+}
+
+// Whether the facts at one look, by themselves, satisfy a condition with its holding periods
+// removed.
+pub spec fn holds_at_once(condition: Condition, look: Look) -> Bool {
+  match condition {
+    :fact(name, wanted) => is_known(look, name, wanted)
+    :at_least(count, parts) => parts.count(part => holds_at_once(part, look)) >= count
+    :held(part, _) => holds_at_once(part, look)
+  }
+}
+
+// Nothing that was true earlier can stand in for a fact that isn't true now.
+pub proof fn facts_hold_together(condition: Condition, looks: [Look]) {
+  claim if is_true(condition, looks) { holds_at_once(condition, looks[looks.size - 1]) }
+
+  match condition {
+    :fact(_, _) => {}
+    :at_least(_, parts) => {
+      prove every part in parts {
+        if is_true(part, looks) { holds_at_once(part, looks[looks.size - 1]) }
+      } by {
+        facts_hold_together(part, looks)
+      }
+    }
+    :held(part, _) => facts_hold_together(part, looks)
+  }
+}

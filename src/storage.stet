@@ -31,6 +31,13 @@ pub const database = saved_state.Database<Saved>.new()
 // the uptime if the machine restarted. So the one that says more is believed. If the date is
 // before the save, the report's age can't be known, and it counts as expired.
 fn SavedReport.restored(self, now: Clocks) -> Report {
+  // A report that has expired by either clock doesn't come back.
+  claim if result.is_current(now.uptime) {
+    result.value == @value
+      and now.date - @saved.date < @time_left
+      and now.uptime - @saved.uptime < @time_left
+  }
+
   if now.date < @saved.date { return Report { value: @value, expires: now.uptime } }
   by_uptime = if now.uptime >= @saved.uptime { now.uptime - @saved.uptime } else { now.uptime }
   age = max(now.date - @saved.date, by_uptime)
