@@ -23,6 +23,16 @@ pub spec fn is_true(condition: Condition, looks: [Look]) -> Bool {
   }
 }
 
+// Whether a condition is known to be false: too few of its parts could be true, even if every
+// unknown fact went its way. A holding period is never known to be false.
+pub spec fn is_false(condition: Condition, look: Look) -> Bool {
+  match condition {
+    :fact(name, wanted) => is_known(look, name, not wanted)
+    :at_least(count, parts) => parts.size - parts.count(part => is_false(part, look)) < count
+    :held(_, _) => false
+  }
+}
+
 pub spec fn is_in_order(looks: [Look]) -> Bool {
   every later in 0..looks.size {
     every earlier in 0..later { looks[earlier].at <= looks[later].at }
