@@ -1,6 +1,7 @@
 // Serves the socket: reads each request, applies it to the board, and replies.
 import net
 import tasks
+import server/config
 import server/listener { Connection }
 import server/saved_state
 import ./board { Shared, WaiterId }
@@ -89,6 +90,10 @@ unique type Waiter { id: WaiterId } cleanup leave(id)
 fn leave(id: WaiterId) { board.change((state, _) => state.leave(id)) }
 
 fn wait(edit connection: Connection, condition: Condition) {
+  if not config.has_memory_for_growth() {
+    return connection.send("failed the daemon has no room for another waiter\n")
+  }
+
   waiter = Waiter { id: board.change((state, _) => state.join(condition)) }
   var told = List<Blocker>()
   loop {

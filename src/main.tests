@@ -394,3 +394,16 @@ test "a waiter that was stopped doesn't act on an old release" with scenarios {
     expect_release(waiter, 0s)
   })
 }
+
+test "a waiter that died or stopped reading doesn't hold up the others" with scenarios {
+  with_daemon(() => {
+    // Each report sends the first waiter 20 KB, which soon fills its socket.
+    long_names = List.filled_by(100, index => "{index}".pad_end(200, 'x')).join(", ")
+    stuck = start_waiter("all(a, {long_names})")
+    waiter = start_waiter("all(a, b)")
+    stuck.signal(each(:stop, :kill))
+    for round in 0..20 { report("a {round % 2 == 1} 1h") }
+    report("b true 1h")
+    expect_release(waiter, 0s)
+  })
+}

@@ -1,0 +1,85 @@
+#!/usr/bin/env python3
+"""Runs the built daemon at its limits: many waiters, the largest condition and the most facts."""
+import os
+import socket
+import subprocess
+
+PROGRAM = os.environ["PROGRAM"]
+os.environ["HOLDS_SOCKET"] = "holds.sock"
+MAX_FACTS = 100_000
+
+
+def start_daemon():
+    daemon = subprocess.Popen([PROGRAM, "serve", "--data", "data"], stdout=subprocess.PIPE)
+    assert daemon.stdout.readline() == b"ready\n"
+    return daemon
+
+
+def stop(daemon):
+    daemon.terminate()
+    assert daemon.wait(30) == 0
+
+
+def send(requests):
+    connection = socket.socket(socket.AF_UNIX)
+    connection.connect("holds.sock")
+    connection.settimeout(60)
+    connection.sendall(requests.encode())
+    return connection.makefile()
+
+
+def run(*arguments):
+    return subprocess.run([PROGRAM, *arguments], capture_output=True, text=True, timeout=60)
+
+
+def report_true(names, teams=500):
+    shares = [names[team::teams] for team in range(min(teams, len(names)))]
+    replies = [send("".join(f"report {name} true 1h\n" for name in share)) for share in shares]
+    for share, lines in zip(shares, replies):
+        for _ in share:
+            reply = lines.readline()
+            assert reply == "ok\n", reply
+
+
+def many_waiters():
+    waiters = [send("wait go held for 1s\n") for _ in range(900)]
+    assert all(lines.readline() == "waiting go=unknown\n" for lines in waiters)
+    report_true(["go"])
+    assert all(any(line.startswith("released ") for line in lines) for lines in waiters)
+
+
+def largest_condition(names):
+    condition = f"all({','.join(names)})"
+    result = run("wait", "--timeout", "2s", condition)
+    assert result.returncode == 1
+    assert result.stdout == "waiting " + " ".join(f"{name}=unknown" for name in names) + "\n"
+
+    waiter = subprocess.Popen([PROGRAM, "wait", "--timeout", "60s", condition], stdout=subprocess.DEVNULL)
+    report_true(names)
+    assert waiter.wait() == 0
+
+    too_long = f"all({','.join(name * 2 for name in names)})"
+    result = run("wait", "--timeout", "30s", too_long)
+    assert (result.returncode, result.stderr) == (2, "holds: the request is too long\n"), result
+
+
+def most_facts(already):
+    report_true([str(number).zfill(200) for number in range(MAX_FACTS - already)])
+    assert run("report", "one-more", "true", "1h").returncode == 2
+    assert run("report", "go", "false", "1h").returncode == 0
+
+
+daemon = start_daemon()
+try:
+    many_waiters()
+    checks = [f"satellite-{number:04}/battery-test-ok" for number in range(1999)]
+    largest_condition(checks)
+    most_facts(already=1 + len(checks))
+    stop(daemon)
+
+    daemon = start_daemon()
+    facts = run("facts").stdout.splitlines()
+    assert len(facts) == MAX_FACTS and any(fact.startswith("go false ") for fact in facts)
+    stop(daemon)
+finally:
+    daemon.kill()
