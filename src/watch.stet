@@ -125,6 +125,7 @@ pub type Watch {
   claim identical(@looks[@looks.size - 1].reports, @reports)
   claim is_in_order(@looks) and misses_no_expiry(@looks)
   claim describes(@progress, @condition, @looks)
+  claim every method { @condition.value == (old @condition).value }
 
 // Starts to watch, with every holding period at zero. `reports` has what's known of the facts.
 pub fn Watch.new(take condition: Condition, take reports: Map<Text, Report>, now: Uptime) -> Watch {
@@ -161,6 +162,10 @@ pub fn Watch.hear(edit self, name: Str, report: Report) {
 pub fn Watch.advance(edit self, up_since: Uptime, until: Uptime) {
   require until >= @now, until >= up_since
   claim @now == until and identical(@reports, old @reports)
+
+  claim every look in @looks {
+    if look.at > old @now { identical(look.reports, old @reports) }
+  }
 
   // Nothing from before the downtime counts. If there was none, nothing is forgotten.
   claim if old @now < up_since {
