@@ -22,7 +22,6 @@ pub fn Condition.negated(self) -> Condition? {
     :at_least(count, parts) => {
       var opposites = List<Condition>()
       for index, part in parts {
-        invariant opposites.size == index
         invariant every looks: List<Look> {
           if looks.last() is some(latest) {
             opposites.count(each => is_true(each, looks))

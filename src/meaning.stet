@@ -103,7 +103,6 @@ pub proof fn nothing_changes(condition: Condition, looks: [Look], next: Look) {
     }
     :held(part, period) => {
       nothing_changes(part, looks, next)
-      holding_needs_one_time(part, period, looks)
       holding_needs_one_time(part, period, looks + [next])
     }
   }

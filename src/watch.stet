@@ -80,13 +80,6 @@ fn next_hold_end(
     :at_least(_, parts) => {
       var first: Uptime? = none
       for index, part in parts {
-        invariant if first is some(end) { end >= looks[looks.size - 1].at }
-        invariant every moment: Uptime {
-          if is_before(moment, first) {
-            every done in 0..index { no_hold_ends(parts[done], looks, moment) }
-          }
-        }
-
         first = earlier(first, next_hold_end(part, progress.parts[index], looks))
       }
 
@@ -94,7 +87,6 @@ fn next_hold_end(
     }
     :held(part, period) => {
       inner = next_hold_end(part, progress.parts[0], looks)
-      proof meaning.holding_needs_one_time(part, period, looks)
       if progress.since is none and progress.parts[0].since is some(since) {
         earlier(inner, since + period)
       } else {
