@@ -13,3 +13,13 @@
 4. Once my condition has held for long enough, I'm released, without anyone having to report again.
 5. While I wait, I'm told which facts are in my way.
 6. A report that was accepted outlasts a crash, and a restart never brings back one that has expired or been replaced.
+
+## Other rules
+- A name has 1 to 200 ASCII letters, digits or `_-./:`. It can't begin with `-`, or be `all`, `any`, `at` or `not`.
+- A report's lifetime counts from when it was sent, and the fact is unknown from the instant that it ends. A renewal at that instant is too late to keep a holding period going.
+- `at least N` needs an N from 1 to the size of its list, and refuses a list that has the same condition twice.
+- A release is decided when it's sent. A condition that comes true and stops again before the daemon gets to that waiter releases nobody.
+- A waiter that reconnects, for any reason, starts its holding periods from zero. One that reads nothing for a minute while its socket is full is disconnected.
+- A report takes effect before it's saved. If it isn't saved within 5 s, the reporter is told so and the daemon keeps trying. A restart before then brings back the earlier report.
+- A pause of the daemon that's under three quarters of a second is only a delay, and doesn't count as downtime.
+- There can be 100,000 facts, and an expired one takes up its place for up to 10 s more. A request can have 64 KB, and a condition 2,000 terms, nested 64 deep.
