@@ -12,7 +12,7 @@
 3. Any lapse, however short, restarts my holding period from zero. So does any time that the daemon was down.
 4. Once my condition has held for long enough, I'm released, without anyone having to report again.
 5. While I wait, I'm told which facts are in my way.
-6. A report that was accepted outlasts a crash, and a restart never brings back one that has expired or been replaced.
+6. A report that was accepted outlasts a crash, and a restart never brings back one that has expired, or that another accepted report replaced.
 
 ## Other rules
 - A name has 1 to 200 ASCII letters, digits or `_-./:`. It can't begin with `-`, or be `all`, `any`, `at` or `not`.

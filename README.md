@@ -66,6 +66,6 @@ src/meaning.stet says what a condition means. These are proved of the code that 
 - No expiry goes unseen, and a holding period needs an unbroken run. Once the code is told of downtime, nothing from before it counts.
 - Until the time that it gives for the next change, only a new report can change its answer.
 
-It's also proved that a saved report isn't restored once its time has run out by either the date or the uptime.
+It's also proved that a report read from disk counts as expired once its saved time has run out, by either the date or the uptime. Saving the right time is only tested.
 
-The rest is only tested: parsing, passing each report to the right waiters, noticing downtime, waking a waiter on time, the list of facts in the way, stale messages, and that an accepted report outlasts a crash. The tests compare conditions with a slow model, run the daemon on a simulated machine with kills, power failures and a failing disk, and run the built program with real signals and at its limits.
+The rest is only tested: parsing, passing each report to the right waiters, noticing downtime, waking a waiter on time and sending its release, the list of facts in the way, stale messages, and that an accepted report outlasts a crash. The tests compare conditions with a slow model, run the daemon on a simulated machine with kills, power failures and a failing disk, and run the built program with real signals and at its limits.
