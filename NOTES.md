@@ -17,6 +17,8 @@
 ## Other rules
 - A name has 1 to 200 ASCII letters, digits or `_-./:`. It can't begin with `-`, or be `all`, `any`, `at` or `not`.
 - A report's lifetime counts from when it was sent, and the fact is unknown from the instant that it ends. A renewal at that instant is too late to keep a holding period going.
+- The latest report is the one with the latest SENT, and of two with the same, the last to arrive. An older one that arrives afterward gets `ok` and replaces nothing. But if it has the other value, or ran out before the newer one was sent, it shows a lapse, which counts as happening when it arrives.
+- A report with no SENT replaces any that arrived before it. Its own place in the order isn't known, and nor is that of a report from before a restart. So if another arrives that was sent before the daemon got that one, only what both say is kept: the earlier expiry if their values agree, and otherwise the fact is unknown and the reporter is told that it failed.
 - `at least N` needs an N from 1 to the size of its list, and refuses a list that has the same condition twice.
 - A release is decided when it's sent. A condition that comes true and stops again before the daemon gets to that waiter releases nobody.
 - A waiter that reconnects, for any reason, starts its holding periods from zero. One that reads nothing for a minute while its socket is full is disconnected.

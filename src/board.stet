@@ -4,6 +4,7 @@ import tasks
 import ./conditions { Condition }
 import ./facts { Report, Uptime, uptime }
 import ./meaning
+import ./ordering { Notice }
 import ./protocol { Refusal }
 import ./watch { Blocker, Watch }
 
@@ -14,7 +15,7 @@ const max_facts = 100_000
 const max_silence = 1s
 const heartbeat_interval = 250ms
 
-const sweep_interval = 10s
+const sweep_interval = 5s
 
 const news = tasks.Notify.new()
 const report_changed = tasks.Notify.new()
@@ -31,7 +32,7 @@ pub type Version = Int
 type Waiter { names: Frozen<Set<Text>>, watch: Watch, has_news: Bool = false }
 
 pub type Board {
-  reports: Table<Text, Report> = Table(),
+  notices: Table<Text, Notice> = Table(),
   waiters: Table<WaiterId, Waiter> = Table(),
   next_id: WaiterId = 0,
   changed: Table<Text, Version> = Table(),  // the facts whose latest change isn't on disk yet
@@ -42,7 +43,7 @@ pub type Board {
 }
 
 fn Board.visit_tables(edit self, edit visitor: Visitor) {
-  @reports.visit(edit visitor)
+  @notices.visit(edit visitor)
   @waiters.visit(edit visitor)
   @changed.visit(edit visitor)
 }
@@ -87,45 +88,52 @@ fn Board.set_time(edit self, edit tx: Tx, now: Uptime) {
   @now = now
 }
 
-// Replaces whatever was known about a fact. Every watch hears of it here, and not when its waiter's
-// task next runs, by which time a second report could have hidden a lapse. Returns the version
-// that has to be saved for the report to be safe.
-pub fn Board.report(edit self, edit tx: Tx, name: Str, report: Report) -> Version {
-  if @reports.size() >= max_facts and not @reports.has(name) {
+fn Board.report_of(self, name: Str) -> Report? { @notices.get(name)?.report }
+
+// `version` is what has to be saved for the report to be safe.
+pub data Receipt { is_accepted: Bool, version: Version }
+
+// Takes in a report of a fact. Every watch hears of it here, and not when its waiter's task next
+// runs, by which time a second report could have hidden a lapse.
+pub fn Board.report(edit self, edit tx: Tx, name: Str, notice: Notice) -> Receipt {
+  if @notices.size() >= max_facts and not @notices.has(name) {
     fail Refusal { reason: "there are already {max_facts} facts" }
   }
 
-  @reports.put(name, report)
+  verdict = ordering.weigh(@notices.get(name), notice, @now)
+  report = verdict.kept.report
+  @notices.put(name, verdict.kept)
   @mark_changed(edit tx, name)
   for id in @waiters.keys_where((_, waiter) => waiter.names.has(name)) {
     edit waiter = @waiters.at_to_edit(id)
     waiter.watch.advance(@up_since, @now)
+    if verdict.shows_lapse { waiter.watch.hear(name, Report { ..report, expires: @now }) }
     waiter.watch.hear(name, report)
     waiter.has_news = true
     tx.wake_all(news_for(id))
   }
 
-  @version
+  Receipt { is_accepted: verdict.is_accepted, version: @version }
 }
 
 fn Board.sweep(edit self, edit tx: Tx) {
-  for name in @reports.keys_where((_, report) => not report.is_current(@now)) {
-    @reports.remove(name)
+  for name in @notices.keys_where((_, notice) => notice.can_be_dropped(@now)) {
+    @notices.remove(name)
     @mark_changed(edit tx, name)
   }
 }
 
 // The facts that are known, in the order of their names.
 pub fn Board.current_reports(self, now: Uptime) -> List<(Text, Report)> {
-  names = @reports.keys_where((_, report) => report.is_current(now)).sorted()
-  names.map(name => (name, @reports.at(name)))
+  names = @notices.keys_where((_, notice) => notice.report.is_current(now)).sorted()
+  names.map(name => (name, @notices.at(name).report))
 }
 
 pub fn Board.join(edit self, condition: Condition) -> WaiterId {
   names = Frozen.of(Set.of(condition.names()))
   var reports = Map<Text, Report>()
   for name in names.value {
-    if @reports.get(name) is some(report) { reports[name] = report }
+    if @report_of(name) is some(report) { reports[name] = report }
   }
 
   id = @next_id
@@ -169,7 +177,7 @@ fn Board.mark_changed(edit self, edit tx: Tx, name: Str) {
 pub data Unsaved { reports: List<(Text, Report?)>, version: Version }
 
 pub fn Board.unsaved(self) -> Unsaved {
-  Unsaved { reports: @changed.keys().map(name => (name, @reports.get(name))), version: @version }
+  Unsaved { reports: @changed.keys().map(name => (name, @report_of(name))), version: @version }
 }
 
 pub fn Board.mark_saved(edit self, edit tx: Tx, version: Version) {

@@ -7,6 +7,7 @@ import server/saved_state
 import ./board { Shared, WaiterId }
 import ./conditions { Condition }
 import ./facts { Report, Uptime, uptime }
+import ./ordering { Notice }
 import ./parser
 import ./protocol { Refusal, Request }
 import ./storage { database }
@@ -47,8 +48,8 @@ fn handle_connection(edit connection: Connection) {
 
 fn answer(edit connection: Connection, request: Request) {
   match request {
-    :report(name, value, lifetime, sent) =>
-      take_report(edit connection, name, value, lifetime, sent else uptime())
+    :report(name, value, lifetime, stamp) =>
+      take_report(edit connection, name, value, lifetime, stamp)
     :wait(condition) => wait(edit connection, parser.parse(condition))
     :facts => connection.send(list_facts())
   }
@@ -59,22 +60,21 @@ fn take_report(
   name: Str,
   value: Bool,
   lifetime: Duration,
-  sent: Uptime,
+  stamp: Uptime?,
 ) {
   now = uptime()
+  sent = stamp else now
   if sent > now {
     fail Refusal { reason: "the report's time of sending is in the future" }
   }
 
-  // A stale report may have been overtaken by a newer one, but it may also be the latest news. Only
-  // "unknown" is safe in both cases.
-  is_stale = protocol.is_stale(sent, now)
-  report = Report { value, expires: if is_stale { now } else { sent + lifetime } }
-  version = board.change((state, tx) => state.report(edit tx, name, report))
+  report = Report { value, expires: sent + lifetime }
+  notice = Notice { report, sent, is_stamped: stamp is not none }
+  receipt = board.change((state, tx) => state.report(edit tx, name, notice))
   connection.flush()
-  is_saved = board.wait_until_saved(version, save_timeout)
+  is_saved = board.wait_until_saved(receipt.version, save_timeout)
   connection.send(
-    if is_stale {
+    if not receipt.is_accepted {
       "failed the report arrived too late, so the fact is now unknown\n"
     } else if is_saved {
       "ok\n"

@@ -5,6 +5,7 @@ import server/scenarios {
   CommandResult, HostProcess, becomes_true, main_host, move_clock, power_loss, run_command,
   set_disk_fault, start_command, stored_rows, wait,
 }
+import ./facts { Uptime }
 
 fn with_machine(scene: fn()) {
   scenarios.run(main, autostart: false, settings: ["HOLDS_SOCKET=holds.sock"], scene)
@@ -405,5 +406,72 @@ test "a waiter that died or stopped reading doesn't hold up the others" with sce
     for round in 0..20 { report("a {round % 2 == 1} 1h") }
     report("b true 1h")
     expect_release(waiter, 0s)
+  })
+}
+
+fn machine_uptime() -> Uptime { main_host().run_function(facts.uptime) }
+
+test "a report that was overtaken replaces nothing" with scenarios {
+  with_daemon(() => {
+    sent = machine_uptime()
+    expect exchange("report o false 1h {sent}\nreport o true 1h {sent - 2s}\n") == "ok\nok\n"
+    expect exchange("wait o\n") == "waiting o=false\n"
+  })
+}
+
+test "of two reports that were sent at once, the last to arrive wins" with scenarios {
+  with_daemon(() => {
+    sent = machine_uptime()
+    expect exchange("report o true 1h {sent}\nreport o false 1h {sent}\n") == "ok\nok\n"
+    expect known_facts().starts_with("o false ")
+  })
+}
+
+test "a report that was overtaken restarts a holding period if it shows a lapse" with scenarios {
+  with_daemon(() => {
+    report("a true 1h")
+    waiter = start_waiter("a held for 10s")
+    wait(5s)
+    (older, left) = each(("false 1h", 9s), ("true 2s", 9s), ("true 2001ms", 4s))
+    sent = machine_uptime()
+    expect exchange("report a true 1h {sent}\nreport a {older} {sent - 2s}\n") == "ok\nok\n"
+    expect_release(waiter, left)  // The exchange took a second.
+  })
+}
+
+test "a sweep doesn't let an older report undo a withdrawal" with scenarios {
+  with_daemon(() => {
+    wait(each(0s, 3s, 6s, 9s))
+    sent = machine_uptime()
+    expect exchange("report a true 0s {sent}\n") == "ok\n"
+    wait(3s)
+    expect exchange("report a true 1h {sent - 1ms}\n") == "ok\n"
+    expect known_facts() == ""
+  })
+}
+
+const too_late = "failed the report arrived too late, so the fact is now unknown\n"
+
+test "a restart doesn't let an older report win" with scenarios {
+  with_machine(() => {
+    daemon = start_daemon()
+    earlier = machine_uptime() - 1ms
+    report(each("a false 1h", "a false 0s"))
+    daemon.signal(:kill)
+    _ = start_daemon()
+    expect exchange("report a true 1h {earlier}\n") == too_late
+    expect known_facts() == ""
+  })
+}
+
+test "if either of two reports may be the latest, only what both say is known" with scenarios {
+  with_daemon(() => {
+    (other, replies) = each(
+      ("false 1h", "{too_late}"),
+      ("true 1h", "ok\nfact a true 1m0s\n"),
+      ("true 10s", "ok\nfact a true 9s\n"),
+    )
+    earlier = machine_uptime() - 1s
+    expect exchange("report a true 1m\nreport a {other} {earlier}\nfacts\n") == "ok\n{replies}ok\n"
   })
 }

@@ -8,6 +8,7 @@ import server/saved_state
 import server/store
 import ./board
 import ./facts { Report, Uptime, uptime }
+import ./ordering { Notice }
 
 const retry_delay = 1s
 
@@ -44,12 +45,12 @@ fn SavedReport.restored(self, now: Clocks) -> Report {
   Report { value: @value, expires: now.uptime + (@time_left - age) }
 }
 
-// Puts the saved reports on the board. They're then saved again, by this boot's clocks, or removed
-// if they've expired.
+// Puts the saved reports on the board. They're then saved again, by this boot's clocks.
 pub fn restore() {
   now = read_clocks()
   for (name, saved) in database.state().reports.all().to_list() {
-    _ = board.change((state, tx) => state.report(edit tx, name, saved.restored(now))) catch _ {
+    notice = Notice { report: saved.restored(now), sent: now.uptime, is_stamped: false }
+    _ = board.change((state, tx) => state.report(edit tx, name, notice)) catch _ {
       panic("the board has room for all that it saved")
     }
   }
@@ -80,7 +81,7 @@ fn save(reports: [(Text, Report?)]) {
   now = read_clocks()
   database.change(rules.no_caller(), (state, _) => {
     for (name, latest) in reports {
-      if latest is some(report) and report.is_current(now.uptime) {
+      if latest is some(report) {
         time_left = report.expires - now.uptime
         state.reports.put(name, SavedReport { value: report.value, time_left, saved: now })
       } else {
