@@ -191,7 +191,8 @@ pub fn wait_for_unsaved() -> Bool {
   report_changed.wait_until(forever, () => read(board => board.saved_version < board.version))
 }
 
-// Returns false if the time runs out first.
-pub fn wait_until_saved(version: Version, timeout: Duration) -> Bool {
-  report_saved.wait_until(timeout, () => read(board => board.saved_version >= version))
+// Returns the version that's on disk, which is less than `version` if the time ran out first.
+pub fn wait_until_saved(version: Version, timeout: Duration) -> Version {
+  _ = report_saved.wait_until(timeout, () => read(board => board.saved_version >= version))
+  read(board => board.saved_version)
 }

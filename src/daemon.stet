@@ -4,7 +4,7 @@ import tasks
 import server/config
 import server/listener { Connection }
 import server/saved_state
-import ./board { Shared, WaiterId }
+import ./board { Receipt, Shared, Version, WaiterId }
 import ./conditions { Condition }
 import ./facts { Report, Uptime, uptime }
 import ./ordering { Notice }
@@ -15,6 +15,10 @@ import ./watch { Blocker }
 
 const options = listener.Options { files_per_connection: 0, shutdown_timeout: 4s }
 const save_timeout = 5s
+
+// This is about five times what Linux lets a socket hold by default, so a batch has all that had
+// arrived when it began, even if its client never stops sending.
+const max_batch_size = 1 << 20
 
 // Runs until SIGTERM or SIGINT. Returns false if it couldn't listen.
 pub fn serve(socket: Path, data: Path) -> Bool {
@@ -37,31 +41,61 @@ pub fn serve(socket: Path, data: Path) -> Bool {
 fn handle_connection(edit connection: Connection) {
   loop {
     connection.mark_idle()
-    line = connection.read_line(protocol.max_request_size)
+    first = connection.read_line(protocol.max_request_size)
 
     // A refusal closes the connection, since the client may be speaking some other protocol.
-    answer(edit connection, Request.parse(line)) catch Refusal { reason } {
+    answer_batch(edit connection, first) catch Refusal { reason } {
       return connection.send("refused {reason}\n")
     }
   }
 }
 
-fn answer(edit connection: Connection, request: Request) {
-  match request {
-    :report(name, value, lifetime, stamp) =>
-      take_report(edit connection, name, value, lifetime, stamp)
+// Answers the reports that have arrived, and then any one other request. The reports all take
+// effect before any is waited for, so bad news doesn't sit in line while an earlier report is
+// saved.
+fn answer_batch(edit connection: Connection, first: [u8]) {
+  buffer_input(edit connection)
+  var receipts = List<Receipt>()
+  other = take_reports(edit connection, first, edit receipts) catch e {
+    answer_reports(edit connection, receipts)
+    fail e
+  }
+
+  answer_reports(edit connection, receipts)
+  match other else return {
     :wait(condition) => wait(edit connection, parser.parse(condition))
     :facts => connection.send(list_facts())
   }
 }
 
-fn take_report(
-  edit connection: Connection,
-  name: Str,
-  value: Bool,
-  lifetime: Duration,
-  stamp: Uptime?,
-) {
+fn buffer_input(edit connection: Connection) {
+  while connection.buffered_size() < max_batch_size and Net.peek(connection.socket) is not :quiet {
+    // What came before the end of the input still counts, and the next read finds the end again.
+    connection.fill_buffer() catch _ { return }
+  }
+}
+
+type Query = wait(condition: Text) | facts
+
+// Stops at a request that isn't a report, and returns it.
+fn take_reports(edit connection: Connection, first: [u8], edit receipts: List<Receipt>) -> Query? {
+  var request = Request.parse(first)
+  loop {
+    match request {
+      :report(name, value, lifetime, stamp) =>
+        receipts.push(take_report(name, value, lifetime, stamp))
+      :wait(condition) => return :wait(condition)
+      :facts => return :facts
+    }
+
+    if not has_request(connection) { return none }
+    request = Request.parse(connection.read_line(protocol.max_request_size))
+  }
+}
+
+fn has_request(connection: Connection) -> Bool { connection.buffered().has('\n') }
+
+fn take_report(name: Str, value: Bool, lifetime: Duration, stamp: Uptime?) -> Receipt {
   now = uptime()
   sent = stamp else now
   if sent > now {
@@ -70,18 +104,25 @@ fn take_report(
 
   report = Report { value, expires: sent + lifetime }
   notice = Notice { report, sent, is_stamped: stamp is not none }
-  receipt = board.change((state, tx) => state.report(edit tx, name, notice))
+  board.change((state, tx) => state.report(edit tx, name, notice))
+}
+
+fn answer_reports(edit connection: Connection, receipts: [Receipt]) {
+  latest = receipts.last() else return
   connection.flush()
-  is_saved = board.wait_until_saved(receipt.version, save_timeout)
-  connection.send(
-    if not receipt.is_accepted {
-      "failed the report arrived too late, so the fact is now unknown\n"
-    } else if is_saved {
-      "ok\n"
-    } else {
-      "failed the report is in effect, but hasn't been saved\n"
-    }
-  )
+  saved = board.wait_until_saved(latest.version, save_timeout)
+  connection.send(receipts.map(receipt => reply_to_report(receipt, saved)).join(""))
+  connection.mark_idle()
+}
+
+fn reply_to_report(receipt: Receipt, saved: Version) -> Str {
+  if not receipt.is_accepted {
+    "failed the report arrived too late, so the fact is now unknown\n"
+  } else if receipt.version <= saved {
+    "ok\n"
+  } else {
+    "failed the report is in effect, but hasn't been saved\n"
+  }
 }
 
 // However its connection ends, a waiter is taken off the board.

@@ -475,3 +475,23 @@ test "if either of two reports may be the latest, only what both say is known" w
     expect exchange("report a true 1m\nreport a {other} {earlier}\nfacts\n") == "ok\n{replies}ok\n"
   })
 }
+
+test "bad news doesn't wait for the report ahead of it to be saved" with scenarios {
+  with_daemon(() => {
+    report("a true 1h")
+    waiter = start_waiter("a held for 3s")
+    set_disk_fault(:full)
+    expect exchange("report b true 1h\nreport a false 1h\n") == ""
+    expect waiter.stdout().ends_with("waiting a=false\n")
+    expect waiter.wait_for_exit(20s) is none
+  })
+}
+
+test "the reports ahead of a refused request are answered first" with scenarios {
+  with_daemon(() => {
+    bad_line = each("report b maybe 1m", "b".repeat(70_000))
+    replies = exchange("report a true 1m\n{bad_line}\nreport c true 1m\n")
+    expect replies.starts_with("ok\nrefused ") and replies.lines().size == 2
+    expect known_facts() == "a true 1m0s\n"
+  })
+}
