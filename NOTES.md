@@ -21,6 +21,8 @@
 - A report with no SENT replaces any that arrived before it. Its own place in the order isn't known, and nor is that of a report from before a restart. So if another arrives that was sent before the daemon got that one, only what both say is kept: the earlier expiry if their values agree, and otherwise the fact is unknown and the reporter is told that it failed.
 - `at least N` needs an N from 1 to the size of its list, and refuses a list that has the same condition twice.
 - A release is decided when it's sent. A condition that comes true and stops again before the daemon gets to that waiter releases nobody.
+- Before a release, the daemon applies every report that had been written to its socket when the condition came true. If one is behind a report that's being saved, releases wait for it, for up to 5 s. A client that holds that up for 6 s, as by leaving its replies unread, isn't waited for again until it has caught up.
+- Nobody is released while the daemon can't connect to its own socket, as when the file was removed. It logs that.
 - A waiter that reconnects, for any reason, starts its holding periods from zero. One that reads nothing for a minute while its socket is full is disconnected.
 - A report takes effect before it's saved. If it isn't saved within 5 s, the reporter is told so and the daemon keeps trying. A restart before then brings back the earlier report.
 - A pause of the daemon that's under three quarters of a second is only a delay, and doesn't count as downtime.

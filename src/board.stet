@@ -18,6 +18,7 @@ const heartbeat_interval = 250ms
 const sweep_interval = 5s
 
 const news = tasks.Notify.new()
+const condition_met = tasks.Notify.new()
 const report_changed = tasks.Notify.new()
 const report_saved = tasks.Notify.new()
 
@@ -35,6 +36,8 @@ pub type Board {
   notices: Table<Text, Notice> = Table(),
   waiters: Table<WaiterId, Waiter> = Table(),
   next_id: WaiterId = 0,
+  heard_until: Uptime = 0s,  // Every report that was sent before this has been applied.
+  unconfirmed: Table<WaiterId, Uptime> = Table(),  // whom to wake once `heard_until` gets that far
   changed: Table<Text, Version> = Table(),  // the facts whose latest change isn't on disk yet
   version: Version = 0,
   saved_version: Version = 0,
@@ -45,6 +48,7 @@ pub type Board {
 fn Board.visit_tables(edit self, edit visitor: Visitor) {
   @notices.visit(edit visitor)
   @waiters.visit(edit visitor)
+  @unconfirmed.visit(edit visitor)
   @changed.visit(edit visitor)
 }
 
@@ -142,26 +146,51 @@ pub fn Board.join(edit self, condition: Condition) -> WaiterId {
   id
 }
 
-pub fn Board.leave(edit self, id: WaiterId) { @waiters.remove(id) }
+pub fn Board.leave(edit self, id: WaiterId) {
+  @waiters.remove(id)
+  @unconfirmed.remove(id)
+}
 
-pub type Status = released | waiting(blockers: List<Blocker>, next_change: Uptime?)
+pub type Status =
+  | released
+  | unconfirmed(next_change: Uptime?)  // The condition is met, unless there's unread news.
+  | waiting(blockers: List<Blocker>, next_change: Uptime?)
 
 // A release isn't remembered, so a waiter is never let go for a moment that has already passed.
-pub fn Board.status(edit self, id: WaiterId) -> Status {
+pub fn Board.status(edit self, edit tx: Tx, id: WaiterId) -> Status {
   claim @waiters.get(id) is some(after)
     and after.watch.now == @now
-    and (result is :released) == meaning.is_true(after.watch.condition, after.watch.looks)
+    and (result is not :waiting(_, _)) == meaning.is_true(after.watch.condition, after.watch.looks)
 
   edit waiter = @waiters.at_to_edit(id)
   waiter.has_news = false
   waiter.watch.advance(@up_since, @now)
-  if waiter.watch.is_met() { return :released }
-  :waiting(waiter.watch.blockers(), waiter.watch.next_change())
+  met_since = waiter.watch.met_since()
+    else return :waiting(waiter.watch.blockers(), waiter.watch.next_change())
+  if met_since <= @heard_until { return :released }
+  @unconfirmed.put(id, met_since)
+  tx.wake_all(condition_met)
+  :unconfirmed(waiter.watch.next_change())
+}
+
+pub fn Board.mark_heard(edit self, edit tx: Tx, until: Uptime) {
+  @heard_until = until
+  for id in @unconfirmed.keys_where((_, met_since) => met_since <= until) {
+    @unconfirmed.remove(id)
+    tx.wake_all(news_for(id))
+  }
+}
+
+// Returns false if it's canceled first.
+pub fn wait_for_unconfirmed() -> Bool {
+  condition_met.wait_until(forever, () => read(board => not board.unconfirmed.is_empty()))
 }
 
 pub fn Board.has_news(self, id: WaiterId) -> Bool {
   waiter = @waiters.at(id)
-  waiter.has_news or waiter.watch.now < @up_since
+  waiter.has_news
+    or waiter.watch.now < @up_since
+    or waiter.watch.met_since() is some(since) and since <= @heard_until
 }
 
 // This is woken when `has_news` becomes true.

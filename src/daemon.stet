@@ -1,5 +1,6 @@
 // Serves the socket: reads each request, applies it to the board, and replies.
 import net
+import serving
 import tasks
 import server/config
 import server/listener { Connection }
@@ -7,41 +8,86 @@ import server/saved_state
 import ./board { Receipt, Shared, Version, WaiterId }
 import ./conditions { Condition }
 import ./facts { Report, Uptime, uptime }
+import ./inbox { Inbox }
 import ./ordering { Notice }
 import ./parser
 import ./protocol { Refusal, Request }
 import ./storage { database }
 import ./watch { Blocker }
 
-const options = listener.Options { files_per_connection: 0, shutdown_timeout: 4s }
+// A line for new clients would let in one waiter a millisecond, and releases would wait for them
+// all.
+const options = listener.Options {
+  files_per_connection: 0,
+  shutdown_timeout: 4s,
+  queues_new_callers: false,
+}
+
 const save_timeout = 5s
+const retry_delay = 250ms
 
 // This is about five times what Linux lets a socket hold by default, so a batch has all that had
 // arrived when it began, even if its client never stops sending.
 const max_batch_size = 1 << 20
 
-// Runs until SIGTERM or SIGINT. Returns false if it couldn't listen.
-pub fn serve(socket: Path, data: Path) -> Bool {
-  with saved_state.Store = database.open_in(data), Shared = board.new() {
+// Runs until SIGTERM or SIGINT.
+pub fn serve(socket: Path, data: Path) {
+  with saved_state.Store = database.open_in(data), Shared = board.new(), Inbox = inbox.new() {
     storage.restore()
-    database.upkeep().run(
-      () => listener.serve(
-        net.socket_at(socket),
-        0,
+    database.upkeep().run(() => {
+      _serving = serving.begin()
+      listening = net.listen_at(socket)
+      Console.line("ready")
+      listener.serve_on(
+        listening,
         options,
-        _ => Console.line("ready"),
+        () => inbox.accept(listening),
         handle_connection,
         send_goodbye,
-        background: () => tasks.all(board.keep_time, board.keep_sweeping, storage.keep_saving),
+        background: () => tasks.all(
+          board.keep_time,
+          board.keep_sweeping,
+          storage.keep_saving,
+          inbox.keep_tidying,
+          () => keep_confirming(socket),
+        ),
       )
-    )
+    })
+  }
+}
+
+// Whenever a waiter's condition is met, makes sure that no bad news is still unread, so that it can
+// be released. Runs until it's canceled.
+fn keep_confirming(socket: Path) {
+  var is_failing = false
+  while board.wait_for_unconfirmed() {
+    began = uptime()
+    inbox.catch_up(socket) catch e {
+      if tasks.is_canceled() { return }
+      if not is_failing {
+        Log.line("holds: can't check for news, so nobody is released: {e}")
+      }
+
+      is_failing = true
+      _ = tasks.sleep(retry_delay)
+      continue
+    }
+
+    is_failing = false
+    board.change((state, tx) => state.mark_heard(edit tx, began))
   }
 }
 
 fn handle_connection(edit connection: Connection) {
+  visit = inbox.Visit(connection.socket)
   loop {
     connection.mark_idle()
-    first = connection.read_line(protocol.max_request_size)
+    Inbox.set_activity(visit.socket, :reading)
+    first = connection.read_line_or(
+      protocol.max_request_size,
+      inbox.round_began,
+      () => inbox.is_asked(visit.socket),
+    )
 
     // A refusal closes the connection, since the client may be speaking some other protocol.
     answer_batch(edit connection, first) catch Refusal { reason } {
@@ -53,7 +99,8 @@ fn handle_connection(edit connection: Connection) {
 // Answers the reports that have arrived, and then any one other request. The reports all take
 // effect before any is waited for, so bad news doesn't sit in line while an earlier report is
 // saved.
-fn answer_batch(edit connection: Connection, first: [u8]) {
+fn answer_batch(edit connection: Connection, first: List<u8>?) {
+  round = Inbox.round()
   buffer_input(edit connection)
   var receipts = List<Receipt>()
   other = take_reports(edit connection, first, edit receipts) catch e {
@@ -61,6 +108,7 @@ fn answer_batch(edit connection: Connection, first: [u8]) {
     fail e
   }
 
+  if not has_request(connection) { Inbox.answer(connection.socket, round) }
   answer_reports(edit connection, receipts)
   match other else return {
     :wait(condition) => wait(edit connection, parser.parse(condition))
@@ -78,19 +126,26 @@ fn buffer_input(edit connection: Connection) {
 type Query = wait(condition: Text) | facts
 
 // Stops at a request that isn't a report, and returns it.
-fn take_reports(edit connection: Connection, first: [u8], edit receipts: List<Receipt>) -> Query? {
-  var request = Request.parse(first)
+fn take_reports(
+  edit connection: Connection,
+  take first: List<u8>?,
+  edit receipts: List<Receipt>,
+) -> Query? {
+  var line = first else try next_request(edit connection)
   loop {
-    match request {
+    match Request.parse(line) {
       :report(name, value, lifetime, stamp) =>
         receipts.push(take_report(name, value, lifetime, stamp))
       :wait(condition) => return :wait(condition)
       :facts => return :facts
     }
 
-    if not has_request(connection) { return none }
-    request = Request.parse(connection.read_line(protocol.max_request_size))
+    line = try next_request(edit connection)
   }
+}
+
+fn next_request(edit connection: Connection) -> List<u8>? {
+  if has_request(connection) { connection.read_line(protocol.max_request_size) } else { none }
 }
 
 fn has_request(connection: Connection) -> Bool { connection.buffered().has('\n') }
@@ -136,21 +191,30 @@ fn wait(edit connection: Connection, condition: Condition) {
   }
 
   waiter = Waiter { id: board.change((state, _) => state.join(condition)) }
+  Inbox.set_activity(connection.socket, :waiting)
+  news = board.news_for(waiter.id)
   var told = List<Blocker>()
   loop {
-    (status, now) = board.change((state, _) => (state.status(waiter.id), state.now))
-    :waiting(blockers, next_change) = status else return connection.send(protocol.release_line(now))
-    if blockers != told { connection.send(protocol.waiting_line(blockers, now)) }
-    told = blockers
-    connection.mark_idle()  // so that a shutdown doesn't wait for this client
-    woken_by = connection.wait_for_input_or(
-      board.news_for(waiter.id),
-      if next_change is some(at) { at - uptime() } else { forever },
-      () => board.read(state => state.has_news(waiter.id)),
-    )
-    if woken_by is :input { fail Refusal { reason: "nothing can be sent during a wait" } }
+    (status, now) = board.change((state, tx) => (state.status(edit tx, waiter.id), state.now))
+    match status {
+      :released => return connection.send(protocol.release_line(now))
+      :unconfirmed(next_change) =>
+        _ = connection.wait_for(news, time_until(next_change), () => has_news(waiter.id))
+      :waiting(blockers, next_change) => {
+        if blockers != told { connection.send(protocol.waiting_line(blockers, now)) }
+        told = blockers
+        connection.mark_idle()  // so that a shutdown doesn't wait for this client
+        woken_by =
+          connection.wait_for_input_or(news, time_until(next_change), () => has_news(waiter.id))
+        if woken_by is :input { fail Refusal { reason: "nothing can be sent during a wait" } }
+      }
+    }
   }
 }
+
+fn has_news(id: WaiterId) -> Bool { board.read(state => state.has_news(id)) }
+
+fn time_until(moment: Uptime?) -> Duration { (moment else return forever) - uptime() }
 
 fn list_facts() -> Text {
   now = uptime()
@@ -163,6 +227,7 @@ fn list_facts() -> Text {
 }
 
 fn send_goodbye(socket: net.Conn, reason: listener.EndReason) {
+  Inbox.remove(socket.id())
   match reason {
     :full => _ = Net.write(socket, "failed the daemon has too many clients\n")
     :too_long => _ = Net.write(socket, "refused the request is too long\n")

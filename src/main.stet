@@ -63,7 +63,7 @@ fn main() -> u8 {
 
 fn run(socket: Path, command: Command) -> Exit {
   match command {
-    :serve(options) => if not daemon.serve(socket, options.data.path()) { return :failed }
+    :serve(options) => daemon.serve(socket, options.data.path())
     :report(name, value, lifetime) =>
       client.report(socket, name, protocol.parse_value(value), lifetime)
     :wait(condition, options) => {

@@ -495,3 +495,87 @@ test "the reports ahead of a refused request are answered first" with scenarios 
     expect known_facts() == "a true 1m0s\n"
   })
 }
+
+test "bad news that arrives during a brief pause is heard before any release" with scenarios {
+  with_machine(() => {
+    daemon = start_daemon()
+    names = List.filled_by(10, index => "f{index}")
+    for name in names { report("{name} true 1h") }
+    waiters = names.map(name => start_command("wait '{name} held for 500ms'"))
+    untouched = start_waiter("any({names.join(", ")}, good) held for 500ms")
+    report("good true 1h")
+    wait(100ms)
+    daemon.signal(:stop)
+    for name in names { _ = start_command("report {name} false 1h") }
+    wait(450ms)
+    simulate(only: [], () => {
+      daemon.signal(:cont)
+      wait(2s)
+    })
+
+    for index, waiter in waiters { expect waiter.stdout().ends_with("waiting f{index}=false\n") }
+    expect untouched.exit_code() == 0
+  })
+}
+
+// Runs a scene beside a client that sends these pieces, 100 ms apart, and never reads.
+fn with_client(pieces: [Text], scene: fn()) {
+  tasks.cancel_when(scene, () => main_host().run_function(() => {
+    connection = net.connect_at("holds.sock") catch _ { panic("the daemon isn't listening") }
+    for piece in pieces {
+      _ = Net.write(connection, piece)
+      _ = tasks.sleep(100ms)
+    }
+
+    _ = tasks.sleep(1h)
+  }))
+}
+
+test "a release waits for bad news that came while an earlier report was being saved"
+    with scenarios {
+  with_daemon(() => {
+    report("a true 1h")
+    waiter = start_waiter("a held for 1s")
+    set_disk_fault(:full)
+    with_client(["report b true 1h\n", "report a false 1h\n"], () => wait(20s))
+    expect waiter.stdout() == "waiting a=holding:1s\nwaiting a=false\n"
+  })
+}
+
+test "a lapse that's read after the holding period ended still restarts it" with scenarios {
+  with_machine(() => {
+    daemon = start_daemon()
+    report("a true 1h")
+    waiter = start_waiter("a held for 2s")
+    wait(1700ms)
+    daemon.signal(:stop)
+    with_client(["report a false 1h\n", "report a true 1h\n"], () => {
+      wait(500ms)
+      daemon.signal(:cont)
+      expect_release(waiter, 2s)
+    })
+  })
+}
+
+test "a client with no request left unread doesn't delay a release" with scenarios {
+  with_daemon(() => {
+    report("a true 1h")
+    set_disk_fault(:full, optional: true)
+    with_client(
+      [each("", "report a fal", "report b true 1h\n", "wait b\n")],
+      () => expect_release(start_waiter("a held for 1s"), 1s),
+    )
+  })
+}
+
+test "a client that's stuck with unread requests delays releases once, by 6 s" with scenarios {
+  with_daemon(() => {
+    report("a true 1h")
+    report("{"x".repeat(200)} true 1h")
+    with_client(["facts\n".repeat(5000)], () => {
+      waiter = start_waiter("a held for 1s")
+      expect waiter.wait_for_exit(6900ms) is none and waiter.wait_for_exit(500ms) == 0
+      expect_release(start_waiter("a"), 0s)
+    })
+  })
+}

@@ -129,10 +129,12 @@ pub fn Watch.new(take condition: Condition, take reports: Map<Text, Report>, now
   Watch { condition: Frozen.of(condition), reports, progress, now, looks }
 }
 
-pub fn Watch.is_met(self) -> Bool {
-  claim result == is_true(@condition, @looks)
+// When the condition last became true, or none if it isn't true.
+pub fn Watch.met_since(self) -> Uptime? {
+  claim (result is not none) == is_true(@condition, @looks)
+  claim result == true_since(@condition, @looks)
 
-  @progress.since is not none
+  @progress.since
 }
 
 // Takes in a report that arrives at the time of the latest look.

@@ -9,6 +9,8 @@ fn Watch.report(edit self, at: Uptime, name: Str, value: Bool, lifetime: Duratio
   @hear(name, Report { value, expires: at + lifetime })
 }
 
+fn Watch.is_met(self) -> Bool { @met_since() is not none }
+
 fn Watch.is_met_at(edit self, at: Uptime) -> Bool {
   @advance(0s, at)
   @is_met()

@@ -1,0 +1,142 @@
+// Finds out when the daemon has read all that was sent to it. Until then, bad news may be sitting
+// in a socket, or in a connection that the kernel has queued and the daemon hasn't accepted yet.
+//
+// This is done in *rounds*. Each connection's task answers a round once it has applied every report
+// that had arrived when the round began.
+import error
+import net { ConnId, ConnKey }
+import tasks
+
+// A round gives up on the clients that hold it up for 6 s, which is longer than any waits for the
+// disk. That's counted in steps, so that a pause of the daemon uses up only one.
+const patience_step = 100ms
+const patience_steps = 60
+
+pub const round_began = tasks.Notify.new()
+const round_answered = tasks.Notify.new()
+
+pub type Round = Int
+
+pub type Activity =
+  | reading   // Its task may hold input that it hasn't applied.
+  | replying  // Its task has applied all that it read, so anything more is in the socket.
+  | waiting   // It's a waiter, which can't report.
+
+data Client {
+  socket: ConnId,
+  activity: Activity = :reading,
+  answered: Round = 0,
+  is_stuck: Bool = false,  // A round gave up on it, and it hasn't answered one since.
+}
+
+pub type Clients { by_key: Map<ConnKey, Client> = Map(), latest_round: Round = 0 }
+
+pub shared port Inbox = Clients {
+  add,
+  remove,
+  round,
+  begin_round,
+  set_activity,
+  answer,
+  give_up_on,
+  find,
+  possible_reporters,
+}
+
+pub fn new() -> Clients { Clients {} }
+
+pub fn Clients.add(edit self, socket: ConnId) { @by_key[socket.key()] = Client { socket } }
+
+pub fn Clients.remove(edit self, socket: ConnId) {
+  @by_key.swap_remove(socket.key())
+  round_answered.wake_all()
+}
+
+pub fn Clients.round(self) -> Round { @latest_round }
+
+pub fn Clients.begin_round(edit self) -> Round {
+  @latest_round += 1
+  round_began.wake_all()
+  @latest_round
+}
+
+pub fn Clients.set_activity(edit self, socket: ConnId, activity: Activity) {
+  edit client = @by_key.get(socket.key()) else return
+  client.activity = activity
+  round_answered.wake_all()
+}
+
+// `round` has to have been read before the task last emptied its socket.
+pub fn Clients.answer(edit self, socket: ConnId, round: Round) {
+  @by_key[socket.key()] = Client { socket, activity: :replying, answered: round }
+  round_answered.wake_all()
+}
+
+pub fn Clients.give_up_on(edit self, socket: ConnId) {
+  if edit @by_key.get(socket.key()) is some(client) { client.is_stuck = true }
+}
+
+pub fn Clients.find(self, socket: ConnId) -> Client? { @by_key.get(socket.key()) }
+
+pub fn Clients.possible_reporters(self) -> List<ConnId> {
+  @by_key.filter_map((_, client) => if client.activity is :waiting { none } else { client.socket })
+}
+
+// A client counts from here, since its task may not start until after those of later ones.
+pub fn accept(listening: net.Conn) -> Net.accept {
+  accepted = Net.accept(listening)
+  if accepted is :ok(socket) { Inbox.add(socket.id()) }
+  accepted
+}
+
+// However its connection's task ends, a client is forgotten.
+pub unique type Visit { pub readonly socket: ConnId } cleanup Inbox.remove(socket)
+
+pub fn Visit.new(socket: ConnId) -> Visit { Visit { socket } }
+
+pub fn is_asked(socket: ConnId) -> Bool {
+  Inbox.find(socket) is some(client) and client.answered < Inbox.round()
+}
+
+// Returns once every report that had been sent before this call is on the board, unless its client
+// is stuck.
+pub fn catch_up(own_socket: Path) {
+  accept_queued(own_socket)
+  round = Inbox.begin_round()
+  var steps_left = patience_steps
+  for socket in Inbox.possible_reporters() {
+    while not round_answered.wait_until(
+      if steps_left > 0 { patience_step } else { 0s },
+      () => is_heard(socket, round),
+    ) {
+      if tasks.is_canceled() { fail error.other("the daemon is stopping") }
+      if steps_left > 0 { steps_left -= 1 } else { Inbox.give_up_on(socket) }
+    }
+  }
+}
+
+// The kernel queues connections in order. So once a new one has been accepted and closed, all the
+// earlier ones have been accepted. That holds even if it's turned away for lack of room.
+fn accept_queued(own_socket: Path) {
+  marker = net.connect_at(own_socket)
+  Net.shutdown(marker)
+  if Net.wait_for_close(marker) is not :closed { fail error.other("its socket didn't answer") }
+}
+
+fn is_heard(socket: ConnId, round: Round) -> Bool {
+  client = Inbox.find(socket) else return true
+  client.answered >= round or client.is_stuck or not Net.is_open(socket) or match client.activity {
+    :reading => false
+    :replying => Net.peek(socket) is :quiet
+    :waiting => true
+  }
+}
+
+// A client that the listener turns away never gets a task, so nothing else would forget it.
+pub fn keep_tidying() {
+  while tasks.sleep(1s) is :woke {
+    for socket in Inbox.possible_reporters() {
+      if not Net.is_open(socket) { Inbox.remove(socket) }
+    }
+  }
+}

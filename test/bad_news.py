@@ -1,0 +1,121 @@
+#!/usr/bin/env python3
+"""Checks that the built daemon reads what's in its sockets before it releases anyone."""
+import os
+import resource
+import select
+import signal
+import socket
+import subprocess
+import threading
+import time
+
+PERIOD = 0.5
+
+
+def connect(requests=""):
+    connection = socket.socket(socket.AF_UNIX)
+    connection.connect("holds.sock")
+    connection.settimeout(60)
+    connection.sendall(requests.encode())
+    return connection
+
+
+def report_true(name):
+    assert connect(f"report {name} true 1h\n").makefile().readline() == "ok\n"
+
+
+def brief_pause(names, is_connected, ahead):
+    """Has each fact reported false while the daemon is stopped, behind `ahead` other reports.
+
+    Returns false if this machine was too slow to send the reports before the periods ended."""
+    for name in names:
+        report_true(name)
+    reporters = [connect() if is_connected else None for _ in names]
+    began = time.monotonic()
+    waiters = [connect(f"wait {name} held for {PERIOD}s\n").makefile() for name in names]
+    for lines in waiters:
+        assert "holding" in lines.readline()
+
+    time.sleep(0.1)
+    daemon.send_signal(signal.SIGSTOP)
+    os.waitpid(daemon.pid, os.WUNTRACED)
+    reporters = [reporter or connect() for reporter in reporters]
+    for name, reporter in zip(names, reporters):
+        reporter.sendall(b"report other true 1h\n" * ahead + f"report {name} false 1h\n".encode())
+    was_in_time = time.monotonic() - began < PERIOD
+    time.sleep(0.45)
+    daemon.send_signal(signal.SIGCONT)
+
+    if was_in_time:
+        replies = [lines.readline() for lines in waiters]
+        assert replies == [f"waiting {name}=false\n" for name in names], replies
+    return was_in_time
+
+
+def endless_reporter():
+    """A client whose socket is never empty doesn't keep a waiter from being released."""
+    reporter = connect()
+    is_over = threading.Event()
+
+    def send():
+        while not is_over.is_set():
+            reporter.sendall(b"report busy true 1h\n" * 1000)
+        reporter.shutdown(socket.SHUT_WR)
+
+    threads = [threading.Thread(target=job, daemon=True) for job in [send, reporter.makefile().read]]
+    for thread in threads:
+        thread.start()
+    lines = connect("wait busy held for 200ms\n").makefile()
+    assert any(line.startswith("released ") for line in lines)
+    is_over.set()
+    for thread in threads:
+        thread.join()
+
+
+def half_closed_client():
+    """A client that has closed its sending side, as `nc` does, still gets all of its replies."""
+    connection = connect("report x true 1h\nreport y true 1h\nwait all(x, y)\n")
+    connection.shutdown(socket.SHUT_WR)
+    assert connection.makefile().read().startswith("ok\nok\nreleased ")
+
+
+def full_daemon():
+    """A daemon that has no room for another client still releases its waiters."""
+    reporter = connect("report go false 1h\n")
+    assert reporter.makefile().readline() == "ok\n"
+    waiters = []
+    while (reply := (lines := connect("wait go\n").makefile()).readline()) == "waiting go=false\n":
+        waiters.append(lines)
+    assert reply == "failed the daemon has too many clients\n", reply
+    reporter.sendall(b"report go true 1h\n")
+    assert all(lines.readline().startswith("released ") for lines in waiters)
+
+
+def missing_socket():
+    """Nobody is released while bad news has no way to reach the daemon."""
+    report_true("z")
+    waiter = connect()
+    os.rename("holds.sock", "moved.sock")
+    waiter.sendall(b"wait z\n")
+    assert select.select([waiter], [], [], 1)[0] == []
+    os.rename("moved.sock", "holds.sock")
+    assert waiter.makefile().readline().startswith("released ")
+
+
+def limit_files():
+    resource.setrlimit(resource.RLIMIT_NOFILE, (800, 800))
+
+
+command = [os.environ["PROGRAM"], "--socket", "holds.sock", "serve", "--data", "data"]
+daemon = subprocess.Popen(command, stdout=subprocess.PIPE, preexec_fn=limit_files)
+try:
+    assert daemon.stdout.readline() == b"ready\n"
+    for count, is_connected, ahead in [(10, False, 0), (100, False, 0), (10, True, 0), (10, True, 2000)]:
+        names = [f"fact-{number}" for number in range(count)]
+        assert any(brief_pause(names, is_connected, ahead) for _ in range(20)), "never in time"
+    endless_reporter()
+    half_closed_client()
+    missing_socket()
+    full_daemon()
+finally:
+    daemon.kill()
