@@ -14,6 +14,35 @@ pub data Verdict {
 }
 
 pub fn weigh(held: Notice?, arriving: Notice, now: Uptime) -> Verdict {
+  spec is_fresh = not arriving.is_stamped or now - arriving.sent <= 5s
+  spec is_latest = not (held is some(other) and other.sent > arriving.sent)
+
+  // The latest report wins, whichever arrives first.
+  claim if is_fresh and is_latest { result == Verdict { kept: arriving } }
+  claim if is_fresh and not is_latest and held is some(other) and other.is_stamped {
+    result.is_accepted and result.kept == other
+  }
+
+  // Older news never makes known what newer news didn't say, and never hides a lapse.
+  claim if not is_latest and held is some(other) {
+    result.kept.sent == other.sent
+      and result.kept.is_stamped == other.is_stamped
+      and says_no_more(result.kept.report, other.report)
+  }
+
+  claim if result.is_accepted and not is_latest and held is some(other) {
+    result.shows_lapse
+      == (arriving.report.value != other.report.value or arriving.report.expires <= other.sent)
+  }
+
+  // A report that may be the latest is never overruled.
+  claim if result.is_accepted and not (held is some(other) and other.is_stamped) {
+    says_no_more(result.kept.report, arriving.report)
+  }
+
+  // One that's over 5 s old isn't accepted, and one that isn't accepted leaves its fact unknown.
+  claim if result.is_accepted { is_fresh } else { result.kept.report.expires <= now }
+
   newer: Notice? = if held is some(notice) and notice.sent > arriving.sent { notice } else { none }
   if arriving.is_stamped and protocol.is_stale(arriving.sent, now) {
     return too_late(newer else arriving, now)
@@ -30,6 +59,10 @@ pub fn weigh(held: Notice?, arriving: Notice, now: Uptime) -> Verdict {
   Verdict { kept, shows_lapse: not (agrees and arriving.report.is_current(kept.sent)) }
 }
 
+spec fn says_no_more(report: Report, than: Report) -> Bool {
+  report.value == than.value and report.expires <= than.expires
+}
+
 fn too_late(latest: Notice, now: Uptime) -> Verdict {
   unknown = Report { ..latest.report, expires: min(latest.report.expires, now) }
   Verdict { kept: Notice { ..latest, report: unknown }, is_accepted: false }
@@ -37,5 +70,14 @@ fn too_late(latest: Notice, now: Uptime) -> Verdict {
 
 // A report that has expired still has to be kept for as long as an older one could be believed.
 pub fn Notice.can_be_dropped(self, now: Uptime) -> Bool {
+  claim result == (@report.expires <= now and now - @sent > 5s)
+
   not @report.is_current(now) and protocol.is_stale(@sent, now)
+}
+
+// Two stamped reports that arrive in time leave the same result in either order.
+pub proof fn order_of_arrival_is_ignored(first: Notice, second: Notice, now: Uptime) {
+  require first.is_stamped, second.is_stamped, now - 5s <= first.sent < second.sent
+  claim weigh(weigh(none, first, now).kept, second, now).kept == second
+  claim weigh(weigh(none, second, now).kept, first, now).kept == second
 }
