@@ -1,10 +1,12 @@
 // The state that all connections share: the facts, and who is waiting on them.
+part board_rules
+
 import shared_state { SharedState, Table, Tx, Visitor }
 import tasks
 import ./conditions { Condition }
 import ./facts { Report, Uptime, uptime }
-import ./meaning
-import ./ordering { Notice }
+import ./meaning { Look, holds_at_once, is_known, is_true, mentions, true_since }
+import ./ordering { Notice, Verdict }
 import ./protocol { Refusal }
 import ./watch { Blocker, Watch }
 
@@ -31,6 +33,7 @@ pub type Version = Int
 
 // `has_news` is set if the watch has changed since the waiter last asked for its status.
 type Waiter { names: Frozen<Set<Text>>, watch: Watch, has_news: Bool = false }
+  claim every name: Text { @names.has(name) == mentions(@watch.condition, name) }
 
 pub type Board {
   notices: Table<Text, Notice> = Table(),
@@ -44,6 +47,20 @@ pub type Board {
   pub readonly now: Uptime,  // when the daemon last ran
   up_since: Uptime,          // when it last came back from being down
 }
+  claim @up_since <= @now
+  claim every id: WaiterId {
+    if @waiters.get(id) is some(waiter) {
+      id < @next_id and is_on_time(waiter.watch, @up_since, @now)
+    }
+  }
+  // Every watch has the board's report of each of its facts.
+  claim every id: WaiterId {
+    every name: Text {
+      if @waiters.get(id) is some(waiter) and waiter.names.has(name) {
+        is_copy(waiter.watch.reports.get(name), @notices.get(name), @now)
+      }
+    }
+  }
 
 fn Board.visit_tables(edit self, edit visitor: Visitor) {
   @notices.visit(edit visitor)
@@ -82,6 +99,7 @@ pub fn keep_sweeping() {
 
 fn Board.set_time(edit self, edit tx: Tx, now: Uptime) {
   require now >= @now
+  claim @now == now and @up_since == if now - old @now > 1s { now } else { old @up_since }
 
   if now - @now > max_silence {
     tx.log_after_commit("holds: didn't run for {now - @now}, so holding periods start again")
@@ -100,31 +118,117 @@ pub data Receipt { is_accepted: Bool, version: Version }
 // Takes in a report of a fact. Every watch hears of it here, and not when its waiter's task next
 // runs, by which time a second report could have hidden a lapse.
 pub fn Board.report(edit self, edit tx: Tx, name: Str, notice: Notice) -> Receipt {
+  spec weighed = ordering.weigh((old @notices).get(name), notice, old @now)
+  claim fails == ((old @notices).size() >= 100_000 and not (old @notices).has(name))
+  claim if succeeds {
+    @notices.get(name) == weighed.kept and result.is_accepted == weighed.is_accepted
+  }
+
+  claim every other: Text {
+    other == name or @notices.get(other) == (old @notices).get(other)
+  }
+
+  // Each waiter whose condition has this fact hears of it, and no other is touched.
+  claim every id: WaiterId {
+    if succeeds and (old @waiters).get(id) is some(before) {
+      @waiters.get(id) is some(after)
+        and if before.names.has(name) {
+          has_heard(before, after, name, weighed)
+        } else {
+          identical(after, before)
+        }
+    }
+  }
+
   if @notices.size() >= max_facts and not @notices.has(name) {
     fail Refusal { reason: "there are already {max_facts} facts" }
   }
 
   verdict = ordering.weigh(@notices.get(name), notice, @now)
-  report = verdict.kept.report
-  @notices.put(name, verdict.kept)
+  ids = waiters_on(@waiters, name)
   @mark_changed(edit tx, name)
-  for id in @waiters.keys_where((_, waiter) => waiter.names.has(name)) {
-    edit waiter = @waiters.at_to_edit(id)
-    waiter.watch.advance(@up_since, @now)
-    if verdict.shows_lapse { waiter.watch.hear(name, Report { ..report, expires: @now }) }
-    waiter.watch.hear(name, report)
-    waiter.has_news = true
+  @notices.put(name, verdict.kept)
+  for done, id in ids {
+    invariant every each: WaiterId { @waiters.has(each) == (old @waiters).has(each) }
+    invariant every each: WaiterId {
+      if @waiters.get(each) is some(after) and (old @waiters).get(each) is some(before) {
+        if ids[..done].has(each) {
+          has_heard(before, after, name, verdict) and is_on_time(after.watch, @up_since, @now)
+        } else {
+          identical(after, before)
+        }
+      }
+    }
+
+    @waiters.at_to_edit(id).hear(name, verdict, @up_since, @now)
     tx.wake_all(news_for(id))
   }
+
+  prove every id: WaiterId {
+    if @waiters.get(id) is some(after) {
+      (old @waiters).get(id) is some(before)
+        and if before.names.has(name) {
+          has_heard(before, after, name, verdict)
+        } else {
+          identical(after, before)
+        }
+    }
+  }
+
+  prove every other: Text {
+    other == name or @notices.get(other) == (old @notices).get(other)
+  }
+
+  prove @notices.get(name) == verdict.kept
 
   Receipt { is_accepted: verdict.is_accepted, version: @version }
 }
 
-fn Board.sweep(edit self, edit tx: Tx) {
-  for name in @notices.keys_where((_, notice) => notice.can_be_dropped(@now)) {
-    @notices.remove(name)
-    @mark_changed(edit tx, name)
+fn waiters_on(waiters: Table<WaiterId, Waiter>, name: Str) -> List<WaiterId> {
+  claim every id: WaiterId {
+    if waiters.get(id) is some(waiter) and waiter.names.has(name) { result.has(id) }
   }
+
+  claim every id in result { waiters.get(id) is some(waiter) and waiter.names.has(name) }
+
+  waiters.keys_where((_, waiter) => waiter.names.has(name))
+}
+
+fn Waiter.hear(edit self, name: Str, verdict: Verdict, up_since: Uptime, now: Uptime) {
+  claim has_heard(old self, self, name, verdict)
+  claim if is_on_time(old @watch, up_since, now) { is_on_time(@watch, up_since, now) }
+
+  report = verdict.kept.report
+  @watch.advance(up_since, now)
+  if verdict.shows_lapse { @watch.hear(name, Report { ..report, expires: now }) }
+  @watch.hear(name, report)
+  @has_news = true
+}
+
+fn Board.sweep(edit self, edit tx: Tx) {
+  claim has_only_dropped(old @notices, @notices, @now)
+
+  names = @notices.keys_where((_, notice) => notice.can_be_dropped(@now))
+  prove every name in names {
+    @notices.get(name) is some(notice) and notice.report.expires <= @now and @now - notice.sent > 5s
+  }
+
+  for dropped in names {
+    invariant has_only_dropped(old @notices, @notices, @now)
+
+    @drop(edit tx, dropped)
+  }
+}
+
+fn Board.drop(edit self, edit tx: Tx, name: Str) {
+  proved require if @notices.get(name) is some(notice) { notice.report.expires <= @now }
+  claim not @notices.has(name)
+  claim every other: Text {
+    other == name or @notices.get(other) == (old @notices).get(other)
+  }
+
+  @mark_changed(edit tx, name)
+  @notices.remove(name)
 }
 
 // The facts that are known, in the order of their names.
@@ -134,16 +238,35 @@ pub fn Board.current_reports(self, now: Uptime) -> List<(Text, Report)> {
 }
 
 pub fn Board.join(edit self, condition: Condition) -> WaiterId {
-  names = Frozen.of(Set.of(condition.names()))
-  var reports = Map<Text, Report>()
-  for name in names.value {
-    if @report_of(name) is some(report) { reports[name] = report }
-  }
+  claim not (old @waiters).has(result)
+  claim @waiters.get(result) is some(waiter)
+    and waiter.watch.condition.value == condition
+    and waiter.watch.looks[0].at == @now
 
+  names = Frozen.of(Set.of(condition.names()))
+  reports = @reports_of(names)
   id = @next_id
   @next_id += 1
   @waiters.put(id, Waiter { names, watch: Watch.new(condition, reports, @now) })
   id
+}
+
+fn Board.reports_of(self, names: Set<Text>) -> Map<Text, Report> {
+  claim every name: Text {
+    if names.has(name) { result.get(name) == @notices.get(name)?.report }
+  }
+
+  var reports = Map<Text, Report>()
+  for name in names {
+    invariant every each: Text {
+      reports.get(each)
+        == if names.has(each) and not _rest.has(each) { @notices.get(each)?.report } else { none }
+    }
+
+    if @report_of(name) is some(report) { reports[name] = report }
+  }
+
+  reports
 }
 
 pub fn Board.leave(edit self, id: WaiterId) {
@@ -160,13 +283,28 @@ pub type Status =
 pub fn Board.status(edit self, edit tx: Tx, id: WaiterId) -> Status {
   claim @waiters.get(id) is some(after)
     and after.watch.now == @now
-    and (result is not :waiting(_, _)) == meaning.is_true(after.watch.condition, after.watch.looks)
+    and (result is not :waiting(_, _)) == is_true(after.watch.condition, after.watch.looks)
+
+  // It's released exactly when its condition has been true since a moment whose news is all in.
+  claim @waiters.get(id) is some(after)
+    and (result is :released)
+      == (true_since(after.watch.condition, after.watch.looks) is some(since)
+        and since <= @heard_until)
+
+  // Nobody is released unless the board's own reports satisfy their condition now, or for time
+  // before the daemon was last down.
+  claim if result is :released and @waiters.get(id) is some(after) {
+    is_satisfied(after.watch.condition, @notices, @now) and after.watch.looks[0].at >= @up_since
+  }
 
   edit waiter = @waiters.at_to_edit(id)
   waiter.has_news = false
   waiter.watch.advance(@up_since, @now)
   met_since = waiter.watch.met_since()
     else return :waiting(waiter.watch.blockers(), waiter.watch.next_change())
+  spec looks = waiter.watch.looks
+  proof meaning.facts_hold_together(waiter.watch.condition, looks)
+  proof copies_agree(waiter.watch.condition, looks[looks.size - 1], @notices)
   if met_since <= @heard_until { return :released }
   @unconfirmed.put(id, met_since)
   tx.wake_all(condition_met)

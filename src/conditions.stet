@@ -1,5 +1,5 @@
 // What a waiter can ask for.
-import ./meaning { Look, is_false, is_true }
+import ./meaning { Look, is_false, is_true, mentions }
 
 // There's no case for `not`. `negated` moves it down to the facts, so that a condition only ever
 // asks for a fact to be known and have some value. That's why a lapse can't make one true.
@@ -40,6 +40,8 @@ pub fn Condition.negated(self) -> Condition? {
 
 // The facts that it mentions, in order and with any repeats.
 pub fn Condition.names(self) -> List<Text> {
+  claim every name: Text { result.has(name) == mentions(self, name) }
+
   match self {
     :fact(name, _) => [name]
     :at_least(_, parts) => parts.flat_map(part => part.names())

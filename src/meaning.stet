@@ -33,6 +33,14 @@ pub spec fn is_false(condition: Condition, look: Look) -> Bool {
   }
 }
 
+pub spec fn mentions(condition: Condition, name: Text) -> Bool {
+  match condition {
+    :fact(own_name, _) => own_name == name
+    :at_least(_, parts) => any part in parts { mentions(part, name) }
+    :held(part, _) => mentions(part, name)
+  }
+}
+
 pub spec fn is_in_order(looks: [Look]) -> Bool {
   every later in 0..looks.size {
     every earlier in 0..later { looks[earlier].at <= looks[later].at }

@@ -1,0 +1,77 @@
+// The terms that the board's claims use. None of this runs.
+part of board
+
+// A watch isn't ahead of the board. If it has looked since the last downtime, it has forgotten all
+// that came before.
+spec fn is_on_time(watch: Watch, up_since: Uptime, now: Uptime) -> Bool {
+  watch.now <= now and (watch.now < up_since or watch.looks[0].at >= up_since)
+}
+
+// A watch may keep an expired report that the board has dropped.
+spec fn is_copy(watched: Report?, original: Notice?, now: Uptime) -> Bool {
+  if original is some(notice) { return watched == notice.report }
+  if watched is some(report) { report.expires <= now } else { true }
+}
+
+// Whether these reports satisfy a condition at this moment, leaving aside its holding periods.
+spec fn is_satisfied(condition: Condition, notices: Table<Text, Notice>, now: Uptime) -> Bool {
+  match condition {
+    :fact(name, wanted) => notices.get(name) is some(notice)
+      and notice.report.value == wanted
+      and now < notice.report.expires
+    :at_least(count, parts) => parts.count(part => is_satisfied(part, notices, now)) >= count
+    :held(part, _) => is_satisfied(part, notices, now)
+  }
+}
+
+proof fn copies_agree(condition: Condition, look: Look, notices: Table<Text, Notice>) {
+  require every name: Text {
+    if mentions(condition, name) { is_copy(look.reports.get(name), notices.get(name), look.at) }
+  }
+
+  claim holds_at_once(condition, look) == is_satisfied(condition, notices, look.at)
+
+  match condition {
+    :fact(name, _) => prove mentions(condition, name)
+    :at_least(_, parts) => {
+      prove every part in parts {
+        holds_at_once(part, look) == is_satisfied(part, notices, look.at)
+      } by {
+        copies_agree(part, look, notices)
+      }
+    }
+    :held(part, _) => copies_agree(part, look, notices)
+  }
+}
+
+spec fn has_heard(before: Waiter, after: Waiter, name: Text, verdict: Verdict) -> Bool {
+  after.has_news
+    and (not verdict.shows_lapse or has_just_lapsed(after.watch.looks, name))
+    and identical(after.names, before.names)
+    and after.watch.reports.get(name) == verdict.kept.report
+    and every other: Text {
+      other == name or after.watch.reports.get(other) == before.watch.reports.get(other)
+    }
+}
+
+// The fact was unknown at the look before the last.
+spec fn has_just_lapsed(looks: [Look], name: Text) -> Bool {
+  looks.get(looks.size - 2) is some(look)
+    and not is_known(look, name, true)
+    and not is_known(look, name, false)
+}
+
+// The only reports that are gone have expired, and were sent over 5 s ago.
+spec fn has_only_dropped(
+  before: Table<Text, Notice>,
+  after: Table<Text, Notice>,
+  now: Uptime,
+) -> Bool {
+  every name: Text {
+    after.get(name) == before.get(name)
+      or not after.has(name)
+        and before.get(name) is some(notice)
+        and notice.report.expires <= now
+        and now - notice.sent > 5s
+  }
+}
