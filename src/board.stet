@@ -5,6 +5,7 @@ import shared_state { SharedState, Table, Tx, Visitor }
 import tasks
 import ./conditions { Condition }
 import ./facts { Report, Uptime, uptime }
+import ./in_the_way { blocks }
 import ./meaning { Look, holds_at_once, is_known, is_true, mentions, true_since }
 import ./ordering { Notice, Verdict }
 import ./protocol { Refusal }
@@ -295,6 +296,13 @@ pub fn Board.status(edit self, edit tx: Tx, id: WaiterId) -> Status {
   // before the daemon was last down.
   claim if result is :released and @waiters.get(id) is some(after) {
     is_satisfied(after.watch.condition, @notices, @now) and after.watch.looks[0].at >= @up_since
+  }
+
+  // One that has to wait is told exactly which facts are in its way.
+  claim if result is :waiting(blockers, _) and @waiters.get(id) is some(after) {
+    every blocker: Blocker {
+      blockers.has(blocker) == blocks(blocker, after.watch.condition, after.watch.looks)
+    }
   }
 
   edit waiter = @waiters.at_to_edit(id)

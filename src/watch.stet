@@ -5,6 +5,7 @@
 // it's asked.
 import ./conditions { Condition }
 import ./facts { Report, Uptime }
+import ./in_the_way { blocks, supports }
 import ./meaning { Look, is_in_order, is_true, misses_no_expiry, no_hold_ends, true_since }
 
 // How a condition stands. `since` is when it last became true, or none if it isn't true. `parts`
@@ -222,9 +223,16 @@ pub type Reason =
 
 // The facts that are in the way, in the order that the condition names them. A part that's already
 // true contributes none, so the rest of a satisfied `any` or `at least` is left out.
-pub fn Watch.blockers(self) -> List<Blocker> { Set.of(@blockers_in(@condition, @progress)).keys() }
+pub fn Watch.blockers(self) -> List<Blocker> {
+  claim every blocker: Blocker { result.has(blocker) == blocks(blocker, @condition, @looks) }
+
+  Set.of(@blockers_in(@condition, @progress)).keys()
+}
 
 fn Watch.blockers_in(self, condition: Condition, progress: Progress) -> List<Blocker> {
+  proved require describes(progress, condition, @looks)
+  claim every blocker: Blocker { result.has(blocker) == blocks(blocker, condition, @looks) }
+
   if progress.since is not none { return [] }
   match condition {
     :fact(name, _) => {
@@ -236,27 +244,49 @@ fn Watch.blockers_in(self, condition: Condition, progress: Progress) -> List<Blo
     }
     :at_least(_, parts) => {
       var blockers = List<Blocker>()
-      for index, part in parts { blockers += @blockers_in(part, progress.parts[index]) }
+      for index, part in parts {
+        invariant every blocker: Blocker {
+          blockers.has(blocker) == any done in parts[..index] { blocks(blocker, done, @looks) }
+        }
+
+        blockers += @blockers_in(part, progress.parts[index])
+      }
+
       blockers
     }
     :held(part, period) => {
       inner = progress.parts[0]
       since = inner.since else return @blockers_in(part, inner)
-      supporters(part, inner).map(name => Blocker { name, reason: :holding(since + period) })
+      supporters(part, inner, @looks)
+        .map(name => Blocker { name, reason: :holding(since + period) })
     }
   }
 }
 
 // The facts that make a condition true, or none at all if it isn't.
-fn supporters(condition: Condition, progress: Progress) -> List<Text> {
+fn supporters(
+  condition: Condition,
+  progress: Progress,
+  looks: ProofOnly<List<Look>>,
+) -> List<Text> {
+  proved require describes(progress, condition, looks)
+  claim every name: Text { result.has(name) == supports(name, condition, looks) }
+
   if progress.since is none { return [] }
   match condition {
     :fact(name, _) => [name]
     :at_least(_, parts) => {
       var names = List<Text>()
-      for index, part in parts { names += supporters(part, progress.parts[index]) }
+      for index, part in parts {
+        invariant every name: Text {
+          names.has(name) == any done in parts[..index] { supports(name, done, looks) }
+        }
+
+        names += supporters(part, progress.parts[index], looks)
+      }
+
       names
     }
-    :held(part, _) => supporters(part, progress.parts[0])
+    :held(part, _) => supporters(part, progress.parts[0], looks)
   }
 }

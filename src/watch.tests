@@ -227,3 +227,45 @@ test "a watch agrees with a model that remembers every second" (
     }
   }
 }
+
+// A fact is in the way if it isn't as the condition wants, and putting it right could be the last
+// thing that's needed. This finds those by trying every set of facts to put right.
+test "a fact is listed exactly if putting it right could make the difference" {
+  text = each(
+    "all(a, any(b, c), not d)",
+    "any(a, all(b, c), not d)",
+    "at least 3 of (a, b, c, not d)",
+    "at least 2 of (a, all(b, c), not d)",
+    "at least 2 of (a, b, any(c, not d))",
+    "not all(any(not a, not b), any(not c, d))",
+    "any(all(a, b) held for 0s, all(c, not d)) held for 0s",
+  )
+  names = ["a", "b", "c", "d"]
+  for world in 0..81 {
+    var watch = watching(text)
+    for index, name in names {
+      truth = Truth.all[world / 3.pow(index) % 3]
+      if truth is not :unknown { watch.report(0s, name, truth is :yes, 1h) }
+    }
+
+    is_met_with = List.filled_by(16, fixes => {
+      var fixed = copy watch
+      for index, name in names {
+        if (fixes >> index) % 2 == 1 { fixed.report(0s, name, name != "d", 1h) }
+      }
+
+      fixed.is_met()
+    })
+
+    var decisive = List<Text>()
+    for index, name in names {
+      for fixes in 0..16 {
+        if is_met_with[fixes | (1 << index)] and not is_met_with[fixes] {
+          decisive.push_unique(name)
+        }
+      }
+    }
+
+    expect watch.blockers().map(listed => listed.name) == decisive
+  }
+}
