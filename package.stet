@@ -7,3 +7,4 @@ limits src/main.stet
   may read $--socket, $BACKUP_SENT
   may edit $--data
   only src/board may use shared_state.change
+  only src/storage may use src/board.Board.mark_saved

@@ -62,6 +62,9 @@ pub type Board {
       }
     }
   }
+  // A change to a report stays on the list to be saved, until a version that has it is on disk.
+  claim every method { loses_no_change(old self, self) }
+  claim every method except [mark_saved] { @saved_version == old @saved_version }
 
 fn Board.visit_tables(edit self, edit visitor: Visitor) {
   @notices.visit(edit visitor)
@@ -127,6 +130,11 @@ pub fn Board.report(edit self, edit tx: Tx, name: Str, notice: Notice) -> Receip
 
   claim every other: Text {
     other == name or @notices.get(other) == (old @notices).get(other)
+  }
+
+  // The receipt is for a version that no earlier save can have had.
+  claim if succeeds {
+    result.version > old @version and @changed.get(name) == result.version
   }
 
   // Each waiter whose condition has this fact hears of it, and no other is touched.
@@ -349,14 +357,52 @@ fn Board.mark_changed(edit self, edit tx: Tx, name: Str) {
 }
 
 // What the disk needs to be as of `version`. A fact with no report has been dropped.
-pub data Unsaved { reports: List<(Text, Report?)>, version: Version }
+pub data Unsaved { reports: Map<Text, Report?>, version: Version }
 
-pub fn Board.unsaved(self) -> Unsaved {
-  Unsaved { reports: @changed.keys().map(name => (name, @report_of(name))), version: @version }
+pub fn unsaved() -> Unsaved { read(board => board.unsaved()) }
+
+fn Board.unsaved(self) -> Unsaved {
+  claim result.version == @version
+  claim every name: Text {
+    if result.reports.get(name) is some(latest) {
+      latest == @notices.get(name)?.report
+    } else {
+      not @changed.has(name)
+    }
+  }
+
+  var reports = Map<Text, Report?>()
+  names = @changed.keys()
+  prove every name: Text {
+    if @changed.has(name) { names.has(name) }
+  }
+
+  for done, name in names {
+    invariant every each: Text {
+      if reports.get(each) is some(latest) {
+        latest == @notices.get(each)?.report
+      } else {
+        not names[..done].has(each)
+      }
+    }
+
+    reports[name] = @report_of(name)
+  }
+
+  Unsaved { reports, version: @version }
 }
 
 pub fn Board.mark_saved(edit self, edit tx: Tx, version: Version) {
-  @changed.retain((_, changed_in) => changed_in > version)
+  claim @saved_version == version
+
+  for name in @changed.keys() {
+    invariant every each: Text {
+      if (old @changed).get(each) is some(owed) and owed > version { @changed.get(each) == owed }
+    }
+
+    if @changed.at(name) <= version { @changed.remove(name) }
+  }
+
   @saved_version = version
   tx.wake_all(report_saved)
 }

@@ -75,3 +75,15 @@ spec fn has_only_dropped(
         and now - notice.sent > 5s
   }
 }
+
+spec fn loses_no_change(before: Board, after: Board) -> Bool {
+  after.version >= before.version and every name: Text {
+    if after.notices.get(name) != before.notices.get(name) {
+      after.changed.get(name) is some(version) and version > before.version
+    } else if before.changed.get(name) is some(owed) and owed > after.saved_version {
+      after.changed.get(name) is some(version) and (version == owed or version > before.version)
+    } else {
+      true
+    }
+  }
+}

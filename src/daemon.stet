@@ -163,14 +163,25 @@ fn take_report(name: Str, value: Bool, lifetime: Duration, stamp: Uptime?) -> Re
 }
 
 fn answer_reports(edit connection: Connection, receipts: [Receipt]) {
+  // What's sent is a reply to each report, by the version that the board says is on disk.
+  claim before Connection.send(_, bytes) {
+    last board.wait_until_saved returned on_disk and bytes == replies_to(receipts, on_disk).bytes
+  }
+
   latest = receipts.last() else return
   connection.flush()
   saved = board.wait_until_saved(latest.version, save_timeout)
-  connection.send(receipts.map(receipt => reply_to_report(receipt, saved)).join(""))
+  connection.send(replies_to(receipts, saved))
   connection.mark_idle()
 }
 
+fn replies_to(receipts: [Receipt], saved: Version) -> Text {
+  receipts.map(receipt => reply_to_report(receipt, saved)).join("")
+}
+
 fn reply_to_report(receipt: Receipt, saved: Version) -> Str {
+  claim (result == "ok\n") == (receipt.is_accepted and receipt.version <= saved)
+
   if not receipt.is_accepted {
     "failed the report arrived too late, so the fact is now unknown\n"
   } else if receipt.version <= saved {

@@ -579,3 +579,38 @@ test "a client that's stuck with unread requests delays releases once, by 6 s" w
     })
   })
 }
+
+test "a report isn't answered by the save of an earlier one" with scenarios {
+  with_daemon(() => {
+    report("a true 1h")
+    set_disk_fault(:slow(300ms))
+    with_client(["report a true 2h\n"], () => {
+      wait(each(1ms, 100ms, 299ms))
+      report("a false 1h")
+      power_loss()
+    })
+
+    set_disk_fault(:ok)
+    _ = start_daemon()
+    expect known_facts().starts_with("a false ")
+  })
+}
+
+test "a report that's saved late, or saved again at each restart, gains no time" with scenarios {
+  with_daemon(() => {
+    set_disk_fault(:full)
+    _ = start_command("report a true 1m")
+    wait(20s)
+    set_disk_fault(:ok)
+    wait(2s)
+    for _ in 0..3 {
+      power_loss()
+      wait(5s)
+      _ = start_command("serve --data data")
+      wait(1s)
+    }
+
+    wait(500ms)
+    expect known_facts() == "a true 20s\n"
+  })
+}

@@ -28,6 +28,10 @@ pub Saved is saved_state.Stored {
 
 pub const database = saved_state.Database<Saved>.new()
 
+fn SavedReport.new(report: Report, now: Clocks) -> SavedReport {
+  SavedReport { value: report.value, time_left: report.expires - now.uptime, saved: now }
+}
+
 // Either clock may say that less time has passed than really has: the date if it was set back, and
 // the uptime if the machine restarted. So the one that says more is believed. If the date is
 // before the save, the report's age can't be known, and it counts as expired.
@@ -45,6 +49,31 @@ fn SavedReport.restored(self, now: Clocks) -> Report {
   Report { value: @value, expires: now.uptime + (@time_left - age) }
 }
 
+// While neither clock is disturbed, a report comes back from the disk as it was.
+pub proof fn a_restart_changes_nothing(report: Report, saved: Clocks, now: Clocks) {
+  require 0s <= saved.uptime <= now.uptime < report.expires
+  require now.date - saved.date == now.uptime - saved.uptime
+  claim SavedReport(report, saved).restored(now) == report
+}
+
+// After a reboot, it has lost just the time that the date says has passed.
+pub proof fn a_reboot_ages_it_by_the_date(report: Report, saved: Clocks, now: Clocks) {
+  spec passed = now.date - saved.date
+
+  require 0s <= saved.uptime, 0s <= now.uptime <= passed < report.expires - saved.uptime
+
+  claim SavedReport(report, saved).restored(now).expires - now.uptime
+    == report.expires - saved.uptime - passed
+}
+
+// Whatever the clocks did, it doesn't come back once its own lifetime is over by either of them.
+pub proof fn saving_adds_no_time(report: Report, saved: Clocks, now: Clocks) {
+  require 0s <= saved.uptime, 0s <= now.uptime
+  claim if now.uptime < SavedReport(report, saved).restored(now).expires {
+    now.uptime < report.expires and now.date - saved.date < report.expires - saved.uptime
+  }
+}
+
 // Puts the saved reports on the board. They're then saved again, by this boot's clocks.
 pub fn restore() {
   now = read_clocks()
@@ -58,9 +87,17 @@ pub fn restore() {
 
 // Saves each change to the reports, until it's canceled.
 pub fn keep_saving() {
+  // A version counts as saved only once all that had changed by then has been saved.
+  claim before board.Board.mark_saved(_, _, version) {
+    last board.unsaved returned asked
+      and asked.version == version
+      and last save(reports) returned _
+      and reports == asked.reports
+  }
+
   var is_failing = false
   while board.wait_for_unsaved() {
-    unsaved = board.read(state => state.unsaved())
+    unsaved = board.unsaved()
     save(unsaved.reports) catch e {
       if tasks.is_canceled() { return }
       if not is_failing {
@@ -77,16 +114,35 @@ pub fn keep_saving() {
   }
 }
 
-fn save(reports: [(Text, Report?)]) {
+fn save(reports: Map<Text, Report?>) {
+  // The store returns from a change only once it's synced to disk.
+  claim if succeeds {
+    saved_state.Database.change returned _ and Saved.update called
+  }
+
+  claim before Saved.update(_, given, time) {
+    identical(given, reports) and any read_clocks returned clocks { time == clocks }
+  }
+
   now = read_clocks()
-  database.change(rules.no_caller(), (state, _) => {
-    for (name, latest) in reports {
-      if latest is some(report) {
-        time_left = report.expires - now.uptime
-        state.reports.put(name, SavedReport { value: report.value, time_left, saved: now })
+  database.change(rules.no_caller(), (state, _) => state.update(reports, now))
+}
+
+fn Saved.update(edit self, reports: Map<Text, Report?>, now: Clocks) {
+  claim every name: Text {
+    @reports.row(name)
+      == if reports.get(name) is some(latest) {
+        latest.map(report => SavedReport(report, now))
       } else {
-        state.reports.remove(name)
+        (old @reports).row(name)
       }
+  }
+
+  for name, latest in reports {
+    if latest is some(report) {
+      @reports.put(name, SavedReport(report, now))
+    } else {
+      @reports.remove(name)
     }
-  })
+  }
 }
