@@ -5,7 +5,7 @@ import tasks
 import server/config
 import server/listener { Connection }
 import server/saved_state
-import ./board { Receipt, Shared, Version, WaiterId }
+import ./board { Receipt, Shared, Status, Version, WaiterId }
 import ./conditions { Condition }
 import ./facts { Report, Uptime, uptime }
 import ./inbox { Inbox }
@@ -59,10 +59,13 @@ pub fn serve(socket: Path, data: Path) {
 // Whenever a waiter's condition is met, makes sure that no bad news is still unread, so that it can
 // be released. Runs until it's canceled.
 fn keep_confirming(socket: Path) {
+  claim before board.Board.mark_heard(_, _, until) {
+    last inbox.catch_up returned began and until == began
+  }
+
   var is_failing = false
   while board.wait_for_unconfirmed() {
-    began = uptime()
-    inbox.catch_up(socket) catch e {
+    heard_until = inbox.catch_up(socket) catch e {
       if tasks.is_canceled() { return }
       if not is_failing {
         Log.line("holds: can't check for news, so nobody is released: {e}")
@@ -74,7 +77,7 @@ fn keep_confirming(socket: Path) {
     }
 
     is_failing = false
-    board.change((state, tx) => state.mark_heard(edit tx, began))
+    board.change((state, tx) => state.mark_heard(edit tx, heard_until))
   }
 }
 
@@ -197,6 +200,11 @@ unique type Waiter { id: WaiterId } cleanup leave(id)
 fn leave(id: WaiterId) { board.change((state, _) => state.leave(id)) }
 
 fn wait(edit connection: Connection, condition: Condition) {
+  // The only release that's sent is one that the board has just decided on.
+  claim before protocol.release_line(sent) {
+    last ask_status returned (decision, decided_at) and decision is :released and sent == decided_at
+  }
+
   if not config.has_memory_for_growth() {
     return connection.send("failed the daemon has no room for another waiter\n")
   }
@@ -206,7 +214,7 @@ fn wait(edit connection: Connection, condition: Condition) {
   news = board.news_for(waiter.id)
   var told = List<Blocker>()
   loop {
-    (status, now) = board.change((state, tx) => (state.status(edit tx, waiter.id), state.now))
+    (status, now) = ask_status(waiter.id)
     match status {
       :released => return connection.send(protocol.release_line(now))
       :unconfirmed(next_change) =>
@@ -221,6 +229,10 @@ fn wait(edit connection: Connection, condition: Condition) {
       }
     }
   }
+}
+
+fn ask_status(id: WaiterId) -> (Status, Uptime) {
+  board.change((state, tx) => (state.status(edit tx, id), state.now))
 }
 
 fn has_news(id: WaiterId) -> Bool { board.read(state => state.has_news(id)) }

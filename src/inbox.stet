@@ -6,6 +6,7 @@
 import error
 import net { ConnId, ConnKey }
 import tasks
+import ./facts { Uptime, uptime }
 
 // A round gives up on the clients that hold it up for 6 s, which is longer than any waits for the
 // disk. That's counted in steps, so that a pause of the daemon uses up only one.
@@ -68,6 +69,8 @@ pub fn Clients.set_activity(edit self, socket: ConnId, activity: Activity) {
 
 // `round` has to have been read before the task last emptied its socket.
 pub fn Clients.answer(edit self, socket: ConnId, round: Round) {
+  claim @find(socket) is some(client) and client.answered == round and not client.is_stuck
+
   @by_key[socket.key()] = Client { socket, activity: :replying, answered: round }
   round_answered.wake_all()
 }
@@ -99,8 +102,14 @@ pub fn is_asked(socket: ConnId) -> Bool {
 }
 
 // Returns once every report that had been sent before this call is on the board, unless its client
-// is stuck.
-pub fn catch_up(own_socket: Path) {
+// is stuck. The result is when the call began.
+pub fn catch_up(own_socket: Path) -> Uptime {
+  // A later time would vouch for news that came during the round.
+  claim before uptime() { accept_queued never called }
+  claim if succeeds { last uptime returned time and result == time }
+  claim before Inbox.begin_round() { accept_queued returned _ }
+
+  began = uptime()
   accept_queued(own_socket)
   round = Inbox.begin_round()
   var steps_left = patience_steps
@@ -113,6 +122,8 @@ pub fn catch_up(own_socket: Path) {
       if steps_left > 0 { steps_left -= 1 } else { Inbox.give_up_on(socket) }
     }
   }
+
+  began
 }
 
 // The kernel queues connections in order. So once a new one has been accepted and closed, all the

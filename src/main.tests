@@ -614,3 +614,10 @@ test "a report that's saved late, or saved again at each restart, gains no time"
     expect known_facts() == "a true 20s\n"
   })
 }
+
+test "a wait that's met at once can have another request behind it" with scenarios {
+  with_daemon(() => {
+    replies = exchange("report a true 1h\nwait a\nfacts\n")
+    expect replies.starts_with("ok\nreleased ") and replies.ends_with("\nfact a true 1h0m0s\nok\n")
+  })
+}
