@@ -104,6 +104,9 @@ fn handle_connection(edit connection: Connection) {
 // saved.
 fn answer_batch(edit connection: Connection, first: List<u8>?) {
   round = Inbox.round()
+
+  // If the last batch left much in the buffer, this one may not empty the socket.
+  has_room = connection.buffered_size() < max_batch_size / 2
   buffer_input(edit connection)
   var receipts = List<Receipt>()
   other = take_reports(edit connection, first, edit receipts) catch e {
@@ -111,7 +114,7 @@ fn answer_batch(edit connection: Connection, first: List<u8>?) {
     fail e
   }
 
-  if not has_request(connection) { Inbox.answer(connection.socket, round) }
+  if has_room and not has_request(connection) { Inbox.answer(connection.socket, round) }
   answer_reports(edit connection, receipts)
   match other else return {
     :wait(condition) => wait(edit connection, parser.parse(condition))
