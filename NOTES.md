@@ -5,6 +5,8 @@
 - **Do reports outlast a restart of the daemon?** Here they do, until their own expiry, since a test may take hours to repeat. Only the holding periods start again. But if the date at a restart is before a report was saved, its age can't be known, so the fact is unknown. After a reboot, its age is judged mostly by the date.
 - **May one team report another team's fact?** Here anyone who can open the socket may report any fact, and the latest report wins.
 - **What would it mean to negate a holding period?** `not (a held for 5m)` would come true through a mere lapse, so it's refused. `not a held for 5m` is allowed, and means that `a` has been false for that long.
+- **Should a report that was overtaken be told so?** Here it gets `ok`, as if it had arrived first and been replaced. A failure would have its reporter send the old news again, as new.
+- **Should reports of different facts be put in the order that they were sent?** Here each takes effect when it's read. So if `a false` is sent just before `b true`, but is read after it, `any(a, b) held for 5m` sees no gap. Seeing it would mean replaying each waiter's last 5 s.
 
 ## Rules that must always hold
 1. I'm released only when my whole condition is true at one moment. Facts that were true at different times don't add up.

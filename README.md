@@ -24,7 +24,7 @@ released
 | Command | What it does |
 |-|-|
 | `serve --data FOLDER` | Runs the daemon until SIGTERM or SIGINT, and saves reports in the folder |
-| `report NAME true\|false LIFETIME` | Replaces what's known of a fact, and returns once that's on disk. A lifetime of `0s` withdraws it |
+| `report NAME true\|false LIFETIME` | Replaces any report of the fact that was sent earlier, and returns once that's on disk. A lifetime of `0s` withdraws it |
 | `wait [--timeout DURATION] CONDITION` | Prints the facts in the way whenever they change, and then `released`. If the daemon is down, it keeps trying |
 | `facts` | Lists each fact that's known, with its value and the time that it has left |
 
@@ -56,16 +56,39 @@ A client of your own sends lines, and keeps the connection open until it has its
 | `wait CONDITION` | any number of `waiting NAME=STATE …`, and then `released SENT` |
 | `facts` | `fact NAME VALUE TIME` for each, and then `ok` |
 
-Any request may get `failed REASON`, or `refused REASON`, which also closes the connection. SENT is the machine's uptime when the line was sent, such as `5021.37s`. It guards against a message that sat in the socket while its reader was stopped: a report that's over 5 s old makes its fact unknown, and `holds wait` asks again if its release is that old.
+Any request may get `failed REASON`, or `refused REASON`, which also closes the connection. SENT is the machine's uptime when the line was sent, such as `5021.37s`. It guards against a message that sat in the socket while its reader was stopped: a report that's over 5 s old makes its fact unknown, and `holds wait` asks again if its release is that old. It also puts a fact's reports in order, so one that was overtaken on its way gets `ok` and replaces nothing.
+
+Before it releases anyone, the daemon reads the reports that are already in its sockets. To do that it connects to its own socket, so leave that file where it is. NOTES.md has the details of both.
 
 ## What's proved, and what's tested
-src/meaning.stet says what a condition means. These are proved of the code that follows one waiter's parsed condition, for whatever reports and times it's given:
-- It counts as met exactly when the condition is true by that meaning, and the daemon decides on a release exactly then.
+**One waiter's condition.** src/meaning.stet says what a condition means. These are proved of the code that follows a parsed condition, for whatever reports and times it's given:
+- It counts as met exactly when the condition is true by that meaning.
 - A true condition is satisfied by the facts of one moment.
 - Losing a fact, as by expiry, never makes a condition true. A negation is true only when what it negates is known to be false.
 - No expiry goes unseen, and a holding period needs an unbroken run. Once the code is told of downtime, nothing from before it counts.
 - Until the time that it gives for the next change, only a new report can change its answer.
 
-It's also proved that a report read from disk counts as expired once its saved time has run out, by either the date or the uptime. Saving the right time is only tested.
+Parsing is only tested, and so is waking a waiter on time.
 
-The rest is only tested: parsing, passing each report to the right waiters, noticing downtime, waking a waiter on time and sending its release, the list of facts in the way, stale messages, and that an accepted report outlasts a crash. The tests compare conditions with a slow model, run the daemon on a simulated machine with kills, power failures and a failing disk, and run the built program with real signals and at its limits.
+**Reports and releases.** These are proved of the reports that the daemon has read (src/ordering.stet and src/board.stet):
+- Of two reports of a fact that have a SENT and arrive in time, the later one wins, in either order of arrival. Older news never makes known what newer news didn't say, and a lapse that it shows reaches the waiters. A report whose SENT is over 5 s old leaves its fact unknown.
+- Every waiter has the daemon's report of each fact in its condition, after any join, report or sweep. A sweep drops only reports that have expired.
+- The daemon decides on a release exactly when the condition has been true since a moment up to which it has read all the news, and a wait makes a release line only on that decision. The daemon's own reports then satisfy the condition, and no time counts from before its last silence of over a second.
+
+That the daemon really has read all the news by then is only tested (src/inbox.stet), and NOTES.md says which clients it stops waiting for. Reading the clock often enough is only tested too, as is `holds wait` distrusting an old release.
+
+**The facts in the way.** It's proved that the list which the daemon works out has exactly the facts that src/in_the_way.stet defines: those that are unknown, wrong or being held, outside any part of the condition that's already true. Each is in the condition, and has the state that's shown. If putting any facts right would satisfy the condition, holding periods aside, so would putting right the listed ones.
+
+That each listed fact could make the difference is only tested, on conditions that name no fact twice. In `any(a, all(a, b))`, b is listed though it can't. Writing the list out, and sending it at each change, are only tested.
+
+**Saving.** Each of these steps is proved, taking the store's word for its tables and that a change which returns is on disk:
+- A report gets a new version number, and its fact stays on the list to be saved until that version counts as saved.
+- A save is given the current report of every fact on that list, and writes each with the time that it has left. A version counts as saved only after that save has succeeded.
+- The reply is `ok` exactly when the report was accepted and its version is no later than the one given as saved.
+- A report that's read back is unchanged if neither clock was disturbed, and after a reboot has lost the time that the date says has passed. Whatever the clocks did, it isn't known once its lifetime is over by either the date or the uptime.
+
+Passing those version numbers between tasks, and loading the saved reports at startup, are only tested. So the whole rule, that an accepted report outlasts a crash, rests on tests too.
+
+**Checked as it runs:** that the uptime never goes backward.
+
+The tests compare conditions with a slow model, run the daemon on a simulated machine with pauses, kills, power failures and a failing disk, and run the built program with real signals, with bad news queued in its sockets, and at its limits.
