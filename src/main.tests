@@ -1,5 +1,6 @@
 // These tests run the real daemon and its commands on a simulated machine.
 import net
+import sim
 import tasks
 import server/scenarios {
   CommandResult, HostProcess, becomes_true, main_host, move_clock, power_loss, run_command,
@@ -508,6 +509,7 @@ test "bad news that arrives during a brief pause is heard before any release" wi
     daemon.signal(:stop)
     for name in names { _ = start_command("report {name} false 1h") }
     wait(450ms)
+    sim.set_max_delay(20ms)  // A stall of a second would be downtime, and not a brief pause.
     simulate(only: [], () => {
       daemon.signal(:cont)
       wait(2s)
