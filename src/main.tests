@@ -623,3 +623,15 @@ test "a wait that's met at once can have another request behind it" with scenari
     expect replies.starts_with("ok\nreleased ") and replies.ends_with("\nfact a true 1h0m0s\nok\n")
   })
 }
+
+// /proc/uptime gives whole hundredths of a second.
+fn proc_uptime() -> Uptime { machine_uptime() / 10ms * 10ms }
+
+test "bad news whose SENT is from /proc/uptime isn't overruled by the report just before it"
+    with scenarios {
+  with_daemon(() => {
+    wait(proc_uptime() + 11ms - machine_uptime())
+    report("a true 1h")
+    expect exchange("report a false 1h {proc_uptime()}\nfacts\n") == "{too_late}ok\n"
+  })
+}
