@@ -635,3 +635,44 @@ test "bad news whose SENT is from /proc/uptime isn't overruled by the report jus
     expect exchange("report a false 1h {proc_uptime()}\nfacts\n") == "{too_late}ok\n"
   })
 }
+
+type Stamp = exact | hundredths | missing
+
+fn Stamp.text(self) -> Text {
+  match self {
+    :exact => "{machine_uptime()}"
+    :hundredths => "{proc_uptime()}"
+    :missing => ""
+  }
+}
+
+// Like `exchange`, but returns as soon as the daemon has said something.
+fn first_reply(request: [u8]) -> Text {
+  main_host().run_function(() => {
+    connection = net.connect_at("holds.sock") catch _ { panic("the daemon isn't listening") }
+    _ = Net.write(connection, request)
+    var reply = List<u8>()
+    _ = Net.read(connection, edit reply, 4096)
+    reply.utf8_lossy()
+  })
+}
+
+type Micros = Int where 0 <= it <= 12_000
+type Turns = List<(Micros, Stamp, Bool)> where it.size <= 8
+
+test "a report never loses to one that was answered before it was sent" (turns: Turns)
+    with scenarios {
+  with_daemon(() => {
+    for (pause, stamp, value) in turns {
+      wait(pause * 1us)
+      reply = first_reply("report a {value} 1h {stamp.text()}\n")
+      known = first_reply("facts\n")
+      expect not known.contains("{not value}")
+
+      // A rounded stamp can't show the order of two reports in the same hundredth.
+      if stamp is not :hundredths or pause >= 10_000 {
+        expect reply == "ok\n" and known.starts_with("fact a {value} ")
+      }
+    }
+  })
+}
