@@ -21,6 +21,7 @@
 - A report's lifetime counts from when it was sent, and the fact is unknown from the instant that it ends. A renewal at that instant is too late to keep a holding period going.
 - The latest report is the one with the latest SENT, and of two with the same, the last to arrive. An older one that arrives afterward gets `ok` and replaces nothing. But if it has the other value, or ran out before the newer one was sent, it shows a lapse, which counts as happening when it arrives.
 - A report with no SENT replaces any that arrived before it. Its own place in the order isn't known, and nor is that of a report from before a restart. So if another arrives that was sent before the daemon got that one, only what both say is kept: the earlier expiry if their values agree, and otherwise the fact is unknown and the reporter is told that it failed.
+- A SENT in whole hundredths of a second may have been rounded down. So if such a report arrives after one that's stamped later in the same hundredth, again only what both say is kept.
 - `at least N` needs an N from 1 to the size of its list, and refuses a list that has the same condition twice.
 - A release is decided when it's sent. A condition that comes true and stops again before the daemon gets to that waiter releases nobody.
 - Before a release, the daemon applies every report that had been written to its socket when the condition came true. If one is behind a report that's being saved, releases wait for it, for up to 5 s. A client that holds that up for 6 s, as by leaving its replies unread, isn't waited for again until it has caught up.

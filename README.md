@@ -56,7 +56,7 @@ A client of your own sends lines, and keeps the connection open until it has its
 | `wait CONDITION` | any number of `waiting NAME=STATE …`, and then `released SENT` |
 | `facts` | `fact NAME VALUE TIME` for each, and then `ok` |
 
-Any request may get `failed REASON`, or `refused REASON`, which also closes the connection. SENT is the machine's uptime when the line was sent, such as `5021.37s`. It guards against a message that sat in the socket while its reader was stopped: a report that's over 5 s old makes its fact unknown, and `holds wait` asks again if its release is that old. It also puts a fact's reports in order, so one that was overtaken on its way gets `ok` and replaces nothing.
+Any request may get `failed REASON`, or `refused REASON`, which also closes the connection. SENT is the machine's uptime when the line was sent, such as `5021.372816s`. Read it from CLOCK_BOOTTIME, or else from /proc/uptime. It guards against a message that sat in the socket while its reader was stopped: a report that's over 5 s old makes its fact unknown, and `holds wait` asks again if its release is that old. It also puts a fact's reports in order, so one that was overtaken on its way gets `ok` and replaces nothing.
 
 Before it releases anyone, the daemon reads the reports that are already in its sockets. To do that it connects to its own socket, so leave that file where it is. NOTES.md has the details of both.
 
@@ -71,7 +71,7 @@ Before it releases anyone, the daemon reads the reports that are already in its 
 Parsing is only tested, and so is waking a waiter on time.
 
 **Reports and releases.** These are proved of the reports that the daemon has read (src/ordering.stet and src/board.stet):
-- Of two reports of a fact that have a SENT and arrive in time, the later one wins, in either order of arrival. Older news never makes known what newer news didn't say, and a lapse that it shows reaches the waiters. A report whose SENT is over 5 s old leaves its fact unknown.
+- Of two reports of a fact that arrive in time, and whose SENTs show which is later, the later one wins, in either order of arrival. Older news never makes known what newer news didn't say, and a lapse that it shows reaches the waiters. A report whose SENT is over 5 s old leaves its fact unknown.
 - Every waiter has the daemon's report of each fact in its condition, after any join, report or sweep. A sweep drops only reports that have expired.
 - The daemon decides on a release exactly when the condition has been true since a moment up to which it has read all the news, and a wait makes a release line only on that decision. The daemon's own reports then satisfy the condition, and no time counts from before its last silence of over a second.
 

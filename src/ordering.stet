@@ -13,13 +13,25 @@ pub data Verdict {
   shows_lapse: Bool = false,  // The fact didn't hold throughout, whatever `kept` says of it now.
 }
 
+// /proc/uptime rounds down to a multiple of this.
+const uptime_tick = 10ms
+
+// Whether the stamps show that a report was sent after another, which may have been rounded down.
+fn Notice.is_surely_after(self, other: Notice) -> Bool {
+  claim if @is_stamped and @sent - other.sent >= 10ms { result }
+  claim if result { @is_stamped and @sent > other.sent }
+
+  may_be_rounded = other.sent % uptime_tick == 0s
+  @is_stamped and @sent - other.sent >= if may_be_rounded { uptime_tick } else { 1us }
+}
+
 pub fn weigh(held: Notice?, arriving: Notice, now: Uptime) -> Verdict {
   spec is_fresh = not arriving.is_stamped or now - arriving.sent <= 5s
   spec is_latest = not (held is some(other) and other.sent > arriving.sent)
 
   // The latest report wins, whichever arrives first.
   claim if is_fresh and is_latest { result == Verdict { kept: arriving } }
-  claim if is_fresh and not is_latest and held is some(other) and other.is_stamped {
+  claim if is_fresh and held is some(other) and other.is_surely_after(arriving) {
     result.is_accepted and result.kept == other
   }
 
@@ -36,7 +48,7 @@ pub fn weigh(held: Notice?, arriving: Notice, now: Uptime) -> Verdict {
   }
 
   // A report that may be the latest is never overruled.
-  claim if result.is_accepted and not (held is some(other) and other.is_stamped) {
+  claim if result.is_accepted and not (held is some(other) and other.is_surely_after(arriving)) {
     says_no_more(result.kept.report, arriving.report)
   }
 
@@ -50,7 +62,7 @@ pub fn weigh(held: Notice?, arriving: Notice, now: Uptime) -> Verdict {
 
   var kept = newer else return Verdict { kept: arriving }
   agrees = kept.report.value == arriving.report.value
-  if not kept.is_stamped {
+  if not kept.is_surely_after(arriving) {
     // Either may be the latest, so only what both say is known.
     if not agrees { return too_late(kept, now) }
     kept.report.expires = min(kept.report.expires, arriving.report.expires)
@@ -75,9 +87,9 @@ pub fn Notice.can_be_dropped(self, now: Uptime) -> Bool {
   not @report.is_current(now) and protocol.is_stale(@sent, now)
 }
 
-// Two stamped reports that arrive in time leave the same result in either order.
+// Two reports that arrive in time, and whose order is known, leave the same result either way.
 pub proof fn order_of_arrival_is_ignored(first: Notice, second: Notice, now: Uptime) {
-  require first.is_stamped, second.is_stamped, now - 5s <= first.sent < second.sent
+  require first.is_stamped, second.is_surely_after(first), now - 5s <= first.sent
   claim weigh(weigh(none, first, now).kept, second, now).kept == second
   claim weigh(weigh(none, second, now).kept, first, now).kept == second
 }
