@@ -29,16 +29,23 @@ def crowd():
         waiters.append(lines)
     assert len(waiters) >= 20 and reply == "failed the daemon has too many clients\n", reply
 
+    # Those that are turned away take no room either, even if they never hang up.
+    turned_away = []
+    for _ in range(len(waiters) // 2):
+        turned_away.append(send("wait go\n"))
+        assert turned_away[-1].readline() == reply
+
     report("a", "false")
     assert holding.readline() == "waiting a=false\n"
     report("go", "true")
     assert all(lines.readline().startswith("released ") for lines in waiters)
 
 
-def run(files):
+def run(files, memory):
     daemon = subprocess.Popen(
         [*HOLDS, "serve", "--data", f"data-{files}"],
         stdout=subprocess.PIPE,
+        env={**os.environ, "STET_MEMORY": memory},
         preexec_fn=lambda: resource.setrlimit(resource.RLIMIT_NOFILE, (files, files)),
     )
     try:
@@ -49,4 +56,6 @@ def run(files):
         daemon.wait()
 
 
-run(256)
+# The daemon's room is set by its files or its memory, whichever runs out first.
+for files, memory in [(128, "1G"), (256, "1G"), (800, "1G"), (1000, "24M")]:
+    run(files, memory)
