@@ -29,4 +29,5 @@
 - A waiter that reconnects, for any reason, starts its holding periods from zero. One that reads nothing for a minute while its socket is full is disconnected.
 - A report takes effect before it's saved. If it isn't saved within 5 s, the reporter is told so and the daemon keeps trying. A restart before then brings back the earlier report.
 - A pause of the daemon that's under three quarters of a second is only a delay, and doesn't count as downtime.
+- Waiters can take three quarters of the connections that the daemon's limits on files and memory allow, so that reports still get in. Any more are turned away, and `holds wait` keeps trying.
 - There can be 100,000 facts, and an expired one takes up its place for up to 10 s more. A request can have 64 KB, and a condition 2,000 terms, nested 64 deep.

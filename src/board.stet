@@ -278,6 +278,8 @@ fn Board.reports_of(self, names: Set<Text>) -> Map<Text, Report> {
   reports
 }
 
+pub fn Board.waiter_count(self) -> Size { @waiters.size() }
+
 pub fn Board.leave(edit self, id: WaiterId) {
   @waiters.remove(id)
   @unconfirmed.remove(id)

@@ -208,10 +208,7 @@ fn wait(edit connection: Connection, condition: Condition) {
     last ask_status returned (decision, decided_at) and decision is :released and sent == decided_at
   }
 
-  if not config.has_memory_for_growth() {
-    return connection.send("failed the daemon has no room for another waiter\n")
-  }
-
+  if not has_room_for_waiter() { fail listener.EndReason.full }
   waiter = Waiter { id: board.change((state, _) => state.join(condition)) }
   Inbox.set_activity(connection.socket, :waiting)
   news = board.news_for(waiter.id)
@@ -232,6 +229,12 @@ fn wait(edit connection: Connection, condition: Condition) {
       }
     }
   }
+}
+
+// Waiters stay until they're released, so they mustn't take the room that reports need.
+fn has_room_for_waiter() -> Bool {
+  max_waiters = options.effective_max_connections() / 4 * 3
+  config.has_memory_for_growth() and board.read(state => state.waiter_count()) < max_waiters
 }
 
 fn ask_status(id: WaiterId) -> (Status, Uptime) {
