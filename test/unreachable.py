@@ -1,0 +1,64 @@
+#!/usr/bin/env python3
+"""Checks that time in which reports can't reach the built daemon counts as downtime."""
+import contextlib
+import os
+import resource
+import socket
+import subprocess
+import time
+
+PERIOD = 2
+OUTAGE = 1.5
+
+
+def send(request):
+    connection = socket.socket(socket.AF_UNIX)
+    connection.connect("holds.sock")
+    connection.settimeout(60)
+    connection.sendall(request.encode())
+    return connection.makefile()
+
+
+@contextlib.contextmanager
+def running_daemon(data):
+    daemon = subprocess.Popen(
+        [os.environ["PROGRAM"], "--socket", "holds.sock", "serve", "--data", data],
+        stdout=subprocess.PIPE,
+        preexec_fn=lambda: resource.setrlimit(resource.RLIMIT_NOFILE, (128, 128)),
+    )
+    try:
+        assert daemon.stdout.readline() == b"ready\n"
+        yield
+    finally:
+        daemon.kill()
+        daemon.wait()
+
+
+@contextlib.contextmanager
+def socket_moved():
+    os.rename("holds.sock", "moved.sock")
+    yield
+    os.rename("moved.sock", "holds.sock")
+
+
+def uptime():
+    return time.clock_gettime(time.CLOCK_BOOTTIME)
+
+
+def restarts_holding_period(outage):
+    # `over` keeps the waiter waiting, however long this machine takes to begin the outage.
+    over = outage.__name__
+    lines = send(f"wait all(a held for {PERIOD}s, {over})\n")
+    assert "holding" in lines.readline()
+    with outage():
+        time.sleep(OUTAGE)
+        ended = uptime()
+    command = [os.environ["PROGRAM"], "--socket", "holds.sock", "report", over, "true", "1h"]
+    assert any(subprocess.run(command).returncode == 0 for _ in range(20))
+    assert any(line.startswith("released ") for line in lines)
+    assert uptime() - ended >= PERIOD, f"released early after {over}"
+
+
+with running_daemon("data"):
+    assert send("report a true 1h\n").readline() == "ok\n"
+    restarts_holding_period(socket_moved)
