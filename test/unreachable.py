@@ -41,6 +41,35 @@ def socket_moved():
     os.rename("moved.sock", "holds.sock")
 
 
+@contextlib.contextmanager
+def another_daemon():
+    with socket_moved(), running_daemon("other-data"):
+        yield
+
+
+@contextlib.contextmanager
+def silent_listener():
+    with socket_moved(), socket.socket(socket.AF_UNIX) as listener:
+        listener.bind("holds.sock")
+        listener.listen()
+        yield
+
+
+@contextlib.contextmanager
+def full_of_reporters():
+    reporters = []
+    with contextlib.suppress(ConnectionError):
+        while (lines := send("report b true 1h\n")).readline() == "ok\n":
+            reporters.append(lines)
+
+    # The daemon's connection to itself may have had the last place, for a moment.
+    for _ in range(3):
+        time.sleep(0.05)
+        with contextlib.suppress(ConnectionError):
+            reporters.append(send("report b true 1h\n"))
+    yield
+
+
 def uptime():
     return time.clock_gettime(time.CLOCK_BOOTTIME)
 
@@ -61,4 +90,5 @@ def restarts_holding_period(outage):
 
 with running_daemon("data"):
     assert send("report a true 1h\n").readline() == "ok\n"
-    restarts_holding_period(socket_moved)
+    for outage in [socket_moved, another_daemon, silent_listener, full_of_reporters]:
+        restarts_holding_period(outage)
