@@ -43,7 +43,7 @@ Anyone who may write to the socket may report any fact. Its mode follows the dae
 
 They nest, with parentheses where needed. `any(a, b) held for 5m` lets b take over from a, and `any(a held for 5m, b held for 5m)` doesn't. A duration is written like `500ms`, `90s` or `1h30m`.
 
-The daemon counts as down if it exited or was killed, and also if it didn't run for a second, as when it's stopped or the machine sleeps. Time is the kernel's time since boot, so setting the date has no effect on a running daemon.
+The daemon counts as down if it exited or was killed, and also if it didn't run for a second, as when it's stopped or the machine sleeps. So it does while it finds that a new reporter couldn't reach it. Time is the kernel's time since boot, so setting the date has no effect on a running daemon.
 
 A fact in the way shows as `unknown`, as `true` or `false` if it has the wrong value, or as `holding:TIME` if it only has to last that much longer.
 

@@ -107,11 +107,29 @@ fn Board.set_time(edit self, edit tx: Tx, now: Uptime) {
 
   if now - @now > max_silence {
     tx.log_after_commit("holds: didn't run for {now - @now}, so holding periods start again")
-    @up_since = now
-    for id in @waiters.keys() { tx.wake_all(news_for(id)) }
+    @come_back(edit tx, now)
   }
 
   @now = now
+}
+
+// Says that reports couldn't reach the daemon until now, though it was running.
+pub fn end_downtime() {
+  // A watch restarts only if its latest look was before the downtime ended.
+  while uptime() == read(board => board.now) {
+    if tasks.sleep(1ms) is not :woke { return }
+  }
+
+  now = uptime()
+  shared_state.change(Shared, (board, tx) => board.come_back(edit tx, now))
+}
+
+fn Board.come_back(edit self, edit tx: Tx, now: Uptime) {
+  require now > @now
+
+  @now = now
+  @up_since = now
+  for id in @waiters.keys() { tx.wake_all(news_for(id)) }
 }
 
 fn Board.report_of(self, name: Str) -> Report? { @notices.get(name)?.report }
@@ -337,9 +355,9 @@ pub fn Board.mark_heard(edit self, edit tx: Tx, until: Uptime) {
   }
 }
 
-// Returns false if it's canceled first.
-pub fn wait_for_unconfirmed() -> Bool {
-  condition_met.wait_until(forever, () => read(board => not board.unconfirmed.is_empty()))
+// Returns false if it's canceled or the time runs out first.
+pub fn wait_for_unconfirmed(timeout: Duration) -> Bool {
+  condition_met.wait_until(timeout, () => read(board => not board.unconfirmed.is_empty()))
 }
 
 pub fn Board.has_news(self, id: WaiterId) -> Bool {

@@ -25,6 +25,7 @@ const options = listener.Options {
 
 const save_timeout = 5s
 const retry_delay = 250ms
+const probe_interval = 500ms
 
 // This is about five times what Linux lets a socket hold by default, so a batch has all that had
 // arrived when it began, even if its client never stops sending.
@@ -57,27 +58,33 @@ pub fn serve(socket: Path, data: Path) {
 }
 
 // Whenever a waiter's condition is met, makes sure that no bad news is still unread, so that it can
-// be released. Runs until it's canceled.
+// be released. In between, checks that news can still get in. Runs until it's canceled.
 fn keep_confirming(socket: Path) {
   claim before board.Board.mark_heard(_, _, until) {
     last inbox.catch_up returned began and until == began
   }
 
-  var is_failing = false
-  while board.wait_for_unconfirmed() {
-    heard_until = inbox.catch_up(socket) catch e {
-      if tasks.is_canceled() { return }
-      if not is_failing {
-        Log.line("holds: can't check for news, so nobody is released: {e}")
+  while not tasks.is_canceled() {
+    {
+      if board.wait_for_unconfirmed(probe_interval) {
+        heard_until = inbox.catch_up(socket)
+        board.change((state, tx) => state.mark_heard(edit tx, heard_until))
+      } else {
+        inbox.accept_queued(socket)
       }
-
-      is_failing = true
-      _ = tasks.sleep(retry_delay)
-      continue
+    } catch e {
+      if tasks.is_canceled() or listener.is_stopping() { return }
+      Log.line("holds: reports can't reach the daemon, so it counts as down: {e}")
+      wait_out_downtime(socket)
     }
+  }
+}
 
-    is_failing = false
-    board.change((state, tx) => state.mark_heard(edit tx, heard_until))
+fn wait_out_downtime(socket: Path) {
+  while tasks.sleep(retry_delay) is :woke {
+    inbox.accept_queued(socket) catch _ { continue }
+    Log.line("holds: reports can reach the daemon, so holding periods start again")
+    return board.end_downtime()
   }
 }
 

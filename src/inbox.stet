@@ -13,6 +13,9 @@ import ./facts { Uptime, uptime }
 const patience_step = 100ms
 const patience_steps = 60
 
+// A report that took longer than this to get in wouldn't be believed.
+const marker_timeout = 5s
+
 pub const round_began = tasks.Notify.new()
 const round_answered = tasks.Notify.new()
 
@@ -30,10 +33,15 @@ data Client {
   is_stuck: Bool = false,  // A round gave up on it, and it hasn't answered one since.
 }
 
-pub type Clients { by_key: Map<ConnKey, Client> = Map(), latest_round: Round = 0 }
+pub type Clients {
+  by_key: Map<ConnKey, Client> = Map(),
+  latest_round: Round = 0,
+  accepted: Int = 0,
+}
 
 pub shared port Inbox = Clients {
   add,
+  accepted_count,
   remove,
   round,
   begin_round,
@@ -46,7 +54,12 @@ pub shared port Inbox = Clients {
 
 pub fn new() -> Clients { Clients {} }
 
-pub fn Clients.add(edit self, socket: ConnId) { @by_key[socket.key()] = Client { socket } }
+pub fn Clients.add(edit self, socket: ConnId) {
+  @by_key[socket.key()] = Client { socket }
+  @accepted += 1
+}
+
+pub fn Clients.accepted_count(self) -> Int { @accepted }
 
 pub fn Clients.remove(edit self, socket: ConnId) {
   @by_key.swap_remove(socket.key())
@@ -127,11 +140,21 @@ pub fn catch_up(own_socket: Path) -> Uptime {
 }
 
 // The kernel queues connections in order. So once a new one has been accepted and closed, all the
-// earlier ones have been accepted. That holds even if it's turned away for lack of room.
-fn accept_queued(own_socket: Path) {
-  marker = net.connect_at(own_socket)
-  Net.shutdown(marker)
-  if Net.wait_for_close(marker) is not :closed { fail error.other("its socket didn't answer") }
+// earlier ones have been accepted. This fails if a new reporter wouldn't get through either.
+pub fn accept_queued(own_socket: Path) {
+  accepted_before = Inbox.accepted_count()
+  var reply = List<u8>()
+  outcome = tasks.limit_waits(marker_timeout, () => {
+    marker = net.connect_at(own_socket)
+    Net.shutdown(marker)
+    Net.read(marker, edit reply, 1)
+  })
+
+  if outcome is :ok(_) { fail error.other("it has too many clients") }
+  if outcome is not :closed { fail error.other("its socket didn't answer") }
+  if Inbox.accepted_count() == accepted_before {
+    fail error.other("another program has taken its socket")
+  }
 }
 
 fn is_heard(socket: ConnId, round: Round) -> Bool {
