@@ -676,3 +676,15 @@ test "a report never loses to one that was answered before it was sent" (turns: 
     }
   })
 }
+
+test "bad news isn't passed over because its client leaves its replies unread" with scenarios {
+  with_daemon(() => {
+    report("a true 1h")
+    report("{"x".repeat(200)} true 1h")
+    with_client(["facts\n".repeat(500), "report a false 1h\n"], () => {
+      waiter = start_waiter("a held for 1s")
+      expect waiter.wait_for_exit(70s) is none
+      expect waiter.stdout().ends_with("waiting a=unknown\n")
+    })
+  })
+}

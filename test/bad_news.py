@@ -79,8 +79,19 @@ def half_closed_client():
     assert connection.makefile().read().startswith("ok\nok\nreleased ")
 
 
+def hung_up_client():
+    """Bad news isn't lost because the replies to the requests ahead of it can't be sent."""
+    report_true("gone")
+    reporter = connect()
+    reporter.shutdown(socket.SHUT_RD)
+    reporter.sendall(b"report other true 1h\nfacts\n" * 2 + b"report gone false 1h\n")
+    reporter.close()
+    reply = connect("wait gone\n").makefile().readline()
+    assert reply == "waiting gone=unknown\n", reply
+
+
 def full_daemon():
-    """A daemon that has no room for another client still releases its waiters."""
+    """A daemon that has no room for another waiter still releases its waiters."""
     reporter = connect("report go false 1h\n")
     assert reporter.makefile().readline() == "ok\n"
     waiters = []
@@ -115,6 +126,7 @@ try:
         assert any(brief_pause(names, is_connected, ahead) for _ in range(20)), "never in time"
     endless_reporter()
     half_closed_client()
+    hung_up_client()
     missing_socket()
     full_daemon()
 finally:
