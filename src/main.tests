@@ -521,7 +521,7 @@ test "bad news that arrives during a brief pause is heard before any release" wi
 }
 
 // Runs a scene beside a client that sends these pieces, 100 ms apart, and never reads.
-fn with_client(pieces: [Text], scene: fn()) {
+fn with_client(pieces: [Text], hangs_up: Bool = false, scene: fn()) {
   tasks.cancel_when(scene, () => main_host().run_function(() => {
     connection = net.connect_at("holds.sock") catch _ { panic("the daemon isn't listening") }
     for piece in pieces {
@@ -529,6 +529,7 @@ fn with_client(pieces: [Text], scene: fn()) {
       _ = tasks.sleep(100ms)
     }
 
+    if hangs_up { Net.close(connection) }
     _ = tasks.sleep(1h)
   }))
 }
@@ -685,6 +686,34 @@ test "bad news isn't passed over because its client leaves its replies unread" w
       waiter = start_waiter("a held for 1s")
       expect waiter.wait_for_exit(70s) is none
       expect waiter.stdout().ends_with("waiting a=unknown\n")
+    })
+  })
+}
+
+table Chatter | line: Str            | times: Size {
+  report      | "report b true 1h\n" | 1
+  renewal     | "report a true 1h\n" | 1
+  listing     | "facts\n"            | 1
+  flood       | "facts\n"            | 500
+}
+
+type Ahead = List<Chatter> where it.size <= 5
+
+test "nobody is released on a fact whose bad news has been written, whatever its client does" (
+  ahead: Ahead,
+  is_paced: Bool,
+  hangs_up: Bool,
+  is_disk_full: Bool,
+) with scenarios {
+  with_daemon(() => {
+    for name in ["a", "good", "x".repeat(200)] { report("{name} true 1h") }
+    if is_disk_full { set_disk_fault(:full, optional: true) }
+    pieces = ahead.map(chatter => chatter.line.repeat(chatter.times)) + ["report a false 1h\n"]
+    with_client(if is_paced { pieces } else { [pieces.join("")] }, hangs_up, () => {
+      wait(1s)
+      waiter = start_waiter("a")
+      expect start_waiter("good").wait_for_exit(7s) == 0
+      expect waiter.wait_for_exit(1s) is none
     })
   })
 }
