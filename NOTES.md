@@ -24,7 +24,8 @@
 - A SENT in whole hundredths of a second may have been rounded down. So if such a report arrives after one that's stamped later in the same hundredth, again only what both say is kept.
 - `at least N` needs an N from 1 to the size of its list, and refuses a list that has the same condition twice.
 - A release is decided when it's sent. A condition that comes true and stops again before the daemon gets to that waiter releases nobody.
-- Before a release, the daemon applies every report that had been written to its socket when the condition came true. If one is behind a report that's being saved, releases wait for it, for up to 5 s. A client that holds that up for 6 s, as by leaving its replies unread, isn't waited for again until it has caught up.
+- Before a release, the daemon applies every report that had been written to its socket when the condition came true. If one is behind a report that's being saved, releases wait for it, for up to 5 s. A client that holds that up for 6 s, as by leaving its replies unread, is disconnected.
+- A report that's still unread when its connection breaks or is cut off makes its fact unknown. But the lines behind a refused request are dropped, and those behind a `wait` count as sent only once the wait is over.
 - The daemon tries its own socket before each release, and otherwise twice a second. If it's missing, another program has it, or there's no room for a client, that's downtime: it's logged, nobody is released, and holding periods start again afterward. An outage that falls between two tries isn't seen.
 - A waiter that reconnects, for any reason, starts its holding periods from zero. One that reads nothing for a minute while its socket is full is disconnected.
 - A report takes effect before it's saved. If it isn't saved within 5 s, the reporter is told so and the daemon keeps trying. A restart before then brings back the earlier report.

@@ -90,13 +90,40 @@ fn wait_out_downtime(socket: Path) {
 
 fn handle_connection(edit connection: Connection) {
   visit = inbox.Visit(connection.socket)
+  tasks.cancel_when(
+    () => answer_requests(edit connection),
+    () => inbox.wait_until_cut_off(visit.socket),
+  ) catch e {
+    if e is not :too_long { withdraw_unread_reports(connection) }
+    fail e
+  }
+}
+
+// A report that's left on a broken connection may be bad news. It may also be old, or be meant to
+// follow a wait, so all that it can do is make its fact unknown.
+fn withdraw_unread_reports(connection: Connection) {
+  var unread = copy connection.buffered()
+  limit = unread.size + max_batch_size
+  while Net.read_some(connection.socket, edit unread, limit - unread.size) is :ok(1..) {}
+  end = unread.find_last('\n') else return
+  for line in unread[..end].split('\n') {
+    {
+      if Request.parse(line) is :report(name, value, _, stamp) {
+        _ = take_report(name, value, 0s, stamp)
+      }
+    } catch Refusal(_) {}
+  }
+}
+
+fn answer_requests(edit connection: Connection) {
+  socket = connection.socket
   loop {
     connection.mark_idle()
-    Inbox.set_activity(visit.socket, :reading)
+    Inbox.set_activity(socket, :reading)
     first = connection.read_line_or(
       protocol.max_request_size,
       inbox.round_began,
-      () => inbox.is_asked(visit.socket),
+      () => inbox.is_asked(socket),
     )
 
     // A refusal closes the connection, since the client may be speaking some other protocol.

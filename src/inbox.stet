@@ -8,7 +8,7 @@ import net { ConnId, ConnKey }
 import tasks
 import ./facts { Uptime, uptime }
 
-// A round gives up on the clients that hold it up for 6 s, which is longer than any waits for the
+// A round cuts off the clients that hold it up for 6 s, which is longer than any waits for the
 // disk. That's counted in steps, so that a pause of the daemon uses up only one.
 const patience_step = 100ms
 const patience_steps = 60
@@ -18,6 +18,7 @@ const marker_timeout = 5s
 
 pub const round_began = tasks.Notify.new()
 const round_answered = tasks.Notify.new()
+const client_cut_off = tasks.Notify.new()
 
 pub type Round = Int
 
@@ -30,7 +31,7 @@ data Client {
   socket: ConnId,
   activity: Activity = :reading,
   answered: Round = 0,
-  is_stuck: Bool = false,  // A round gave up on it, and it hasn't answered one since.
+  is_cut_off: Bool = false,  // It held up a round for too long, so its task has to end.
 }
 
 pub type Clients {
@@ -47,7 +48,7 @@ pub shared port Inbox = Clients {
   begin_round,
   set_activity,
   answer,
-  give_up_on,
+  cut_off,
   find,
   possible_reporters,
 }
@@ -82,14 +83,16 @@ pub fn Clients.set_activity(edit self, socket: ConnId, activity: Activity) {
 
 // `round` has to have been read before the task last emptied its socket.
 pub fn Clients.answer(edit self, socket: ConnId, round: Round) {
-  claim @find(socket) is some(client) and client.answered == round and not client.is_stuck
+  claim @find(socket) is some(client) and client.answered == round and not client.is_cut_off
 
   @by_key[socket.key()] = Client { socket, activity: :replying, answered: round }
   round_answered.wake_all()
 }
 
-pub fn Clients.give_up_on(edit self, socket: ConnId) {
-  if edit @by_key.get(socket.key()) is some(client) { client.is_stuck = true }
+pub fn Clients.cut_off(edit self, socket: ConnId) {
+  edit client = @by_key.get(socket.key()) else return
+  client.is_cut_off = true
+  client_cut_off.wake_all()
 }
 
 pub fn Clients.find(self, socket: ConnId) -> Client? { @by_key.get(socket.key()) }
@@ -114,8 +117,12 @@ pub fn is_asked(socket: ConnId) -> Bool {
   Inbox.find(socket) is some(client) and client.answered < Inbox.round()
 }
 
-// Returns once every report that had been sent before this call is on the board, unless its client
-// is stuck. The result is when the call began.
+pub fn wait_until_cut_off(socket: ConnId) {
+  _ = client_cut_off.wait_until(forever, () => Inbox.find(socket)?.is_cut_off else false)
+}
+
+// Returns once every report that had been sent before this call is on the board, or has made its
+// fact unknown. The result is when the call began.
 pub fn catch_up(own_socket: Path) -> Uptime {
   // A later time would vouch for news that came during the round.
   claim before uptime() { accept_queued never called }
@@ -127,12 +134,9 @@ pub fn catch_up(own_socket: Path) -> Uptime {
   round = Inbox.begin_round()
   var steps_left = patience_steps
   for socket in Inbox.possible_reporters() {
-    while not round_answered.wait_until(
-      if steps_left > 0 { patience_step } else { 0s },
-      () => is_heard(socket, round),
-    ) {
+    while not round_answered.wait_until(patience_step, () => is_heard(socket, round)) {
       if tasks.is_canceled() { fail error.other("the daemon is stopping") }
-      if steps_left > 0 { steps_left -= 1 } else { Inbox.give_up_on(socket) }
+      if steps_left > 0 { steps_left -= 1 } else { Inbox.cut_off(socket) }
     }
   }
 
@@ -159,7 +163,7 @@ pub fn accept_queued(own_socket: Path) {
 
 fn is_heard(socket: ConnId, round: Round) -> Bool {
   client = Inbox.find(socket) else return true
-  client.answered >= round or client.is_stuck or not Net.is_open(socket) or match client.activity {
+  client.answered >= round or not Net.is_open(socket) or match client.activity {
     :reading => false
     :replying => Net.peek(socket) is :quiet
     :waiting => true
