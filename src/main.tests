@@ -717,3 +717,16 @@ test "nobody is released on a fact whose bad news has been written, whatever its
     })
   })
 }
+
+test "a gap between two facts restarts a holding period, though their reports cross"
+    with scenarios {
+  with_daemon(() => {
+    report("a true 1h")
+    waiter = start_waiter("any(a, b) held for 10s")
+    wait(5s)
+    (gap, left) = each((1s, 9s), (0s, 4s), (-1s, 4s))
+    sent = machine_uptime() - 1s
+    expect exchange("report b true 1h {sent}\nreport a false 1h {sent - gap}\n") == "ok\nok\n"
+    expect_release(waiter, left)  // The exchange took a second.
+  })
+}
