@@ -75,7 +75,7 @@ Parsing is only tested, and so is waking a waiter on time.
 - Every waiter has the daemon's report of each fact in its condition, after any join, report or sweep. A sweep drops only reports that have expired.
 - The daemon decides on a release exactly when the condition has been true since a moment up to which it has read all the news, and a wait makes a release line only on that decision. The daemon's own reports then satisfy the condition, and no time counts from before its last silence of over a second.
 
-That the daemon really has read all the news by then is only tested (src/inbox.stet), and NOTES.md says what becomes of a client that holds it up. Reading the clock often enough is only tested too, as is `holds wait` distrusting an old release.
+That the daemon really has read all the news by then is only tested (src/inbox.stet), and NOTES.md says what becomes of a client that holds it up. Finding a gap when two facts' reports cross is only tested too, as are reading the clock often enough and `holds wait` distrusting an old release.
 
 **The facts in the way.** It's proved that the list which the daemon works out has exactly the facts that src/in_the_way.stet defines: those that are unknown, wrong or being held, outside any part of the condition that's already true. Each is in the condition, and has the state that's shown. If putting any facts right would satisfy the condition, holding periods aside, so would putting right the listed ones.
 

@@ -9,7 +9,7 @@ import ./in_the_way { blocks }
 import ./meaning { Look, holds_at_once, is_known, is_true, mentions, true_since }
 import ./ordering { Notice, Verdict }
 import ./protocol { Refusal }
-import ./watch { Blocker, Watch }
+import ./watch { Blocker, LateNews, Watch }
 
 const max_facts = 100_000
 
@@ -187,7 +187,7 @@ pub fn Board.report(edit self, edit tx: Tx, name: Str, notice: Notice) -> Receip
       }
     }
 
-    @waiters.at_to_edit(id).hear(name, verdict, @up_since, @now)
+    @waiters.at_to_edit(id).hear(name, notice.sent, verdict, @notices, @up_since, @now)
     tx.wake_all(news_for(id))
   }
 
@@ -221,14 +221,26 @@ fn waiters_on(waiters: Table<WaiterId, Waiter>, name: Str) -> List<WaiterId> {
   waiters.keys_where((_, waiter) => waiter.names.has(name))
 }
 
-fn Waiter.hear(edit self, name: Str, verdict: Verdict, up_since: Uptime, now: Uptime) {
+fn Waiter.hear(
+  edit self,
+  name: Str,
+  sent: Uptime,
+  verdict: Verdict,
+  notices: Table<Text, Notice>,
+  up_since: Uptime,
+  now: Uptime,
+) {
   claim has_heard(old self, self, name, verdict)
   claim if is_on_time(old @watch, up_since, now) { is_on_time(@watch, up_since, now) }
 
   report = verdict.kept.report
   @watch.advance(up_since, now)
-  if verdict.shows_lapse { @watch.hear(name, Report { ..report, expires: now }) }
-  @watch.hear(name, report)
+  takes_nothing_away = sent == verdict.kept.sent
+    and report.is_current(now)
+    and @watch.reports.get(name)?.value != (not report.value)
+  @watch.hear(name, if verdict.shows_lapse { Report { ..report, expires: now } } else { report })
+  if not takes_nothing_away { @watch.allow_for(LateNews { name, sent, notices }) }
+  if verdict.shows_lapse { @watch.hear(name, report) }
   @has_news = true
 }
 

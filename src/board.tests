@@ -30,6 +30,11 @@ test "no holding period ends sooner than if each report had arrived as it was se
   }
 }
 
+test "an overtaken report can show that a fact changed sooner than it seemed to" {
+  mail: Mail = [(:a, :good, 3), (:b, :good, 0), (:a, :good, 0)]
+  compare_with_ideal(parser.parse("any(not a, b) held for 1s"), 0, mail)
+}
+
 // `world` has a bit for each fact's value, before the mail begins.
 fn compare_with_ideal(condition: Condition, world: Int, mail: Mail) {
   var board = Board { now: 0s, up_since: 0s }, tx = Tx.for_test()

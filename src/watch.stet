@@ -3,6 +3,10 @@
 // A watch takes a *look* at every moment when something can change: when a report arrives, when one
 // expires, and when a holding period ends. So it sees every lapse, however short, and however late
 // it's asked.
+part late_news
+
+import shared_state { Table }
+import ./ordering { Notice }
 import ./conditions { Condition }
 import ./facts { Report, Uptime }
 import ./in_the_way { blocks, supports }
@@ -149,6 +153,22 @@ pub fn Watch.hear(edit self, name: Str, report: Report) {
 
   @reports[name] = report
   @progress = Frozen.of(progress_of(@condition, @progress.value, @reports, @now, @looks))
+  @looks = proof_only(@looks + [Look { at: @now, reports: @reports }])
+}
+
+// Restarts each holding period in which this news may show a gap, by having the facts that took
+// over lapse for an instant.
+pub fn Watch.allow_for(edit self, news: LateNews) {
+  claim @now == old @now and identical(@reports, old @reports)
+  claim (old @looks).is_prefix_of(@looks)
+
+  latecomers = news.latecomers(@condition, @progress)
+  if latecomers.is_empty() { return }
+  var rest = copy @reports
+  for name in latecomers { _ = rest.swap_remove(name) }
+  lapsed = progress_of(@condition, @progress.value, rest, @now, @looks)
+  @looks = proof_only(@looks + [Look { at: @now, reports: rest }])
+  @progress = Frozen.of(progress_of(@condition, lapsed, @reports, @now, @looks))
   @looks = proof_only(@looks + [Look { at: @now, reports: @reports }])
 }
 

@@ -1,0 +1,52 @@
+// A report takes effect when it's read, but has been true since it was sent. In between, a holding
+// period may have rested on the fact's old value until another fact took over, which hides a gap.
+part of watch
+
+// A report that may contradict what a watch believed of a fact. `notices` has the latest
+// report of every fact.
+pub data LateNews { name: Str, sent: Uptime, notices: read Table<Text, Notice> }
+
+// The facts that took over too late to be sure of keeping a holding period going.
+fn LateNews.latecomers(self, condition: Condition, progress: Progress) -> List<Text> {
+  match condition {
+    :fact(_, _) => []
+    :at_least(_, parts) => {
+      var names = List<Text>()
+      for index, part in parts { names += @latecomers(part, progress.parts[index]) }
+      names
+    }
+    :held(part, _) => @in_run(part, progress.parts[0]) + @latecomers(part, progress.parts[0])
+  }
+}
+
+// The latecomers to the run in which this condition has seemed to be true.
+fn LateNews.in_run(self, condition: Condition, progress: Progress) -> List<Text> {
+  since = progress.since else return []
+  names = @newer_than(max(since, @sent), condition, progress)
+  if names.is_empty() or condition.names().has(@name) { names } else { [] }
+}
+
+// This is empty if enough of what makes a condition true has stood since `moment`. Otherwise it has
+// the facts that came later, and the condition would be false without them.
+fn LateNews.newer_than(
+  self,
+  moment: Uptime,
+  condition: Condition,
+  progress: Progress,
+) -> List<Text> {
+  since = progress.since else return []
+  match condition {
+    :fact(name, _) => if since > moment and @notices.at(name).sent > moment { [name] } else { [] }
+    :at_least(count, parts) => {
+      var names = List<Text>(), standing = 0
+      for index, part in parts {
+        newer = @newer_than(moment, part, progress.parts[index])
+        if newer.is_empty() and progress.parts[index].since is not none { standing += 1 }
+        names += newer
+      }
+
+      if standing >= count { [] } else { names }
+    }
+    :held(part, _) => if since > moment { part.names() } else { @in_run(part, progress.parts[0]) }
+  }
+}
