@@ -730,3 +730,22 @@ test "a gap between two facts restarts a holding period, though their reports cr
     expect_release(waiter, left)  // The exchange took a second.
   })
 }
+
+test "facts that were never true together don't add up while bad news waits for the disk"
+    with scenarios {
+  with_daemon(() => {
+    for name in ["a", "c"] { report("{name} true 1h") }
+    set_disk_fault(:full)
+    with_client(["report x true 1h\n", "report a false 1h\n"], () => {
+      wait(1s)
+      waiter = start_waiter("any(a, all(b, c))")
+      wait(1s)
+      with_client(["report y true 1h\n", "report c false 1h\n"], () => {
+        wait(1s)
+        _ = start_command("report b true 1h")
+        expect waiter.wait_for_exit(20s) is none
+        expect waiter.stdout() == "waiting a=false c=false\n"
+      })
+    })
+  })
+}
