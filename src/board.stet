@@ -6,7 +6,7 @@ import tasks
 import ./conditions { Condition }
 import ./facts { Report, Uptime, uptime }
 import ./in_the_way { blocks }
-import ./meaning { Look, holds_at_once, is_known, is_true, mentions, true_since }
+import ./meaning { Look, has_stood_since, holds_at_once, is_known, is_true, mentions }
 import ./ordering { Notice, Verdict }
 import ./protocol { Refusal }
 import ./watch { Blocker, LateNews, Watch }
@@ -326,11 +326,11 @@ pub fn Board.status(edit self, edit tx: Tx, id: WaiterId) -> Status {
     and after.watch.now == @now
     and (result is not :waiting(_, _)) == is_true(after.watch.condition, after.watch.looks)
 
-  // It's released exactly when its condition has been true since a moment whose news is all in.
+  // It's released exactly when the facts that satisfy its condition have done so since a moment
+  // whose news is all in.
   claim @waiters.get(id) is some(after)
     and (result is :released)
-      == (true_since(after.watch.condition, after.watch.looks) is some(since)
-        and since <= @heard_until)
+      == has_stood_since(after.watch.condition, after.watch.looks, @heard_until)
 
   // Nobody is released unless the board's own reports satisfy their condition now, or for time
   // before the daemon was last down.

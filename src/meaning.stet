@@ -71,6 +71,15 @@ pub spec fn true_since(condition: Condition, looks: [Look]) -> Uptime? {
   if is_true(condition, looks) { looks[run_start(condition, looks)].at } else { none }
 }
 
+// Whether a condition has been true from `moment` on, through the same facts all along.
+pub spec fn has_stood_since(condition: Condition, looks: [Look], moment: Uptime) -> Bool {
+  true_since(condition, looks) is some(since) and since <= moment and match condition {
+    :fact(_, _) => true
+    :at_least(count, parts) => parts.count(part => has_stood_since(part, looks, moment)) >= count
+    :held(part, _) => has_stood_since(part, looks, moment)
+  }
+}
+
 // To judge a holding period, it's enough to know when its part last became true.
 pub proof fn holding_needs_one_time(part: Condition, period: Duration, looks: [Look]) {
   require is_in_order(looks), looks.size > 0
