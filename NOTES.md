@@ -24,7 +24,7 @@
 - Reports of different facts can cross too. If `a false` has an earlier SENT than `b true`, but is read after it, `any(a, b) held for 5m` starts again when it's read. The daemon keeps no history, so it does that whenever it can't rule out a gap, by having the facts that took over lapse for an instant, for that waiter. Without SENTs, it goes by the order of reading.
 - `at least N` needs an N from 1 to the size of its list, and refuses a list that has the same condition twice.
 - A release is decided when it's sent. A condition that comes true and stops again before the daemon gets to that waiter releases nobody.
-- Before a release, the daemon applies every report that had been written to its socket when the condition came true. If one is behind a report that's being saved, releases wait for it, for up to 5 s. A client that holds that up for 6 s, as by leaving its replies unread, is disconnected.
+- Before a release, the daemon applies every report that had been written to its socket when the facts that it rests on came true. If one is behind a report that's being saved, releases wait for it, for up to 5 s. A client that holds that up for 6 s, as by leaving its replies unread, is disconnected.
 - A report that's still unread when its connection breaks or is cut off makes its fact unknown. But the lines behind a refused request are dropped, and those behind a `wait` count as sent only once the wait is over.
 - The daemon tries its own socket before each release, and otherwise twice a second. If it's missing, another program has it, or there's no room for a client, that's downtime: it's logged, nobody is released, and holding periods start again afterward. An outage that falls between two tries isn't seen.
 - A waiter that reconnects, for any reason, starts its holding periods from zero. One that reads nothing for a minute while its socket is full is disconnected.

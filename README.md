@@ -73,7 +73,7 @@ Parsing is only tested, and so is waking a waiter on time.
 **Reports and releases.** These are proved of the reports that the daemon has read (src/ordering.stet and src/board.stet):
 - Of two reports of a fact that arrive in time, and whose SENTs show which is later, the later one wins, in either order of arrival. Older news never makes known what newer news didn't say, and a lapse that it shows reaches the waiters. A report whose SENT is over 5 s old leaves its fact unknown.
 - Every waiter has the daemon's report of each fact in its condition, after any join, report or sweep. A sweep drops only reports that have expired.
-- The daemon decides on a release exactly when the condition has been true since a moment up to which it has read all the news, and a wait makes a release line only on that decision. The daemon's own reports then satisfy the condition, and no time counts from before its last silence of over a second.
+- The daemon decides on a release exactly when the same facts have kept the condition true since a moment up to which it has read all the news, and a wait makes a release line only on that decision. The daemon's own reports then satisfy the condition, and no time counts from before its last silence of over a second.
 
 That the daemon really has read all the news by then is only tested (src/inbox.stet), and NOTES.md says what becomes of a client that holds it up. Finding a gap when two facts' reports cross is only tested too, as are reading the clock often enough and `holds wait` distrusting an old release.
 

@@ -353,7 +353,7 @@ pub fn Board.status(edit self, edit tx: Tx, id: WaiterId) -> Status {
   spec looks = waiter.watch.looks
   proof meaning.facts_hold_together(waiter.watch.condition, looks)
   proof copies_agree(waiter.watch.condition, looks[looks.size - 1], @notices)
-  if met_since <= @heard_until { return :released }
+  if waiter.watch.stands_since(@heard_until) { return :released }
   @unconfirmed.put(id, met_since)
   tx.wake_all(condition_met)
   :unconfirmed(waiter.watch.next_change())
@@ -374,9 +374,7 @@ pub fn wait_for_unconfirmed(timeout: Duration) -> Bool {
 
 pub fn Board.has_news(self, id: WaiterId) -> Bool {
   waiter = @waiters.at(id)
-  waiter.has_news
-    or waiter.watch.now < @up_since
-    or waiter.watch.met_since() is some(since) and since <= @heard_until
+  waiter.has_news or waiter.watch.now < @up_since or waiter.watch.stands_since(@heard_until)
 }
 
 // This is woken when `has_news` becomes true.

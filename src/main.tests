@@ -749,3 +749,17 @@ test "facts that were never true together don't add up while bad news waits for 
     })
   })
 }
+
+test "a fact that takes over while a release is being confirmed still leads to it" with scenarios {
+  with_daemon(() => {
+    report("a true 1h")
+    set_disk_fault(:full)
+    with_client(["report x true 1h\n", "report a false 1h\n"], () => {
+      wait(1s)
+      waiter = start_waiter("any(a, b)")
+      wait(1s)
+      _ = start_command("report b true 1h")
+      expect_release(waiter, 3s)  // when the daemon gives up on saving x
+    })
+  })
+}

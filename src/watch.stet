@@ -10,7 +10,9 @@ import ./ordering { Notice }
 import ./conditions { Condition }
 import ./facts { Report, Uptime }
 import ./in_the_way { blocks, supports }
-import ./meaning { Look, is_in_order, is_true, misses_no_expiry, no_hold_ends, true_since }
+import ./meaning {
+  Look, has_stood_since, is_in_order, is_true, misses_no_expiry, no_hold_ends, true_since,
+}
 
 // How a condition stands. `since` is when it last became true, or none if it isn't true. `parts`
 // has the same for each of the condition's parts.
@@ -140,6 +142,38 @@ pub fn Watch.met_since(self) -> Uptime? {
   claim result == true_since(@condition, @looks)
 
   @progress.since
+}
+
+// Whether the facts that make the condition true have done so from `moment` on.
+pub fn Watch.stands_since(self, moment: Uptime) -> Bool {
+  claim result == has_stood_since(@condition, @looks, moment)
+
+  stands_since(@condition, @progress, moment, @looks)
+}
+
+fn stands_since(
+  condition: Condition,
+  progress: Progress,
+  moment: Uptime,
+  looks: ProofOnly<List<Look>>,
+) -> Bool {
+  proved require describes(progress, condition, looks)
+  claim result == has_stood_since(condition, looks, moment)
+
+  progress.since is some(since) and since <= moment and match condition {
+    :fact(_, _) => true
+    :at_least(count, parts) => {
+      var standing = 0
+      for index, part in parts {
+        invariant standing == parts[..index].count(done => has_stood_since(done, looks, moment))
+
+        if stands_since(part, progress.parts[index], moment, looks) { standing += 1 }
+      }
+
+      standing >= count
+    }
+    :held(part, _) => stands_since(part, progress.parts[0], moment, looks)
+  }
 }
 
 // Takes in a report that arrives at the time of the latest look.
