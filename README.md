@@ -28,7 +28,7 @@ released
 | `wait [--timeout DURATION] CONDITION` | Prints the facts in the way whenever they change, and then `released`. If the daemon is down, it keeps trying |
 | `facts` | Lists each fact that's known, with its value and the time that it has left |
 
-The exit code is 0 for success, 1 if a wait timed out, 2 if the command was refused, and 3 if the daemon couldn't be reached or couldn't do its part. Repeat a report that ends with 3, since the earlier one may still stand.
+The exit code is 0 for success, 1 if a wait timed out, 2 if the command was refused, and 3 if the daemon couldn't be reached or couldn't do its part. If a report ends with 3, the earlier one may still stand, so run the check again and report that. A command that can't write its output ends with 141 for a closed pipe, and otherwise 101.
 
 Anyone who may write to the socket may report any fact. Its mode follows the daemon's umask, so to share it among teams, start the daemon with `umask 007` in a setgid folder of their group.
 
@@ -45,7 +45,7 @@ They nest, with parentheses where needed. `any(a, b) held for 5m` lets b take ov
 
 The daemon counts as down if it exited or was killed, and also if it didn't run for a second, as when it's stopped or the machine sleeps. So it does while it finds that a new reporter couldn't reach it. Time is the kernel's time since boot, so setting the date has no effect on a running daemon.
 
-A fact in the way shows as `unknown`, as `true` or `false` if it has the wrong value, or as `holding:TIME` if it only has to last that much longer.
+A fact in the way shows as `unknown`, as `true` or `false` if it has the wrong value, or as `holding:TIME` if it's right but its holding period has that long to run. Where periods nest, that's the inner one, and the outer begins when it ends.
 
 ## The protocol
 A client of your own sends lines, and keeps the connection open until it has its answer.
@@ -75,7 +75,7 @@ Parsing is only tested, and so is waking a waiter on time.
 - Every waiter has the daemon's report of each fact in its condition, after any join, report or sweep. A sweep drops only reports that have expired.
 - The daemon decides on a release exactly when the same facts have kept the condition true since a moment up to which it has read all the news, and a wait makes a release line only on that decision. The daemon's own reports then satisfy the condition, and no time counts from before its last silence of over a second.
 
-That the daemon really has read all the news by then is only tested (src/inbox.stet), and NOTES.md says what becomes of a client that holds it up. Finding a gap when two facts' reports cross is only tested too, as are reading the clock often enough and `holds wait` distrusting an old release.
+That the daemon really has read all the news by then is only tested (src/inbox.stet), and NOTES.md says what becomes of a client that holds it up. Finding a gap when two facts' reports cross is only tested too, as are reading the clock often enough, noticing that reporters can't get in, and `holds wait` distrusting an old release.
 
 **The facts in the way.** It's proved that the list which the daemon works out has exactly the facts that src/in_the_way.stet defines: those that are unknown, wrong or being held, outside any part of the condition that's already true. Each is in the condition, and has the state that's shown. If putting any facts right would satisfy the condition, holding periods aside, so would putting right the listed ones.
 
