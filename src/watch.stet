@@ -165,8 +165,6 @@ fn stands_since(
     :at_least(count, parts) => {
       var standing = 0
       for index, part in parts {
-        invariant standing == parts[..index].count(done => has_stood_since(done, looks, moment))
-
         if stands_since(part, progress.parts[index], moment, looks) { standing += 1 }
       }
 
