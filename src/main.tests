@@ -566,6 +566,7 @@ test "a client with no request left unread doesn't delay a release" with scenari
     set_disk_fault(:full, optional: true)
     with_client(
       [each("", "report a fal", "report b true 1h\n", "wait b\n")],
+      hangs_up: each(false, true),
       () => expect_release(start_waiter("a held for 1s"), 1s),
     )
   })
@@ -760,6 +761,19 @@ test "a fact that takes over while a release is being confirmed still leads to i
       wait(1s)
       _ = start_command("report b true 1h")
       expect_release(waiter, 3s)  // when the daemon gives up on saving x
+    })
+  })
+}
+
+test "a client that has hung up delays releases only until its last report is read" with scenarios {
+  with_daemon(() => {
+    for name in ["a", "good"] { report("{name} true 1h") }
+    set_disk_fault(:full)
+    with_client(["report a true 1h\nfacts\nreport a false 1h\n"], hangs_up: true, () => {
+      wait(1s)
+      waiter = start_waiter("a")
+      expect_release(start_waiter("good"), 4s)
+      expect waiter.wait_for_exit(1s) is none
     })
   })
 }
