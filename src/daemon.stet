@@ -24,6 +24,7 @@ const options = listener.Options {
 }
 
 const save_timeout = 5s
+const hang_up_interval = 100ms
 const retry_delay = 250ms
 const probe_interval = 500ms
 
@@ -210,9 +211,24 @@ fn answer_reports(edit connection: Connection, receipts: [Receipt]) {
 
   latest = receipts.last() else return
   connection.flush()
-  saved = board.wait_until_saved(latest.version, save_timeout)
+  var saved = board.wait_until_saved(latest.version, 0s)
+  for _ in 0..save_timeout / hang_up_interval {
+    if saved >= latest.version { break }
+    notice_hang_up(edit connection)
+    saved = board.wait_until_saved(latest.version, hang_up_interval)
+  }
+
   connection.send(replies_to(receipts, saved))
   connection.mark_idle()
+}
+
+// A round can't tell the end of a client's input from more of it, and would wait for its save.
+fn notice_hang_up(edit connection: Connection) {
+  if has_request(connection) or Net.peek(connection.socket) is :quiet { return }
+  Inbox.set_activity(connection.socket, :reading)
+  connection.fill_buffer() catch e {
+    if e is :closed | :aborted { Inbox.set_activity(connection.socket, :silent) }
+  }
 }
 
 fn replies_to(receipts: [Receipt], saved: Version) -> Text {
@@ -244,7 +260,7 @@ fn wait(edit connection: Connection, condition: Condition) {
 
   if not has_room_for_waiter() { fail listener.EndReason.full }
   waiter = Waiter { id: board.change((state, _) => state.join(condition)) }
-  Inbox.set_activity(connection.socket, :waiting)
+  Inbox.set_activity(connection.socket, :silent)
   news = board.news_for(waiter.id)
   var told = List<Blocker>()
   loop {

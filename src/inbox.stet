@@ -25,7 +25,7 @@ pub type Round = Int
 pub type Activity =
   | reading   // Its task may hold input that it hasn't applied.
   | replying  // Its task has applied all that it read, so anything more is in the socket.
-  | waiting   // It's a waiter, which can't report.
+  | silent    // It can't report: it's a waiter, or it has hung up and all its input is applied.
 
 data Client {
   socket: ConnId,
@@ -98,7 +98,7 @@ pub fn Clients.cut_off(edit self, socket: ConnId) {
 pub fn Clients.find(self, socket: ConnId) -> Client? { @by_key.get(socket.key()) }
 
 pub fn Clients.possible_reporters(self) -> List<ConnId> {
-  @by_key.filter_map((_, client) => if client.activity is :waiting { none } else { client.socket })
+  @by_key.filter_map((_, client) => if client.activity is :silent { none } else { client.socket })
 }
 
 // A client counts from here, since its task may not start until after those of later ones.
@@ -166,7 +166,7 @@ fn is_heard(socket: ConnId, round: Round) -> Bool {
   client.answered >= round or not Net.is_open(socket) or match client.activity {
     :reading => false
     :replying => Net.peek(socket) is :quiet
-    :waiting => true
+    :silent => true
   }
 }
 
