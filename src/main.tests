@@ -706,6 +706,14 @@ test "nobody is released on a fact whose bad news has been written, whatever its
   hangs_up: Bool,
   is_disk_full: Bool,
 ) with scenarios {
+  expect_bad_news_to_count(ahead, is_paced, hangs_up, is_disk_full)
+}
+
+test "bad news counts when its client hangs up behind two slow saves" with scenarios {
+  expect_bad_news_to_count([:report, :report], is_paced: true, hangs_up: true, is_disk_full: true)
+}
+
+fn expect_bad_news_to_count(ahead: Ahead, is_paced: Bool, hangs_up: Bool, is_disk_full: Bool) {
   with_daemon(() => {
     for name in ["a", "good", "x".repeat(200)] { report("{name} true 1h") }
     if is_disk_full { set_disk_fault(:full, optional: true) }
@@ -774,6 +782,18 @@ test "a client that has hung up delays releases only until its last report is re
       waiter = start_waiter("a")
       expect_release(start_waiter("good"), 4s)
       expect waiter.wait_for_exit(1s) is none
+    })
+  })
+}
+
+test "bad news still counts when a reply that's ahead of it can't be delivered" with scenarios {
+  with_daemon(() => {
+    report("a true 1h")
+    set_disk_fault(:full)
+    ahead = "report b true 1h\nfacts\nreport b true 1h\n"
+    with_client([ahead, "report a false 1h\n"], hangs_up: true, () => {
+      wait(1s)
+      expect start_waiter("a").wait_for_exit(20s) is none
     })
   })
 }
