@@ -142,14 +142,18 @@ fn answer_batch(edit connection: Connection, first: List<u8>?) {
 
   // If the last batch left much in the buffer, this one may not empty the socket.
   has_room = connection.buffered_size() < max_batch_size / 2
-  buffer_input(edit connection)
+  problem = buffer_input(edit connection)
   var receipts = List<Receipt>()
   other = take_reports(edit connection, first, edit receipts) catch e {
     answer_reports(edit connection, receipts)
     fail e
   }
 
-  if has_room and not has_request(connection) { Inbox.answer(connection.socket, round) }
+  if problem is some(:aborted) { fail listener.EndReason.aborted }
+  if has_room and problem is none and not has_request(connection) {
+    Inbox.answer(connection.socket, round)
+  }
+
   answer_reports(edit connection, receipts)
   match other else return {
     :wait(condition) => wait(edit connection, parser.parse(condition))
@@ -157,11 +161,16 @@ fn answer_batch(edit connection: Connection, first: List<u8>?) {
   }
 }
 
-fn buffer_input(edit connection: Connection) {
+// Returns what kept it from reading, such as an earlier reply that couldn't be sent.
+fn buffer_input(edit connection: Connection) -> listener.EndReason? {
   while connection.buffered_size() < max_batch_size and Net.peek(connection.socket) is not :quiet {
     // What came before the end of the input still counts, and the next read finds the end again.
-    connection.fill_buffer() catch _ { return }
+    connection.fill_buffer() catch e {
+      return if e is :closed { none } else { e }
+    }
   }
+
+  none
 }
 
 type Query = wait(condition: Text) | facts
@@ -227,7 +236,8 @@ fn notice_hang_up(edit connection: Connection) {
   if has_request(connection) or Net.peek(connection.socket) is :quiet { return }
   Inbox.set_activity(connection.socket, :reading)
   connection.fill_buffer() catch e {
-    if e is :closed | :aborted { Inbox.set_activity(connection.socket, :silent) }
+    if e is :aborted { fail e }
+    if e is :closed { Inbox.set_activity(connection.socket, :silent) }
   }
 }
 
