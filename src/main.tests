@@ -33,11 +33,14 @@ fn known_facts() -> Text {
   result.stdout
 }
 
+// Puts the time in place of each SENT. A test's clients do this to all that they write.
+fn stamped(requests: [u8]) -> List<u8> { requests.replace("SENT", "{facts.uptime()}") }
+
 // Sends bytes as a client of one's own would, and returns all that the daemon says within a second.
 fn exchange(request: [u8]) -> Text {
   main_host().run_function(() => {
     connection = net.connect_at("holds.sock") catch _ { panic("the daemon isn't listening") }
-    _ = Net.write(connection, request)
+    _ = Net.write(connection, stamped(request))
     var reply = List<u8>()
     tasks.limit_waits(1s, () => {
       while Net.read(connection, edit reply, 4096) is :ok(_) {}
@@ -65,14 +68,14 @@ test "a bad report is refused, and changes nothing" with scenarios {
     arguments =
       each("a maybe 1m", "a true -1s", "a true soon", "a true", "not true 1m", "a! true 1m")
     expect run_command("report {arguments}").exit_code == 2
-    expect exchange("report {arguments}\nreport b true 1m\n").starts_with("refused ")
+    expect exchange("report {arguments}\nreport b true 1m SENT\n").starts_with("refused ")
     expect known_facts() == ""
   })
 }
 
 test "one connection can carry several requests" with scenarios {
   with_daemon(() => {
-    expect exchange("report a true 1m\nreport b false 2s\nfacts\n")
+    expect exchange("report a true 1m SENT\nreport b false 2s SENT\nfacts\n")
       == "ok\nok\nfact a true 1m0s\nfact b false 2s\nok\n"
   })
 }
@@ -129,7 +132,7 @@ test "a lapse between two reports in one packet restarts the holding period" wit
     report("a true 1h")
     waiter = start_waiter("a held for 10s")
     wait(5s)
-    _ = exchange("report a {each("false 1h", "true 0s")}\nreport a true 1h\n")
+    _ = exchange("report a {each("false 1h", "true 0s")} SENT\nreport a true 1h SENT\n")
     expect_release(waiter, 9s)  // The exchange took a second.
   })
 }
@@ -482,7 +485,7 @@ test "bad news doesn't wait for the report ahead of it to be saved" with scenari
     report("a true 1h")
     waiter = start_waiter("a held for 3s")
     set_disk_fault(:full)
-    expect exchange("report b true 1h\nreport a false 1h\n") == ""
+    expect exchange("report b true 1h SENT\nreport a false 1h SENT\n") == ""
     expect waiter.stdout().ends_with("waiting a=false\n")
     expect waiter.wait_for_exit(20s) is none
   })
@@ -490,8 +493,8 @@ test "bad news doesn't wait for the report ahead of it to be saved" with scenari
 
 test "the reports ahead of a refused request are answered first" with scenarios {
   with_daemon(() => {
-    bad_line = each("report b maybe 1m", "b".repeat(70_000))
-    replies = exchange("report a true 1m\n{bad_line}\nreport c true 1m\n")
+    bad_line = each("report b maybe 1m SENT", "b".repeat(70_000))
+    replies = exchange("report a true 1m SENT\n{bad_line}\nreport c true 1m SENT\n")
     expect replies.starts_with("ok\nrefused ") and replies.lines().size == 2
     expect known_facts() == "a true 1m0s\n"
   })
@@ -525,7 +528,7 @@ fn with_client(pieces: [Text], hangs_up: Bool = false, scene: fn()) {
   tasks.cancel_when(scene, () => main_host().run_function(() => {
     connection = net.connect_at("holds.sock") catch _ { panic("the daemon isn't listening") }
     for piece in pieces {
-      _ = Net.write(connection, piece)
+      _ = Net.write(connection, stamped(piece))
       _ = tasks.sleep(100ms)
     }
 
@@ -540,7 +543,7 @@ test "a release waits for bad news that came while an earlier report was being s
     report("a true 1h")
     waiter = start_waiter("a held for 1s")
     set_disk_fault(:full)
-    with_client(["report b true 1h\n", "report a false 1h\n"], () => wait(20s))
+    with_client(["report b true 1h SENT\n", "report a false 1h SENT\n"], () => wait(20s))
     expect waiter.stdout() == "waiting a=holding:1s\nwaiting a=false\n"
   })
 }
@@ -552,7 +555,7 @@ test "a lapse that's read after the holding period ended still restarts it" with
     waiter = start_waiter("a held for 2s")
     wait(1700ms)
     daemon.signal(:stop)
-    with_client(["report a false 1h\n", "report a true 1h\n"], () => {
+    with_client(["report a false 1h SENT\n", "report a true 1h SENT\n"], () => {
       wait(500ms)
       daemon.signal(:cont)
       expect_release(waiter, 2s)
@@ -565,7 +568,7 @@ test "a client with no request left unread doesn't delay a release" with scenari
     report("a true 1h")
     set_disk_fault(:full, optional: true)
     with_client(
-      [each("", "report a fal", "report b true 1h\n", "wait b\n")],
+      [each("", "report a fal", "report b true 1h SENT\n", "wait b\n")],
       hangs_up: each(false, true),
       () => expect_release(start_waiter("a held for 1s"), 1s),
     )
@@ -588,7 +591,7 @@ test "a report isn't answered by the save of an earlier one" with scenarios {
   with_daemon(() => {
     report("a true 1h")
     set_disk_fault(:slow(300ms))
-    with_client(["report a true 2h\n"], () => {
+    with_client(["report a true 2h SENT\n"], () => {
       wait(each(1ms, 100ms, 299ms))
       report("a false 1h")
       power_loss()
@@ -621,7 +624,7 @@ test "a report that's saved late, or saved again at each restart, gains no time"
 
 test "a wait that's met at once can have another request behind it" with scenarios {
   with_daemon(() => {
-    replies = exchange("report a true 1h\nwait a\nfacts\n")
+    replies = exchange("report a true 1h SENT\nwait a\nfacts\n")
     expect replies.starts_with("ok\nreleased ") and replies.ends_with("\nfact a true 1h0m0s\nok\n")
   })
 }
@@ -652,7 +655,7 @@ fn Stamp.text(self) -> Text {
 fn first_reply(request: [u8]) -> Text {
   main_host().run_function(() => {
     connection = net.connect_at("holds.sock") catch _ { panic("the daemon isn't listening") }
-    _ = Net.write(connection, request)
+    _ = Net.write(connection, stamped(request))
     var reply = List<u8>()
     _ = Net.read(connection, edit reply, 4096)
     reply.utf8_lossy()
@@ -683,7 +686,7 @@ test "bad news isn't passed over because its client leaves its replies unread" w
   with_daemon(() => {
     report("a true 1h")
     report("{"x".repeat(200)} true 1h")
-    with_client(["facts\n".repeat(500), "report a false 1h\n"], () => {
+    with_client(["facts\n".repeat(500), "report a false 1h SENT\n"], () => {
       waiter = start_waiter("a held for 1s")
       expect waiter.wait_for_exit(70s) is none
       expect waiter.stdout().ends_with("waiting a=unknown\n")
@@ -691,11 +694,11 @@ test "bad news isn't passed over because its client leaves its replies unread" w
   })
 }
 
-table Chatter | line: Str            | times: Size {
-  report      | "report b true 1h\n" | 1
-  renewal     | "report a true 1h\n" | 1
-  listing     | "facts\n"            | 1
-  flood       | "facts\n"            | 500
+table Chatter | line: Str                 | times: Size {
+  report      | "report b true 1h SENT\n" | 1
+  renewal     | "report a true 1h SENT\n" | 1
+  listing     | "facts\n"                 | 1
+  flood       | "facts\n"                 | 500
 }
 
 type Ahead = List<Chatter> where it.size <= 5
@@ -717,7 +720,7 @@ fn expect_bad_news_to_count(ahead: Ahead, is_paced: Bool, hangs_up: Bool, is_dis
   with_daemon(() => {
     for name in ["a", "good", "x".repeat(200)] { report("{name} true 1h") }
     if is_disk_full { set_disk_fault(:full, optional: true) }
-    pieces = ahead.map(chatter => chatter.line.repeat(chatter.times)) + ["report a false 1h\n"]
+    pieces = ahead.map(chatter => chatter.line.repeat(chatter.times)) + ["report a false 1h SENT\n"]
     with_client(if is_paced { pieces } else { [pieces.join("")] }, hangs_up, () => {
       wait(1s)
       waiter = start_waiter("a")
@@ -745,11 +748,11 @@ test "facts that were never true together don't add up while bad news waits for 
   with_daemon(() => {
     for name in ["a", "c"] { report("{name} true 1h") }
     set_disk_fault(:full)
-    with_client(["report x true 1h\n", "report a false 1h\n"], () => {
+    with_client(["report x true 1h SENT\n", "report a false 1h SENT\n"], () => {
       wait(1s)
       waiter = start_waiter("any(a, all(b, c))")
       wait(1s)
-      with_client(["report y true 1h\n", "report c false 1h\n"], () => {
+      with_client(["report y true 1h SENT\n", "report c false 1h SENT\n"], () => {
         wait(1s)
         _ = start_command("report b true 1h")
         expect waiter.wait_for_exit(20s) is none
@@ -763,7 +766,7 @@ test "a fact that takes over while a release is being confirmed still leads to i
   with_daemon(() => {
     report("a true 1h")
     set_disk_fault(:full)
-    with_client(["report x true 1h\n", "report a false 1h\n"], () => {
+    with_client(["report x true 1h SENT\n", "report a false 1h SENT\n"], () => {
       wait(1s)
       waiter = start_waiter("any(a, b)")
       wait(1s)
@@ -777,7 +780,7 @@ test "a client that has hung up delays releases only until its last report is re
   with_daemon(() => {
     for name in ["a", "good"] { report("{name} true 1h") }
     set_disk_fault(:full)
-    with_client(["report a true 1h\nfacts\nreport a false 1h\n"], hangs_up: true, () => {
+    with_client(["report a true 1h SENT\nfacts\nreport a false 1h SENT\n"], hangs_up: true, () => {
       wait(1s)
       waiter = start_waiter("a")
       expect_release(start_waiter("good"), 4s)
@@ -790,8 +793,8 @@ test "bad news still counts when a reply that's ahead of it can't be delivered" 
   with_daemon(() => {
     report("a true 1h")
     set_disk_fault(:full)
-    ahead = "report b true 1h\nfacts\nreport b true 1h\n"
-    with_client([ahead, "report a false 1h\n"], hangs_up: true, () => {
+    ahead = "report b true 1h SENT\nfacts\nreport b true 1h SENT\n"
+    with_client([ahead, "report a false 1h SENT\n"], hangs_up: true, () => {
       wait(1s)
       expect start_waiter("a").wait_for_exit(20s) is none
     })

@@ -9,6 +9,8 @@ import subprocess
 import threading
 import time
 
+from helpers import stamped
+
 PERIOD = 0.5
 
 
@@ -16,12 +18,12 @@ def connect(requests=""):
     connection = socket.socket(socket.AF_UNIX)
     connection.connect("holds.sock")
     connection.settimeout(60)
-    connection.sendall(requests.encode())
+    connection.sendall(stamped(requests))
     return connection
 
 
 def report_true(name):
-    assert connect(f"report {name} true 1h\n").makefile().readline() == "ok\n"
+    assert connect(f"report {name} true 1h SENT\n").makefile().readline() == "ok\n"
 
 
 def brief_pause(names, is_connected, ahead):
@@ -41,7 +43,7 @@ def brief_pause(names, is_connected, ahead):
     os.waitpid(daemon.pid, os.WUNTRACED)
     reporters = [reporter or connect() for reporter in reporters]
     for name, reporter in zip(names, reporters):
-        reporter.sendall(b"report other true 1h\n" * ahead + f"report {name} false 1h\n".encode())
+        reporter.sendall(stamped("report other true 1h SENT\n" * ahead + f"report {name} false 1h SENT\n"))
     was_in_time = time.monotonic() - began < PERIOD
     time.sleep(0.45)
     daemon.send_signal(signal.SIGCONT)
@@ -59,7 +61,7 @@ def endless_reporter():
 
     def send():
         while not is_over.is_set():
-            reporter.sendall(b"report busy true 1h\n" * 1000)
+            reporter.sendall(stamped("report busy true 1h SENT\n" * 1000))
         reporter.shutdown(socket.SHUT_WR)
 
     threads = [threading.Thread(target=job, daemon=True) for job in [send, reporter.makefile().read]]
@@ -74,7 +76,7 @@ def endless_reporter():
 
 def half_closed_client():
     """A client that has closed its sending side, as `nc` does, still gets all of its replies."""
-    connection = connect("report x true 1h\nreport y true 1h\nwait all(x, y)\n")
+    connection = connect("report x true 1h SENT\nreport y true 1h SENT\nwait all(x, y)\n")
     connection.shutdown(socket.SHUT_WR)
     assert connection.makefile().read().startswith("ok\nok\nreleased ")
 
@@ -84,7 +86,7 @@ def hung_up_client():
     report_true("gone")
     reporter = connect()
     reporter.shutdown(socket.SHUT_RD)
-    reporter.sendall(b"report other true 1h\nfacts\n" * 2 + b"report gone false 1h\n")
+    reporter.sendall(stamped("report other true 1h SENT\nfacts\n" * 2 + "report gone false 1h SENT\n"))
     reporter.close()
     reply = connect("wait gone\n").makefile().readline()
     assert reply == "waiting gone=unknown\n", reply
@@ -92,13 +94,13 @@ def hung_up_client():
 
 def full_daemon():
     """A daemon that has no room for another waiter still releases its waiters."""
-    reporter = connect("report go false 1h\n")
+    reporter = connect("report go false 1h SENT\n")
     assert reporter.makefile().readline() == "ok\n"
     waiters = []
     while (reply := (lines := connect("wait go\n").makefile()).readline()) == "waiting go=false\n":
         waiters.append(lines)
     assert reply == "failed the daemon has too many clients\n", reply
-    reporter.sendall(b"report go true 1h\n")
+    reporter.sendall(stamped("report go true 1h SENT\n"))
     assert all(lines.readline().startswith("released ") for lines in waiters)
 
 

@@ -4,6 +4,8 @@ import os
 import socket
 import subprocess
 
+from helpers import stamped
+
 PROGRAM = os.environ["PROGRAM"]
 os.environ["HOLDS_SOCKET"] = "holds.sock"
 MAX_FACTS = 100_000
@@ -24,7 +26,7 @@ def send(requests):
     connection = socket.socket(socket.AF_UNIX)
     connection.connect("holds.sock")
     connection.settimeout(60)
-    connection.sendall(requests.encode())
+    connection.sendall(stamped(requests))
     return connection.makefile()
 
 
@@ -34,7 +36,7 @@ def run(*arguments):
 
 def report_true(names, teams=500):
     shares = [names[team::teams] for team in range(min(teams, len(names)))]
-    replies = [send("".join(f"report {name} true 1h\n" for name in share)) for share in shares]
+    replies = [send("".join(f"report {name} true 1h SENT\n" for name in share)) for share in shares]
     for share, lines in zip(shares, replies):
         for _ in share:
             reply = lines.readline()

@@ -7,6 +7,8 @@ import socket
 import subprocess
 import time
 
+from helpers import stamped, uptime
+
 PERIOD = 2
 OUTAGE = 1.5
 
@@ -15,7 +17,7 @@ def send(request):
     connection = socket.socket(socket.AF_UNIX)
     connection.connect("holds.sock")
     connection.settimeout(60)
-    connection.sendall(request.encode())
+    connection.sendall(stamped(request))
     return connection.makefile()
 
 
@@ -59,19 +61,15 @@ def silent_listener():
 def full_of_reporters():
     reporters = []
     with contextlib.suppress(ConnectionError):
-        while (lines := send("report b true 1h\n")).readline() == "ok\n":
+        while (lines := send("report b true 1h SENT\n")).readline() == "ok\n":
             reporters.append(lines)
 
     # The daemon's connection to itself may have had the last place, for a moment.
     for _ in range(3):
         time.sleep(0.05)
         with contextlib.suppress(ConnectionError):
-            reporters.append(send("report b true 1h\n"))
+            reporters.append(send("report b true 1h SENT\n"))
     yield
-
-
-def uptime():
-    return time.clock_gettime(time.CLOCK_BOOTTIME)
 
 
 def restarts_holding_period(outage):
@@ -89,6 +87,6 @@ def restarts_holding_period(outage):
 
 
 with running_daemon("data"):
-    assert send("report a true 1h\n").readline() == "ok\n"
+    assert send("report a true 1h SENT\n").readline() == "ok\n"
     for outage in [socket_moved, another_daemon, silent_listener, full_of_reporters]:
         restarts_holding_period(outage)
