@@ -800,3 +800,51 @@ test "bad news still counts when a reply that's ahead of it can't be delivered" 
     })
   })
 }
+
+fn is_refusal_for_sent(reply: Str) -> Bool {
+  reply.starts_with("refused ")
+    and reply.lines().size == 1
+    and ["SENT", "CLOCK_BOOTTIME", "/proc/uptime"].all(word => reply.contains(word))
+}
+
+test "a report that ran out in a stopped daemon's socket releases nobody" with scenarios {
+  with_machine(() => {
+    daemon = start_daemon()
+    waiter = start_command("wait --timeout 5s a")
+    wait(100ms)
+    sent = each(" SENT", "")
+    reply = reply_after_stop(daemon, 3s, "report a true 1s{sent}\n")
+    expect waiter.wait_for_exit(2s) == 1 and waiter.stdout() == "waiting a=unknown\n"
+    expect if sent == "" { is_refusal_for_sent(reply) } else { reply == "ok\n" }
+  })
+}
+
+// Leaves a request in the daemon's socket for a while.
+fn reply_after_stop(daemon: HostProcess, length: Duration, request: Str) -> Text {
+  daemon.signal(:stop)
+  (reply, _) = tasks.all(
+    () => first_reply(request),
+    () => {
+      wait(length)
+      daemon.signal(:cont)
+    },
+  )
+
+  reply
+}
+
+test "a report with no SENT is refused, and leaves its fact as it was" with scenarios {
+  with_daemon(() => {
+    report("a true 1m")
+    expect is_refusal_for_sent(exchange("report a {each(true, false)} 1h\nfacts\n"))
+    expect known_facts() == "a true 1m0s\n"  // Had it stayed open, the exchange would take 1 s.
+  })
+}
+
+test "a report with no SENT ends a batch" with scenarios {
+  with_daemon(() => {
+    replies = exchange("report p true 1m SENT\nreport q true 1m\nreport r true 1m SENT\n")
+    expect replies.strip_prefix("ok\n") is some(rest) and is_refusal_for_sent(rest)
+    expect known_facts() == "p true 1m0s\n"
+  })
+}
