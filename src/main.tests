@@ -848,3 +848,32 @@ test "a report with no SENT ends a batch" with scenarios {
     expect known_facts() == "p true 1m0s\n"
   })
 }
+
+type Tenths = Int where 0 <= it <= 70
+
+test "no report counts past its lifetime, however it's stamped and however late it's read" (
+  stamp: Stamp,
+  value: Bool,
+  lifetime: Tenths,
+  delay: Tenths,
+  restarts: Bool,
+) with scenarios {
+  with_machine(() => {
+    daemon = start_daemon()
+    ends = machine_uptime() + lifetime * 100ms
+    request = "report a {value} {lifetime * 100ms} {stamp.text()}\n"
+    _ = reply_after_stop(daemon, delay * 100ms, request)
+    if stamp is not :missing and delay < min(lifetime, 50) {
+      expect known_facts().starts_with("a {value} ")
+    }
+
+    if restarts {
+      daemon.signal(:kill)
+      _ = start_daemon()
+    }
+
+    wait(max(ends - machine_uptime(), 0s))
+    expect first_reply("wait any(a, not a)\n") == "waiting a=unknown\n"
+    expect known_facts() == ""
+  })
+}
