@@ -6,14 +6,13 @@
 - **May one team report another team's fact?** Here anyone who can open the socket may report any fact, and the latest report wins.
 - **What would it mean to negate a holding period?** `not (a held for 5m)` would come true through a mere lapse, so it's refused. `not a held for 5m` is allowed, and means that `a` has been false for that long.
 - **Should a report that was overtaken be told so?** Here it gets `ok`, as if it had arrived first and been replaced. A failure would have its reporter send the old news again, as new.
-- **Should SENT be required?** Here a client of one's own may leave it out, and the lifetime then counts from when the daemon reads the report. So `report a true 1s` can sit in a stopped daemon's socket for a minute, and then release someone. `holds report` always sends it.
 - **Should a report that's over 5 s old wipe out a newer one?** Here it does: the fact is unknown, though the newer report got `ok`. Ignoring it would spare that wait.
 - **Should nobody be released while bad news can't be saved?** Here releases go on, and a restart before the disk recovers brings back the earlier report. Its reporter has been told that it failed. Forgetting all reports at each restart would close that gap.
 - **Is a fact in the way if it can't make the difference?** Here `any(a, all(a, b))` lists b. It takes a condition that names a fact twice, and pruning the list exactly can take exponential time.
 
 ## Rules that must always hold
 1. I'm released only when my whole condition is true at one moment. Facts that were true at different times don't add up.
-2. An expired fact is unknown. It never helps to release me, even under `not`.
+2. An expired fact is unknown. It never helps to release me, even under `not`. No report counts past its lifetime from when it was sent, whatever client sent it.
 3. Any lapse, however short, restarts my holding period from zero. So does any time that the daemon was down.
 4. Once my condition has held for long enough, I'm released, without anyone having to report again.
 5. While I wait, I'm told which facts are in my way.
@@ -21,9 +20,9 @@
 
 ## Other rules
 - A name has 1 to 200 ASCII letters, digits or `_-./:`. It can't begin with `-`, or be `all`, `any`, `at` or `not`.
-- A report's lifetime counts from its SENT, or with none from when it's read, and the fact is unknown from the instant that it ends. A renewal at that instant is too late to keep a holding period going.
+- A report's lifetime counts from its SENT, and the fact is unknown from the instant that it ends. A renewal at that instant is too late to keep a holding period going.
 - The latest report is the one with the latest SENT, and of two with the same, the last to arrive. An older one that arrives afterward gets `ok` and replaces nothing. But if it has the other value, or ran out before the newer one was sent, it shows a lapse, which counts as happening when it arrives.
-- A report with no SENT replaces any that arrived before it. Its own place in the order isn't known, and nor is that of a report from before a restart. So if another arrives that was sent before the daemon got that one, only what both say is kept: the earlier expiry if their values agree, and otherwise the fact is unknown and the reporter is told that it failed.
+- A report from before a restart has lost its place in the order. So if another arrives that was sent before the daemon started, only what both say is kept: the earlier expiry if their values agree, and otherwise the fact is unknown and the reporter is told that it failed.
 - A SENT in whole hundredths of a second may have been rounded down. So if such a report arrives after one that's stamped later in the same hundredth, again only what both say is kept.
 - Reports of different facts can cross too. If `a false` has an earlier SENT than `b true`, but is read after it, `any(a, b) held for 5m` starts again when it's read. The daemon keeps no history, so it does that whenever it can't rule out a gap, by having the facts that took over lapse for an instant, for that waiter. Without SENTs, it goes by the order of reading.
 - `at least N` needs an N from 1 to the size of its list, and refuses a list that has the same condition twice. Two that only mean the same, like `a` and `all(a)`, each count.

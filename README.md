@@ -52,11 +52,13 @@ A client of your own sends lines, and keeps the connection open until it has its
 
 | Request | Replies |
 |-|-|
-| `report NAME VALUE LIFETIME [SENT]` | `ok` |
+| `report NAME VALUE LIFETIME SENT` | `ok` |
 | `wait CONDITION` | any number of `waiting NAME=STATE …`, and then `released SENT` |
 | `facts` | `fact NAME VALUE TIME` for each, and then `ok` |
 
-Any request may get `failed REASON`, or `refused REASON`, which also closes the connection. SENT is the machine's uptime when the line was sent, such as `5021.372816s`. Read it from CLOCK_BOOTTIME, or else from /proc/uptime. It guards against a message that sat in the socket while its reader was stopped: a report that's over 5 s old makes its fact unknown, and `holds wait` asks again if its release is that old. It also puts a fact's reports in order, so one that was overtaken on its way gets `ok` and replaces nothing.
+Any request may get `failed REASON`, or `refused REASON`, which also closes the connection. SENT is the machine's uptime when the line was sent, such as `5021.372816s`. Read it from CLOCK_BOOTTIME, or else from /proc/uptime. A report's lifetime counts from its SENT, and one without it is refused. SENT guards against a message that sat in the socket while its reader was stopped: a report that's over 5 s old makes its fact unknown, and `holds wait` asks again if its release is that old. It also puts a fact's reports in order, so one that was overtaken on its way gets `ok` and replaces nothing.
+
+/proc/uptime rounds down to a hundredth of a second, so it can't always show that order. A report with an exact SENT wins if it arrives after one that was rounded down to the same hundredth, though it may be the older. If two clients may report one fact that close together, have both use CLOCK_BOOTTIME, as `holds report` does.
 
 Before it releases anyone, the daemon reads the reports that are already in its sockets. To do that it connects to its own socket, so leave that file where it is. NOTES.md has the details of both.
 

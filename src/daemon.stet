@@ -109,8 +109,8 @@ fn withdraw_unread_reports(connection: Connection) {
   end = unread.find_last('\n') else return
   for line in unread[..end].split('\n') {
     {
-      if Request.parse(line) is :report(name, value, _, stamp) {
-        _ = take_report(name, value, 0s, stamp)
+      if Request.parse(line) is :report(name, value, _, sent) {
+        _ = take_report(name, value, 0s, sent)
       }
     } catch Refusal(_) {}
   }
@@ -184,8 +184,8 @@ fn take_reports(
   var line = first else try next_request(edit connection)
   loop {
     match Request.parse(line) {
-      :report(name, value, lifetime, stamp) =>
-        receipts.push(take_report(name, value, lifetime, stamp))
+      :report(name, value, lifetime, sent) =>
+        receipts.push(take_report(name, value, lifetime, sent))
       :wait(condition) => return :wait(condition)
       :facts => return :facts
     }
@@ -200,15 +200,13 @@ fn next_request(edit connection: Connection) -> List<u8>? {
 
 fn has_request(connection: Connection) -> Bool { connection.buffered().has('\n') }
 
-fn take_report(name: Str, value: Bool, lifetime: Duration, stamp: Uptime?) -> Receipt {
-  now = uptime()
-  sent = stamp else now
-  if sent > now {
+fn take_report(name: Str, value: Bool, lifetime: Duration, sent: Uptime) -> Receipt {
+  if sent > uptime() {
     fail Refusal { reason: "the report's time of sending is in the future" }
   }
 
   report = Report { value, expires: sent + lifetime }
-  notice = Notice { report, sent, is_stamped: stamp is not none }
+  notice = Notice { report, sent, is_stamped: true }
   board.change((state, tx) => state.report(edit tx, name, notice))
 }
 

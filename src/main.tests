@@ -68,7 +68,8 @@ test "a bad report is refused, and changes nothing" with scenarios {
     arguments =
       each("a maybe 1m", "a true -1s", "a true soon", "a true", "not true 1m", "a! true 1m")
     expect run_command("report {arguments}").exit_code == 2
-    expect exchange("report {arguments}\nreport b true 1m SENT\n").starts_with("refused ")
+    sent = each("", " SENT")
+    expect exchange("report {arguments}{sent}\nreport b true 1m SENT\n").starts_with("refused ")
     expect known_facts() == ""
   })
 }
@@ -469,14 +470,18 @@ test "a restart doesn't let an older report win" with scenarios {
 }
 
 test "if either of two reports may be the latest, only what both say is known" with scenarios {
-  with_daemon(() => {
+  with_machine(() => {
     (other, replies) = each(
       ("false 1h", "{too_late}"),
       ("true 1h", "ok\nfact a true 1m0s\n"),
       ("true 10s", "ok\nfact a true 9s\n"),
     )
+    daemon = start_daemon()
+    report("a true 1m")
+    daemon.signal(:kill)
+    _ = start_daemon()
     earlier = machine_uptime() - 1s
-    expect exchange("report a true 1m\nreport a {other} {earlier}\nfacts\n") == "ok\n{replies}ok\n"
+    expect exchange("report a {other} {earlier}\nfacts\n") == "{replies}ok\n"
   })
 }
 
@@ -670,8 +675,14 @@ test "a report never loses to one that was answered before it was sent" (turns: 
   with_daemon(() => {
     for (pause, stamp, value) in turns {
       wait(pause * 1us)
+      known_before = first_reply("facts\n")
       reply = first_reply("report a {value} 1h {stamp.text()}\n")
       known = first_reply("facts\n")
+      if stamp is :missing {
+        expect is_refusal_for_sent(reply) and known == known_before
+        continue
+      }
+
       expect not known.contains("{not value}")
 
       // A rounded stamp can't show the order of two reports in the same hundredth.

@@ -3,8 +3,8 @@
 import ./facts { Report, Uptime }
 import ./protocol
 
-// A report, with when it was sent. If its sender didn't stamp it, or it was read from disk, `sent`
-// is when the daemon got it, and it may really be older.
+// A report, with when it was sent. One that was read from disk has lost its stamp, so its `sent` is
+// when the daemon started, and it may really be older.
 pub data Notice { report: Report, sent: Uptime, is_stamped: Bool }
 
 pub data Verdict {

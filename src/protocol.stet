@@ -12,7 +12,7 @@ const max_delay = 5s
 pub fn is_stale(sent: Uptime, now: Uptime) -> Bool { now - sent > max_delay }
 
 pub type Request =
-  | report(name: Text, value: Bool, lifetime: Duration, sent: Uptime?)
+  | report(name: Text, value: Bool, lifetime: Duration, sent: Uptime)
   | wait(condition: Text)
   | facts
 
@@ -31,18 +31,21 @@ pub fn check_name(name: Str) {
 pub fn Request.parse(line: [u8]) -> Request {
   text = line.utf8() else fail Refusal { reason: "a request has to be UTF-8" }
   match text.words().list() {
-    ["report", name, value, lifetime] => parse_report(name, value, lifetime, none)
+    ["report", _, _, _] => fail Refusal {
+      reason: "a report needs SENT after its lifetime: the machine's uptime when it's sent, "
+        + "from CLOCK_BOOTTIME or /proc/uptime, such as 5021.37s",
+    }
     ["report", name, value, lifetime, sent] =>
       parse_report(name, value, lifetime, parse_uptime(sent))
     ["wait", ..] => :wait(text.trim().trim_prefix("wait").trim())
     ["facts"] => :facts
     else => fail Refusal {
-      reason: "expected `report NAME true|false LIFETIME`, `wait CONDITION` or `facts`",
+      reason: "expected `report NAME true|false LIFETIME SENT`, `wait CONDITION` or `facts`",
     }
   }
 }
 
-fn parse_report(name: Str, value: Str, lifetime: Str, sent: Uptime?) -> Request {
+fn parse_report(name: Str, value: Str, lifetime: Str, sent: Uptime) -> Request {
   check_name(name)
   :report(name, parse_value(value), parse_lifetime(lifetime), sent)
 }
@@ -67,10 +70,8 @@ fn parse_lifetime(word: Str) -> Duration {
 
 pub fn Request.line(self) -> Text {
   match self {
-    :report(name, value, lifetime, sent) => {
-      stamp = if sent is some(at) { " {at}" } else { "" }
-      "report {name} {value} {time.format_duration(lifetime)}{stamp}\n"
-    }
+    :report(name, value, lifetime, sent) =>
+      "report {name} {value} {time.format_duration(lifetime)} {sent}\n"
     :wait(condition) => "wait {condition.words().list().join(" ")}\n"
     :facts => "facts\n"
   }

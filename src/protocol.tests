@@ -1,7 +1,7 @@
 test "a report reads back exactly as it was written" (
   value: Bool,
   lifetime: Duration,
-  sent: Uptime?,
+  sent: Uptime,
 ) {
   request: Request = :report("sat-1/battery", value, lifetime.abs(), sent)
   expect Request.parse(request.line()) == request
