@@ -888,3 +888,17 @@ test "no report counts past its lifetime, however it's stamped and however late 
     expect known_facts() == ""
   })
 }
+
+test "a handover in one write keeps a holding period going only if it leaves no gap"
+    with scenarios {
+  with_daemon(() => {
+    report("x true 1h")
+    report("y false 1h")
+    waiter = start_waiter("any(x, y) held for 3s")
+    wait(2s)
+    (first, second, left) = each(("y true", "x false", 1s), ("x false", "y true", 3s))
+    earlier = machine_uptime() - 20ms
+    expect first_reply("report {first} 1h {earlier}\nreport {second} 1h SENT\n") == "ok\nok\n"
+    expect_release(waiter, left)
+  })
+}
