@@ -902,3 +902,53 @@ test "a handover in one write keeps a holding period going only if it leaves no 
     expect_release(waiter, left)
   })
 }
+
+// Each step gives a value to one of a team's two facts.
+type Burst = List<(Bool, Bool)> where 1 <= it.size <= 6
+
+test "bursts from several teams at once keep their order, their lapses and their own replies" (
+  bursts: [Burst; 3],
+) with scenarios {
+  with_daemon(() => {
+    for team in 0..3 {
+      _ = first_reply("report a{team} true 1h SENT\nreport b{team} true 1h SENT\n")
+    }
+
+    waiters = List.filled_by(3, team => start_waiter("any(a{team}, b{team}) held for 10s"))
+    wait(6s)
+
+    // The report that's too late has a different place in each team's replies.
+    replies = tasks.map_index(
+      3,
+      team => exchange(
+        "report other{team} true 1h SENT\n".repeat(team)
+          + "report late{team} true 1h 0s\n"
+          + bursts[team]
+            .map(((is_a, value)) => "report {if is_a { "a" } else { "b" }}{team} {value} 1h SENT\n")
+            .join("")
+      ),
+    )
+    wait(4s)
+    known = known_facts()
+    for team, burst in bursts {
+      var a = true, b = true, has_lapsed = false
+      for (is_a, value) in burst {
+        if is_a { a = value } else { b = value }
+        if not (a or b) { has_lapsed = true }
+      }
+
+      expect replies[team] == "ok\n".repeat(team) + too_late + "ok\n".repeat(burst.size)
+      expect known.contains("a{team} {a} ") and known.contains("b{team} {b} ")
+      expect (waiters[team].exit_code() is none) == has_lapsed
+    }
+  })
+}
+
+test "facts that are true at different points of one burst don't add up" with scenarios {
+  with_daemon(() => {
+    waiter = start_waiter("all(a, b)")
+    expect exchange("report a true 1h SENT\nreport a false 1h SENT\nreport b true 1h SENT\n")
+      == "ok\nok\nok\n"
+    expect waiter.exit_code() is none and waiter.stdout().ends_with("waiting a=false\n")
+  })
+}

@@ -2,13 +2,14 @@
 """Checks that the built daemon keeps up with a burst of reports under large conditions."""
 import contextlib
 import os
+import random
 import socket
 import subprocess
 import tempfile
 import time
 from concurrent.futures import ThreadPoolExecutor
 
-from helpers import stamped, uptime
+from helpers import stamp, stamped, uptime
 
 NAMES = [f"f{number}" for number in range(1998)]
 LIST = ",".join(NAMES)
@@ -27,12 +28,18 @@ def reports(value, names=NAMES):
     return [f"report {name} {value} 10m SENT\n" for name in names]
 
 
-def burst(lines):
-    """Returns when it was sent."""
+def burst(lines, teams=1, is_in_order=True):
+    """Sends the reports over one connection for each team, and returns when that was."""
     began = uptime()
-    replies = send("".join(lines))
-    failures = sum(replies.readline() != "ok\n" for _ in lines)
+    stamps = [stamp(began - age * 2e-6) for age in reversed(range(len(lines)))]
+    if not is_in_order:
+        random.Random(1).shuffle(stamps)
+    lines = [line.replace("SENT", sent) for line, sent in zip(lines, stamps)]
+    shares = [lines[team::teams] for team in range(teams)]
+    replies = [send("".join(share)) for share in shares]
+    failures = sum(each.readline() != "ok\n" for each, share in zip(replies, shares) for _ in share)
     took = uptime() - began
+    print(f"  answered in {took:.2f} s", flush=True)
     assert failures == 0 and took < 2, f"{failures} reports failed, in {took:.1f} s"
     return began
 
@@ -74,5 +81,27 @@ def a_lapse_still_counts():
         assert all(6 <= wait < 9 for wait in waits), waits
 
 
+def every_kind_of_burst(condition):
+    evens, odds = NAMES[::2], NAMES[1::2]
+    handover = [line for pair in zip(reports("true", odds), reports("false", evens)) for line in pair]
+    for options in [{}, {"is_in_order": False}, {"teams": 100}]:
+        with launch(condition, []):
+            for kind, lines in [
+                ("new", reports("true")),
+                ("renewals", reports("true")),
+                ("bad news", reports("false", odds)),
+                ("a handover", handover),
+                ("good news", reports("true", evens)),
+            ]:
+                print(f"{kind} under {condition[:30]}… {options}", end="")
+                burst(lines, **options)
+                time.sleep(0.01)  # so that the next burst's SENTs all come after this one's
+
+
 renewals_cost_no_time()
 a_lapse_still_counts()
+every_kind_of_burst(f"all({LIST}) held for 5m")
+every_kind_of_burst(f"at least 999 of ({LIST}) held for 5m")
+every_kind_of_burst(f"at least 999 of ({','.join(name + ' held for 1ms' for name in NAMES)}) held for 5m")
+groups = [f"any({','.join(NAMES[first:first + 6])}) held for 5m" for first in range(0, 1704, 6)]
+every_kind_of_burst(f"all({','.join(groups)})")
