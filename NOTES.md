@@ -11,12 +11,13 @@
 - **Is a fact in the way if it can't make the difference?** Here `any(a, all(a, b))` lists b. It takes a condition that names a fact twice, and pruning the list exactly can take exponential time.
 
 ## Rules that must always hold
-1. I'm released only when my whole condition is true at one moment. Facts that were true at different times don't add up.
+1. I'm released only when my whole condition is true at one moment. Facts that were true at different times don't add up, even inside one burst of reports.
 2. An expired fact is unknown. It never helps to release me, even under `not`. No report counts past its lifetime from when it was sent, whatever client sent it.
-3. Any lapse, however short, restarts my holding period from zero. So does any time that the daemon was down.
+3. Any lapse, however short, restarts my holding period from zero, even inside one burst. So does any time that the daemon was down. A renewal that arrives in time costs me none of it.
 4. Once my condition has held for long enough, I'm released, without anyone having to report again.
 5. While I wait, I'm told which facts are in my way.
 6. A report that was accepted outlasts a crash, and a restart never brings back one that has expired, or that another accepted report replaced.
+7. A report that I send on time is accepted within 2 s, even in a burst of 2,000 that twenty scripts all wait on.
 
 ## Other rules
 - A name has 1 to 200 ASCII letters, digits or `_-./:`. It can't begin with `-`, or be `all`, `any`, `at` or `not`.
@@ -24,7 +25,7 @@
 - The latest report is the one with the latest SENT, and of two with the same, the last to arrive. An older one that arrives afterward gets `ok` and replaces nothing. But if it has the other value, or ran out before the newer one was sent, it shows a lapse, which counts as happening when it arrives.
 - A report from before a restart has lost its place in the order. So if another arrives that was sent before the daemon started, only what both say is kept: the earlier expiry if their values agree, and otherwise the fact is unknown and the reporter is told that it failed.
 - A SENT in whole hundredths of a second may have been rounded down. So if such a report arrives after one that's stamped later in the same hundredth, again only what both say is kept.
-- Reports of different facts can cross too. If `a false` has an earlier SENT than `b true`, but is read after it, `any(a, b) held for 5m` starts again when it's read. The daemon keeps no history, so it does that whenever it can't rule out a gap, by having the facts that took over lapse for an instant, for that waiter. Without SENTs, it goes by the order of reading.
+- Reports of different facts can cross too. If `a false` has an earlier SENT than `b true`, but is read after it, `any(a, b) held for 5m` starts again when it's read. The daemon keeps no history, so it does that whenever it can't rule out a gap, by having the facts that took over lapse for an instant, for that waiter.
 - `at least N` needs an N from 1 to the size of its list, and refuses a list that has the same condition twice. Two that only mean the same, like `a` and `all(a)`, each count.
 - A release is decided when it's sent. A condition that comes true and stops again before the daemon gets to that waiter releases nobody.
 - Before a release, the daemon applies every report that had been written to its socket when the facts that it rests on came true. If one is behind a report that's being saved, releases wait for it, for up to 5 s. A client that holds that up for 6 s, as by leaving its replies unread, is disconnected.

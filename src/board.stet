@@ -79,7 +79,7 @@ pub fn new() -> SharedState<Board> {
 }
 
 // Every change goes through here, so none can act on an old time, or before downtime is noticed.
-pub fn change<R: Owned, E>(f: pure fn(edit Board, edit Tx) -> R fails E) -> R fails E {
+pub fn change<R: Owned, E>(f: fn(edit Board, edit Tx) -> R fails E) -> R fails E {
   now = uptime()
   shared_state.change(Shared, (board, tx) => {
     board.set_time(edit tx, now)
@@ -187,7 +187,7 @@ pub fn Board.report(edit self, edit tx: Tx, name: Str, notice: Notice) -> Receip
       }
     }
 
-    @waiters.at_to_edit(id).hear(name, notice.sent, verdict, @notices, @up_since, @now)
+    @waiters.at_to_edit(id).hear(name, notice.sent, verdict, @up_since, @now)
     tx.wake_all(news_for(id))
   }
 
@@ -226,7 +226,6 @@ fn Waiter.hear(
   name: Str,
   sent: Uptime,
   verdict: Verdict,
-  notices: Table<Text, Notice>,
   up_since: Uptime,
   now: Uptime,
 ) {
@@ -238,9 +237,10 @@ fn Waiter.hear(
   takes_nothing_away = sent == verdict.kept.sent
     and report.is_current(now)
     and @watch.reports.get(name)?.value != (not report.value)
-  @watch.hear(name, if verdict.shows_lapse { Report { ..report, expires: now } } else { report })
-  if not takes_nothing_away { @watch.allow_for(LateNews { name, sent, notices }) }
-  if verdict.shows_lapse { @watch.hear(name, report) }
+  first = if verdict.shows_lapse { Report { ..report, expires: now } } else { report }
+  @watch.hear(name, first, verdict.kept.sent)
+  if not takes_nothing_away { @watch.allow_for(LateNews { name, sent }) }
+  if verdict.shows_lapse { @watch.hear(name, report, verdict.kept.sent) }
   @has_news = true
 }
 

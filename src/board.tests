@@ -53,7 +53,7 @@ fn compare_with_ideal(condition: Condition, world: Int, mail: Mail) {
 
     if letter is some((name, said, delay)) {
       report = Report { value: said.value, expires: now + said.lifetime }
-      ideal.hear(name.name, report)
+      ideal.hear(name.name, report, now)
       in_transit.push((now + delay * tick, name, Notice { report, sent: now, is_stamped: true }))
     }
 

@@ -9,6 +9,7 @@ import ./board { Receipt, Shared, Status, Version, WaiterId }
 import ./conditions { Condition }
 import ./facts { Report, Uptime, uptime }
 import ./inbox { Inbox }
+import ./intake { Intake, Reports }
 import ./ordering { Notice }
 import ./parser
 import ./protocol { Refusal, Request }
@@ -34,7 +35,10 @@ const max_batch_size = 1 << 20
 
 // Runs until SIGTERM or SIGINT.
 pub fn serve(socket: Path, data: Path) {
-  with saved_state.Store = database.open_in(data), Shared = board.new(), Inbox = inbox.new() {
+  with saved_state.Store = database.open_in(data),
+      Shared = board.new(),
+      Inbox = inbox.new(),
+      Intake = intake.new() {
     storage.restore()
     database.upkeep().run(() => {
       _serving = serving.begin()
@@ -107,13 +111,16 @@ fn withdraw_unread_reports(connection: Connection) {
   limit = unread.size + max_batch_size
   while Net.read_some(connection.socket, edit unread, limit - unread.size) is :ok(1..) {}
   end = unread.find_last('\n') else return
+  var withdrawals: Reports = []
   for line in unread[..end].split('\n') {
     {
       if Request.parse(line) is :report(name, value, _, sent) {
-        _ = take_report(name, value, 0s, sent)
+        withdrawals.push((name, notice_of(value, 0s, sent)))
       }
     } catch Refusal(_) {}
   }
+
+  intake.apply_at_once(withdrawals)
 }
 
 fn answer_requests(edit connection: Connection) {
@@ -181,11 +188,25 @@ fn take_reports(
   take first: List<u8>?,
   edit receipts: List<Receipt>,
 ) -> Query? {
+  var reports: Reports = []
+  other = read_reports(edit connection, first, edit reports) catch e {
+    apply_reports(reports, edit receipts)
+    fail e
+  }
+
+  apply_reports(reports, edit receipts)
+  other
+}
+
+fn read_reports(
+  edit connection: Connection,
+  take first: List<u8>?,
+  edit reports: Reports,
+) -> Query? {
   var line = first else try next_request(edit connection)
   loop {
     match Request.parse(line) {
-      :report(name, value, lifetime, sent) =>
-        receipts.push(take_report(name, value, lifetime, sent))
+      :report(name, value, lifetime, sent) => reports.push((name, notice_of(value, lifetime, sent)))
       :wait(condition) => return :wait(condition)
       :facts => return :facts
     }
@@ -194,20 +215,24 @@ fn take_reports(
   }
 }
 
+fn apply_reports(take reports: Reports, edit receipts: List<Receipt>) {
+  outcome = intake.apply(reports)
+  receipts += outcome.receipts
+  if outcome.refusal is some(refusal) { fail refusal }
+}
+
 fn next_request(edit connection: Connection) -> List<u8>? {
   if has_request(connection) { connection.read_line(protocol.max_request_size) } else { none }
 }
 
 fn has_request(connection: Connection) -> Bool { connection.buffered().has('\n') }
 
-fn take_report(name: Str, value: Bool, lifetime: Duration, sent: Uptime) -> Receipt {
+fn notice_of(value: Bool, lifetime: Duration, sent: Uptime) -> Notice {
   if sent > uptime() {
     fail Refusal { reason: "the report's time of sending is in the future" }
   }
 
-  report = Report { value, expires: sent + lifetime }
-  notice = Notice { report, sent, is_stamped: true }
-  board.change((state, tx) => state.report(edit tx, name, notice))
+  Notice { report: Report { value, expires: sent + lifetime }, sent, is_stamped: true }
 }
 
 fn answer_reports(edit connection: Connection, receipts: [Receipt]) {

@@ -2,20 +2,22 @@
 // period may have rested on the fact's old value until another fact took over, which hides a gap.
 part of watch
 
-// A report that may contradict what a watch believed of a fact. `notices` has the latest
-// report of every fact.
-pub data LateNews { name: Str, sent: Uptime, notices: read Table<Text, Notice> }
+// A report that may contradict what a watch believed of a fact.
+pub data LateNews { name: Str, sent: Uptime }
 
 // The facts that took over too late to be sure of keeping a holding period going.
-fn LateNews.latecomers(self, condition: Condition, progress: Progress) -> List<Text> {
+fn LateNews.latecomers(self, condition: Condition, index: Index, progress: Progress) -> List<Text> {
   match condition {
     :fact(_, _) => []
     :at_least(_, parts) => {
       var names = List<Text>()
-      for index, part in parts { names += @latecomers(part, progress.parts[index]) }
+      for at in index.parts_with(@name) {
+        names += @latecomers(parts[at], index.parts[at], progress.parts[at])
+      }
+
       names
     }
-    :held(part, _) => @in_run(part, progress.parts[0]) + @latecomers(part, progress.parts[0])
+    :held(part, _) => @in_run(part, progress.parts[0]) + @latecomers(part, index, progress.parts[0])
   }
 }
 
@@ -35,9 +37,11 @@ fn LateNews.newer_than(
   progress: Progress,
 ) -> List<Text> {
   since = progress.since else return []
+  if @has_plainly_stood(progress, moment) { return [] }
   match condition {
-    :fact(name, _) => if since > moment and @notices.at(name).sent > moment { [name] } else { [] }
+    :fact(name, _) => [name]
     :at_least(count, parts) => {
+      if progress.parts.count(part => @has_plainly_stood(part, moment)) >= count { return [] }
       var names = List<Text>(), standing = 0
       for index, part in parts {
         newer = @newer_than(moment, part, progress.parts[index])
@@ -49,4 +53,11 @@ fn LateNews.newer_than(
     }
     :held(part, _) => if since > moment { part.names() } else { @in_run(part, progress.parts[0]) }
   }
+}
+
+// Whether a condition is true and has no latecomers, judged without a look at its parts. A holding
+// period among those may have begun before `moment`, so they have to predate the news itself.
+fn LateNews.has_plainly_stood(self, progress: Progress, moment: Uptime) -> Bool {
+  progress.since is not none
+    and progress.last_takeover <= if progress.parts.is_empty() { moment } else { @sent }
 }

@@ -10,8 +10,8 @@ import ./conditions { Condition }
 import ./facts { name_bytes }
 import ./protocol { Refusal }
 
-// A waiter's whole condition is looked at again whenever one of its facts changes or lapses, and
-// other clients wait meanwhile.
+// A waiter's whole condition is looked at again whenever it's woken or one of its facts expires,
+// and other clients wait meanwhile.
 const max_terms = 2000
 
 type Parser { input: Scanner, terms: Size = 0 }

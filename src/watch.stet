@@ -5,24 +5,32 @@
 // it's asked.
 part late_news
 
-import shared_state { Table }
-import ./ordering { Notice }
 import ./conditions { Condition }
+import ./fact_index { Index, are_positions, is_index_of }
 import ./facts { Report, Uptime }
 import ./in_the_way { blocks, supports }
 import ./meaning {
-  Look, has_stood_since, is_in_order, is_true, misses_no_expiry, no_hold_ends, true_since,
+  Look, has_stood_since, is_in_order, is_known, is_true, mentions, misses_no_expiry, no_hold_ends,
+  true_since,
 }
 
-// How a condition stands. `since` is when it last became true, or none if it isn't true. `parts`
-// has the same for each of the condition's parts.
-data Progress { since: Uptime?, parts: List<Progress> }
+// How a condition stands.
+data Progress {
+  since: Uptime?,  // when it last became true, or none if it isn't true
+  parts: List<Progress>,
+  true_parts: Size,
+
+  // No holding period in it ended after this, and none of its facts came true after it. A fact has
+  // been true since its report was sent, though that was read later.
+  last_takeover: Uptime,
+}
 
 // Whether `progress` is right, for a condition and all of its parts, after these looks.
 spec fn describes(progress: Progress, condition: Condition, looks: [Look]) -> Bool {
   progress.since == true_since(condition, looks) and match condition {
     :fact(_, _) => true
     :at_least(_, parts) => progress.parts.size == parts.size
+      and progress.true_parts == progress.parts.count(part => part.since is not none)
       and every index in 0..parts.size { describes(progress.parts[index], parts[index], looks) }
     :held(part, _) => progress.parts.size == 1 and describes(progress.parts[0], part, looks)
   }
@@ -67,7 +75,133 @@ fn progress_of(
     }
   }
 
-  Progress { since: if is_met { before?.since else now } else { none }, parts }
+  since: Uptime? = if is_met { before?.since else now } else { none }
+  var last_takeover = before?.last_takeover else 0s
+  for part in parts { last_takeover = max(last_takeover, part.last_takeover) }
+  if condition is :held(_, _) and since is some(ended) { last_takeover = max(last_takeover, ended) }
+  Progress { since, true_parts: parts.count(part => part.since is not none), parts, last_takeover }
+}
+
+// Does what `progress_of` does, for a look at which only this fact's report is new.
+fn Progress.revise(
+  edit self,
+  condition: Condition,
+  index: Index,
+  name: Str,
+  report: Report,
+  sent: Uptime,
+  now: Uptime,
+  past: ProofOnly<List<Look>>,
+  look: ProofOnly<Look>,
+) {
+  spec looks = past + [look]
+  proved require is_in_order(past), is_next_report(past, look, name, report), look.at == now
+  proved require is_index_of(index, condition), describes(self, condition, past)
+  claim describes(self, condition, looks)
+
+  is_met = match condition {
+    :fact(own_name, wanted) => {
+      if own_name != name {
+        proof stays_right(self, condition, past, look)
+        return
+      }
+
+      @last_takeover = min(@since else now, sent)
+      report.is_current(now) and report.value == wanted
+    }
+    :at_least(count, parts) => {
+      prove every at in 0..parts.size {
+        if not mentions(parts[at], name) { describes(@parts[at], parts[at], looks) }
+      } by {
+        stays_right(@parts[at], parts[at], past, look)
+      }
+
+      positions = index.parts_with(name)
+      prove are_positions(positions, name, parts)
+      for done, at in positions {
+        invariant @parts.size == parts.size and @since == old @since
+        invariant @true_parts == @parts.count(part => part.since is not none)
+        invariant every later in done..positions.size {
+          describes(@parts[positions[later]], parts[positions[later]], past)
+        }
+
+        invariant every each in 0..parts.size {
+          positions[done..].has(each) or describes(@parts[each], parts[each], looks)
+        }
+
+        if @parts[at].since is not none { @true_parts -= 1 }
+        @parts[at].revise(parts[at], index.parts[at], name, report, sent, now, past, look)
+        if @parts[at].since is not none { @true_parts += 1 }
+        @last_takeover = max(@last_takeover, @parts[at].last_takeover)
+      }
+
+      prove every at in 0..parts.size { describes(@parts[at], parts[at], looks) }
+      prove every at in 0..parts.size {
+        (@parts[at].since is not none) == is_true(parts[at], looks)
+      }
+
+      prove @true_parts == parts.count(part => is_true(part, looks))
+      @true_parts >= count
+    }
+    :held(part, period) => {
+      @parts[0].revise(part, index, name, report, sent, now, past, look)
+      proof meaning.holding_needs_one_time(part, period, looks)
+      @last_takeover = max(@last_takeover, @parts[0].last_takeover)
+      @parts[0].since is some(since) and now - since >= period
+    }
+  }
+
+  prove is_met == is_true(condition, looks)
+  @since = if is_met { @since else now } else { none }
+  if condition is :held(_, _) and @since is some(ended) {
+    @last_takeover = max(@last_takeover, ended)
+  }
+}
+
+// Whether a look differs from the one before only by this report.
+spec fn is_next_report(past: [Look], look: Look, name: Text, report: Report) -> Bool {
+  past.last() is some(latest)
+    and look.at == latest.at
+    and look.reports.get(name) == report
+    and every other: Text {
+      other == name or look.reports.get(other) == latest.reports.get(other)
+    }
+}
+
+// A look needs no work where none of a condition's facts has changed, and no holding period ended.
+proof fn stays_right(progress: Progress, condition: Condition, past: [Look], look: Look) {
+  require past.size > 0
+
+  spec latest = past[past.size - 1]
+
+  require is_in_order(past), latest.at <= look.at, describes(progress, condition, past)
+  require look.at == latest.at or no_hold_ends(condition, past, look.at)
+  require every name: Text {
+    if mentions(condition, name) {
+      is_known(look, name, true) == is_known(latest, name, true)
+        and is_known(look, name, false) == is_known(latest, name, false)
+    }
+  }
+
+  claim describes(progress, condition, past + [look])
+
+  match condition {
+    :fact(name, _) => prove mentions(condition, name)
+    :at_least(_, parts) => {
+      prove every at in 0..parts.size {
+        describes(progress.parts[at], parts[at], past + [look])
+      } by {
+        stays_right(progress.parts[at], parts[at], past, look)
+      }
+    }
+    :held(part, period) => {
+      stays_right(progress.parts[0], part, past, look)
+      meaning.holding_needs_one_time(part, period, past)
+      meaning.holding_needs_one_time(part, period, past + [look])
+    }
+  }
+
+  prove is_true(condition, past + [look]) == is_true(condition, past)
 }
 
 // When the first of the holding periods that are under way will end.
@@ -116,14 +250,15 @@ fn earlier(first: Uptime?, second: Uptime?) -> Uptime? {
 pub type Watch {
   pub readonly condition: Frozen<Condition>,
   pub readonly reports: Map<Text, Report>,
-  progress: Frozen<Progress>,
+  index: Frozen<Index>,
+  progress: Progress,
   pub readonly now: Uptime,                   // the time of the latest look
   pub readonly looks: ProofOnly<List<Look>>,  // every look since it began or restarted
 }
   claim @looks.size > 0 and @looks[@looks.size - 1].at == @now
   claim identical(@looks[@looks.size - 1].reports, @reports)
   claim is_in_order(@looks) and misses_no_expiry(@looks)
-  claim describes(@progress, @condition, @looks)
+  claim describes(@progress, @condition, @looks) and is_index_of(@index, @condition)
   claim every method { @condition.value == (old @condition).value }
 
 // Starts to watch, with every holding period at zero. `reports` has what's known of the facts.
@@ -131,9 +266,10 @@ pub fn Watch.new(take condition: Condition, take reports: Map<Text, Report>, now
   claim result.condition.value == condition and identical(result.reports, reports)
   claim result.looks.size == 1 and result.now == now
 
-  progress = Frozen.of(progress_of(condition, none, reports, now, proof_only([])))
+  progress = progress_of(condition, none, reports, now, proof_only([]))
   looks: ProofOnly<List<Look>> = proof_only([Look { at: now, reports }])
-  Watch { condition: Frozen.of(condition), reports, progress, now, looks }
+  index = Frozen.of(Index(condition))
+  Watch { condition: Frozen.of(condition), index, reports, progress, now, looks }
 }
 
 // When the condition last became true, or none if it isn't true.
@@ -174,8 +310,8 @@ fn stands_since(
   }
 }
 
-// Takes in a report that arrives at the time of the latest look.
-pub fn Watch.hear(edit self, name: Str, report: Report) {
+// Takes in a report that arrives at the time of the latest look. `sent` is kept for `allow_for`.
+pub fn Watch.hear(edit self, name: Str, report: Report, sent: Uptime) {
   claim @reports.get(name) == report
   claim every other: Text {
     other == name or @reports.get(other) == (old @reports).get(other)
@@ -184,7 +320,16 @@ pub fn Watch.hear(edit self, name: Str, report: Report) {
   claim identical(@looks, old @looks + [Look { at: old @now, reports: @reports }])
 
   @reports[name] = report
-  @progress = Frozen.of(progress_of(@condition, @progress.value, @reports, @now, @looks))
+  @progress.revise(
+    @condition,
+    @index,
+    name,
+    report,
+    sent,
+    @now,
+    @looks,
+    proof_only(Look { at: @now, reports: @reports }),
+  )
   @looks = proof_only(@looks + [Look { at: @now, reports: @reports }])
 }
 
@@ -194,13 +339,13 @@ pub fn Watch.allow_for(edit self, news: LateNews) {
   claim @now == old @now and identical(@reports, old @reports)
   claim (old @looks).is_prefix_of(@looks)
 
-  latecomers = news.latecomers(@condition, @progress)
+  latecomers = news.latecomers(@condition, @index, @progress)
   if latecomers.is_empty() { return }
   var rest = copy @reports
   for name in latecomers { _ = rest.swap_remove(name) }
-  lapsed = progress_of(@condition, @progress.value, rest, @now, @looks)
+  lapsed = progress_of(@condition, @progress, rest, @now, @looks)
   @looks = proof_only(@looks + [Look { at: @now, reports: rest }])
-  @progress = Frozen.of(progress_of(@condition, lapsed, @reports, @now, @looks))
+  @progress = progress_of(@condition, lapsed, @reports, @now, @looks)
   @looks = proof_only(@looks + [Look { at: @now, reports: @reports }])
 }
 
@@ -222,7 +367,9 @@ pub fn Watch.advance(edit self, up_since: Uptime, until: Uptime) {
   }
 
   if @now < up_since { @restart(up_since) }
-  while @now < until { @look(min(@next_change() else until, until)) }
+  while @now < until {
+    if @next_change() is some(at) and at <= until { @look(at) } else { @skip_to(until) }
+  }
 }
 
 // The next time that anything changes, unless a report arrives first.
@@ -242,6 +389,14 @@ pub fn Watch.next_change(self) -> Uptime? {
     meaning.nothing_changes(@condition, @looks, Look { at: moment, reports: @reports })
   }
 
+  claim every moment: Uptime {
+    if @now <= moment and is_before(moment, result) {
+      describes(@progress, @condition, @looks + [Look { at: moment, reports: @reports }])
+    }
+  } by {
+    stays_right(@progress, @condition, @looks, Look { at: moment, reports: @reports })
+  }
+
   var first = next_hold_end(@condition, @progress, @looks)
   for _, report in @reports {
     if report.is_current(@now) { first = earlier(first, report.expires) }
@@ -251,7 +406,7 @@ pub fn Watch.next_change(self) -> Uptime? {
 }
 
 fn Watch.restart(edit self, now: Uptime) {
-  @progress = Frozen.of(progress_of(@condition, none, @reports, now, proof_only([])))
+  @progress = progress_of(@condition, none, @reports, now, proof_only([]))
   @looks = proof_only([Look { at: now, reports: @reports }])
   @now = now
 }
@@ -260,7 +415,17 @@ fn Watch.look(edit self, now: Uptime) {
   proved require now >= @now
   proved require every _, report in @reports { not (@now < report.expires < now) }
 
-  @progress = Frozen.of(progress_of(@condition, @progress.value, @reports, now, @looks))
+  @progress = progress_of(@condition, @progress, @reports, now, @looks)
+  @looks = proof_only(@looks + [Look { at: now, reports: @reports }])
+  @now = now
+}
+
+// Takes a look that can show nothing new.
+fn Watch.skip_to(edit self, now: Uptime) {
+  proved require now >= @now
+  proved require describes(@progress, @condition, @looks + [Look { at: now, reports: @reports }])
+  proved require every _, report in @reports { not (@now < report.expires < now) }
+
   @looks = proof_only(@looks + [Look { at: now, reports: @reports }])
   @now = now
 }

@@ -6,7 +6,7 @@ fn watching(text: Str) -> Watch {
 
 fn Watch.report(edit self, at: Uptime, name: Str, value: Bool, lifetime: Duration) {
   @advance(0s, at)
-  @hear(name, Report { value, expires: at + lifetime })
+  @hear(name, Report { value, expires: at + lifetime }, at)
 }
 
 fn Watch.is_met(self) -> Bool { @met_since() is not none }

@@ -70,6 +70,12 @@ def most_facts(already):
     assert run("report", "one-more", "true", "1h").returncode == 2
     assert run("report", "go", "false", "1h").returncode == 0
 
+    # A report that there's no room for ends its batch, and doesn't undo those ahead of it.
+    batch = "report go true 1h SENT\nreport one-more true 1h SENT\nreport go false 1h SENT\n"
+    assert send(batch).read() == f"ok\nrefused there are already {MAX_FACTS} facts\n"
+    assert run("wait", "--timeout", "30s", "go").returncode == 0
+    assert run("report", "go", "false", "1h").returncode == 0
+
 
 daemon = start_daemon()
 try:

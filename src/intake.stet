@@ -1,0 +1,118 @@
+// Puts the reports that have been read on the board, many in one change.
+//
+// A change copies each watch that it touches, and wakes its waiter. That can cost hundreds of times
+// what a report does, so a burst has to share it, whether it comes from one client or from many.
+import tasks
+import ./board { Receipt }
+import ./ordering { Notice }
+import ./protocol { Refusal }
+
+// How long a change goes on taking reports. Nothing else runs meanwhile, so this has to be well
+// short of what counts as downtime.
+const max_turn = 40ms
+
+pub type Reports = List<(Text, Notice)>
+
+// A refusal ends a batch, so the receipts are for the reports ahead of it.
+pub data Outcome { receipts: List<Receipt> = [], refusal: Refusal? = none }
+
+type BatchId = Int
+
+// The reports that one client sent together. Those before `next` have been dealt with.
+data Batch { reports: Frozen<Reports>, next: Size = 0 }
+
+fn Batch.is_finished(self) -> Bool { @next >= @reports.size }
+
+pub type Batches {
+  unfinished: Map<BatchId, Batch> = Map(),
+  outcomes: Map<BatchId, Outcome> = Map(),
+  latest_id: BatchId = 0,
+}
+
+pub shared port Intake = Batches { add, starting_at, record, outcome, remove }
+
+pub fn new() -> Batches { Batches {} }
+
+pub fn Batches.add(edit self, take reports: Reports) -> BatchId {
+  @latest_id += 1
+  @unfinished[@latest_id] = Batch { reports: Frozen.of(reports) }
+  @outcomes[@latest_id] = Outcome {}
+  @latest_id
+}
+
+// This batch and the later ones that are unfinished, in order.
+pub fn Batches.starting_at(self, first: BatchId) -> List<(BatchId, Batch)> {
+  @unfinished
+    .map((id, batch) => (id, batch))
+    .filter(each => each.0 >= first)
+    .sorted_by(each => each.0)
+}
+
+pub fn Batches.record(edit self, id: BatchId, take more: Outcome) {
+  edit batch = @unfinished.get(id) else return
+  edit outcome = @outcomes.get(id) else return
+  batch.next += more.receipts.size
+  outcome.receipts += more.receipts
+  outcome.refusal = more.refusal
+  if batch.is_finished() or outcome.refusal is not none { @unfinished.swap_remove(id) }
+}
+
+// This is none until the batch is finished.
+pub fn Batches.outcome(self, id: BatchId) -> Outcome? {
+  if @unfinished.has(id) { none } else { @outcomes.get(id) }
+}
+
+pub fn Batches.remove(edit self, id: BatchId) {
+  @unfinished.swap_remove(id)
+  @outcomes.swap_remove(id)
+}
+
+// However its client's task ends, a batch is forgotten.
+unique type Ticket { id: BatchId } cleanup Intake.remove(id)
+
+// Applies a client's reports in order. They've left its socket, so this finishes even if the task
+// is canceled. Each client's turn starts with its own batch, so a long one can't hold up the
+// others.
+pub fn apply(take reports: Reports) -> Outcome {
+  if reports.is_empty() { return Outcome {} }
+  ticket = Ticket { id: Intake.add(reports) }
+  loop {
+    _ = tasks.sleep(0s)  // Other clients may add their batches now, or apply this one.
+    if Intake.outcome(ticket.id) is some(outcome) { return outcome }
+    batches = Intake.starting_at(ticket.id)
+    for index, outcome in take_turn(batches.map(each => each.1)) {
+      Intake.record(batches[index].0, outcome)
+    }
+  }
+}
+
+// Applies each report that there's room for, before any other task runs.
+pub fn apply_at_once(take reports: Reports) {
+  var batch = Batch { reports: Frozen.of(reports) }
+  while not batch.is_finished() {
+    outcome = take_turn([batch])[0]
+    batch.next += outcome.receipts.size + if outcome.refusal is none { 0 } else { 1 }
+  }
+}
+
+// Returns an outcome for each batch that it reached. It always deals with at least one report.
+fn take_turn(batches: [Batch]) -> List<Outcome> {
+  board.change((state, tx) => {
+    began = Clock.monotonic()
+    var outcomes = List<Outcome>()
+    for index, batch in batches {
+      outcomes.push(Outcome {})
+      for (name, notice) in batch.reports[batch.next..] {
+        receipt = state.report(edit tx, name, notice) catch refusal {
+          outcomes[index].refusal = refusal
+          break
+        }
+
+        outcomes[index].receipts.push(receipt)
+        if Clock.monotonic() - began >= max_turn { return outcomes }
+      }
+    }
+
+    outcomes
+  })
+}
