@@ -1,0 +1,68 @@
+#!/usr/bin/env python3
+"""Checks that large listings neither keep reports out of the built daemon nor fill its memory."""
+import os
+import socket
+import subprocess
+
+from helpers import stamped, uptime
+
+HOLDS = [os.environ["PROGRAM"], "--socket", "holds.sock"]
+NAMES = [str(number).rjust(200, "0") for number in range(99_000)]
+
+
+def send(requests):
+    connection = socket.socket(socket.AF_UNIX)
+    connection.connect("holds.sock")
+    connection.settimeout(60)
+    connection.sendall(stamped(requests))
+    return connection.makefile()
+
+
+def report_all(names, value):
+    replies = send("".join(f"report {name} {value} 1h SENT\n" for name in names))
+    assert all(replies.readline() == "ok\n" for _ in names)
+
+
+def report_in_time(name):
+    began = uptime()
+    code = subprocess.run([*HOLDS, "report", name, "false", "10m"]).returncode
+    took = uptime() - began
+    assert code == 0 and took < 2, f"the report ended with {code} after {took:.1f} s"
+
+
+def check_memory():
+    with open(f"/proc/{daemon.pid}/status") as status:
+        peak = next(int(line.split()[1]) * 1024 for line in status if line.startswith("VmHWM:"))
+    assert peak < 10**9, f"the daemon grew to {peak // 10**6} MB"
+
+
+def check_output(lister):
+    words = lister.communicate()[0].decode().split()
+    assert lister.returncode == 0
+    assert words[::3] in [NAMES, NAMES + ["a"]]
+
+
+def many_at_once():
+    unread = send("facts\n")
+
+    # They give way to the other scripts, which run beside this one and keep time.
+    listers = [subprocess.Popen(["nice", *HOLDS, "facts"], stdout=subprocess.PIPE) for _ in range(120)]
+    try:
+        report_in_time("a")
+        for lister in listers:
+            check_output(lister)
+    finally:
+        for lister in listers:
+            lister.kill()
+    check_memory()
+    unread.close()
+
+
+daemon = subprocess.Popen([*HOLDS, "serve", "--data", "data"], stdout=subprocess.PIPE)
+try:
+    assert daemon.stdout.readline() == b"ready\n"
+    for first in range(0, len(NAMES), 1000):
+        report_all(NAMES[first:first + 1000], "true")
+    many_at_once()
+finally:
+    daemon.kill()
