@@ -952,3 +952,35 @@ test "facts that are true at different points of one burst don't add up" with sc
     expect waiter.exit_code() is none and waiter.stdout().ends_with("waiting a=false\n")
   })
 }
+
+type FactNumber = Int where 0 <= it < 4
+type Seconds = Int where 0 <= it <= 12
+type Event = report(FactNumber, Bool, Seconds) | pass(Seconds) | list
+type Events = List<Event> where it.size <= 12
+
+test "a listing shows just the facts that are known when it's asked for" (events: Events)
+    with scenarios {
+  with_daemon(() => {
+    var said = [(true, 0); 4]  // each fact's value, and the seconds that it has left
+    for event in events + [:list] {
+      match event {
+        :report(number, value, lifetime) => {
+          expect first_reply("report f{number} {value} {lifetime}s SENT\n") == "ok\n"
+          said[number] = (value, lifetime)
+        }
+        :pass(seconds) => {
+          wait(seconds * 1s)
+          for edit fact in said { fact.1 -= seconds }
+        }
+        :list => {
+          var expected = ""
+          for number, (value, left) in said {
+            if left > 0 { expected.add("f{number} {value} {left}s\n") }
+          }
+
+          expect known_facts() == expected
+        }
+      }
+    }
+  })
+}

@@ -58,11 +58,33 @@ def many_at_once():
     unread.close()
 
 
+def each_of_its_own_moment():
+    """Listings are left unread while facts come, go and change, so no two of them are the same."""
+    changing = NAMES[::500]
+    listings = []
+    for moment in range(120):
+        value = ["true", "false"][moment % 2]
+        report_all(changing, value)
+        assert send(f"report {NAMES[moment + 1]} true 0s SENT\n").readline() == "ok\n"
+        report_in_time(f"new-{moment:03}")
+        lines = send("facts\n")
+        listings.append((moment, value, lines.readline(), lines))
+        check_memory()
+
+    for moment, value, first_line, lines in listings[::-17]:
+        expected = dict.fromkeys(NAMES[:1] + NAMES[moment + 2:], "true") | dict.fromkeys(changing, value)
+        expected |= dict.fromkeys(["a"] + [f"new-{each:03}" for each in range(moment + 1)], "false")
+        listed = [first_line] + [lines.readline() for _ in range(len(expected) - 1)]
+        assert [tuple(line.split()[1:3]) for line in listed] == list(expected.items())
+        assert lines.readline() == "ok\n"
+
+
 daemon = subprocess.Popen([*HOLDS, "serve", "--data", "data"], stdout=subprocess.PIPE)
 try:
     assert daemon.stdout.readline() == b"ready\n"
     for first in range(0, len(NAMES), 1000):
         report_all(NAMES[first:first + 1000], "true")
     many_at_once()
+    each_of_its_own_moment()
 finally:
     daemon.kill()
