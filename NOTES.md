@@ -17,7 +17,8 @@
 4. Once my condition has held for long enough, I'm released, without anyone having to report again.
 5. While I wait, I'm told which facts are in my way.
 6. A report that was accepted outlasts a crash, and a restart never brings back one that has expired, or that another accepted report replaced.
-7. A report that I send on time is accepted within 2 s, even in a burst of 2,000 that twenty scripts all wait on.
+7. A report that I send on time is accepted within 2 s, even in a burst of 2,000 that twenty scripts all wait on, or while 120 clients list 99,000 facts.
+8. A listing is whole, and shows the facts of one moment. One that's left unread doesn't keep me from mine.
 
 ## Other rules
 - A name has 1 to 200 ASCII letters, digits or `_-./:`. It can't begin with `-`, or be `all`, `any`, `at` or `not`.
@@ -33,6 +34,7 @@
 - The daemon tries its own socket before each release, and otherwise twice a second. If it's missing, another program has it, or there's no room for a client, that's downtime: it's logged, nobody is released, and holding periods start again afterward. An outage that falls between two tries isn't seen.
 - A waiter that reconnects, for any reason, starts its holding periods from zero. One that reads nothing for a minute while its socket is full is disconnected.
 - A report takes effect before it's saved. If it isn't saved within 5 s, the reporter is told so and the daemon keeps trying. A restart before then brings back the earlier report.
+- A listing's times are as of when the daemon began it, however long it takes to read. `holds facts` gives up after 15 s with no new line. A request behind a listing on the same connection waits for it, so send reports on another.
 - A pause of the daemon that's under three quarters of a second is only a delay, and doesn't count as downtime.
 - Waiters can take three quarters of the connections that the daemon's limits on files and memory allow, so that reports still get in. Any more are turned away, and `holds wait` keeps trying.
 - There can be 100,000 facts, and an expired one takes up its place for up to 10 s more. A request can have 64 KB, and a condition 2,000 terms, nested 64 deep.

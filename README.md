@@ -26,7 +26,7 @@ released
 | `serve --data FOLDER` | Runs the daemon until SIGTERM or SIGINT, and saves reports in the folder |
 | `report NAME true\|false LIFETIME` | Replaces any report of the fact that was sent earlier, and returns once that's on disk. A lifetime of `0s` withdraws it |
 | `wait [--timeout DURATION] CONDITION` | Prints the facts in the way whenever they change, and then `released`. If the daemon is down, it keeps trying |
-| `facts` | Lists each fact that's known, with its value and the time that it has left |
+| `facts` | Lists each fact that's known, with its value and the time that it has left, all as of one moment |
 
 The exit code is 0 for success, 1 if a wait timed out, 2 if the command was refused, and 3 if the daemon couldn't be reached or couldn't do its part. If a report ends with 3, the earlier one may still stand, so run the check again and report that. A command that can't write its output ends with 141 for a closed pipe, and otherwise 101.
 

@@ -9,6 +9,7 @@ import ./in_the_way { blocks }
 import ./meaning { Look, has_stood_since, holds_at_once, is_known, is_true, mentions }
 import ./ordering { Notice, Verdict }
 import ./protocol { Refusal }
+import ./roster { Roster }
 import ./watch { Blocker, LateNews, Watch }
 
 const max_facts = 100_000
@@ -43,6 +44,8 @@ pub type Board {
   heard_until: Uptime = 0s,  // Every report that was sent before this has been applied.
   unconfirmed: Table<WaiterId, Uptime> = Table(),  // whom to wake once `heard_until` gets that far
   changed: Table<Text, Version> = Table(),  // the facts whose latest change isn't on disk yet
+  listed: Roster = Roster.new(),
+  unlisted: Table<Text, ()> = Table(),  // the facts whose latest change isn't in `listed` yet
   version: Version = 0,
   saved_version: Version = 0,
   pub readonly now: Uptime,  // when the daemon last ran
@@ -65,12 +68,15 @@ pub type Board {
   // A change to a report stays on the list to be saved, until a version that has it is on disk.
   claim every method { loses_no_change(old self, self) }
   claim every method except [mark_saved] { @saved_version == old @saved_version }
+  // It stays on the list for the roster too, until that's brought up to date.
+  claim every method except [roster] { owes_roster_each_change(old self, self) }
 
 fn Board.visit_tables(edit self, edit visitor: Visitor) {
   @notices.visit(edit visitor)
   @waiters.visit(edit visitor)
   @unconfirmed.visit(edit visitor)
   @changed.visit(edit visitor)
+  @unlisted.visit(edit visitor)
 }
 
 pub fn new() -> SharedState<Board> {
@@ -98,7 +104,10 @@ pub fn keep_time() {
 
 // Makes room by dropping the reports that have expired, until it's canceled.
 pub fn keep_sweeping() {
-  while tasks.sleep(sweep_interval) is :woke { change((board, tx) => board.sweep(edit tx)) }
+  while tasks.sleep(sweep_interval) is :woke {
+    change((board, tx) => board.sweep(edit tx))
+    _ = change((board, _) => board.roster())  // or dropped names would pile up until a listing
+  }
 }
 
 fn Board.set_time(edit self, edit tx: Tx, now: Uptime) {
@@ -270,10 +279,12 @@ fn Board.drop(edit self, edit tx: Tx, name: Str) {
   @notices.remove(name)
 }
 
-// The facts that are known, in the order of their names.
-pub fn Board.current_reports(self, now: Uptime) -> List<(Text, Report)> {
-  names = @notices.keys_where((_, notice) => notice.report.is_current(now)).sorted()
-  names.map(name => (name, @notices.at(name).report))
+// Every report as it stands now. Some may have expired.
+pub fn Board.roster(edit self) -> Roster {
+  names = @unlisted.keys().sorted()
+  @listed = @listed.updated(names.map(name => roster.Change { name, report: @report_of(name) }))
+  for name in names { @unlisted.remove(name) }
+  @listed
 }
 
 pub fn Board.join(edit self, condition: Condition) -> WaiterId {
@@ -383,6 +394,7 @@ pub fn news_for(id: WaiterId) -> tasks.Notify { news.derive(id) }
 fn Board.mark_changed(edit self, edit tx: Tx, name: Str) {
   @version += 1
   @changed.put(name, @version)
+  @unlisted.put(name, ())
   tx.wake_all(report_changed)
 }
 

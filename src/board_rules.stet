@@ -87,3 +87,11 @@ spec fn loses_no_change(before: Board, after: Board) -> Bool {
     }
   }
 }
+
+spec fn owes_roster_each_change(before: Board, after: Board) -> Bool {
+  every name: Text {
+    if before.unlisted.has(name) or after.notices.get(name) != before.notices.get(name) {
+      after.unlisted.has(name)
+    }
+  }
+}

@@ -41,16 +41,15 @@ pub fn report(socket: Path, name: Str, value: Bool, lifetime: Duration) {
   })
 }
 
-// Returns a line for each fact that's known.
+// Returns a line for each fact that's known. That may take any time, so long as they keep coming.
 pub fn list_facts(socket: Path) -> List<Text> {
-  tasks.limit_waits(reply_timeout, () => {
-    var call = Call.start(socket, :facts), lines = List<Text>()
-    loop {
-      reply = call.next_reply()
-      if reply == "ok" { return lines }
-      lines.push(reply.strip_prefix("fact ") else fail unexpected_reply())
-    }
-  })
+  var call = tasks.limit_waits(reply_timeout, () => Call.start(socket, :facts))
+  var lines = List<Text>()
+  loop {
+    reply = tasks.limit_waits(reply_timeout, () => call.next_reply())
+    if reply == "ok" { return lines }
+    lines.push(reply.strip_prefix("fact ") else fail unexpected_reply())
+  }
 }
 
 // Prints which facts are in the way, each time that changes.

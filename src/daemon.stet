@@ -13,6 +13,7 @@ import ./intake { Intake, Reports }
 import ./ordering { Notice }
 import ./parser
 import ./protocol { Refusal, Request }
+import ./roster { Entry }
 import ./storage { database }
 import ./watch { Blocker }
 
@@ -32,6 +33,9 @@ const probe_interval = 500ms
 // This is about five times what Linux lets a socket hold by default, so a batch has all that had
 // arrived when it began, even if its client never stops sending.
 const max_batch_size = 1 << 20
+
+// A listing is sent in pieces of about this size, and other clients are served between them.
+const listing_piece_size = 32 << 10
 
 // Runs until SIGTERM or SIGINT.
 pub fn serve(socket: Path, data: Path) {
@@ -164,7 +168,7 @@ fn answer_batch(edit connection: Connection, first: List<u8>?) {
   answer_reports(edit connection, receipts)
   match other else return {
     :wait(condition) => wait(edit connection, parser.parse(condition))
-    :facts => connection.send(list_facts())
+    :facts => list_facts(edit connection)
   }
 }
 
@@ -254,7 +258,7 @@ fn answer_reports(edit connection: Connection, receipts: [Receipt]) {
   connection.mark_idle()
 }
 
-// A round can't tell the end of a client's input from more of it, and would wait for its save.
+// A round can't tell the end of a client's input from more of it, and would wait for its replies.
 fn notice_hang_up(edit connection: Connection) {
   if has_request(connection) or Net.peek(connection.socket) is :quiet { return }
   Inbox.set_activity(connection.socket, :reading)
@@ -328,14 +332,23 @@ fn has_news(id: WaiterId) -> Bool { board.read(state => state.has_news(id)) }
 
 fn time_until(moment: Uptime?) -> Duration { (moment else return forever) - uptime() }
 
-fn list_facts() -> Text {
-  now = uptime()
+fn list_facts(edit connection: Connection) {
+  (roster, now) = board.change((state, _) => (state.roster(), state.now))
   var lines = ""
-  for (name, report) in board.read(state => state.current_reports(now)) {
-    lines.add("fact {name} {report.value} {protocol.time_left(report.expires - now)}\n")
+  for page in roster.pages.value {
+    for Entry { name, report } in page.value {
+      if not report.is_current(now) { continue }
+      lines.add("fact {name.value} {report.value} {protocol.time_left(report.expires - now)}\n")
+      if lines.size >= listing_piece_size {
+        notice_hang_up(edit connection)
+        connection.send(lines)
+        lines.clear()
+        _ = tasks.sleep(0s)
+      }
+    }
   }
 
-  lines + "ok\n"
+  connection.send(lines + "ok\n")
 }
 
 fn send_goodbye(socket: net.Conn, reason: listener.EndReason) {
