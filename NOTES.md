@@ -1,14 +1,7 @@
 # Notes
 
 ## Open questions
-- **Does time before a waiter arrives count toward its holding period?** Here it doesn't: the period starts when the waiter arrives, at the earliest. That can make a script wait longer, but never releases it early.
-- **Do reports outlast a restart of the daemon?** Here they do, until their own expiry, since a test may take hours to repeat. Only the holding periods start again. But if the date at a restart is before a report was saved, its age can't be known, so the fact is unknown. After a reboot, its age is judged mostly by the date.
-- **May one team report another team's fact?** Here anyone who can open the socket may report any fact, and the latest report wins.
-- **What would it mean to negate a holding period?** `not (a held for 5m)` would come true through a mere lapse, so it's refused. `not a held for 5m` is allowed, and means that `a` has been false for that long.
-- **Should a report that was overtaken be told so?** Here it gets `ok`, as if it had arrived first and been replaced. A failure would have its reporter send the old news again, as new.
-- **Should a report that's over 5 s old wipe out a newer one?** Here it does: the fact is unknown, though the newer report got `ok`. Ignoring it would spare that wait.
-- **Should nobody be released while bad news can't be saved?** Here releases go on, and a restart before the disk recovers brings back the earlier report. Its reporter has been told that it failed. Forgetting all reports at each restart would close that gap.
-- **Is a fact in the way if it can't make the difference?** Here `any(a, all(a, b))` lists b. It takes a condition that names a fact twice, and pruning the list exactly can take exponential time.
+None.
 
 ## Rules that must always hold
 1. I'm released only when my whole condition is true at one moment. Facts that were true at different times don't add up, even inside one burst of reports.
@@ -22,18 +15,24 @@
 
 ## Other rules
 - A name has 1 to 200 ASCII letters, digits or `_-./:`. It can't begin with `-`, or be `all`, `any`, `at` or `not`.
+- Anyone who can open the socket may report any fact.
+- A holding period starts no earlier than its waiter's arrival.
+- A holding period can't be negated, so `not (a held for 5m)` is refused. `not a held for 5m` means that `a` has been false for that long.
+- Reports outlast a restart, until their own expiry. But if the date at a restart is before a report was saved, its age can't be known, so the fact is unknown. After a reboot, its age is judged mostly by the date.
 - A report's lifetime counts from its SENT, and the fact is unknown from the instant that it ends. A renewal at that instant is too late to keep a holding period going.
 - The latest report is the one with the latest SENT, and of two with the same, the last to arrive. An older one that arrives afterward gets `ok` and replaces nothing. But if it has the other value, or ran out before the newer one was sent, it shows a lapse, which counts as happening when it arrives.
+- A report that's over 5 s old makes its fact unknown, even after a newer one got `ok`.
 - A report from before a restart has lost its place in the order. So if another arrives that was sent before the daemon started, only what both say is kept: the earlier expiry if their values agree, and otherwise the fact is unknown and the reporter is told that it failed.
-- A SENT in whole hundredths of a second may have been rounded down. So if such a report arrives after one that's stamped later in the same hundredth, again only what both say is kept.
-- Reports of different facts can cross too. If `a false` has an earlier SENT than `b true`, but is read after it, `any(a, b) held for 5m` starts again when it's read. The daemon keeps no history, so it does that whenever it can't rule out a gap, by having the facts that took over lapse for an instant, for that waiter.
+- A SENT in whole hundredths of a second may have been rounded down. So if such a report arrives after one that's stamped later in the same hundredth, again only what both say is kept. One with an exact SENT that arrives after it wins, though it may be the older.
+- Reports of different facts can cross too. If `a false` has an earlier SENT than `b true`, but is read after it, `any(a, b) held for 5m` starts again when it's read. The daemon keeps no history, so it does that whenever it can't rule out a gap, by having the facts that took over lapse for an instant, for that waiter. So crossed reports may restart a period needlessly.
 - `at least N` needs an N from 1 to the size of its list, and refuses a list that has the same condition twice. Two that only mean the same, like `a` and `all(a)`, each count.
+- A condition that names a fact twice may list one that can't make the difference, as `any(a, all(a, b))` lists b.
 - A release is decided when it's sent. A condition that comes true and stops again before the daemon gets to that waiter releases nobody.
 - Before a release, the daemon applies every report that had been written to its socket when the facts that it rests on came true. If one is behind a report that's being saved, releases wait for it, for up to 5 s. A client that holds that up for 6 s, as by leaving its replies unread, is disconnected.
 - A report that's still unread when its connection breaks or is cut off makes its fact unknown. But the lines behind a refused request are dropped, and those behind a `wait` count as sent only once the wait is over.
 - The daemon tries its own socket before each release, and otherwise twice a second. If it's missing, another program has it, or there's no room for a client, that's downtime: it's logged, nobody is released, and holding periods start again afterward. An outage that falls between two tries isn't seen.
 - A waiter that reconnects, for any reason, starts its holding periods from zero. One that reads nothing for a minute while its socket is full is disconnected.
-- A report takes effect before it's saved. If it isn't saved within 5 s, the reporter is told so and the daemon keeps trying. A restart before then brings back the earlier report.
+- A report takes effect before it's saved. If it isn't saved within 5 s, the reporter is told so and the daemon keeps trying. Releases go on meanwhile, and a restart before it's saved brings back the earlier report.
 - A listing's times are as of when the daemon began it, however long it takes to read. `holds facts` gives up after 15 s with no new line. A request behind a listing on the same connection waits for it, so send reports on another.
 - A pause of the daemon that's under three quarters of a second is only a delay, and doesn't count as downtime.
 - Waiters can take three quarters of the connections that the daemon's limits on files and memory allow, so that reports still get in. Any more are turned away, and `holds wait` keeps trying.

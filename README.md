@@ -77,7 +77,7 @@ Parsing is only tested, and so is waking a waiter on time.
 - Every waiter has the daemon's report of each fact in its condition, after any join, report or sweep. A sweep drops only reports that have expired.
 - The daemon decides on a release exactly when the same facts have kept the condition true since a moment up to which it has read all the news, and a wait makes a release line only on that decision. The daemon's own reports then satisfy the condition, and no time counts from before its last silence of over a second.
 
-That the daemon really has read all the news by then is only tested (src/inbox.stet), and NOTES.md says what becomes of a client that holds it up. Finding a gap when two facts' reports cross is only tested too, as are reading the clock often enough, noticing that reporters can't get in, and `holds wait` distrusting an old release.
+Refusing a report with no SENT, counting a lifetime from SENT, and keeping a burst in order on its way to the waiters (src/intake.stet) are only tested. That the daemon really has read all the news by then is only tested too (src/inbox.stet), and NOTES.md says what becomes of a client that holds it up. Finding a gap when two facts' reports cross is also only tested, as are reading the clock often enough, noticing that reporters can't get in, and `holds wait` distrusting an old release.
 
 **The facts in the way.** It's proved that the list which the daemon works out has exactly the facts that src/in_the_way.stet defines: those that are unknown, wrong or being held, outside any part of the condition that's already true. Each is in the condition, and has the state that's shown. If putting any facts right would satisfy the condition, holding periods aside, so would putting right the listed ones.
 
@@ -89,7 +89,9 @@ That each listed fact could make the difference is only tested, on conditions th
 - The reply is `ok` exactly when the report was accepted and its version is no later than the one given as saved.
 - A report that's read back is unchanged if neither clock was disturbed, and after a reboot has lost the time that the date says has passed. Whatever the clocks did, it isn't known once its lifetime is over by either the date or the uptime.
 
-Passing those version numbers between tasks, and loading the saved reports at startup, are only tested. So the whole rule, that an accepted report outlasts a crash, rests on tests too.
+Passing those version numbers between tasks, giving each client of a burst its own replies, and loading the saved reports at startup, are only tested. So the whole rule, that an accepted report outlasts a crash, rests on tests too.
+
+**Listings and load.** That a listing is whole and shows one moment is only tested. So are the daemon's speed and memory under bursts of reports (test/bursts.py) and many listings (test/listings.py).
 
 **Checked as it runs:** that the uptime never goes backward.
 
