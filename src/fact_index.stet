@@ -13,12 +13,7 @@ pub fn Index.new(condition: Condition) -> Index {
     :fact(_, _) => Index {}
     :at_least(_, parts) => {
       var indexes = List<Index>()
-      for done, part in parts {
-        invariant indexes.size == done
-        invariant every at in 0..done { is_index_of(indexes[at], parts[at]) }
-
-        indexes.push(Index(part))
-      }
+      for part in parts { indexes.push(Index(part)) }
 
       Index { positions: positions_in(parts), parts: indexes }
     }

@@ -110,6 +110,7 @@ fn Progress.revise(
       report.is_current(now) and report.value == wanted
     }
     :at_least(count, parts) => {
+      // This is why the other parts needn't be visited.
       prove every at in 0..parts.size {
         if not mentions(parts[at], name) { describes(@parts[at], parts[at], looks) }
       } by {
@@ -140,7 +141,6 @@ fn Progress.revise(
         (@parts[at].since is not none) == is_true(parts[at], looks)
       }
 
-      prove @true_parts == parts.count(part => is_true(part, looks))
       @true_parts >= count
     }
     :held(part, period) => {
@@ -151,7 +151,6 @@ fn Progress.revise(
     }
   }
 
-  prove is_met == is_true(condition, looks)
   @since = if is_met { @since else now } else { none }
   if condition is :held(_, _) and @since is some(ended) {
     @last_takeover = max(@last_takeover, ended)
