@@ -81,6 +81,15 @@ def a_lapse_still_counts():
         assert all(6 <= wait < 9 for wait in waits), waits
 
 
+def periods_end_while_it_is_on_its_way():
+    inner = ",".join(f"{name} held for 500ms" for name in NAMES)
+    with launch(f"any({inner}) held for 5m", []):
+        burst(reports("true"))
+        sent = stamp(uptime())
+        time.sleep(0.7)
+        burst([line.replace("SENT", sent) for line in (reports("false", ["f7"]) + reports("true", ["f7"])) * 999])
+
+
 def every_kind_of_burst(condition):
     evens, odds = NAMES[::2], NAMES[1::2]
     handover = [line for pair in zip(reports("true", odds), reports("false", evens)) for line in pair]
@@ -100,6 +109,7 @@ def every_kind_of_burst(condition):
 
 renewals_cost_no_time()
 a_lapse_still_counts()
+periods_end_while_it_is_on_its_way()
 every_kind_of_burst(f"all({LIST}) held for 5m")
 every_kind_of_burst(f"at least 999 of ({LIST}) held for 5m")
 every_kind_of_burst(f"at least 999 of ({','.join(name + ' held for 1ms' for name in NAMES)}) held for 5m")
