@@ -17,14 +17,15 @@ fn LateNews.latecomers(self, condition: Condition, index: Index, progress: Progr
 
       names
     }
-    :held(part, _) => @in_run(part, progress.parts[0]) + @latecomers(part, index, progress.parts[0])
+    :held(part, _) =>
+      @in_run(part, index, progress.parts[0]) + @latecomers(part, index, progress.parts[0])
   }
 }
 
 // The latecomers to the run in which this condition has seemed to be true.
-fn LateNews.in_run(self, condition: Condition, progress: Progress) -> List<Text> {
+fn LateNews.in_run(self, condition: Condition, index: Index, progress: Progress) -> List<Text> {
   since = progress.since else return []
-  names = @newer_than(max(since, @sent), condition, progress)
+  names = @newer_than(max(since, @sent), condition, index, progress)
   if names.is_empty() or condition.names().has(@name) { names } else { [] }
 }
 
@@ -34,6 +35,7 @@ fn LateNews.newer_than(
   self,
   moment: Uptime,
   condition: Condition,
+  index: Index,
   progress: Progress,
 ) -> List<Text> {
   since = progress.since else return []
@@ -41,23 +43,38 @@ fn LateNews.newer_than(
   match condition {
     :fact(name, _) => [name]
     :at_least(count, parts) => {
-      if progress.parts.count(part => @has_plainly_stood(part, moment)) >= count { return [] }
+      // The news can't cast doubt on a holding period that doesn't mention its fact.
+      early = progress.parts.count(part => part.is_in_place_by(moment))
+      doubtful = index.parts_with(@name).count(at => {
+        progress.parts[at].is_in_place_by(moment)
+          and not @has_plainly_stood(progress.parts[at], moment)
+      })
+
+      if early - doubtful >= count { return [] }
+
       var names = List<Text>(), standing = 0
-      for index, part in parts {
-        newer = @newer_than(moment, part, progress.parts[index])
-        if newer.is_empty() and progress.parts[index].since is not none { standing += 1 }
+      for at, part in parts {
+        newer = @newer_than(moment, part, index.parts[at], progress.parts[at])
+        if newer.is_empty() and progress.parts[at].since is not none { standing += 1 }
         names += newer
       }
 
       if standing >= count { [] } else { names }
     }
-    :held(part, _) => if since > moment { part.names() } else { @in_run(part, progress.parts[0]) }
+    :held(part, _) => if since > moment {
+      part.names()
+    } else {
+      @in_run(part, index, progress.parts[0])
+    }
   }
 }
 
 // Whether a condition is true and has no latecomers, judged without a look at its parts. A holding
 // period among those may have begun before `moment`, so they have to predate the news itself.
 fn LateNews.has_plainly_stood(self, progress: Progress, moment: Uptime) -> Bool {
-  progress.since is not none
-    and progress.last_takeover <= if progress.parts.is_empty() { moment } else { @sent }
+  progress.is_in_place_by(if progress.parts.is_empty() { moment } else { @sent })
+}
+
+fn Progress.is_in_place_by(self, moment: Uptime) -> Bool {
+  @since is not none and @last_takeover <= moment
 }
