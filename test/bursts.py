@@ -9,7 +9,7 @@ import tempfile
 import time
 from concurrent.futures import ThreadPoolExecutor
 
-from helpers import stamp, stamped, uptime
+from helpers import stamp, stamped, uptime, wait_for_other_loads
 
 NAMES = [f"f{number}" for number in range(1998)]
 LIST = ",".join(NAMES)
@@ -107,6 +107,7 @@ def every_kind_of_burst(condition):
                 time.sleep(0.01)  # so that the next burst's SENTs all come after this one's
 
 
+wait_for_other_loads()
 renewals_cost_no_time()
 a_lapse_still_counts()
 periods_end_while_it_is_on_its_way()

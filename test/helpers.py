@@ -1,4 +1,6 @@
 """What the scripts share."""
+import fcntl
+import os
 import time
 
 
@@ -13,3 +15,8 @@ def stamp(moment):
 def stamped(requests):
     """Puts the time in place of each SENT."""
     return requests.replace("SENT", stamp(uptime())).encode()
+
+
+def wait_for_other_loads():
+    """Scripts run side by side. Those that call this take turns, so that none times another's load."""
+    fcntl.flock(os.open(__file__, os.O_RDONLY), fcntl.LOCK_EX)

@@ -4,7 +4,7 @@ import os
 import socket
 import subprocess
 
-from helpers import stamped, uptime
+from helpers import stamped, uptime, wait_for_other_loads
 
 HOLDS = [os.environ["PROGRAM"], "--socket", "holds.sock"]
 NAMES = [str(number).rjust(200, "0") for number in range(99_000)]
@@ -46,7 +46,7 @@ def many_at_once():
     unread = send("facts\n")
 
     # They give way to the other scripts, which run beside this one and keep time.
-    listers = [subprocess.Popen(["nice", *HOLDS, "facts"], stdout=subprocess.PIPE) for _ in range(120)]
+    listers = [subprocess.Popen(["nice", "-n", "19", *HOLDS, "facts"], stdout=subprocess.PIPE) for _ in range(120)]
     try:
         report_in_time("a")
         for lister in listers:
@@ -79,6 +79,7 @@ def each_of_its_own_moment():
         assert lines.readline() == "ok\n"
 
 
+wait_for_other_loads()
 daemon = subprocess.Popen([*HOLDS, "serve", "--data", "data"], stdout=subprocess.PIPE)
 try:
     assert daemon.stdout.readline() == b"ready\n"
