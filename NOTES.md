@@ -12,6 +12,8 @@ None.
 6. A report that was accepted outlasts a crash, and a restart never brings back one that has expired, or that another accepted report replaced.
 7. A report that I send on time is accepted within 2 s, even in a burst of 2,000 that twenty scripts all wait on, or while 120 clients list 99,000 facts.
 8. A listing is whole, and shows the facts of one moment. One that's left unread doesn't keep me from mine.
+9. `holds run` ends with 0 only if my guard was true without a break from the release until my step ended.
+10. Any lapse stops my step and all that it started. Timely renewals never do.
 
 ## Other rules
 - A name has 1 to 200 ASCII letters, digits or `_-./:`. It can't begin with `-`, or be `all`, `any`, `at` or `not`.
@@ -35,5 +37,9 @@ None.
 - A report takes effect before it's saved. If it isn't saved within 5 s, the reporter is told so and the daemon keeps trying. Releases go on meanwhile, and a restart before it's saved brings back the earlier report.
 - A listing's times are as of when the daemon began it, however long it takes to read. `holds facts` gives up after 15 s with no new line. A request behind a listing on the same connection waits for it, so send reports on another.
 - A pause of the daemon that's under three quarters of a second is only a delay, and doesn't count as downtime.
-- Waiters can take three quarters of the connections that the daemon's limits on files and memory allow, so that reports still get in. Any more are turned away, and `holds wait` keeps trying.
+- Waiters can take three quarters of the connections that the daemon's limits on files and memory allow, so that reports still get in. A running guard keeps its place among them. Any more are turned away, and `holds wait` and `holds run` keep trying.
 - There can be 100,000 facts, and an expired one takes up its place for up to 10 s more. A request can have 64 KB, and a condition 2,000 terms, nested 64 deep.
+- A guard lapses at whatever would restart a holding period around the whole of it, however short. So crossed reports may stop a step needlessly too, as `lapsed late report`.
+- A step gets SIGTERM within half a second of a lapse, or 2 s under the loads of rule 7, or 3 s for downtime. What's left after the grace is killed. A step is started at most once, and not if word of a lapse has already arrived.
+- A step has ended when its own process has. What it leaves behind gets SIGTERM and the grace, and a lapse meanwhile doesn't change the exit code. A lapse that may have come before the end gives 4.
+- A standard error that's closed or unread never delays stopping a step.
