@@ -3,7 +3,7 @@
 // A watch takes a *look* at every moment when something can change: when a report arrives, when one
 // expires, and when a holding period ends. So it sees every lapse, however short, and however late
 // it's asked.
-part late_news
+part guard, late_news
 
 import ./conditions { Condition }
 import ./fact_index { Index, are_positions, is_index_of }
@@ -253,12 +253,17 @@ pub type Watch {
   progress: Progress,
   pub readonly now: Uptime,                   // the time of the latest look
   pub readonly looks: ProofOnly<List<Look>>,  // every look since it began or restarted
+  pub readonly guard: Guard = :off,
+  pub readonly release: ProofOnly<Int> = proof_only(0),  // the look at which the guard began
 }
   claim @looks.size > 0 and @looks[@looks.size - 1].at == @now
   claim identical(@looks[@looks.size - 1].reports, @reports)
   claim is_in_order(@looks) and misses_no_expiry(@looks)
   claim describes(@progress, @condition, @looks) and is_index_of(@index, @condition)
   claim every method { @condition.value == (old @condition).value }
+  claim misses_no_lapse(@guard, @release, @condition, @looks)
+  claim if @guard is :holding { is_true(@condition, @looks) }
+  claim every method { @release == old @release and carries_on(old @guard, @guard) }
 
 // Starts to watch, with every holding period at zero. `reports` has what's known of the facts.
 pub fn Watch.new(take condition: Condition, take reports: Map<Text, Report>, now: Uptime) -> Watch {
@@ -310,13 +315,17 @@ fn stands_since(
 }
 
 // Takes in a report that arrives at the time of the latest look. `sent` is kept for `allow_for`.
-pub fn Watch.hear(edit self, name: Str, report: Report, sent: Uptime) {
+// With `is_past`, it stands for a gap that a newer report has already closed.
+pub fn Watch.hear(edit self, name: Str, report: Report, sent: Uptime, is_past: Bool = false) {
   claim @reports.get(name) == report
   claim every other: Text {
     other == name or @reports.get(other) == (old @reports).get(other)
   }
 
   claim identical(@looks, old @looks + [Look { at: old @now, reports: @reports }])
+
+  // A guard lapses exactly when the report leaves its condition untrue.
+  claim (@guard is :holding) == (old @guard is :holding and is_true(@condition, @looks))
 
   @reports[name] = report
   @progress.revise(
@@ -330,13 +339,22 @@ pub fn Watch.hear(edit self, name: Str, report: Report, sent: Uptime) {
     proof_only(Look { at: @now, reports: @reports }),
   )
   @looks = proof_only(@looks + [Look { at: @now, reports: @reports }])
+  if @guard.is_broken_by(@progress) {
+    blockers = blockers_of(@condition, @progress, @reports, @now, @looks)
+    @guard.record(if is_past { :late_report } else { :blocked(blockers, @now) }, @now)
+  }
 }
 
 // Restarts each holding period in which this news may show a gap, by having the facts that took
-// over lapse for an instant.
+// over lapse for an instant. A guard is like one more period, around the whole condition.
 pub fn Watch.allow_for(edit self, news: LateNews) {
   claim @now == old @now and identical(@reports, old @reports)
   claim (old @looks).is_prefix_of(@looks)
+
+  @guard.backdate(news.sent)
+  if @guard is :holding and not news.in_run(@condition, @index, @progress).is_empty() {
+    @guard.record(:late_report, news.sent)
+  }
 
   latecomers = news.latecomers(@condition, @index, @progress)
   if latecomers.is_empty() { return }
@@ -344,6 +362,7 @@ pub fn Watch.allow_for(edit self, news: LateNews) {
   for name in latecomers { _ = rest.swap_remove(name) }
   lapsed = progress_of(@condition, @progress, rest, @now, @looks)
   @looks = proof_only(@looks + [Look { at: @now, reports: rest }])
+  if @guard.is_broken_by(lapsed) { @guard.record(:late_report, news.sent) }
   @progress = progress_of(@condition, lapsed, @reports, @now, @looks)
   @looks = proof_only(@looks + [Look { at: @now, reports: @reports }])
 }
@@ -408,6 +427,7 @@ fn Watch.restart(edit self, now: Uptime) {
   @progress = progress_of(@condition, none, @reports, now, proof_only([]))
   @looks = proof_only([Look { at: now, reports: @reports }])
   @now = now
+  @guard.record(:daemon_down, none)
 }
 
 fn Watch.look(edit self, now: Uptime) {
@@ -417,6 +437,9 @@ fn Watch.look(edit self, now: Uptime) {
   @progress = progress_of(@condition, @progress, @reports, now, @looks)
   @looks = proof_only(@looks + [Look { at: now, reports: @reports }])
   @now = now
+  if @guard.is_broken_by(@progress) {
+    @guard.record(:blocked(blockers_of(@condition, @progress, @reports, now, @looks), now), now)
+  }
 }
 
 // Takes a look that can show nothing new.
@@ -442,17 +465,40 @@ pub type Reason =
 pub fn Watch.blockers(self) -> List<Blocker> {
   claim every blocker: Blocker { result.has(blocker) == blocks(blocker, @condition, @looks) }
 
-  Set.of(@blockers_in(@condition, @progress)).keys()
+  blockers_of(@condition, @progress, @reports, @now, @looks)
 }
 
-fn Watch.blockers_in(self, condition: Condition, progress: Progress) -> List<Blocker> {
-  proved require describes(progress, condition, @looks)
-  claim every blocker: Blocker { result.has(blocker) == blocks(blocker, condition, @looks) }
+spec fn ends_with(looks: [Look], reports: Map<Text, Report>, now: Uptime) -> Bool {
+  looks.last() is some(latest) and latest.at == now and identical(latest.reports, reports)
+}
+
+fn blockers_of(
+  condition: Condition,
+  progress: Progress,
+  reports: Map<Text, Report>,
+  now: Uptime,
+  looks: ProofOnly<List<Look>>,
+) -> List<Blocker> {
+  proved require describes(progress, condition, looks), ends_with(looks, reports, now)
+  claim every blocker: Blocker { result.has(blocker) == blocks(blocker, condition, looks) }
+
+  Set.of(blockers_in(condition, progress, reports, now, looks)).keys()
+}
+
+fn blockers_in(
+  condition: Condition,
+  progress: Progress,
+  reports: Map<Text, Report>,
+  now: Uptime,
+  looks: ProofOnly<List<Look>>,
+) -> List<Blocker> {
+  proved require describes(progress, condition, looks), ends_with(looks, reports, now)
+  claim every blocker: Blocker { result.has(blocker) == blocks(blocker, condition, looks) }
 
   if progress.since is not none { return [] }
   match condition {
     :fact(name, _) => {
-      if @reports.get(name) is some(report) and report.is_current(@now) {
+      if reports.get(name) is some(report) and report.is_current(now) {
         [Blocker { name, reason: :reported(report.value) }]
       } else {
         [Blocker { name, reason: :unknown }]
@@ -462,19 +508,18 @@ fn Watch.blockers_in(self, condition: Condition, progress: Progress) -> List<Blo
       var blockers = List<Blocker>()
       for index, part in parts {
         invariant every blocker: Blocker {
-          blockers.has(blocker) == any done in parts[..index] { blocks(blocker, done, @looks) }
+          blockers.has(blocker) == any done in parts[..index] { blocks(blocker, done, looks) }
         }
 
-        blockers += @blockers_in(part, progress.parts[index])
+        blockers += blockers_in(part, progress.parts[index], reports, now, looks)
       }
 
       blockers
     }
     :held(part, period) => {
       inner = progress.parts[0]
-      since = inner.since else return @blockers_in(part, inner)
-      supporters(part, inner, @looks)
-        .map(name => Blocker { name, reason: :holding(since + period) })
+      since = inner.since else return blockers_in(part, inner, reports, now, looks)
+      supporters(part, inner, looks).map(name => Blocker { name, reason: :holding(since + period) })
     }
   }
 }

@@ -102,6 +102,54 @@ test "a fact that only has to last is in the way until its holding period ends" 
   expect watch.blockers().is_empty()
 }
 
+// Begins to guard at 10 s, when each fact has been true since 0 s, with its own lifetime.
+fn guarding(text: Str, lifetimes: [(Str, Duration)]) -> Watch {
+  var watch = watching("all(go, {text})")
+  watch.report(0s, "go", true, 11s)
+  for (name, lifetime) in lifetimes { watch.report(0s, name, true, lifetime) }
+  watch.advance(0s, 10s)
+  watch.guard_last_part()
+}
+
+test "a guard keeps its holding periods, and outlasts the rest of what was waited for" {
+  var watch = guarding("any(a, b) held for 10s", [("a", 15s)])
+  watch.report(15s - 1us, "a", true, 10s)
+  watch.report(20s, "b", true, 1h)
+  watch.advance(0s, 1m)
+  expect watch.guard == :holding
+}
+
+test "a guard remembers what was in the way at its first lapse" {
+  var watch = guarding("all(a, b)", [("a", 1h), ("b", 1h)])
+  watch.report(10s, "a", false, 1h)
+  watch.report(10s, "a", true, 1h)
+  watch.report(12s, "b", false, 1h)
+  expect watch.guard == :lapsed(:blocked([blocker("a", :reported(false))], 10s), 10s)
+}
+
+test "a guard sees a gap that opened and closed while nobody asked" {
+  var watch = guarding("any(a, b held for 20s)", [("a", 19s), ("b", 1h)])
+  expect watch.is_met_at(1m)
+  blockers = [blocker("a", :unknown), blocker("b", :holding(20s))]
+  expect watch.guard == :lapsed(:blocked(copy blockers[..], 19s), 19s)
+}
+
+test "older news and downtime each show that a lapse may have begun sooner" {
+  var watch = guarding("a", [("a", 20s)])
+  watch.advance(0s, 21s)
+  expect watch.guard.has_lapsed_by(20s) and not watch.guard.has_lapsed_by(20s - 1us)
+  watch.allow_for(LateNews { name: "a", sent: 18s })
+  expect watch.guard.has_lapsed_by(18s) and not watch.guard.has_lapsed_by(17s)
+  watch.advance(30s, 30s)
+  expect watch.guard.has_lapsed_by(10s)
+}
+
+test "downtime is a lapse, even for a guard with no holding period" {
+  var watch = guarding("a", [("a", 1h)])
+  watch.advance(20s, 20s)
+  expect watch.guard == :lapsed(:daemon_down, none)
+}
+
 // The model is written from the spec's words. It has a real `not`, with three truth values, and
 // keeps what was known at every second and after every report.
 
