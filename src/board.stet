@@ -10,7 +10,7 @@ import ./meaning { Look, has_stood_since, holds_at_once, is_known, is_true, ment
 import ./ordering { Notice, Verdict }
 import ./protocol { Refusal }
 import ./roster { Roster }
-import ./watch { Blocker, LateNews, Watch }
+import ./watch { Blocker, Lapse, LateNews, Watch }
 
 const max_facts = 100_000
 
@@ -247,7 +247,8 @@ fn Waiter.hear(
     and report.is_current(now)
     and @watch.reports.get(name)?.value != (not report.value)
   first = if verdict.shows_lapse { Report { ..report, expires: now } } else { report }
-  @watch.hear(name, first, verdict.kept.sent)
+  is_past = verdict.shows_lapse and report.is_current(now)
+  @watch.hear(name, first, verdict.kept.sent, is_past)
   if not takes_nothing_away { @watch.allow_for(LateNews { name, sent }) }
   if verdict.shows_lapse { @watch.hear(name, report, verdict.kept.sent) }
   @has_news = true
@@ -370,6 +371,70 @@ pub fn Board.status(edit self, edit tx: Tx, id: WaiterId) -> Status {
   :unconfirmed(waiter.watch.next_change())
 }
 
+// Has a waiter that was released in this same change go on as a guard of its condition's last part.
+pub fn Board.start_guard(edit self, id: WaiterId) {
+  claim @waiters.get(id) is some(after)
+    and (old @waiters).get(id) is some(before)
+    and after.watch.guard is :holding
+    and identical(after.watch.looks, before.watch.looks)
+    and after.watch.release == before.watch.looks.size - 1
+
+  guard = @waiters.at(id).watch.guard_last_part()
+  @waiters.put(id, Waiter { names: Frozen.of(Set.of(guard.condition.names())), watch: guard })
+}
+
+pub type GuardStatus =
+  | holding(next_change: Uptime?)  // There's no lapse to tell of, unless there's unread news.
+  | held                           // It held until its step ended.
+  | lapsed(Lapse)
+
+// `ended` is a time by which the guard's step had ended, if it has.
+pub fn Board.guard_status(edit self, edit tx: Tx, id: WaiterId, ended: Uptime?) -> GuardStatus {
+  // It has held only if all the news up to the step's end is in, there has been no downtime, and
+  // every look from the release to that end found its condition true.
+  claim if result is :held {
+    ended is some(end)
+      and end <= @heard_until
+      and @waiters.get(id) is some(after)
+      and has_held_until(after.watch, end)
+      and after.watch.now == @now
+      and after.watch.looks[0].at >= @up_since
+  }
+
+  // While its step runs, no lapse is kept back.
+  claim if ended is none and @waiters.get(id) is some(after) {
+    (result is :holding(_)) == (after.watch.guard is :holding)
+      and (result is :lapsed(_) or has_held_until(after.watch, @now))
+  }
+
+  watch = @waiters.at(id).watch
+  if watch.guard is :off { panic("the waiter is a guard") }
+
+  // Clients ask often, and changing a watch copies it.
+  if ended is none and watch.guard is :holding and not @has_news(id) {
+    next_change = watch.next_change()
+    if next_change is some(at) and at > @now { return :holding(next_change) }
+  }
+
+  edit waiter = @waiters.at_to_edit(id)
+  waiter.has_news = false
+  waiter.watch.advance(@up_since, @now)
+  guard = waiter.watch.guard
+  end = ended else {
+    return if guard is :lapsed(lapse, _) {
+      :lapsed(lapse)
+    } else {
+      :holding(waiter.watch.next_change())
+    }
+  }
+
+  if guard is :lapsed(lapse, _) and guard.has_lapsed_by(end) { return :lapsed(lapse) }
+  if end <= @heard_until { return :held }
+  @unconfirmed.put(id, end)
+  tx.wake_all(condition_met)
+  :holding(none)
+}
+
 pub fn Board.mark_heard(edit self, edit tx: Tx, until: Uptime) {
   @heard_until = until
   for id in @unconfirmed.keys_where((_, met_since) => met_since <= until) {
@@ -383,9 +448,16 @@ pub fn wait_for_unconfirmed(timeout: Duration) -> Bool {
   condition_met.wait_until(timeout, () => read(board => not board.unconfirmed.is_empty()))
 }
 
-pub fn Board.has_news(self, id: WaiterId) -> Bool {
+// `ended` is as for `guard_status`.
+pub fn Board.has_news(self, id: WaiterId, ended: Uptime? = none) -> Bool {
   waiter = @waiters.at(id)
-  waiter.has_news or waiter.watch.now < @up_since or waiter.watch.stands_since(@heard_until)
+  waiter.has_news
+    or waiter.watch.now < @up_since
+    or if waiter.watch.guard is :off {
+      waiter.watch.stands_since(@heard_until)
+    } else {
+      ended is some(end) and end <= @heard_until
+    }
 }
 
 // This is woken when `has_news` becomes true.

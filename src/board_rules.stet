@@ -61,6 +61,15 @@ spec fn has_just_lapsed(looks: [Look], name: Text) -> Bool {
     and not is_known(look, name, false)
 }
 
+// A guard's condition was true at every look from its release until this moment.
+spec fn has_held_until(watch: Watch, moment: Uptime) -> Bool {
+  not watch.guard.has_lapsed_by(moment) and every index in 0..watch.looks.size {
+    index < watch.release
+      or watch.looks[index].at > moment
+      or is_true(watch.condition, watch.looks[..index + 1])
+  }
+}
+
 // The only reports that are gone have expired, and were sent over 5 s ago.
 spec fn has_only_dropped(
   before: Table<Text, Notice>,
