@@ -55,12 +55,23 @@ A client of your own sends lines, and keeps the connection open until it has its
 | `report NAME VALUE LIFETIME SENT` | `ok` |
 | `wait CONDITION` | any number of `waiting NAME=STATE …`, and then `released SENT` |
 | `facts` | `fact NAME VALUE TIME` for each, and then `ok` |
+| `guard GUARD` | those of `wait`, and then `lapsed …` or `held` |
 
 Any request may get `failed REASON`, or `refused REASON`, which also closes the connection. SENT is the machine's uptime when the line was sent, such as `5021.372816s`. Read it from CLOCK_BOOTTIME, or else from /proc/uptime. A report's lifetime counts from its SENT, and one without it is refused. SENT guards against a message that sat in the socket while its reader was stopped: a report that's over 5 s old makes its fact unknown, and `holds wait` asks again if its release is that old. It also puts a fact's reports in order, so one that was overtaken on its way gets `ok` and replaces nothing.
 
 /proc/uptime rounds down to a hundredth of a second, so it can't always show that order. A report with an exact SENT wins if it arrives after one that was rounded down to the same hundredth, though it may be the older. If two clients may report one fact that close together, have both use CLOCK_BOOTTIME, as `holds report` does.
 
 Before it releases anyone, the daemon reads the reports that are already in its sockets. To do that it connects to its own socket, so leave that file where it is. NOTES.md has the details of both.
+
+### Guarding a step of your own
+Send `guard GUARD`. To wait for another condition at the same time, send `after CONDITION` on the line before it. Start your step at `released`, unless more has arrived already. From then on you can send only these:
+
+| Line | Reply |
+|-|-|
+| `ping` | `pong`, unless there's a lapse to tell of |
+| `done`, once your step has ended | `held`, if the guard held until then, counting every report already written to the socket. That can take several seconds, in which `ping` still works |
+
+At a lapse, the daemon sends `lapsed NAME=STATE …`, `lapsed late report` or `lapsed daemon down` without being asked. That or `held` ends the guard, and any `ping` or `done` that it hadn't read is refused. A daemon that's dead or frozen can't tell you so. So send `ping` a few times a second, and count a closed connection, or over 2 s with no reply, as a lapse.
 
 ## What's proved, and what's tested
 **One waiter's condition.** src/meaning.stet says what a condition means. These are proved of the code that follows a parsed condition, for whatever reports and times it's given:

@@ -5,7 +5,7 @@ import tasks
 import server/config
 import server/listener { Connection }
 import server/saved_state
-import ./board { Receipt, Shared, Status, Version, WaiterId }
+import ./board { GuardStatus, Receipt, Shared, Status, Version, WaiterId }
 import ./conditions { Condition }
 import ./facts { Report, Uptime, uptime }
 import ./inbox { Inbox }
@@ -167,8 +167,14 @@ fn answer_batch(edit connection: Connection, first: List<u8>?) {
 
   answer_reports(edit connection, receipts)
   match other else return {
-    :wait(condition) => wait(edit connection, parser.parse(condition))
+    :wait(condition) => _ = wait(edit connection, parser.parse(condition))
     :facts => list_facts(edit connection)
+    :after(condition) => {
+      awaited = parser.parse(condition)
+      guarded = parser.parse(read_guard(edit connection))
+      guard(edit connection, [awaited, guarded])
+    }
+    :guard(condition) => guard(edit connection, [parser.parse(condition)])
   }
 }
 
@@ -184,7 +190,7 @@ fn buffer_input(edit connection: Connection) -> listener.EndReason? {
   none
 }
 
-type Query = wait(condition: Text) | facts
+type Query = wait(condition: Text) | facts | after(condition: Text) | guard(condition: Text)
 
 // Stops at a request that isn't a report, and returns it.
 fn take_reports(
@@ -213,6 +219,8 @@ fn read_reports(
       :report(name, value, lifetime, sent) => reports.push((name, notice_of(value, lifetime, sent)))
       :wait(condition) => return :wait(condition)
       :facts => return :facts
+      :after(condition) => return :after(condition)
+      :guard(condition) => return :guard(condition)
     }
 
     line = try next_request(edit connection)
@@ -289,7 +297,7 @@ unique type Waiter { id: WaiterId } cleanup leave(id)
 
 fn leave(id: WaiterId) { board.change((state, _) => state.leave(id)) }
 
-fn wait(edit connection: Connection, condition: Condition) {
+fn wait(edit connection: Connection, condition: Condition, is_guard: Bool = false) -> Waiter {
   // The only release that's sent is one that the board has just decided on.
   claim before protocol.release_line(sent) {
     last ask_status returned (decision, decided_at) and decision is :released and sent == decided_at
@@ -301,9 +309,12 @@ fn wait(edit connection: Connection, condition: Condition) {
   news = board.news_for(waiter.id)
   var told = List<Blocker>()
   loop {
-    (status, now) = ask_status(waiter.id)
+    (status, now) = ask_status(waiter.id, is_guard)
     match status {
-      :released => return connection.send(protocol.release_line(now))
+      :released => {
+        connection.send(protocol.release_line(now))
+        return waiter
+      }
       :unconfirmed(next_change) =>
         _ = connection.wait_for(news, time_until(next_change), () => has_news(waiter.id))
       :waiting(blockers, next_change) => {
@@ -324,13 +335,70 @@ fn has_room_for_waiter() -> Bool {
   config.has_memory_for_growth() and board.read(state => state.waiter_count()) < max_waiters
 }
 
-fn ask_status(id: WaiterId) -> (Status, Uptime) {
-  board.change((state, tx) => (state.status(edit tx, id), state.now))
+// A guard begins in the change that releases it, so that no lapse can come in between.
+fn ask_status(id: WaiterId, is_guard: Bool) -> (Status, Uptime) {
+  board.change((state, tx) => {
+    status = state.status(edit tx, id)
+    if is_guard and status is :released { state.start_guard(id) }
+    (status, state.now)
+  })
 }
 
-fn has_news(id: WaiterId) -> Bool { board.read(state => state.has_news(id)) }
+fn has_news(id: WaiterId, ended: Uptime? = none) -> Bool {
+  board.read(state => state.has_news(id, ended))
+}
 
 fn time_until(moment: Uptime?) -> Duration { (moment else return forever) - uptime() }
+
+fn read_guard(edit connection: Connection) -> Text {
+  Inbox.set_activity(connection.socket, :silent)
+  :guard(condition) = Request.parse(connection.read_line(protocol.max_request_size))
+    else fail Refusal { reason: "`after` has to be followed by `guard CONDITION`" }
+  condition
+}
+
+// Waits for all of these conditions at once, and then guards the last, until it lapses or has held
+// for as long as the client needed.
+fn guard(edit connection: Connection, take conditions: List<Condition>) {
+  waiter = wait(edit connection, :at_least(conditions.size, conditions), is_guard: true)
+  news = board.news_for(waiter.id)
+  var ended: Uptime? = none
+  loop {
+    request = next_guard_request(edit connection)
+    if request is some(:done) and ended is none { ended = uptime() }
+    next_change = match ask_guard_status(waiter.id, ended) {
+      :holding(at) => at
+      :held => return connection.send("held\n")
+      :lapsed(lapse) => return connection.send(protocol.lapse_line(lapse))
+    }
+
+    if request is some(:ping) { connection.send("pong\n") }
+    connection.mark_idle()
+    _ = connection.wait_for_more_input_or(
+      news,
+      time_until(next_change),
+      () => has_news(waiter.id, ended),
+    )
+  }
+}
+
+type GuardRequest = ping | done
+
+fn next_guard_request(edit connection: Connection) -> GuardRequest? {
+  // A stream of news could otherwise end every wait before it had read anything.
+  _ = buffer_input(edit connection)
+  line = next_request(edit connection) else {
+    if connection.buffered_size() > protocol.max_request_size { fail listener.EndReason.too_long }
+    return none
+  }
+
+  GuardRequest.from_name(line.utf8_lossy().trim())
+    else fail Refusal { reason: "only `ping` and `done` can be sent during a guard" }
+}
+
+fn ask_guard_status(id: WaiterId, ended: Uptime?) -> GuardStatus {
+  board.change((state, tx) => state.guard_status(edit tx, id, ended))
+}
 
 fn list_facts(edit connection: Connection) {
   (roster, now) = board.change((state, _) => (state.roster(), state.now))

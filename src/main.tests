@@ -1041,3 +1041,63 @@ test "`holds facts` gives up on silence, and not on a long listing" with scenari
     expect result.stdout == if code == 0 { "a true 1s\nb true 1s\n" } else { "" }
   })
 }
+
+// Sends these pieces a second apart, and returns all the replies, with no time in a release.
+fn converse(pieces: [Text]) -> List<Text> {
+  replies = main_host().run_function(() => {
+    connection = net.connect_at("holds.sock") catch _ { panic("the daemon isn't listening") }
+    var reply = List<u8>()
+    for piece in pieces {
+      _ = Net.write(connection, stamped(piece))
+      tasks.limit_waits(1s, () => {
+        while Net.read(connection, edit reply, 4096) is :ok(_) {}
+      })
+    }
+
+    reply.utf8_lossy()
+  })
+
+  replies.lines().map(line => if line.starts_with("released ") { "released" } else { copy line })
+}
+
+test "a client of one's own can ask for a guard, and for another after it" with scenarios {
+  with_daemon(() => {
+    report("a true 3500ms")
+    report("go true 1500ms")
+    expect converse(["after go\nguard a held for 500ms\n", "ping\nping\n", "done\n", "guard a\n"])
+      == [
+        "waiting a=holding:1s",
+        "released",
+        "pong",
+        "pong",
+        "held",
+        "released",
+        "lapsed a=unknown",
+      ]
+  })
+}
+
+test "a guard's client is told of a lapse, though it has said nothing or half a line"
+    with scenarios {
+  with_daemon(() => {
+    (piece, seconds) = each(("", 90), ("pi", 3))
+    report("a true {seconds}s")
+    expect converse(["guard a\n", piece] + List.filled(seconds, ""))
+      == ["released", "lapsed a=unknown"]
+  })
+}
+
+test "a line that has no place in a guard is refused" with scenarios {
+  with_daemon(() => {
+    report("a true 1h")
+    (first, second) = each(
+      ("guard all(\n", ""),
+      ("after all(\n", "guard a\n"),
+      ("after a\n", "wait a\n"),
+      ("guard b\n", "done\n"),
+      ("guard a\n", "facts\n"),
+      ("guard a\n", "x".repeat(70_000)),
+    )
+    expect converse([first, second]).last() is some(reply) and reply.starts_with("refused ")
+  })
+}

@@ -1,7 +1,7 @@
 // The lines that pass over the socket. README.md describes them.
 import time
 import ./facts { Uptime }
-import ./watch { Blocker }
+import ./watch { Blocker, Lapse }
 
 pub const max_request_size = 64 << 10
 
@@ -15,6 +15,8 @@ pub type Request =
   | report(name: Text, value: Bool, lifetime: Duration, sent: Uptime)
   | wait(condition: Text)
   | facts
+  | after(condition: Text)  // The guard on the next line has to wait for this too.
+  | guard(condition: Text)
 
 // Why a request can't be carried out, in words for the person who made it.
 pub data Refusal { reason: Text }
@@ -39,8 +41,11 @@ pub fn Request.parse(line: [u8]) -> Request {
       parse_report(name, value, lifetime, parse_uptime(sent))
     ["wait", ..] => :wait(text.trim().trim_prefix("wait").trim())
     ["facts"] => :facts
+    ["after", ..] => :after(text.trim().trim_prefix("after").trim())
+    ["guard", ..] => :guard(text.trim().trim_prefix("guard").trim())
     else => fail Refusal {
-      reason: "expected `report NAME true|false LIFETIME SENT`, `wait CONDITION` or `facts`",
+      reason: "expected `report NAME true|false LIFETIME SENT`, `wait CONDITION`, "
+        + "`guard CONDITION` or `facts`",
     }
   }
 }
@@ -72,10 +77,14 @@ pub fn Request.line(self) -> Text {
   match self {
     :report(name, value, lifetime, sent) =>
       "report {name} {value} {time.format_duration(lifetime)} {sent}\n"
-    :wait(condition) => "wait {condition.words().list().join(" ")}\n"
+    :wait(condition) => "wait {on_one_line(condition)}\n"
     :facts => "facts\n"
+    :after(condition) => "after {on_one_line(condition)}\n"
+    :guard(condition) => "guard {on_one_line(condition)}\n"
   }
 }
+
+fn on_one_line(condition: Str) -> Text { condition.words().list().join(" ") }
 
 pub fn release_line(sent: Uptime) -> Text { "released {sent}\n" }
 
@@ -85,7 +94,19 @@ pub fn parse_release(line: Str) -> Uptime? {
 }
 
 pub fn waiting_line(blockers: [Blocker], now: Uptime) -> Text {
-  var line = "waiting"
+  line_of_blockers("waiting", blockers, now)
+}
+
+pub fn lapse_line(lapse: Lapse) -> Text {
+  match lapse {
+    :blocked(blockers, at) => line_of_blockers("lapsed", blockers, at)
+    :late_report => "lapsed late report\n"
+    :daemon_down => "lapsed daemon down\n"
+  }
+}
+
+fn line_of_blockers(first_word: Str, blockers: [Blocker], now: Uptime) -> Text {
+  var line: Text = first_word
   for Blocker { name, reason } in blockers {
     line.add(match reason {
       :unknown => " {name}=unknown"
