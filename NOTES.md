@@ -32,7 +32,7 @@ None.
 - A release is decided when it's sent. A condition that comes true and stops again before the daemon gets to that waiter releases nobody.
 - Before a release, the daemon applies every report that had been written to its socket when the facts that it rests on came true. If one is behind a report that's being saved, releases wait for it, for up to 5 s. A client that holds that up for 6 s, as by leaving its replies unread, is disconnected.
 - A report that's still unread when its connection breaks or is cut off makes its fact unknown. But the lines behind a refused request are dropped, and those behind a `wait` count as sent only once the wait is over.
-- The daemon tries its own socket before each release, and otherwise twice a second. If it's missing, another program has it, or there's no room for a client, that's downtime: it's logged, nobody is released, and holding periods start again afterward. An outage that falls between two tries isn't seen.
+- The daemon tries its own socket before each release, and otherwise twice a second, even while a release is held up. If it's missing, another program has it, or there's no room for a client, that's downtime: it's logged, nobody is released, guards lapse, and holding periods start again afterward. An outage that falls between two tries isn't seen.
 - A waiter that reconnects, for any reason, starts its holding periods from zero. One that reads nothing for a minute while its socket is full is disconnected.
 - A report takes effect before it's saved. If it isn't saved within 5 s, the reporter is told so and the daemon keeps trying. Releases go on meanwhile, and a restart before it's saved brings back the earlier report.
 - A listing's times are as of when the daemon began it, however long it takes to read. `holds facts` gives up after 15 s with no new line. A request behind a listing on the same connection waits for it, so send reports on another.

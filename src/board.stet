@@ -48,8 +48,9 @@ pub type Board {
   unlisted: Table<Text, ()> = Table(),  // the facts whose latest change isn't in `listed` yet
   version: Version = 0,
   saved_version: Version = 0,
-  pub readonly now: Uptime,  // when the daemon last ran
-  up_since: Uptime,          // when it last came back from being down
+  pub readonly now: Uptime,      // when the daemon last ran
+  up_since: Uptime,              // when it last came back from being down
+  is_unreachable: Bool = false,  // Reports can't get in, though the daemon is running.
 }
   claim @up_since <= @now
   claim every id: WaiterId {
@@ -122,6 +123,14 @@ fn Board.set_time(edit self, edit tx: Tx, now: Uptime) {
   @now = now
 }
 
+// Says that reports can't reach the daemon. A guard can't wait for the end of that to be told.
+pub fn begin_downtime() { change((board, tx) => board.set_unreachable(edit tx, true)) }
+
+fn Board.set_unreachable(edit self, edit tx: Tx, is_unreachable: Bool) {
+  @is_unreachable = is_unreachable
+  for id in @waiters.keys() { tx.wake_all(news_for(id)) }
+}
+
 // Says that reports couldn't reach the daemon until now, though it was running.
 pub fn end_downtime() {
   // A watch restarts only if its latest look was before the downtime ended.
@@ -130,7 +139,10 @@ pub fn end_downtime() {
   }
 
   now = uptime()
-  shared_state.change(Shared, (board, tx) => board.come_back(edit tx, now))
+  shared_state.change(Shared, (board, tx) => {
+    board.come_back(edit tx, now)
+    board.set_unreachable(edit tx, false)
+  })
 }
 
 fn Board.come_back(edit self, edit tx: Tx, now: Uptime) {
@@ -395,6 +407,7 @@ pub fn Board.guard_status(edit self, edit tx: Tx, id: WaiterId, ended: Uptime?) 
   claim if result is :held {
     ended is some(end)
       and end <= @heard_until
+      and not @is_unreachable
       and @waiters.get(id) is some(after)
       and has_held_until(after.watch, end)
       and after.watch.now == @now
@@ -403,7 +416,7 @@ pub fn Board.guard_status(edit self, edit tx: Tx, id: WaiterId, ended: Uptime?) 
 
   // While its step runs, no lapse is kept back.
   claim if ended is none and @waiters.get(id) is some(after) {
-    (result is :holding(_)) == (after.watch.guard is :holding)
+    (result is :holding(_)) == (after.watch.guard is :holding and not @is_unreachable)
       and (result is :lapsed(_) or has_held_until(after.watch, @now))
   }
 
@@ -420,15 +433,10 @@ pub fn Board.guard_status(edit self, edit tx: Tx, id: WaiterId, ended: Uptime?) 
   waiter.has_news = false
   waiter.watch.advance(@up_since, @now)
   guard = waiter.watch.guard
-  end = ended else {
-    return if guard is :lapsed(lapse, _) {
-      :lapsed(lapse)
-    } else {
-      :holding(waiter.watch.next_change())
-    }
-  }
-
-  if guard is :lapsed(lapse, _) and guard.has_lapsed_by(end) { return :lapsed(lapse) }
+  is_after_end = ended is some(moment) and not guard.has_lapsed_by(moment)
+  if guard is :lapsed(lapse, _) and not is_after_end { return :lapsed(lapse) }
+  if @is_unreachable { return :lapsed(:daemon_down) }
+  end = ended else return :holding(waiter.watch.next_change())
   if end <= @heard_until { return :held }
   @unconfirmed.put(id, end)
   tx.wake_all(condition_met)
@@ -456,7 +464,7 @@ pub fn Board.has_news(self, id: WaiterId, ended: Uptime? = none) -> Bool {
     or if waiter.watch.guard is :off {
       waiter.watch.stands_since(@heard_until)
     } else {
-      ended is some(end) and end <= @heard_until
+      @is_unreachable or ended is some(end) and end <= @heard_until
     }
 }
 

@@ -90,6 +90,7 @@ fn keep_confirming(socket: Path) {
 }
 
 fn wait_out_downtime(socket: Path) {
+  board.begin_downtime()
   while tasks.sleep(retry_delay) is :woke {
     inbox.accept_queued(socket) catch _ { continue }
     Log.line("holds: reports can reach the daemon, so holding periods start again")
@@ -167,7 +168,7 @@ fn answer_batch(edit connection: Connection, first: List<u8>?) {
 
   answer_reports(edit connection, receipts)
   match other else return {
-    :wait(condition) => _ = wait(edit connection, parser.parse(condition))
+    :wait(condition) => { _released = wait(edit connection, parser.parse(condition)) }
     :facts => list_facts(edit connection)
     :after(condition) => {
       awaited = parser.parse(condition)

@@ -13,6 +13,11 @@ import ./facts { Uptime, uptime }
 const patience_step = 100ms
 const patience_steps = 60
 
+// Guards have to hear of downtime within 3 s. So the socket is tried even while a round is held up,
+// and a try fails early if the daemon accepts nobody at all meanwhile.
+const steps_between_tries = 5
+const steps_to_accept = 20
+
 // A report that took longer than this to get in wouldn't be believed.
 const marker_timeout = 5s
 
@@ -132,11 +137,13 @@ pub fn catch_up(own_socket: Path) -> Uptime {
   began = uptime()
   accept_queued(own_socket)
   round = Inbox.begin_round()
-  var steps_left = patience_steps
+  var steps = 0
   for socket in Inbox.possible_reporters() {
     while not round_answered.wait_until(patience_step, () => is_heard(socket, round)) {
       if tasks.is_canceled() { fail error.other("the daemon is stopping") }
-      if steps_left > 0 { steps_left -= 1 } else { Inbox.cut_off(socket) }
+      steps += 1
+      if steps > patience_steps { Inbox.cut_off(socket) }
+      if steps % steps_between_tries == 0 { accept_queued(own_socket) }
     }
   }
 
@@ -148,17 +155,29 @@ pub fn catch_up(own_socket: Path) -> Uptime {
 pub fn accept_queued(own_socket: Path) {
   accepted_before = Inbox.accepted_count()
   var reply = List<u8>()
-  outcome = tasks.limit_waits(marker_timeout, () => {
-    marker = net.connect_at(own_socket)
-    Net.shutdown(marker)
-    Net.read(marker, edit reply, 1)
-  })
+  outcome = tasks.cancel_when(
+    () => tasks.limit_waits(marker_timeout, () => {
+      marker = net.connect_at(own_socket)
+      Net.shutdown(marker)
+      Net.read(marker, edit reply, 1)
+    }),
+    () => return_if_deserted(accepted_before),
+  )
 
   if outcome is :ok(_) { fail error.other("it has too many clients") }
   if outcome is not :closed { fail error.other("its socket didn't answer") }
   if Inbox.accepted_count() == accepted_before {
     fail error.other("another program has taken its socket")
   }
+}
+
+// Returns after 2 s if no more clients have been accepted, and otherwise when it's canceled.
+fn return_if_deserted(accepted_before: Int) {
+  for _ in 0..steps_to_accept {
+    if tasks.sleep(patience_step) is not :woke { return }
+  }
+
+  if Inbox.accepted_count() > accepted_before { _ = tasks.sleep(forever) }
 }
 
 fn is_heard(socket: ConnId, round: Round) -> Bool {

@@ -86,7 +86,25 @@ def restarts_holding_period(outage):
     assert uptime() - ended >= PERIOD, f"released early after {over}"
 
 
+def ends_guard(outage, is_round_slow):
+    lines = send("guard a\n")
+    assert lines.readline().startswith("released ")
+    others = []
+    if is_round_slow:
+        for request in ["facts\n" * 30_000, "wait a\n"]:
+            others.append(send(request))
+            time.sleep(0.2)
+    with outage():
+        began = uptime()
+        assert lines.readline() == "lapsed daemon down\n"
+        assert uptime() - began < 3, f"a guard was told late of {outage.__name__}"
+
+
 with running_daemon("data"):
     assert send("report a true 1h SENT\n").readline() == "ok\n"
     for outage in [socket_moved, another_daemon, silent_listener, full_of_reporters]:
         restarts_holding_period(outage)
+    ends_guard(socket_moved, is_round_slow=False)
+    ends_guard(another_daemon, is_round_slow=False)
+    for outage in [socket_moved, silent_listener, full_of_reporters]:
+        ends_guard(outage, is_round_slow=True)
