@@ -6,5 +6,7 @@ limits src/main.stet
   may listen on $--socket, $HOLDS_SOCKET
   may read $--socket, $BACKUP_SENT
   may edit $--data
+  may run anything
+  only src/step may use exec.any_program
   only src/board may use shared_state.change
   only src/storage may use src/board.Board.mark_saved

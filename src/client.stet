@@ -1,10 +1,13 @@
 // The commands that scripts run, each of which talks to the daemon.
+part client_guard
+
 import error
+import io
 import net
 import streams
 import system
 import tasks
-import ./facts { uptime }
+import ./facts { Uptime, uptime }
 import ./parser
 import ./protocol { Refusal, Request }
 
@@ -14,9 +17,9 @@ const reconnect_delay = 250ms
 // A request that has been sent, and whose replies can be read.
 type Call { connection: net.Conn, lines: streams.LineReader }
 
-fn Call.start(socket: Path, request: Request) -> Call {
+fn Call.start(socket: Path, requests: [Request]) -> Call {
   connection = net.connect_at(socket) catch e { fail error.other("can't reach the daemon: {e}") }
-  connection.add(request.line())
+  connection.add(requests.map(request => request.line()).join(""))
   Call { connection, lines: streams.LineReader.new(system.no_limit) }
 }
 
@@ -36,14 +39,14 @@ fn unexpected_reply() -> error.Error { error.other("the daemon's reply makes no 
 pub fn report(socket: Path, name: Str, value: Bool, lifetime: Duration) {
   protocol.check_name(name)  // A space or a line break in it would make another request.
   tasks.limit_waits(reply_timeout, () => {
-    var call = Call.start(socket, :report(name, value, lifetime, uptime()))
+    var call = Call.start(socket, [:report(name, value, lifetime, uptime())])
     if call.next_reply() != "ok" { fail unexpected_reply() }
   })
 }
 
 // Returns a line for each fact that's known. That may take any time, so long as they keep coming.
 pub fn list_facts(socket: Path) -> List<Text> {
-  var call = tasks.limit_waits(reply_timeout, () => Call.start(socket, :facts))
+  var call = tasks.limit_waits(reply_timeout, () => Call.start(socket, [:facts]))
   var lines = List<Text>()
   loop {
     reply = tasks.limit_waits(reply_timeout, () => call.next_reply())
@@ -57,32 +60,48 @@ pub fn list_facts(socket: Path) -> List<Text> {
 // daemon is down or goes down, this asks again when it's back, so holding periods start from zero.
 pub fn wait(socket: Path, condition: Str, timeout: Duration) -> Bool {
   _ = parser.parse(condition)  // A mistake is reported at once, even if the daemon is down.
+  released = keep_trying(
+    timeout,
+    line => Log.line(line),
+    () => {
+      var call = Call.start(socket, [:wait(condition)])
+      check_release(call.wait_for_release(line => Console.print(line)))
+    },
+  )
+
+  released is not none
+}
+
+// Returns none if the time runs out, or it's canceled, before an attempt succeeds.
+fn keep_trying<T: Owned>(
+  timeout: Duration,
+  log: fn(LogLine),
+  attempt: fn() -> T fails error.Error | Refusal,
+) -> T? {
   tasks.limit_waits(timeout, () => {
     var last_problem = ""
     loop {
-      wait_once(socket, condition) catch error.Error(problem) {
-        if tasks.is_canceled() { return false }
-        if "{problem}" != last_problem { Log.line("holds: {problem}; trying again") }
+      return attempt() catch error.Error(problem) {
+        if tasks.is_canceled() { return none }
+        if "{problem}" != last_problem { log("holds: {problem}; trying again") }
         last_problem = "{problem}"
-        if tasks.sleep(reconnect_delay) is not :woke { return false }
+        if tasks.sleep(reconnect_delay) is not :woke { return none }
         continue
       }
-
-      return true
     }
   })
 }
 
-fn wait_once(socket: Path, condition: Str) {
-  var call = Call.start(socket, :wait(condition))
+// Returns when the release was sent.
+fn Call.wait_for_release(edit self, print: fn(Str)) -> Uptime {
   loop {
-    reply = call.next_reply()
-    if protocol.parse_release(reply) is some(sent) {
-      if protocol.is_stale(sent, uptime()) { fail error.other("the release was read too late") }
-      return
-    }
-
+    reply = @next_reply()
+    if protocol.parse_release(reply) is some(sent) { return sent }
     if not reply.starts_with("waiting ") { fail unexpected_reply() }
-    Console.print(reply)
+    print(reply)
   }
+}
+
+fn check_release(sent: Uptime) {
+  if protocol.is_stale(sent, uptime()) { fail error.other("the release was read too late") }
 }

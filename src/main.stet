@@ -1,4 +1,4 @@
-// The command line, and the exit codes.
+// The command line.
 import cli
 import error
 import io
@@ -6,6 +6,8 @@ import settings
 import system
 import ./client
 import ./daemon
+import ./exits { Exit }
+import ./guarded_run { Plan }
 import ./protocol { Refusal }
 
 // Lets scripts wait until a whole set of expiring readiness reports holds.
@@ -22,6 +24,8 @@ type Command =
   | report(name: Text, value: Text, lifetime: Duration)
   // wait for a condition, such as 'all(a, not b) held for 5m'
   | wait(condition: Text, WaitOptions)
+  // wait for a condition, and then run a command for only as long as it holds
+  | run(RunOptions)
   | facts  // list the facts that are known
 
 data ServeOptions {
@@ -37,11 +41,37 @@ data WaitOptions {
 WaitOptions is cli.Cli { timeout as "--timeout DURATION" }
 type Timeout = Duration where it > 0s, "has to be more than 0s"
 
-table Exit  | code: u8 {
-  done      | 0
-  timed_out | 1
-  refused   | 2
-  failed    | 3
+data RunOptions {
+  timeout: Timeout?,  // give up waiting after this long, and exit with 1
+  guard: Text?,       // wait for this too, and guard the command by it alone
+  grace: Grace = 5s,  // how long the command has between SIGTERM and SIGKILL
+  words: List<Word>,  // CONDITION -- COMMAND [ARGUMENT...]
+}
+
+RunOptions is cli.Cli {
+  timeout as "--timeout DURATION",
+  guard as "--while GUARD",
+  grace as "--grace DURATION",
+  words as "WORD"
+}
+
+type Grace = Duration where it >= 0s, "has to be 0s or more"
+type Word = word(Text) | dashes
+Word is cli.Cli { word as "WORD", dashes as "--" }
+
+// Without the dashes, the rest of a condition that wasn't quoted would be run as the command.
+fn RunOptions.plan(self) -> Plan {
+  [:word(condition), :dashes, :word(program), ..] = @words
+    else fail Refusal { reason: "expected CONDITION -- COMMAND [ARGUMENT...]" }
+  arguments = @words[3..].filter_map(word => if word is :word(text) { copy text } else { none })
+  Plan {
+    condition,
+    guard: @guard,
+    timeout: @timeout else forever,
+    program,
+    arguments,
+    grace: @grace,
+  }
 }
 
 fn main() -> u8 {
@@ -74,6 +104,7 @@ fn run(socket: Path, command: Command) -> Exit {
 
       Console.line("released")
     }
+    :run(options) => return guarded_run.run(socket, options.plan())
     :facts => for line in client.list_facts(socket) { Console.print(line) }
   }
 

@@ -1,0 +1,63 @@
+// `holds run`, which runs a step only while its guard holds.
+import exec { Command }
+import io
+import tasks
+import ./client { Guard, Verdict }
+import ./exits { Exit }
+import ./step
+
+pub data Plan {
+  condition: Text,
+  guard: Text?,
+  timeout: Duration,
+  program: Text,
+  arguments: List<Text>,
+  grace: Duration,
+}
+
+pub fn run(socket: Path, plan: Plan) -> Exit {
+  // The step is started at most once, and only after a release.
+  claim exec.start.calls.size <= 1
+  claim before exec.start(_, _) { client.wait_and_guard returned some(_) }
+
+  command = step.find(plan.program, plan.arguments)
+  guard = client.wait_and_guard(socket, plan.condition, plan.guard, plan.timeout) else {
+    io.print_error("holds: timed out")
+    return :timed_out
+  }
+
+  io.print_error("released")
+  run_step(guard, command, plan.grace)
+}
+
+fn run_step(take released: Guard, command: Command, grace: Duration) -> Exit {
+  // It succeeds only if the step did, and the daemon then said that the guard had held.
+  claim if result is :done {
+    step.Step.finish returned some(0) and Guard.finish returned some(:held)
+  }
+
+  claim before Guard.finish(_) { step.Step.has_exited returned true }
+  claim after step.start(_, _) returned _ { step.Step.finish called }
+
+  var guard = take released
+  running = step.start(command, grace) catch e {
+    io.print_error("step failed {e.reason}")
+    return :step_failed
+  }
+
+  lapse = tasks.cancel_when(() => guard.wait_for_lapse(), () => running.wait_for_exit())
+  verdict: Verdict? = if lapse is some(line) {
+    :lapsed(line)
+  } else if running.has_exited() {
+    guard.finish()
+  } else {
+    none
+  }
+
+  if verdict is some(:lapsed(line)) { io.print_error(line) }
+  code = running.finish()
+  if verdict is not some(:held) { return :lapsed }
+  if code == 0 { return :done }
+  io.print_error("step failed {code else panic("the step had exited")}")
+  :step_failed
+}
