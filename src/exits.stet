@@ -6,4 +6,6 @@ pub table Exit | code: u8 {
   failed       | 3
   lapsed       | 4
   step_failed  | 5
+  interrupted  | 130
+  terminated   | 143
 }

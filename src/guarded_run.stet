@@ -1,6 +1,7 @@
 // `holds run`, which runs a step only while its guard holds.
 import exec { Command }
 import io
+import sockets
 import tasks
 import ./client { Guard, Verdict }
 import ./exits { Exit }
@@ -21,7 +22,23 @@ pub fn run(socket: Path, plan: Plan) -> Exit {
   claim before exec.start(_, _) { client.wait_and_guard returned some(_) }
 
   command = step.find(plan.program, plan.arguments)
-  guard = client.wait_and_guard(socket, plan.condition, plan.guard, plan.timeout) else {
+  sockets.receive_signals([:term, :int], signals => {
+    (outcome, signal) = tasks.race(() => wait_and_run(socket, plan, command), () => signals.next())
+
+    // A signal that comes while a step is being stopped for a lapse doesn't hide that lapse.
+    if signal is none or outcome is :lapsed { return outcome }
+    if signal is some(:int) { :interrupted } else { :terminated }
+  })
+}
+
+fn wait_and_run(socket: Path, plan: Plan, command: Command) -> Exit {
+  released = client.wait_and_guard(socket, plan.condition, plan.guard, plan.timeout) catch refusal {
+    io.print_error("holds: {refusal.reason}")
+    return :refused
+  }
+
+  guard = take released else {
+    if tasks.is_canceled() { return :terminated }
     io.print_error("holds: timed out")
     return :timed_out
   }
@@ -56,7 +73,7 @@ fn run_step(take released: Guard, command: Command, grace: Duration) -> Exit {
 
   if verdict is some(:lapsed(line)) { io.print_error(line) }
   code = running.finish()
-  if verdict is not some(:held) { return :lapsed }
+  if (verdict else return :terminated) is :lapsed(_) { return :lapsed }
   if code == 0 { return :done }
   io.print_error("step failed {code else panic("the step had exited")}")
   :step_failed

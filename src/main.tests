@@ -1314,3 +1314,38 @@ test "guards, waiters and reporters act at the same time" with scenarios {
     expect runners.filter_map(runner => runner.exit_code()) == [4, 0, 4, 0]
   })
 }
+
+test "SIGTERM or SIGINT stops a step as a lapse would" with scenarios {
+  with_daemon(() => {
+    (signal, code) = each((SignalKind.term, 143), (SignalKind.int, 130))
+    is_stubborn = each(false, true)
+    Exec.register("step", lasting(1h, ignores_signals: is_stubborn))
+    waiting = start_run("a")
+    wait(1s)
+    waiting.signal(signal)
+    expect_end(waiting, 0s, code, "waiting a=unknown")
+
+    report("a true 10m")
+    runner = start_run("--grace 20s a")
+    wait(1s)
+    runner.signal(signal)
+    if is_stubborn {
+      wait(1s)
+      runner.signal(signal)
+    }
+
+    expect_end(runner, if is_stubborn { 19s } else { 0s }, code, "released")
+    expect Exec.signals.first() == :term and Exec.calls.size == 1
+  })
+}
+
+test "a signal during the grace neither shortens it nor hides the lapse" with scenarios {
+  with_daemon(() => {
+    report("a true 1s")
+    Exec.register("step", lasting(1h, ignores_signals: true))
+    runner = start_run("a")
+    wait(2s)
+    runner.signal(:term)
+    expect_end(runner, 4s, 4, "lapsed a=unknown")
+  })
+}
