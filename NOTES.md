@@ -42,4 +42,4 @@ None.
 - A guard lapses at whatever would restart a holding period around the whole of it, however short. So crossed reports may stop a step needlessly too, as `lapsed late report`.
 - A step gets SIGTERM within half a second of a lapse, or 2 s under the loads of rule 7, or 3 s for downtime. What's left after the grace is killed. A step is started at most once, and not if word of a lapse has already arrived.
 - A step has ended when its own process has. What it leaves behind gets SIGTERM and the grace, and a lapse meanwhile doesn't change the exit code. A lapse that may have come before the end gives 4.
-- A standard error that's closed or unread never delays stopping a step.
+- A standard error that's closed or unread never delays stopping a step, or changes the exit code. Lines that there's still no room for 2 s after the step is gone are dropped.

@@ -2,12 +2,12 @@
 part client_guard
 
 import error
-import io
 import net
 import streams
 import system
 import tasks
 import ./facts { Uptime, uptime }
+import ./messages
 import ./parser
 import ./protocol { Refusal, Request }
 

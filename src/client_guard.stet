@@ -23,10 +23,10 @@ pub fn wait_and_guard(
   requests = guard_requests(condition, other_guard)
   keep_trying(
     timeout,
-    line => io.print_error("{line}"),
+    line => messages.print_and_pace("{line}"),
     () => {
       var call = Call.start(socket, requests)
-      sent = call.wait_for_release(line => io.print_error(line))
+      sent = call.wait_for_release(line => messages.print_and_pace(line))
       call.send("ping")
       if call.reply_within(ping_timeout) != "pong" or call.reply_within(1ms) is not none {
         fail error.other("the release didn't last")

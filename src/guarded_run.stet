@@ -1,10 +1,10 @@
 // `holds run`, which runs a step only while its guard holds.
 import exec { Command }
-import io
 import sockets
 import tasks
 import ./client { Guard, Verdict }
 import ./exits { Exit }
+import ./messages { Messages }
 import ./step
 
 pub data Plan {
@@ -23,27 +23,34 @@ pub fn run(socket: Path, plan: Plan) -> Exit {
 
   command = step.find(plan.program, plan.arguments)
   sockets.receive_signals([:term, :int], signals => {
-    (outcome, signal) = tasks.race(() => wait_and_run(socket, plan, command), () => signals.next())
+    with Messages = messages.new() {
+      (outcome, signal, _) = tasks.race(
+        () => wait_and_run(socket, plan, command),
+        () => signals.next(),
+        messages.keep_sending,
+      )
+      messages.finish()
 
-    // A signal that comes while a step is being stopped for a lapse doesn't hide that lapse.
-    if signal is none or outcome is :lapsed { return outcome }
-    if signal is some(:int) { :interrupted } else { :terminated }
+      // A signal that comes while a step is being stopped for a lapse doesn't hide that lapse.
+      if signal is none or outcome is :lapsed { return outcome }
+      if signal is some(:int) { :interrupted } else { :terminated }
+    }
   })
 }
 
 fn wait_and_run(socket: Path, plan: Plan, command: Command) -> Exit {
   released = client.wait_and_guard(socket, plan.condition, plan.guard, plan.timeout) catch refusal {
-    io.print_error("holds: {refusal.reason}")
+    messages.print("holds: {refusal.reason}")
     return :refused
   }
 
   guard = take released else {
     if tasks.is_canceled() { return :terminated }
-    io.print_error("holds: timed out")
+    messages.print("holds: timed out")
     return :timed_out
   }
 
-  io.print_error("released")
+  messages.print("released")
   run_step(guard, command, plan.grace)
 }
 
@@ -58,7 +65,7 @@ fn run_step(take released: Guard, command: Command, grace: Duration) -> Exit {
 
   var guard = take released
   running = step.start(command, grace) catch e {
-    io.print_error("step failed {e.reason}")
+    messages.print("step failed {e.reason}")
     return :step_failed
   }
 
@@ -71,10 +78,10 @@ fn run_step(take released: Guard, command: Command, grace: Duration) -> Exit {
     none
   }
 
-  if verdict is some(:lapsed(line)) { io.print_error(line) }
+  if verdict is some(:lapsed(line)) { messages.print(line) }
   code = running.finish()
   if (verdict else return :terminated) is :lapsed(_) { return :lapsed }
   if code == 0 { return :done }
-  io.print_error("step failed {code else panic("the step had exited")}")
+  messages.print("step failed {code else panic("the step had exited")}")
   :step_failed
 }

@@ -1,0 +1,53 @@
+"""What the scripts that try `holds run` share."""
+import contextlib
+import os
+import subprocess
+import tempfile
+import time
+
+from helpers import uptime
+
+PROGRAM = os.environ["PROGRAM"]
+os.environ["HOLDS_SOCKET"] = "holds.sock"
+
+
+def report(name, value, lifetime="10m"):
+    subprocess.run([PROGRAM, "report", name, value, lifetime], check=True, timeout=60)
+
+
+@contextlib.contextmanager
+def holds(*arguments, **options):
+    streams = {"stdin": subprocess.PIPE, "stdout": subprocess.PIPE, "stderr": subprocess.PIPE}
+    with subprocess.Popen([PROGRAM, *arguments], **(streams | options)) as process:
+        try:
+            yield process
+        finally:
+            process.kill()
+
+
+@contextlib.contextmanager
+def fresh_daemon():
+    """Moves to a new folder, and starts a daemon there that knows `a` to be true."""
+    with contextlib.chdir(tempfile.mkdtemp(dir=".")), holds("serve", "--data", "data") as daemon:
+        assert daemon.stdout.readline() == b"ready\n"
+        report("a", "true")
+        yield daemon
+
+
+def ending(process, given=None):
+    output, errors = process.communicate(given, timeout=60)
+    return process.returncode, output, errors
+
+
+def read_pids(runner):
+    return [int(word) for word in runner.stdout.readline().split()]
+
+
+def are_gone(pids, within=0):
+    assert pids
+    deadline = uptime() + within
+    while any(os.path.exists(f"/proc/{pid}") for pid in pids):
+        if uptime() >= deadline:
+            return False
+        time.sleep(0.01)
+    return True
