@@ -57,11 +57,11 @@ fn wait_and_run(socket: Path, plan: Plan, command: Command) -> Exit {
 fn run_step(take released: Guard, command: Command, grace: Duration) -> Exit {
   // It succeeds only if the step did, and the daemon then said that the guard had held.
   claim if result is :done {
-    step.Step.finish returned some(0) and Guard.finish returned some(:held)
+    step.Step.exit_code returned 0 and Guard.finish returned some(:held)
   }
 
-  claim before Guard.finish(_) { step.Step.has_exited returned true }
-  claim after step.start(_, _) returned _ { step.Step.finish called }
+  claim before Guard.finish(_) { step.Step.wait_for_exit returned true }
+  claim after step.start(_, _) returned _ { step.Step.stop called or step.Step.exit_code called }
 
   var guard = take released
   running = step.start(command, grace) catch e {
@@ -69,19 +69,24 @@ fn run_step(take released: Guard, command: Command, grace: Duration) -> Exit {
     return :step_failed
   }
 
-  lapse = tasks.cancel_when(() => guard.wait_for_lapse(), () => running.wait_for_exit())
+  (lapse, has_exited) = tasks.race(() => guard.wait_for_lapse(), () => running.wait_for_exit())
   verdict: Verdict? = if lapse is some(line) {
     :lapsed(line)
-  } else if running.has_exited() {
+  } else if has_exited {
     guard.finish()
   } else {
     none
   }
 
   if verdict is some(:lapsed(line)) { messages.print(line) }
-  code = running.finish()
+  if not has_exited {
+    running.stop()
+    return if verdict is none { :terminated } else { :lapsed }
+  }
+
+  code = running.exit_code()
   if (verdict else return :terminated) is :lapsed(_) { return :lapsed }
   if code == 0 { return :done }
-  messages.print("step failed {code else panic("the step had exited")}")
+  messages.print("step failed {code}")
   :step_failed
 }

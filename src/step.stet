@@ -2,12 +2,10 @@
 import exec { Command, Exec }
 import system
 import tasks
-import unix { Process }
+import unix { Machine, ProcessControl }
 import ./protocol { Refusal }
 
-const exit_poll_interval = 25ms
-
-pub type Step { child: exec.Child, pid: Int, grace: Duration }
+pub type Step { child: exec.Child, grace: Duration }
 
 pub data NotStarted { reason: Text }
 
@@ -36,7 +34,7 @@ pub fn start(command: Command, grace: Duration) -> Step {
   }
 
   match exec.start(command, options) {
-    :started(child) => Step { pid: Exec.pid(child), child, grace }
+    :started(child) => Step { child, grace }
     :not_runnable => fail NotStarted { reason: "it isn't a program, and has no #! line" }
     :failed(reason) => fail NotStarted { reason: "{reason}" }
   }
@@ -49,24 +47,36 @@ fn withheld_variables() -> List<exec.Variable> {
   })
 }
 
-// Whether the step's own process has ended, though others that it started may be running.
-pub fn Step.has_exited(self) -> Bool { Exec.has_ended(@child) or not Process.is_alive(@pid) }
-
-// Returns once it has exited, or when it's canceled.
-pub fn Step.wait_for_exit(self) {
-  while not (@has_exited() or tasks.is_canceled()) {
-    _ = tasks.limit_waits(exit_poll_interval, () => Exec.wait_without_reaping(@child))
-  }
+// Waits for the step's own process to end, though others that it started may be running. Returns
+// false if it's canceled first.
+pub fn Step.wait_for_exit(self) -> Bool {
+  // The second side is for the simulated machine, where only the end of a tree wakes a task.
+  (own_end, tree_end) =
+    tasks.race(() => wait_for_process(Exec.pid(@child)) or @wait_for_tree(), () => @wait_for_tree())
+  own_end or tree_end
 }
 
-// Stops the step if it's running, and returns once all its processes are gone, even if the task is
-// canceled. The result is its exit code as a shell gives it, or none if it had to be stopped.
-pub fn Step.finish(self) -> Int? {
-  if not @has_exited() {
-    if exec.stop(@child, :term, @grace) is :timed_out { _ = @wait_until_gone() }
-    return none
+fn Step.wait_for_tree(self) -> Bool { Exec.wait_without_reaping(@child) is :exited }
+
+// Returns false if it's canceled, or the system hides the process. Only the end of the whole tree
+// can then be seen.
+fn wait_for_process(pid: Int) -> Bool {
+  start_time = match Machine.process(pid) {
+    :ok(process) => process.start_time else return false
+    :failed(:missing) => 0  // The wait tells one that has ended from one that's hidden.
+    :failed(_) => return false
   }
 
+  ProcessControl.wait_for_exit(pid, start_time) is :exited
+}
+
+// This and `exit_code` return once all the step's processes are gone, even in a canceled task.
+pub fn Step.stop(self) {
+  if exec.stop(@child, :term, @grace) is :timed_out { _ = @wait_until_gone() }
+}
+
+// The code as a shell gives it, for a step that has exited. Its tree is stopping what it left.
+pub fn Step.exit_code(self) -> Int {
   match @wait_until_gone() {
     :exited(code) => code
     :killed(signal) => 128 + signal
