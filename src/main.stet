@@ -24,7 +24,7 @@ type Command =
   | report(name: Text, value: Text, lifetime: Duration)
   // wait for a condition, such as 'all(a, not b) held for 5m'
   | wait(condition: Text, WaitOptions)
-  // wait for a condition, and then run a command for only as long as it holds
+  // given CONDITION -- COMMAND [ARGUMENT...], wait, and then run the command while that holds
   | run(RunOptions)
   | facts  // list the facts that are known
 
@@ -45,7 +45,7 @@ data RunOptions {
   timeout: Timeout?,  // give up waiting after this long, and exit with 1
   guard: Text?,       // wait for this too, and guard the command by it alone
   grace: Grace = 5s,  // how long the command has between SIGTERM and SIGKILL
-  words: List<Word>,  // CONDITION -- COMMAND [ARGUMENT...]
+  words: List<Word>,
 }
 
 RunOptions is cli.Cli {

@@ -10,6 +10,7 @@ import time
 from concurrent.futures import ThreadPoolExecutor
 
 from helpers import stamp, stamped, uptime, wait_for_other_loads
+from running import fresh_daemon, holds
 
 NAMES = [f"f{number}" for number in range(1998)]
 LIST = ",".join(NAMES)
@@ -90,6 +91,21 @@ def periods_end_while_it_is_on_its_way():
         burst([line.replace("SENT", sent) for line in (reports("false", ["f7"]) + reports("true", ["f7"])) * 999])
 
 
+def only_a_lapse_stops_steps(guard):
+    with fresh_daemon(), contextlib.ExitStack() as stack:
+        burst(reports("true"))
+        command = ["run", "--while", guard, f"all({LIST})", "--", "sleep", "60"]
+        runners = [stack.enter_context(holds(*command)) for _ in range(WAITERS)]
+        assert all(b"released\n" in runner.stderr for runner in runners)
+        for options in [{}, {"is_in_order": False}, {"teams": 100}]:
+            time.sleep(0.3)
+            burst(reports("true"), **options)
+        time.sleep(0.3)
+        sent = burst(reports("true") + reports("false", ["f7"]) + reports("true", ["f7"]))
+        assert all(runner.wait(10) == 4 for runner in runners) and uptime() - sent < 2
+        assert all(runner.stderr.read() == b"lapsed f7=false\n" for runner in runners)
+
+
 def every_kind_of_burst(condition):
     evens, odds = NAMES[::2], NAMES[1::2]
     handover = [line for pair in zip(reports("true", odds), reports("false", evens)) for line in pair]
@@ -111,6 +127,8 @@ wait_for_other_loads()
 renewals_cost_no_time()
 a_lapse_still_counts()
 periods_end_while_it_is_on_its_way()
+only_a_lapse_stops_steps(f"all({LIST}) held for 100ms")
+only_a_lapse_stops_steps(f"all({','.join(name + ' held for 1ms' for name in NAMES)})")
 every_kind_of_burst(f"all({LIST}) held for 5m")
 every_kind_of_burst(f"at least 999 of ({LIST}) held for 5m")
 every_kind_of_burst(f"at least 999 of ({','.join(name + ' held for 1ms' for name in NAMES)}) held for 5m")

@@ -59,6 +59,7 @@ def largest_condition(names):
     waiter = subprocess.Popen([PROGRAM, "wait", "--timeout", "60s", condition], stdout=subprocess.DEVNULL)
     report_true(names)
     assert waiter.wait() == 0
+    assert run("run", "--while", condition, condition, "--", "true").returncode == 0
 
     too_long = f"all({','.join(name * 2 for name in names)})"
     result = run("wait", "--timeout", "30s", too_long)

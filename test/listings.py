@@ -5,6 +5,7 @@ import socket
 import subprocess
 
 from helpers import stamped, uptime, wait_for_other_loads
+from running import ending, holds
 
 HOLDS = [os.environ["PROGRAM"], "--socket", "holds.sock"]
 NAMES = [str(number).rjust(200, "0") for number in range(99_000)]
@@ -39,16 +40,19 @@ def check_memory():
 def check_output(lister):
     words = lister.communicate()[0].decode().split()
     assert lister.returncode == 0
-    assert words[::3] in [NAMES, NAMES + ["a"]]
+    assert words[::3] == NAMES + ["a"]
 
 
-def many_at_once():
+def many_at_once(doomed, spared):
+    assert doomed.stderr.readline() == spared.stderr.readline() == b"released\n"
     unread = send("facts\n")
 
     # They give way to the other scripts, which run beside this one and keep time.
     listers = [subprocess.Popen(["nice", "-n", "19", *HOLDS, "facts"], stdout=subprocess.PIPE) for _ in range(120)]
     try:
+        began = uptime()
         report_in_time("a")
+        assert ending(doomed) == (4, b"", b"lapsed a=false\n") and uptime() - began < 2
         for lister in listers:
             check_output(lister)
     finally:
@@ -56,6 +60,7 @@ def many_at_once():
             lister.kill()
     check_memory()
     unread.close()
+    assert ending(spared) == (0, b"", b"")
 
 
 def each_of_its_own_moment():
@@ -85,7 +90,9 @@ try:
     assert daemon.stdout.readline() == b"ready\n"
     for first in range(0, len(NAMES), 1000):
         report_all(NAMES[first:first + 1000], "true")
-    many_at_once()
+    report_all(["a"], "true")
+    with holds("run", "a", "--", "sleep", "60") as doomed, holds("run", NAMES[0], "--", "cat") as spared:
+        many_at_once(doomed, spared)
     each_of_its_own_moment()
 finally:
     daemon.kill()
