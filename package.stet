@@ -8,5 +8,6 @@ limits src/main.stet
   may edit $--data
   may run anything
   only src/step may use exec.any_program
+  only src/step, src/messages may use programs
   only src/board may use shared_state.change
   only src/storage may use src/board.Board.mark_saved

@@ -389,7 +389,7 @@ pub fn Board.start_guard(edit self, id: WaiterId) {
     and (old @waiters).get(id) is some(before)
     and after.watch.guard is :holding
     and identical(after.watch.looks, before.watch.looks)
-    and after.watch.release == before.watch.looks.size - 1
+    and after.watch.release.look == before.watch.looks.size - 1
 
   guard = @waiters.at(id).watch.guard_last_part()
   @waiters.put(id, Waiter { names: Frozen.of(Set.of(guard.condition.names())), watch: guard })

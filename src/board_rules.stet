@@ -48,6 +48,7 @@ spec fn has_heard(before: Waiter, after: Waiter, name: Text, verdict: Verdict) -
   after.has_news
     and (not verdict.shows_lapse or has_just_lapsed(after.watch.looks, name))
     and identical(after.names, before.names)
+    and watch.carries_on(before.watch.guard, after.watch.guard)
     and after.watch.reports.get(name) == verdict.kept.report
     and every other: Text {
       other == name or after.watch.reports.get(other) == before.watch.reports.get(other)
@@ -64,7 +65,7 @@ spec fn has_just_lapsed(looks: [Look], name: Text) -> Bool {
 // A guard's condition was true at every look from its release until this moment.
 spec fn has_held_until(watch: Watch, moment: Uptime) -> Bool {
   not watch.guard.has_lapsed_by(moment) and every index in 0..watch.looks.size {
-    index < watch.release
+    index < watch.release.look
       or watch.looks[index].at > moment
       or is_true(watch.condition, watch.looks[..index + 1])
   }

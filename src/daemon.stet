@@ -361,6 +361,9 @@ fn read_guard(edit connection: Connection) -> Text {
 // Waits for all of these conditions at once, and then guards the last, until it lapses or has held
 // for as long as the client needed.
 fn guard(edit connection: Connection, take conditions: List<Condition>) {
+  // It says `held` only when the board has just decided so.
+  claim before protocol.held_line() { last ask_guard_status returned :held }
+
   waiter = wait(edit connection, :at_least(conditions.size, conditions), is_guard: true)
   news = board.news_for(waiter.id)
   var ended: Uptime? = none
@@ -369,7 +372,7 @@ fn guard(edit connection: Connection, take conditions: List<Condition>) {
     if request is some(:done) and ended is none { ended = uptime() }
     next_change = match ask_guard_status(waiter.id, ended) {
       :holding(at) => at
-      :held => return connection.send("held\n")
+      :held => return connection.send(protocol.held_line())
       :lapsed(lapse) => return connection.send(protocol.lapse_line(lapse))
     }
 

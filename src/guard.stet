@@ -36,7 +36,7 @@ fn Guard.is_broken_by(self, progress: Progress) -> Bool {
 pub fn Watch.guard_last_part(self) -> Watch {
   claim @condition.value is :at_least(_, parts) and parts.last() == result.condition.value
   claim identical(result.looks, @looks) and identical(result.reports, @reports)
-  claim result.guard is :holding and result.release == @looks.size - 1
+  claim result.guard is :holding and result.release.look == @looks.size - 1
 
   :at_least(_, conditions) = @condition.value else panic("a guard is one of a list")
   last = conditions.size - 1
@@ -49,9 +49,12 @@ pub fn Watch.guard_last_part(self) -> Watch {
     now: @now,
     looks: @looks,
     guard: :holding,
-    release: proof_only(@looks.size - 1),
+    release: proof_only(Release { look: @looks.size - 1 }),
   }
 }
+
+// Which of a watch's looks its guard began at.
+pub spec data Release { look: Int }
 
 // Every look since the release that found the condition untrue has been counted as a lapse.
 spec fn misses_no_lapse(guard: Guard, release: Int, condition: Condition, looks: [Look]) -> Bool {

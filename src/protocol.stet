@@ -97,6 +97,8 @@ pub fn waiting_line(blockers: [Blocker], now: Uptime) -> Text {
   line_of_blockers("waiting", blockers, now)
 }
 
+pub fn held_line() -> Str { "held\n" }
+
 pub fn lapse_line(lapse: Lapse) -> Text {
   match lapse {
     :blocked(blockers, at) => line_of_blockers("lapsed", blockers, at)

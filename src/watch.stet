@@ -254,16 +254,19 @@ pub type Watch {
   pub readonly now: Uptime,                   // the time of the latest look
   pub readonly looks: ProofOnly<List<Look>>,  // every look since it began or restarted
   pub readonly guard: Guard = :off,
-  pub readonly release: ProofOnly<Int> = proof_only(0),  // the look at which the guard began
+  pub readonly release: ProofOnly<Release> = proof_only(Release { look: 0 }),
 }
   claim @looks.size > 0 and @looks[@looks.size - 1].at == @now
   claim identical(@looks[@looks.size - 1].reports, @reports)
   claim is_in_order(@looks) and misses_no_expiry(@looks)
   claim describes(@progress, @condition, @looks) and is_index_of(@index, @condition)
   claim every method { @condition.value == (old @condition).value }
-  claim misses_no_lapse(@guard, @release, @condition, @looks)
+  claim misses_no_lapse(@guard, @release.look, @condition, @looks)
   claim if @guard is :holding { is_true(@condition, @looks) }
-  claim every method { @release == old @release and carries_on(old @guard, @guard) }
+  claim if @guard is :lapsed(_, _) { @guard.has_lapsed_by(@now) }
+  claim every method {
+    @release.look == old @release.look and carries_on(old @guard, @guard)
+  }
 
 // Starts to watch, with every holding period at zero. `reports` has what's known of the facts.
 pub fn Watch.new(take condition: Condition, take reports: Map<Text, Report>, now: Uptime) -> Watch {
@@ -327,6 +330,16 @@ pub fn Watch.hear(edit self, name: Str, report: Report, sent: Uptime, is_past: B
   // A guard lapses exactly when the report leaves its condition untrue.
   claim (@guard is :holding) == (old @guard is :holding and is_true(@condition, @looks))
 
+  // A timely renewal never does.
+  claim if (old @reports).get(name) is some(last)
+      and last.value == report.value
+      and @now < last.expires
+      and @now < report.expires {
+    @guard == old @guard
+  } by {
+    stays_right(old @progress, @condition, old @looks, Look { at: @now, reports: @reports })
+  }
+
   @reports[name] = report
   @progress.revise(
     @condition,
@@ -351,9 +364,10 @@ pub fn Watch.allow_for(edit self, news: LateNews) {
   claim @now == old @now and identical(@reports, old @reports)
   claim (old @looks).is_prefix_of(@looks)
 
-  @guard.backdate(news.sent)
+  gap_start = min(news.sent, @now)
+  @guard.backdate(gap_start)
   if @guard is :holding and not news.in_run(@condition, @index, @progress).is_empty() {
-    @guard.record(:late_report, news.sent)
+    @guard.record(:late_report, gap_start)
   }
 
   latecomers = news.latecomers(@condition, @index, @progress)
@@ -362,9 +376,10 @@ pub fn Watch.allow_for(edit self, news: LateNews) {
   for name in latecomers { _ = rest.swap_remove(name) }
   lapsed = progress_of(@condition, @progress, rest, @now, @looks)
   @looks = proof_only(@looks + [Look { at: @now, reports: rest }])
-  if @guard.is_broken_by(lapsed) { @guard.record(:late_report, news.sent) }
+  if @guard.is_broken_by(lapsed) { @guard.record(:late_report, gap_start) }
   @progress = progress_of(@condition, lapsed, @reports, @now, @looks)
   @looks = proof_only(@looks + [Look { at: @now, reports: @reports }])
+  if @guard.is_broken_by(@progress) { @guard.record(:late_report, gap_start) }
 }
 
 // Lets time pass in which no report arrived. If the daemon has been down since the latest look, and
@@ -383,6 +398,9 @@ pub fn Watch.advance(edit self, up_since: Uptime, until: Uptime) {
   } else {
     (old @looks).is_prefix_of(@looks)
   }
+
+  // Downtime is a lapse, whenever the guard's step ended.
+  claim if old @now < up_since { @guard is :off | :lapsed(_, none) }
 
   if @now < up_since { @restart(up_since) }
   while @now < until {
