@@ -1,7 +1,7 @@
 # Notes
 
 ## Open questions
-None.
+- Should a guard hear sooner of bad news that's stuck behind an earlier request on its own connection? The daemon reads it only once that request is answered: up to 5 s behind a failing disk, or a minute if the client leaves its replies unread. The half second counts from then, since the other requests were to stay as they are. Such news still rules out an exit code of 0.
 
 ## Rules that must always hold
 1. I'm released only when my whole condition is true at one moment. Facts that were true at different times don't add up, even inside one burst of reports.
@@ -41,5 +41,10 @@ None.
 - There can be 100,000 facts, and an expired one takes up its place for up to 10 s more. A request can have 64 KB, and a condition 2,000 terms, nested 64 deep.
 - A guard lapses at whatever would restart a holding period around the whole of it, however short. So crossed reports may stop a step needlessly too, as `lapsed late report`.
 - A step gets SIGTERM within half a second of a lapse, or 2 s under the loads of rule 7, or 3 s for downtime. What's left after the grace is killed. A step is started at most once, and not if word of a lapse has already arrived.
+- If word of a lapse comes before the start, `holds run` reconnects to wait again, so CONDITION's holding periods start from zero too. It prints `released` only when it starts the step.
+- `holds run` counts the daemon as down if it leaves a ping unanswered for 2.25 s.
+- `holds run` needs the `--`. A COMMAND that's there but can't be run, such as a file that isn't executable or has no `#!` line, gives 5 after the wait. The step also gets the caller's other open descriptors, as it would from a shell.
+- A signal that comes after `holds run` has heard of a lapse still gives 4, and no further SIGTERM or SIGINT shortens the grace. The step has its grace even if `holds run` is killed.
+- At a step's end, the daemon reads its sockets as it does before a release, which can take as long.
 - A step has ended when its own process has. What it leaves behind gets SIGTERM and the grace, and a lapse meanwhile doesn't change the exit code. A lapse that may have come before the end gives 4.
 - A standard error that's closed or unread never delays stopping a step, or changes the exit code. Lines that there's still no room for 2 s after the step is gone are dropped.

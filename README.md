@@ -26,9 +26,10 @@ released
 | `serve --data FOLDER` | Runs the daemon until SIGTERM or SIGINT, and saves reports in the folder |
 | `report NAME true\|false LIFETIME` | Replaces any report of the fact that was sent earlier, and returns once that's on disk. A lifetime of `0s` withdraws it |
 | `wait [--timeout DURATION] CONDITION` | Prints the facts in the way whenever they change, and then `released`. If the daemon is down, it keeps trying |
+| `run [--timeout DURATION] [--while GUARD] [--grace DURATION] CONDITION -- COMMAND [ARGUMENT…]` | Waits as `wait` does, and then runs the command for only as long as its guard holds |
 | `facts` | Lists each fact that's known, with its value and the time that it has left, all as of one moment |
 
-The exit code is 0 for success, 1 if a wait timed out, 2 if the command was refused, and 3 if the daemon couldn't be reached or couldn't do its part. If a report ends with 3, the earlier one may still stand, so run the check again and report that. A command that can't write its output ends with 141 for a closed pipe, and otherwise 101.
+The exit code is 0 for success, 1 if a wait timed out, 2 if the command was refused, and 3 if the daemon couldn't be reached or couldn't do its part. If a report ends with 3, the earlier one may still stand, so run the check again and report that. A command that can't write its output ends with 141 for a closed pipe, and otherwise 101. `run` has its own codes, below.
 
 Anyone who may write to the socket may report any fact. Its mode follows the daemon's umask, so to share it among teams, start the daemon with `umask 007` in a setgid folder of their group.
 
@@ -46,6 +47,33 @@ They nest, with parentheses where needed. `any(a, b) held for 5m` lets b take ov
 The daemon counts as down if it exited or was killed, and also if it didn't run for a second, as when it's stopped or the machine sleeps. So it does while it finds that a new reporter couldn't reach it. Time is the kernel's time since boot, so setting the date has no effect on a running daemon.
 
 A fact in the way shows as `unknown`, as `true` or `false` if it has the wrong value, or as `holding:TIME` if it's right but its holding period has that long to run. Where periods nest, that's the inner one, and the outer begins when it ends.
+
+## Running a step
+```sh
+holds run 'not range/lightning held for 1s' -- ./charge-battery sat1
+```
+Once it's released, `holds run` starts the command, its *step*, once, with your environment, folder and standard streams. The step can't read from a terminal. The lines that `holds run` prints itself go to standard error, and `--timeout` covers only the wait.
+
+The *guard* is the condition, unless `--while` gives another. Then the wait is for both at once, and only the guard matters after the start. Its holding periods carry on from the wait. A *lapse* is whatever would restart a holding period around the whole guard, however short. It prints one of these:
+
+| Line | Why |
+|-|-|
+| `lapsed range/lightning=true` | These facts were in the way at that moment, though they may have recovered |
+| `lapsed late report` | Reports that arrived out of order show a gap, or can't rule one out |
+| `lapsed daemon down` | The daemon was down |
+
+The step's process group then gets SIGTERM, within half a second, or 2 s under heavy load, or 3 s for downtime. The step and all that it started are killed if they're still there after the grace, which is 5s unless you give one. The same happens if `holds run` gets SIGTERM or SIGINT or is killed, and to whatever a finished step leaves behind. It returns once they're all gone.
+
+| Exit code | Meaning |
+|-|-|
+| 0 | The step ended with 0, and the guard held until then |
+| 1 | The wait timed out |
+| 2 | The command line or a condition was refused, or the command can't be found |
+| 4 | The guard lapsed, or may have before the step ended |
+| 5 | The guard held, but the step failed. It prints `step failed`, and the code as a shell gives it or why it couldn't start |
+| 130, 143 | `holds run` got SIGINT or SIGTERM |
+
+**Limits.** A frozen `holds run`, as after Ctrl-Z, can't stop anything until it runs again, and its step runs on meanwhile. It can't stop a process that has become another user, as under sudo, or work that the step handed to another service. A helper process, the step's parent, tracks what the step starts, so if that's killed too, those may run on. And bad news can't stop a step until the daemon has read it, so send it on a connection with no replies outstanding, as `holds report` does.
 
 ## The protocol
 A client of your own sends lines, and keeps the connection open until it has its answer.
@@ -93,6 +121,14 @@ Refusing a report with no SENT, counting a lifetime from SENT, and keeping a bur
 **The facts in the way.** It's proved that the list which the daemon works out has exactly the facts that src/in_the_way.stet defines: those that are unknown, wrong or being held, outside any part of the condition that's already true. Each is in the condition, and has the state that's shown. If putting any facts right would satisfy the condition, holding periods aside, so would putting right the listed ones.
 
 That each listed fact could make the difference is only tested, on conditions that name no fact twice. In `any(a, all(a, b))`, b is listed though it can't. Writing the list out, and sending it at each change, are only tested.
+
+**Guards.** These steps are proved (src/guard.stet, src/board.stet and src/guarded_run.stet):
+- A guard begins with the history of its wait. Each time after that at which its condition is untrue counts as a lapse, as does downtime that it's told of, and its first lapse is never forgotten or replaced.
+- Taking in a report that renews a fact before it expires causes no lapse. Weighing it against reports that it crossed is only tested.
+- The daemon decides that a guard has held only if it has read all the news up to the step's end, and its condition was true from the release until then. It makes a `held` line only on that decision.
+- A step is started at most once, and only after the wait has returned a release. The code that runs it gives success only if the step's exit code was 0, and the daemon said `held` when it was asked after the step's end.
+
+That a lapse reaches `holds run` and stops the step in time is only tested, as are the lines that it prints, signals, seeing the step's end and finding all that it started (test/steps.py and test/step_errors.py). So the whole rule, that 0 means an unbroken guard, rests on tests too.
 
 **Saving.** Each of these steps is proved, taking the store's word for its tables and that a change which returns is on disk:
 - A report gets a new version number, and its fact stays on the list to be saved until that version counts as saved.
