@@ -26,7 +26,7 @@
 - A report that's over 5 s old makes its fact unknown, even after a newer one got `ok`.
 - A report from before a restart has lost its place in the order. So if another arrives that was sent before the daemon started, only what both say is kept: the earlier expiry if their values agree, and otherwise the fact is unknown and the reporter is told that it failed.
 - A SENT in whole hundredths of a second may have been rounded down. So if such a report arrives after one that's stamped later in the same hundredth, again only what both say is kept. One with an exact SENT that arrives after it wins, though it may be the older.
-- Reports of different facts can cross too. If `a false` has an earlier SENT than `b true`, but is read after it, `any(a, b) held for 5m` starts again when it's read. The daemon keeps no history, so it does that whenever it can't rule out a gap, by having the facts that took over lapse for an instant, for that waiter. So crossed reports may restart a period needlessly.
+- Reports of different facts can cross too. If `a false` has an earlier SENT than `b true`, but is read after it, `any(a, b) held for 5m` starts again when it's read. The daemon keeps no history, so it does that whenever it can't rule out a gap, by having the facts that took over lapse for an instant, for that waiter. So crossed reports may restart a period needlessly, though a timely renewal never does.
 - `at least N` needs an N from 1 to the size of its list, and refuses a list that has the same condition twice. Two that only mean the same, like `a` and `all(a)`, each count.
 - A condition that names a fact twice may list one that can't make the difference, as `any(a, all(a, b))` lists b.
 - A release is decided when it's sent. A condition that comes true and stops again before the daemon gets to that waiter releases nobody.

@@ -39,6 +39,7 @@ type Waiter { names: Frozen<Set<Text>>, watch: Watch, has_news: Bool = false }
 
 pub type Board {
   notices: Table<Text, Notice> = Table(),
+  flipped: Table<Text, Uptime> = Table(),  // when a fact may last have had another value
   waiters: Table<WaiterId, Waiter> = Table(),
   next_id: WaiterId = 0,
   heard_until: Uptime = 0s,  // Every report that was sent before this has been applied.
@@ -74,6 +75,7 @@ pub type Board {
 
 fn Board.visit_tables(edit self, edit visitor: Visitor) {
   @notices.visit(edit visitor)
+  @flipped.visit(edit visitor)
   @waiters.visit(edit visitor)
   @unconfirmed.visit(edit visitor)
   @changed.visit(edit visitor)
@@ -193,6 +195,11 @@ pub fn Board.report(edit self, edit tx: Tx, name: Str, notice: Notice) -> Receip
   }
 
   verdict = ordering.weigh(@notices.get(name), notice, @now)
+  if @report_of(name)?.value == (not verdict.kept.report.value) { @flipped.put(name, notice.sent) }
+
+  // A report that was overtaken is only a renewal, unless it shows a lapse or an earlier flip.
+  rewrites_past = verdict.shows_lapse
+    or @flipped.get(name) is some(flip) and notice.sent < min(flip, verdict.kept.sent)
   ids = waiters_on(@waiters, name)
   @mark_changed(edit tx, name)
   @notices.put(name, verdict.kept)
@@ -208,7 +215,7 @@ pub fn Board.report(edit self, edit tx: Tx, name: Str, notice: Notice) -> Receip
       }
     }
 
-    @waiters.at_to_edit(id).hear(name, notice.sent, verdict, @up_since, @now)
+    @waiters.at_to_edit(id).hear(name, notice.sent, verdict, rewrites_past, @up_since, @now)
     tx.wake_all(news_for(id))
   }
 
@@ -247,6 +254,7 @@ fn Waiter.hear(
   name: Str,
   sent: Uptime,
   verdict: Verdict,
+  rewrites_past: Bool,
   up_since: Uptime,
   now: Uptime,
 ) {
@@ -255,7 +263,7 @@ fn Waiter.hear(
 
   report = verdict.kept.report
   @watch.advance(up_since, now)
-  takes_nothing_away = sent == verdict.kept.sent
+  takes_nothing_away = not rewrites_past
     and report.is_current(now)
     and @watch.reports.get(name)?.value != (not report.value)
   first = if verdict.shows_lapse { Report { ..report, expires: now } } else { report }
@@ -268,6 +276,10 @@ fn Waiter.hear(
 
 fn Board.sweep(edit self, edit tx: Tx) {
   claim has_only_dropped(old @notices, @notices, @now)
+
+  for name in @flipped.keys_where((_, flip) => protocol.is_stale(flip, @now)) {
+    @flipped.remove(name)
+  }
 
   names = @notices.keys_where((_, notice) => notice.can_be_dropped(@now))
   prove every name in names {
@@ -289,6 +301,7 @@ fn Board.drop(edit self, edit tx: Tx, name: Str) {
   }
 
   @mark_changed(edit tx, name)
+  if @report_of(name) is some(report) { @flipped.put(name, report.expires) }
   @notices.remove(name)
 }
 

@@ -159,3 +159,24 @@ fn compare_ending(guard: Condition, world: Int, mail: Mail, last_step: Int) {
   is_held = board.guard_status(edit tx, id, last_step * tick) is :held
   if is_held or mail.all(((_, _, delay)) => delay == 0) { expect is_held == has_held }
 }
+
+test "a sweep doesn't hide that a fact changed sooner than it seemed to" {
+  var board = Board { now: 0s, up_since: 0s }, tx = Tx.for_test()
+  id = board.join(parser.parse("all(any(not a, b))"))
+  board.tell(edit tx, "a", false, 0s, 9s)
+  expect board.try_guard(edit tx, id)
+  for second in 1..=10 {
+    board.set_time(edit tx, second * 1s)
+    if second == 8 { board.tell(edit tx, "b", true, 8s, 1h) }
+  }
+
+  board.sweep(edit tx)
+  board.tell(edit tx, "a", true, 10s, 1h)
+  expect board.guard_status(edit tx, id, none) is :holding(_)
+  board.tell(edit tx, "a", true, 7s, 1h)
+  expect board.guard_status(edit tx, id, none) == :lapsed(:late_report)
+}
+
+fn Board.tell(edit self, edit tx: Tx, name: Str, value: Bool, sent: Uptime, expires: Uptime) {
+  _ = @report(edit tx, name, Notice { report: Report { value, expires }, sent, is_stamped: true })
+}

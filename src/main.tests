@@ -1349,3 +1349,26 @@ test "a signal during the grace neither shortens it nor hides the lapse" with sc
     expect_end(runner, 4s, 4, "lapsed a=unknown")
   })
 }
+
+test "a timely renewal that crosses a handover costs a guard or a holding period nothing"
+    with scenarios {
+  with_daemon(() => {
+    for arguments in ["a true 10m", "x true 10m", "z false 10m"] { report(arguments) }
+    Exec.register("step", lasting(10s))
+    runner = start_run("'all(a, any(x, y, z))'")
+    waiter = start_waiter("all(a, any(x, y, z)) held for 10s")
+    wait(5s)
+    now = machine_uptime()
+    taking_over = "report y true 10m {now - 2s}\n"
+    giving_up = "report x false 10m {now - 1s}\n"
+    _ = first_reply(
+      taking_over + each(
+        giving_up + "report a true 10m SENT\nreport a true 10m {now - 3s}\n",
+        giving_up + "report z false 10m SENT\nreport z false 10m {now - 3s}\n",
+        "report y true 10m SENT\n" + giving_up,
+      )
+    )
+    expect_end(runner, 5s, 0, "released")
+    expect_release(waiter, 0s)
+  })
+}

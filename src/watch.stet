@@ -106,7 +106,7 @@ fn Progress.revise(
         return
       }
 
-      @last_takeover = min(@since else now, sent)
+      @last_takeover = min(if @since is none { now } else { @last_takeover }, sent)
       report.is_current(now) and report.value == wanted
     }
     :at_least(count, parts) => {
