@@ -125,7 +125,7 @@ That each listed fact could make the difference is only tested, on conditions th
 **Guards.** These steps are proved (src/guard.stet, src/board.stet and src/guarded_run.stet):
 - A guard begins with the history of its wait. Each time after that at which its condition is untrue counts as a lapse, as does downtime that it's told of, and its first lapse is never forgotten or replaced.
 - Taking in a report that renews a fact before it expires causes no lapse. Weighing it against reports that it crossed is only tested.
-- The daemon decides that a guard has held only if it has read all the news up to the step's end, and its condition was true from the release until then. It makes a `held` line only on that decision.
+- The daemon decides that a guard has held only if it counts all the news up to the step's end as read, and its condition was true from the release until then. It makes a `held` line only on that decision.
 - A step is started at most once, and only after the wait has returned a release. The code that runs it gives success only if the step's exit code was 0, and the daemon said `held` when it was asked after the step's end.
 
 That a lapse reaches `holds run` and stops the step in time is only tested, as are the lines that it prints, signals, seeing the step's end and finding all that it started (test/steps.py and test/step_errors.py). So the whole rule, that 0 means an unbroken guard, rests on tests too.

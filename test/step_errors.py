@@ -4,6 +4,7 @@ import contextlib
 import os
 import socket
 
+from helpers import wait_for_other_loads
 from running import are_gone, fresh_daemon, holds, read_pids, report
 
 STUBBORN = ["run", "--grace", "200ms", "a", "--", "sh", "-c", "trap '' TERM; sleep 30 & echo $$ $!; wait"]
@@ -48,6 +49,7 @@ def broken(**options):
             assert runner.wait(10) == 4
 
 
+wait_for_other_loads()
 for kind in [os.pipe, socket_pair]:
     unread(kind, is_read_in_the_end=True)
 for kind in [os.pipe, socket_pair, os.openpty]:
