@@ -1,7 +1,7 @@
 # Notes
 
 ## Open questions
-- Should a guard hear sooner of bad news that's stuck behind an earlier request on its own connection? The daemon reads it only once that request is answered: up to 5 s behind a failing disk, or a minute if the client leaves its replies unread. The half second counts from then, since the other requests were to stay as they are. Such news still rules out an exit code of 0.
+None.
 
 ## Rules that must always hold
 1. I'm released only when my whole condition is true at one moment. Facts that were true at different times don't add up, even inside one burst of reports.
@@ -14,6 +14,7 @@
 8. A listing is whole, and shows the facts of one moment. One that's left unread doesn't keep me from mine.
 9. `holds run` ends with 0 only if my guard was true without a break from the release until my step ended.
 10. Any lapse stops my step and all that it started. Timely renewals never do.
+11. A withdrawal takes all the facts under my prefix at one moment, and no others.
 
 ## Other rules
 - A name has 1 to 200 ASCII letters, digits or `_-./:`. It can't begin with `-`, or be `all`, `any`, `at` or `not`.
@@ -48,3 +49,6 @@
 - At a step's end, the daemon reads its sockets as it does before a release, which can take as long.
 - A step has ended when its own process has. What it leaves behind gets SIGTERM and the grace, and a lapse meanwhile doesn't change the exit code. A lapse that may have come before the end gives 4.
 - A standard error that's closed or unread never delays stopping a step, or changes the exit code. Lines that there's still no room for 2 s after the step is gone are dropped.
+- A withdrawal has a SENT, and the rules above for a report of `0s` apply to it, for each fact under its prefix. So it spares a fact whose report was sent later, though it shows a lapse of it. One that's over 5 s old spares nothing, and its client is told that it failed. One that's unread when its connection breaks still takes effect.
+- A report that was sent before a withdrawal of its prefix, and is read after it, gets `ok` and makes nothing known, even if the daemon had never heard of that fact. It isn't counted in `withdrew N`. If a rounded SENT or a restart hides which came first, the fact stays unknown and the reporter is told that it failed.
+- A withdrawal is saved whole or not at all, and is answered once it's saved, even if N is 0. It needs no room among the 100,000 facts. A fact whose name is just the prefix is withdrawn too.

@@ -73,7 +73,7 @@ The step's process group then gets SIGTERM, within half a second, or 2 s under h
 | 5 | The guard held, but the step failed. It prints `step failed`, and the code as a shell gives it or why it couldn't start |
 | 130, 143 | `holds run` got SIGINT or SIGTERM |
 
-**Limits.** A frozen `holds run`, as after Ctrl-Z, can't stop anything until it runs again, and its step runs on meanwhile. It can't stop a process that has become another user, as under sudo, or work that the step handed to another service. A helper process, the step's parent, tracks what the step starts, so if that's killed too, those may run on. And bad news can't stop a step until the daemon has read it, so send it on a connection with no replies outstanding, as `holds report` does.
+**Limits.** A frozen `holds run`, as after Ctrl-Z, can't stop anything until it runs again, and its step runs on meanwhile. It can't stop a process that has become another user, as under sudo, or work that the step handed to another service. A helper process, the step's parent, tracks what the step starts, so if that's killed too, those may run on. And bad news can't stop a step until the daemon has read it, so send it on a connection with no replies outstanding, as `holds report` does. Behind an earlier request, it's read only once that's answered: up to 5 s later if the disk is failing, or a minute if its client leaves its replies unread. The half second counts from then, though such news still rules out an exit code of 0.
 
 ## The protocol
 A client of your own sends lines, and keeps the connection open until it has its answer.
