@@ -1,5 +1,5 @@
 // The state that all connections share: the facts, and who is waiting on them.
-part board_rules
+part board_rules, withdrawal
 
 import shared_state { SharedState, Table, Tx, Visitor }
 import tasks
@@ -157,8 +157,11 @@ fn Board.come_back(edit self, edit tx: Tx, now: Uptime) {
 
 fn Board.report_of(self, name: Str) -> Report? { @notices.get(name)?.report }
 
-// `version` is what has to be saved for the report to be safe.
-pub data Receipt { is_accepted: Bool, version: Version }
+pub data Receipt {
+  is_accepted: Bool,
+  version: Version,        // what has to be saved for the report to be safe
+  withdrew: Size? = none,  // for a withdrawal, how many known facts became unknown
+}
 
 // Takes in a report of a fact. Every watch hears of it here, and not when its waiter's task next
 // runs, by which time a second report could have hidden a lapse.

@@ -2,7 +2,12 @@ import ./parser
 
 const tick = 100ms
 
-type Name = a | b | c
+table Name | full: Str | prefix: Str {
+  a        | "s/a"     | "s/"
+  b        | "s/b"     | "s/"
+  c        | "c"       | "c/"
+}
+
 type Delay = Int where 0 <= it <= 4
 
 table News | value: Bool | lifetime: Duration {
@@ -10,6 +15,26 @@ table News | value: Bool | lifetime: Duration {
   brief    | true        | 2 * tick
   bad      | false       | 1h
   withdrew | true        | 0s
+  rework   | true        | 0s  // This withdraws the fact's whole prefix, which c itself isn't under.
+}
+
+data Letter { arrives: Uptime, name: Name, said: News, notice: Notice }
+
+fn Board.receive(edit self, edit tx: Tx, letter: Letter) {
+  if letter.arrives != @now { return }
+  _ = if letter.said is :rework {
+    @withdraw(edit tx, letter.name.prefix, letter.notice.sent)
+  } else {
+    @report(edit tx, letter.name.full, letter.notice)
+  }
+}
+
+// The ideal watch takes a withdrawal as a report of 0s for each fact.
+fn Letter.tell(self, edit ideal: Watch) {
+  for name in Name.all {
+    is_meant = if @said is :rework { name.full.starts_with(@name.prefix) } else { name == @name }
+    if is_meant { ideal.hear(name.full, @notice.report, @notice.sent) }
+  }
 }
 
 // One report is sent at each tick, and arrives after its delay.
@@ -17,7 +42,7 @@ type Mail = List<(Name, News, Delay)> where 2 <= it.size <= 5
 
 // The report that's sent at this step, and when it arrives. `world` has a bit for each fact's
 // value, before the mail begins.
-fn letter_at(step: Int, world: Int, mail: Mail) -> (Uptime, Name, Notice)? {
+fn letter_at(step: Int, world: Int, mail: Mail) -> Letter? {
   letter: (Name, News, Delay)? = if Name.all.get(step) is some(name) {
     (name, if (world >> step) % 2 == 1 { :good } else { :bad }, 0)
   } else {
@@ -27,19 +52,24 @@ fn letter_at(step: Int, world: Int, mail: Mail) -> (Uptime, Name, Notice)? {
   (name, said, delay) = try letter
   sent = step * tick
   report = Report { value: said.value, expires: sent + said.lifetime }
-  (sent + delay * tick, name, Notice { report, sent, is_stamped: true })
+  Letter {
+    arrives: sent + delay * tick,
+    name,
+    said,
+    notice: Notice { report, sent, is_stamped: true },
+  }
 }
 
 test "no holding period ends sooner than if each report had arrived as it was sent" (mail: Mail) {
   for text in [
-    "a held for 1s",
-    "any(a, b) held for 1s",
-    "any(a, not a, b) held for 1s",
-    "any(not a, all(b, c)) held for 1s",
-    "at least 2 of (a, b, c) held for 1s",
-    "any(a, b held for 200ms) held for 1s",
-    "any(any(a, b) held for 200ms, c) held for 1s",
-    "all(any(a, b) held for 1s, c held for 2s)",
+    "s/a held for 1s",
+    "any(s/a, s/b) held for 1s",
+    "any(s/a, not s/a, s/b) held for 1s",
+    "any(not s/a, all(s/b, c)) held for 1s",
+    "at least 2 of (s/a, s/b, c) held for 1s",
+    "any(s/a, s/b held for 200ms) held for 1s",
+    "any(any(s/a, s/b) held for 200ms, c) held for 1s",
+    "all(any(s/a, s/b) held for 1s, c held for 2s)",
   ] {
     for world in 0..8 { compare_with_ideal(parser.parse(text), world, mail) }
   }
@@ -47,29 +77,27 @@ test "no holding period ends sooner than if each report had arrived as it was se
 
 test "an overtaken report can show that a fact changed sooner than it seemed to" {
   mail: Mail = [(:a, :good, 3), (:b, :good, 0), (:a, :good, 0)]
-  compare_with_ideal(parser.parse("any(not a, b) held for 1s"), 0, mail)
+  compare_with_ideal(parser.parse("any(not s/a, s/b) held for 1s"), 0, mail)
 }
 
 fn compare_with_ideal(condition: Condition, world: Int, mail: Mail) {
   var board = Board { now: 0s, up_since: 0s }, tx = Tx.for_test()
   var ideal = Watch.new(copy condition, Map(), 0s)
-  var in_transit = List<(Uptime, Name, Notice)>()
+  var in_transit = List<Letter>()
   id = board.join(condition)
   for step in 0..35 {
     now = step * tick
     board.set_time(edit tx, now)
     ideal.advance(0s, now)
-    if letter_at(step, world, mail) is some((arrives, name, notice)) {
-      ideal.hear(name.name, notice.report, now)
-      in_transit.push((arrives, name, notice))
+    if letter_at(step, world, mail) is some(letter) {
+      letter.tell(edit ideal)
+      in_transit.push(letter)
     }
 
-    for (arrives, name, notice) in in_transit {
-      if arrives == now { _ = board.report(edit tx, name.name, notice) }
-    }
+    for letter in in_transit { board.receive(edit tx, letter) }
 
     // Nobody is released while there's unread news.
-    if in_transit.any(((arrives, _, _)) => arrives > now) { continue }
+    if in_transit.any(letter => letter.arrives > now) { continue }
     board.mark_heard(edit tx, now)
     is_released = board.status(edit tx, id) is :released
     if is_released or mail.all(((_, _, delay)) => delay == 0) {
@@ -79,14 +107,14 @@ fn compare_with_ideal(condition: Condition, world: Int, mail: Mail) {
 }
 
 const guards: List<Text> = [
-  "a",
-  "all(a, not b)",
-  "any(a, b)",
-  "any(a, not a, b)",
-  "any(not a, all(b, c)) held for 200ms",
-  "at least 2 of (a, b, c)",
-  "any(a held for 200ms, b held for 200ms)",
-  "any(any(a, b) held for 200ms, c)",
+  "s/a",
+  "all(s/a, not s/b)",
+  "any(s/a, s/b)",
+  "any(s/a, not s/a, s/b)",
+  "any(not s/a, all(s/b, c)) held for 200ms",
+  "at least 2 of (s/a, s/b, c)",
+  "any(s/a held for 200ms, s/b held for 200ms)",
+  "any(any(s/a, s/b) held for 200ms, c)",
 ]
 
 // Returns false if the waiter isn't released.
@@ -110,9 +138,7 @@ fn compare_with_period(guard: Condition, world: Int, mail: Mail) {
   letters = List.filled_by(20, step => letter_at(step, world, mail)).filter_map(letter => letter)
   for step in 0..20 {
     board.set_time(edit tx, step * tick)
-    for (arrives, name, notice) in letters {
-      if arrives == board.now { _ = board.report(edit tx, name.name, notice) }
-    }
+    for letter in letters { board.receive(edit tx, letter) }
 
     if step == 7 and not board.try_guard(edit tx, id) { return }
     if step < 7 { continue }
@@ -139,16 +165,14 @@ fn compare_ending(guard: Condition, world: Int, mail: Mail, last_step: Int) {
   var ideal = Watch.new(copy guard, Map(), 0s), has_held = true
   id = board.join(:at_least(1, [copy guard]))
   letters = List.filled_by(20, step => letter_at(step, world, mail))
-  for step, letter in letters {
+  for step, sent_now in letters {
     board.set_time(edit tx, step * tick)
-    for (arrives, name, notice) in letters.filter_map(each => each) {
-      if arrives == board.now { _ = board.report(edit tx, name.name, notice) }
-    }
+    for letter in letters.filter_map(each => each) { board.receive(edit tx, letter) }
 
     if step == 7 and not board.try_guard(edit tx, id) { return }
     ideal.advance(0s, board.now)
     was_met = ideal.met_since() is not none
-    if letter is some((_, name, notice)) { ideal.hear(name.name, notice.report, board.now) }
+    if sent_now is some(letter) { letter.tell(edit ideal) }
     if 7 < step <= last_step and not (was_met and ideal.met_since() is not none) {
       has_held = false
     }
@@ -179,4 +203,57 @@ test "a sweep doesn't hide that a fact changed sooner than it seemed to" {
 
 fn Board.tell(edit self, edit tx: Tx, name: Str, value: Bool, sent: Uptime, expires: Uptime) {
   _ = @report(edit tx, name, Notice { report: Report { value, expires }, sent, is_stamped: true })
+}
+
+fn Board.known(self) -> List<Text> {
+  @notices.keys_where((_, notice) => notice.report.is_current(@now)).sorted()
+}
+
+// Returns a board at 10 s, on which these facts are true and waiter 0 has guarded this since 0 s.
+fn guarding(guard: Str, names: [Str]) -> Board {
+  var board = Board { now: 0s, up_since: 0s }, tx = Tx.for_test()
+  for name in names { board.tell(edit tx, name, true, 0s, 1h) }
+  id = board.join(parser.parse("all({guard})"))
+  expect board.try_guard(edit tx, id)
+  for second in 1..=10 { board.set_time(edit tx, second * 1s) }
+  board
+}
+
+fn Board.lapse_line(edit self) -> Text {
+  var tx = Tx.for_test()
+  if @guard_status(edit tx, 0, none) is :lapsed(lapse) { protocol.lapse_line(lapse) } else { "" }
+}
+
+test "a withdrawal takes the facts under its prefix together, and counts those that were known" {
+  var board = guarding("all(s/a, s/b, s)", ["s/a", "s/b", "s/", "s", "s0/a", "r/s/a"])
+  var tx = Tx.for_test()
+  board.tell(edit tx, "s/c/d", false, 9s, 1h)
+  board.tell(edit tx, "s/expired", true, 9s, 10s)
+  expect board.withdraw(edit tx, "s/", 10s).withdrew == 4
+  expect board.withdraw(edit tx, "s/", 10s).withdrew == 0
+  expect board.known() == ["r/s/a", "s", "s0/a"]
+  expect board.lapse_line() == "lapsed s/a=unknown s/b=unknown\n"
+}
+
+test "a withdrawal spares what's surely newer, unless it's over 5 s old" {
+  (sent, count, reason) = each(
+    (5s - 1us, 2, "s/a=unknown s/b=unknown"),
+    (5s, 0, "late report"),
+    (9s, 2, "s/a=unknown s/b=unknown"),  // This may have been rounded down.
+    (9001ms, 0, "late report"),
+    (9002ms, 2, "s/a=unknown s/b=unknown"),
+  )
+  var board = guarding("any(s/a, s/b)", ["s/a", "s/b"]), tx = Tx.for_test()
+  for name in ["s/a", "s/b"] { board.tell(edit tx, name, true, 9002ms, 1h) }
+  receipt = board.withdraw(edit tx, "s/", sent)
+  expect receipt.withdrew == count and receipt.is_accepted == (sent >= 5s)
+  expect board.known().size == 2 - count and board.lapse_line() == "lapsed {reason}\n"
+}
+
+test "a withdrawal shows a gap if it was sent before another fact took over" {
+  (sent, line) = each((8s, "lapsed late report\n"), (9s, ""))
+  var board = guarding("any(all(s/a, s/b), c)", ["s/a", "s/b"]), tx = Tx.for_test()
+  board.tell(edit tx, "c", true, 9s, 1h)
+  _ = board.withdraw(edit tx, "s/", sent)
+  expect board.lapse_line() == line
 }

@@ -2,8 +2,23 @@
 // period may have rested on the fact's old value until another fact took over, which hides a gap.
 part of watch
 
-// A report that may contradict what a watch believed of a fact.
-pub data LateNews { name: Str, sent: Uptime }
+// News that may contradict what a watch believed of a fact, or of all the facts under a prefix.
+pub data LateNews { name: Str, sent: Uptime, is_prefix: Bool = false }
+
+fn LateNews.is_about(self, name: Str) -> Bool {
+  if @is_prefix { name.starts_with(@name) } else { name == @name }
+}
+
+// The positions of the parts that mention a fact that it's about, with none twice.
+fn LateNews.parts_in(self, index: Index) -> List<Size> {
+  if not @is_prefix { return index.parts_with(@name) }
+  var found = Set<Size>()
+  for name, positions in index.positions {
+    if @is_about(name) { found.extend(positions) }
+  }
+
+  found.keys()
+}
 
 // The facts that took over too late to be sure of keeping a holding period going.
 fn LateNews.latecomers(self, condition: Condition, index: Index, progress: Progress) -> List<Text> {
@@ -11,7 +26,7 @@ fn LateNews.latecomers(self, condition: Condition, index: Index, progress: Progr
     :fact(_, _) => []
     :at_least(_, parts) => {
       var names = List<Text>()
-      for at in index.parts_with(@name) {
+      for at in @parts_in(index) {
         names += @latecomers(parts[at], index.parts[at], progress.parts[at])
       }
 
@@ -26,7 +41,7 @@ fn LateNews.latecomers(self, condition: Condition, index: Index, progress: Progr
 fn LateNews.in_run(self, condition: Condition, index: Index, progress: Progress) -> List<Text> {
   since = progress.since else return []
   names = @newer_than(max(since, @sent), condition, index, progress)
-  if names.is_empty() or condition.names().has(@name) { names } else { [] }
+  if names.is_empty() or condition.names().any(name => @is_about(name)) { names } else { [] }
 }
 
 // This is empty if enough of what makes a condition true has stood since `moment`. Otherwise it has
@@ -45,7 +60,7 @@ fn LateNews.newer_than(
     :at_least(count, parts) => {
       // The news can't cast doubt on a holding period that doesn't mention its fact.
       early = progress.parts.count(part => part.is_in_place_by(moment))
-      doubtful = index.parts_with(@name).count(at => {
+      doubtful = @parts_in(index).count(at => {
         progress.parts[at].is_in_place_by(moment)
           and not @has_plainly_stood(progress.parts[at], moment)
       })

@@ -80,6 +80,12 @@ fn too_late(latest: Notice, now: Uptime) -> Verdict {
   Verdict { kept: Notice { ..latest, report: unknown }, is_accepted: false }
 }
 
+// What's kept of a fact when a withdrawal arrives. That has no value of its own to disagree with.
+pub fn Notice.after_withdrawal(self, sent: Uptime, now: Uptime) -> Notice {
+  report = Report { value: @report.value, expires: sent }
+  weigh(self, Notice { report, sent, is_stamped: true }, now).kept
+}
+
 // A report that has expired still has to be kept for as long as an older one could be believed.
 pub fn Notice.can_be_dropped(self, now: Uptime) -> Bool {
   claim result == (@report.expires <= now and now - @sent > 5s)

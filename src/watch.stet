@@ -358,6 +358,16 @@ pub fn Watch.hear(edit self, name: Str, report: Report, sent: Uptime, is_past: B
   }
 }
 
+// Takes in reports that have all expired, in a single look, so that a lapse names all of them.
+pub fn Watch.hear_together(edit self, expired: Map<Text, Report>) {
+  for name, report in expired { @reports[name] = report }
+  @progress = progress_of(@condition, @progress, @reports, @now, @looks)
+  @looks = proof_only(@looks + [Look { at: @now, reports: @reports }])
+  if @guard.is_broken_by(@progress) {
+    @guard.record(:blocked(blockers_of(@condition, @progress, @reports, @now, @looks), @now), @now)
+  }
+}
+
 // Restarts each holding period in which this news may show a gap, by having the facts that took
 // over lapse for an instant. A guard is like one more period, around the whole condition.
 pub fn Watch.allow_for(edit self, news: LateNews) {
