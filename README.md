@@ -25,11 +25,12 @@ released
 |-|-|
 | `serve --data FOLDER` | Runs the daemon until SIGTERM or SIGINT, and saves reports in the folder |
 | `report NAME true\|false LIFETIME` | Replaces any report of the fact that was sent earlier, and returns once that's on disk. A lifetime of `0s` withdraws it |
+| `withdraw PREFIX` | Withdraws every fact whose name begins with PREFIX, all at one moment. Once that's on disk, it prints `withdrew N`, where N is how many known facts became unknown. PREFIX is a valid name that ends in `/`, such as `sat1/` |
 | `wait [--timeout DURATION] CONDITION` | Prints the facts in the way whenever they change, and then `released`. If the daemon is down, it keeps trying |
 | `run [--timeout DURATION] [--while GUARD] [--grace DURATION] CONDITION -- COMMAND [ARGUMENT…]` | Waits as `wait` does, and then runs the command for only as long as its guard holds |
 | `facts` | Lists each fact that's known, with its value and the time that it has left, all as of one moment |
 
-The exit code is 0 for success, 1 if a wait timed out, 2 if the command was refused, and 3 if the daemon couldn't be reached or couldn't do its part. If a report ends with 3, the earlier one may still stand, so run the check again and report that. A command that can't write its output ends with 141 for a closed pipe, and otherwise 101. `run` has its own codes, below.
+The exit code is 0 for success, 1 if a wait timed out, 2 if the command was refused, and 3 if the daemon couldn't be reached or couldn't do its part. If a report ends with 3, the earlier one may still stand, so run the check again and report that. If a withdrawal does, its facts may still stand, so withdraw again. A command that can't write its output ends with 141 for a closed pipe, and otherwise 101. `run` has its own codes, below.
 
 Anyone who may write to the socket may report any fact. Its mode follows the daemon's umask, so to share it among teams, start the daemon with `umask 007` in a setgid folder of their group.
 
@@ -81,11 +82,14 @@ A client of your own sends lines, and keeps the connection open until it has its
 | Request | Replies |
 |-|-|
 | `report NAME VALUE LIFETIME SENT` | `ok` |
+| `withdraw PREFIX SENT` | `withdrew N` |
 | `wait CONDITION` | any number of `waiting NAME=STATE …`, and then `released SENT` |
 | `facts` | `fact NAME VALUE TIME` for each, and then `ok` |
 | `guard GUARD` | those of `wait`, and then `lapsed …` or `held` |
 
 Any request may get `failed REASON`, or `refused REASON`, which also closes the connection. SENT is the machine's uptime when the line was sent, such as `5021.372816s`. Read it from CLOCK_BOOTTIME, or else from /proc/uptime. A report's lifetime counts from its SENT, and one without it is refused. SENT guards against a message that sat in the socket while its reader was stopped: a report that's over 5 s old makes its fact unknown, and `holds wait` asks again if its release is that old. It also puts a fact's reports in order, so one that was overtaken on its way gets `ok` and replaces nothing.
+
+A withdrawal needs its SENT too, as in `withdraw sat1/ 5021.372816s`, and takes its place in that order as a report of `0s` would. So it takes a report that was sent before it, and spares one that was sent after it, whichever arrives first.
 
 /proc/uptime rounds down to a hundredth of a second, so it can't always show that order. A report with an exact SENT wins if it arrives after one that was rounded down to the same hundredth, though it may be the older. If two clients may report one fact that close together, have both use CLOCK_BOOTTIME, as `holds report` does.
 

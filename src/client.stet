@@ -44,6 +44,15 @@ pub fn report(socket: Path, name: Str, value: Bool, lifetime: Duration) {
   })
 }
 
+// Returns how many known facts became unknown.
+pub fn withdraw(socket: Path, prefix: Str) -> Int {
+  protocol.check_prefix(prefix)
+  tasks.limit_waits(reply_timeout, () => {
+    var call = Call.start(socket, [:withdraw(prefix, uptime())])
+    call.next_reply().strip_prefix("withdrew ")?.to_int() else fail unexpected_reply()
+  })
+}
+
 // Returns a line for each fact that's known. That may take any time, so long as they keep coming.
 pub fn list_facts(socket: Path) -> List<Text> {
   var call = tasks.limit_waits(reply_timeout, () => Call.start(socket, [:facts]))

@@ -119,8 +119,10 @@ fn withdraw_unread_reports(connection: Connection) {
   var withdrawals: Reports = []
   for line in unread[..end].split('\n') {
     {
-      if Request.parse(line) is :report(name, value, _, sent) {
-        withdrawals.push((name, notice_of(value, 0s, sent)))
+      match Request.parse(line) {
+        :report(name, value, _, sent) => withdrawals.push(:report(name, notice_of(value, 0s, sent)))
+        :withdraw(prefix, sent) => withdrawals.push(withdrawal_of(prefix, sent))
+        else => {}
       }
     } catch Refusal(_) {}
   }
@@ -193,7 +195,7 @@ fn buffer_input(edit connection: Connection) -> listener.EndReason? {
 
 type Query = wait(condition: Text) | facts | after(condition: Text) | guard(condition: Text)
 
-// Stops at a request that isn't a report, and returns it.
+// Stops at a request that isn't a report or a withdrawal, and returns it.
 fn take_reports(
   edit connection: Connection,
   take first: List<u8>?,
@@ -217,7 +219,9 @@ fn read_reports(
   var line = first else try next_request(edit connection)
   loop {
     match Request.parse(line) {
-      :report(name, value, lifetime, sent) => reports.push((name, notice_of(value, lifetime, sent)))
+      :report(name, value, lifetime, sent) =>
+        reports.push(:report(name, notice_of(value, lifetime, sent)))
+      :withdraw(prefix, sent) => reports.push(withdrawal_of(prefix, sent))
       :wait(condition) => return :wait(condition)
       :facts => return :facts
       :after(condition) => return :after(condition)
@@ -246,6 +250,14 @@ fn notice_of(value: Bool, lifetime: Duration, sent: Uptime) -> Notice {
   }
 
   Notice { report: Report { value, expires: sent + lifetime }, sent, is_stamped: true }
+}
+
+fn withdrawal_of(prefix: Str, sent: Uptime) -> intake.Item {
+  if sent > uptime() {
+    fail Refusal { reason: "the withdrawal's time of sending is in the future" }
+  }
+
+  :withdrawal(prefix, sent)
 }
 
 fn answer_reports(edit connection: Connection, receipts: [Receipt]) {
@@ -278,7 +290,28 @@ fn notice_hang_up(edit connection: Connection) {
 }
 
 fn replies_to(receipts: [Receipt], saved: Version) -> Text {
-  receipts.map(receipt => reply_to_report(receipt, saved)).join("")
+  var replies = ""
+  for receipt in receipts {
+    if receipt.withdrew is some(count) {
+      replies.add(withdrawal_failure(receipt, saved) else "withdrew {count}\n")
+    } else {
+      replies.add(reply_to_report(receipt, saved))
+    }
+  }
+
+  replies
+}
+
+fn withdrawal_failure(receipt: Receipt, saved: Version) -> Text? {
+  claim (result is none) == (receipt.is_accepted and receipt.version <= saved)
+
+  if not receipt.is_accepted {
+    "failed the withdrawal arrived too late, so even newer facts under its prefix are now unknown\n"
+  } else if receipt.version > saved {
+    "failed the withdrawal is in effect, but hasn't been saved\n"
+  } else {
+    none
+  }
 }
 
 fn reply_to_report(receipt: Receipt, saved: Version) -> Str {

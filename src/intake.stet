@@ -4,6 +4,7 @@
 // what a report does, so a burst has to share it, whether it comes from one client or from many.
 import tasks
 import ./board { Receipt }
+import ./facts { Uptime }
 import ./ordering { Notice }
 import ./protocol { Refusal }
 
@@ -11,7 +12,10 @@ import ./protocol { Refusal }
 // short of what counts as downtime.
 const max_turn = 40ms
 
-pub type Reports = List<(Text, Notice)>
+// A withdrawal travels as one more report, so it keeps its place among them, is never split between
+// two changes, and is read before any release.
+pub type Item = report(name: Text, notice: Notice) | withdrawal(prefix: Text, sent: Uptime)
+pub type Reports = List<Item>
 
 // A refusal ends a batch, so the receipts are for the reports ahead of it.
 pub data Outcome { receipts: List<Receipt> = [], refusal: Refusal? = none }
@@ -102,10 +106,13 @@ fn take_turn(batches: [Batch]) -> List<Outcome> {
     var outcomes = List<Outcome>()
     for index, batch in batches {
       outcomes.push(Outcome {})
-      for (name, notice) in batch.reports[batch.next..] {
-        receipt = state.report(edit tx, name, notice) catch refusal {
-          outcomes[index].refusal = refusal
-          break
+      for item in batch.reports[batch.next..] {
+        receipt = match item {
+          :report(name, notice) => state.report(edit tx, name, notice) catch refusal {
+            outcomes[index].refusal = refusal
+            break
+          }
+          :withdrawal(prefix, sent) => state.withdraw(edit tx, prefix, sent)
         }
 
         outcomes[index].receipts.push(receipt)

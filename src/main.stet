@@ -22,6 +22,8 @@ type Command =
   | serve(ServeOptions)  // run the daemon
   // say that a fact is true or false, and for how long
   | report(name: Text, value: Text, lifetime: Duration)
+  // make all the facts under a prefix unknown, such as sat1/
+  | withdraw(prefix: Text)
   // wait for a condition, such as 'all(a, not b) held for 5m'
   | wait(condition: Text, WaitOptions)
   // given CONDITION -- COMMAND [ARGUMENT...], wait, and then run the command while that holds
@@ -96,6 +98,7 @@ fn run(socket: Path, command: Command) -> Exit {
     :serve(options) => daemon.serve(socket, options.data.path())
     :report(name, value, lifetime) =>
       client.report(socket, name, protocol.parse_value(value), lifetime)
+    :withdraw(prefix) => Console.print("withdrew {client.withdraw(socket, prefix)}")
     :wait(condition, options) => {
       if not client.wait(socket, condition, options.timeout else forever) {
         Log.line("holds: timed out")

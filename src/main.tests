@@ -1372,3 +1372,129 @@ test "a timely renewal that crosses a handover costs a guard or a holding period
     expect_release(waiter, 0s)
   })
 }
+
+fn report_true(names: [Str]) {
+  for name in names { report("{name} true 10m") }
+}
+
+fn withdraw(prefix: Str, count: Int) {
+  expect run_command("withdraw {prefix}") == CommandResult { stdout: "withdrew {count}\n" }
+}
+
+fn known_names() -> List<Text> { known_facts().lines().map(line => copy line.cut(' ').0) }
+
+test "a withdrawal takes the facts under its prefix, and no others" with scenarios {
+  with_daemon(() => {
+    report_true(["sat1/battery", "sat10/battery", "sat1", "range/sat1/clear"])
+    report("sat1/radio/tx false 10m")
+    withdraw("sat1/", 2)
+    expect known_names() == ["range/sat1/clear", "sat1", "sat10/battery"]
+    withdraw("sat1/", 0)
+  })
+}
+
+test "a withdrawal doesn't count an expired fact, or keep out a later report" with scenarios {
+  with_daemon(() => {
+    report("sat1/battery true 500ms")
+    report_true(["sat1/latch", "sat1/radio/tx"])
+    wait(1s)
+    withdraw("sat1/radio/", 1)
+    withdraw("sat1/", 1)
+    report_true(["sat1/latch"])
+    expect known_names() == ["sat1/latch"]
+    expect run_command("wait --timeout 1s sat1/latch") == CommandResult { stdout: "released\n" }
+  })
+}
+
+test "a bad withdrawal is refused, and one with no daemon fails" with scenarios {
+  with_machine(() => {
+    daemon = start_daemon()
+    report_true(["sat1/battery"])
+    for arguments in ["sat1", "''", "'sat*/'", "sat1/ sat2/", "", "{"x".repeat(200)}/", "-x/"] {
+      expect run_command("withdraw {arguments}").exit_code == 2
+      expect exchange("withdraw {arguments.replace("'", "")} SENT\n").starts_with("refused ")
+    }
+
+    expect run_command("withdraw 'sat1/ 0s\nwithdraw x/'").exit_code == 2
+    expect is_refusal_for_sent(exchange("withdraw sat1/\n"))
+    expect exchange("withdraw sat1/ 1000h\n").starts_with("refused the withdrawal's time")
+    expect known_names() == ["sat1/battery"]
+
+    daemon.signal(:term)
+    expect daemon.wait_for_exit(5s) == 0
+    result = run_command("withdraw sat1/")
+    expect result.exit_code == 3 and result.stdout == ""
+    expect run_command("withdraw sat1").exit_code == 2
+  })
+}
+
+test "a waiter is told of a whole withdrawal in one line" with scenarios {
+  with_daemon(() => {
+    for arguments in ["sat1/battery true 10m", "sat1/armed false 10m"] { report(arguments) }
+    waiter = start_command("wait --timeout 3s 'all(sat1/battery, not sat1/armed, go)'")
+    wait(1s)
+    withdraw("sat1/", 2)
+    wait(1s)
+    report_true(["go"])
+    expect waiter.wait_for_exit(2s) == 1
+    expect waiter.stdout() == """
+      waiting go=unknown
+      waiting sat1/battery=unknown sat1/armed=unknown go=unknown
+      waiting sat1/battery=unknown sat1/armed=unknown
+
+      """
+  })
+}
+
+test "a withdrawal stops just the steps whose guards it breaks" with scenarios {
+  with_daemon(() => {
+    report_true(["sat1/battery", "sat1/radio", "sat2/battery", "sat3/battery"])
+    Exec.register("step", lasting(3s))
+    doomed = start_run("'all(sat1/battery, sat1/radio)'")
+    spared = start_run("'at least 2 of (sat1/battery, sat2/battery, sat3/battery)'")
+    wait(1s)
+    withdraw("sat1/", 2)
+    expect_end(doomed, 0s, 4, "lapsed sat1/battery=unknown sat1/radio=unknown")
+    expect_end(spared, 2s, 0, "released")
+  })
+}
+
+test "a client of one's own can withdraw, and then list what's left" with scenarios {
+  with_daemon(() => {
+    for satellite in ["sat1", "sat2"] {
+      lines = List.filled_by(1000, cell => "report {satellite}/cell{cell} true 10m SENT\n")
+      expect exchange(lines.join("")) == "ok\n".repeat(1000)
+    }
+
+    replies = exchange("withdraw sat1/ SENT\nfacts\n")
+    expect replies.starts_with("withdrew 1000\n") and replies.ends_with("\nok\n")
+    expect replies.count("\nfact sat2/cell") == 1000 and replies.lines().size == 1002
+  })
+}
+
+test "a withdrawal keeps its place in a burst, and restarts a holding period" with scenarios {
+  with_daemon(() => {
+    report_true(["s/a"])
+    waiter = start_waiter("s/a held for 10s")
+    wait(5s)
+    expect first_reply("report s/b true 1h SENT\nwithdraw s/ SENT\nreport s/a true 1h SENT\n")
+      == "ok\nwithdrew 2\nok\n"
+    expect known_names() == ["s/a"]
+    expect_release(waiter, 10s)
+  })
+}
+
+test "nobody is released on a fact whose withdrawal has been written, whatever its client does"
+    with scenarios {
+  with_daemon(() => {
+    report_true(["s/a", "good", "x".repeat(200)])
+    set_disk_fault(:full, optional: true)
+    ahead = each("report b true 1h SENT\nfacts\nreport b true 1h SENT\n", "facts\n".repeat(500))
+    with_client([ahead, "withdraw s/ SENT\n"], hangs_up: each(false, true), () => {
+      wait(1s)
+      waiter = start_waiter("s/a")
+      expect start_waiter("good").wait_for_exit(7s) == 0
+      expect waiter.wait_for_exit(1s) is none
+    })
+  })
+}

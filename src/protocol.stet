@@ -13,6 +13,7 @@ pub fn is_stale(sent: Uptime, now: Uptime) -> Bool { now - sent > max_delay }
 
 pub type Request =
   | report(name: Text, value: Bool, lifetime: Duration, sent: Uptime)
+  | withdraw(prefix: Text, sent: Uptime)
   | wait(condition: Text)
   | facts
   | after(condition: Text)  // The guard on the next line has to wait for this too.
@@ -30,15 +31,30 @@ pub fn check_name(name: Str) {
   }
 }
 
+pub fn check_prefix(prefix: Str) {
+  if not (facts.is_name(prefix) and prefix.ends_with("/")) {
+    fail Refusal { reason: "a prefix has to be a valid name that ends in /, such as sat1/" }
+  }
+}
+
+const sent_help =
+  "the machine's uptime when it's sent, from CLOCK_BOOTTIME or /proc/uptime, such as 5021.37s"
+
 pub fn Request.parse(line: [u8]) -> Request {
   text = line.utf8() else fail Refusal { reason: "a request has to be UTF-8" }
   match text.words().list() {
     ["report", _, _, _] => fail Refusal {
-      reason: "a report needs SENT after its lifetime: the machine's uptime when it's sent, "
-        + "from CLOCK_BOOTTIME or /proc/uptime, such as 5021.37s",
+      reason: "a report needs SENT after its lifetime: {sent_help}",
     }
     ["report", name, value, lifetime, sent] =>
       parse_report(name, value, lifetime, parse_uptime(sent))
+    ["withdraw", _] => fail Refusal {
+      reason: "a withdrawal needs SENT after its prefix: {sent_help}",
+    }
+    ["withdraw", prefix, sent] => {
+      check_prefix(prefix)
+      :withdraw(prefix, parse_uptime(sent))
+    }
     ["wait", ..] => :wait(text.trim().trim_prefix("wait").trim())
     ["facts"] => :facts
     ["after", ..] => :after(text.trim().trim_prefix("after").trim())
@@ -77,6 +93,7 @@ pub fn Request.line(self) -> Text {
   match self {
     :report(name, value, lifetime, sent) =>
       "report {name} {value} {time.format_duration(lifetime)} {sent}\n"
+    :withdraw(prefix, sent) => "withdraw {prefix} {sent}\n"
     :wait(condition) => "wait {on_one_line(condition)}\n"
     :facts => "facts\n"
     :after(condition) => "after {on_one_line(condition)}\n"
