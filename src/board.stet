@@ -7,7 +7,7 @@ import ./conditions { Condition }
 import ./facts { Report, Uptime, uptime }
 import ./in_the_way { blocks }
 import ./meaning { Look, has_stood_since, holds_at_once, is_known, is_true, mentions }
-import ./ordering { Notice, Verdict }
+import ./ordering { Notice, Verdict, Withdrawal }
 import ./protocol { Refusal }
 import ./roster { Roster }
 import ./watch { Blocker, Lapse, LateNews, Watch }
@@ -39,7 +39,8 @@ type Waiter { names: Frozen<Set<Text>>, watch: Watch, has_news: Bool = false }
 
 pub type Board {
   notices: Table<Text, Notice> = Table(),
-  flipped: Table<Text, Uptime> = Table(),  // when a fact may last have had another value
+  flipped: Table<Text, Uptime> = Table(),        // when a fact may last have had another value
+  withdrawn: Table<Text, Withdrawal> = Table(),  // by prefix, while older reports may come
   waiters: Table<WaiterId, Waiter> = Table(),
   next_id: WaiterId = 0,
   heard_until: Uptime = 0s,  // Every report that was sent before this has been applied.
@@ -76,6 +77,7 @@ pub type Board {
 fn Board.visit_tables(edit self, edit visitor: Visitor) {
   @notices.visit(edit visitor)
   @flipped.visit(edit visitor)
+  @withdrawn.visit(edit visitor)
   @waiters.visit(edit visitor)
   @unconfirmed.visit(edit visitor)
   @changed.visit(edit visitor)
@@ -166,7 +168,7 @@ pub data Receipt {
 // Takes in a report of a fact. Every watch hears of it here, and not when its waiter's task next
 // runs, by which time a second report could have hidden a lapse.
 pub fn Board.report(edit self, edit tx: Tx, name: Str, notice: Notice) -> Receipt {
-  spec weighed = ordering.weigh((old @notices).get(name), notice, old @now)
+  spec weighed = ordering.weigh((old self).last_word(name, notice.report), notice, old @now)
   claim fails == ((old @notices).size() >= 100_000 and not (old @notices).has(name))
   claim if succeeds {
     @notices.get(name) == weighed.kept and result.is_accepted == weighed.is_accepted
@@ -197,7 +199,7 @@ pub fn Board.report(edit self, edit tx: Tx, name: Str, notice: Notice) -> Receip
     fail Refusal { reason: "there are already {max_facts} facts" }
   }
 
-  verdict = ordering.weigh(@notices.get(name), notice, @now)
+  verdict = ordering.weigh(@last_word(name, notice.report), notice, @now)
   if @report_of(name)?.value == (not verdict.kept.report.value) { @flipped.put(name, notice.sent) }
 
   // A report that was overtaken is only a renewal, unless it shows a lapse or an earlier flip.
@@ -282,6 +284,10 @@ fn Board.sweep(edit self, edit tx: Tx) {
 
   for name in @flipped.keys_where((_, flip) => protocol.is_stale(flip, @now)) {
     @flipped.remove(name)
+  }
+
+  for prefix in @withdrawn.keys_where((_, withdrawal) => protocol.is_stale(withdrawal.sent, @now)) {
+    @withdrawn.remove(prefix)
   }
 
   names = @notices.keys_where((_, notice) => notice.can_be_dropped(@now))

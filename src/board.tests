@@ -257,3 +257,42 @@ test "a withdrawal shows a gap if it was sent before another fact took over" {
   _ = board.withdraw(edit tx, "s/", sent)
   expect board.lapse_line() == line
 }
+
+const tree: List<Text> = ["s/", "s/r/", "s0/", "s", "s/a", "s/r/a", "s0/a", "r/s/a"]
+
+type Branch = Int where 0 <= it < 3
+type Leaf = Int where 0 <= it < 8
+type Deed = report(Leaf, Bool) | withdraw(Branch)
+type Deeds = List<(Deed, Delay)> where it.size <= 12
+
+test "reports and withdrawals leave what they would have, had each arrived as it was sent" (
+  deeds: Deeds,
+) {
+  var board = Board { now: 0s, up_since: 0s }, tx = Tx.for_test()
+  for second in 0..20 {
+    board.set_time(edit tx, second * 1s)
+    board.sweep(edit tx)
+    for step, (deed, delay) in deeds {
+      if step + delay != second { continue }
+      match deed {
+        :report(leaf, value) => board.tell(edit tx, tree[leaf], value, step * 1s, 1h)
+        :withdraw(branch) => {
+          known_before = board.known().size
+          receipt = board.withdraw(edit tx, tree[branch], step * 1s)
+          expect receipt.withdrew == known_before - board.known().size
+        }
+      }
+    }
+  }
+
+  var ideal = Map<Text, Bool>()
+  for (deed, _) in deeds {
+    match deed {
+      :report(leaf, value) => ideal[tree[leaf]] = value
+      :withdraw(branch) => ideal.retain((name, _) => not name.starts_with(tree[branch]))
+    }
+  }
+
+  expect board.known() == ideal.keys().sorted() and board.withdrawn.is_empty()
+  for name, value in ideal { expect board.report_of(name)?.value == value }
+}

@@ -1498,3 +1498,42 @@ test "nobody is released on a fact whose withdrawal has been written, whatever i
     })
   })
 }
+
+test "a report that was sent before a withdrawal can't undo it, even if it's its fact's first"
+    with scenarios {
+  with_daemon(() => {
+    report_true(["s/r/old"])
+    wait(each(1s, 3s, 6s, 9s))
+    earlier = machine_uptime() - 20ms
+    withdraw(each("s/", "s/r/"), 1)
+    wait(3s)
+    for name in ["s/r/old", "s/r/new", "s0/r/new"] {
+      expect first_reply("report {name} true 1h {earlier}\n") == "ok\n"
+    }
+
+    expect known_names() == ["s0/r/new"]
+  })
+}
+
+test "a withdrawal takes a report that's stuck behind a slow save" with scenarios {
+  with_daemon(() => {
+    waiter = start_waiter("s/a")
+    set_disk_fault(:slow(500ms))
+    with_client(["report b true 1h SENT\n", "report s/a true 1h SENT\n"], () => {
+      wait(200ms)
+      withdraw("s/", 0)
+      expect waiter.wait_for_exit(20s) is none and known_names() == ["b"]
+    })
+  })
+}
+
+test "a report whose rounded SENT may be before a withdrawal is told that it failed"
+    with scenarios {
+  with_daemon(() => {
+    report_true(["s/a"])
+    wait(proc_uptime() + 11ms - machine_uptime())
+    withdraw("s/", 1)
+    expect exchange("report s/a {each(true, false)} 1h {proc_uptime()}\nfacts\n")
+      == "{too_late}ok\n"
+  })
+}

@@ -86,6 +86,20 @@ pub fn Notice.after_withdrawal(self, sent: Uptime, now: Uptime) -> Notice {
   weigh(self, Notice { report, sent, is_stamped: true }, now).kept
 }
 
+// When a prefix was withdrawn. The fields are as a Notice's.
+pub data Withdrawal { sent: Uptime, is_stamped: Bool }
+
+// What to weigh a report against, if its fact is under this withdrawal's prefix. The withdrawal is
+// given the other value, so that a report which may be the later isn't told `ok` and then ignored.
+pub fn Withdrawal.or_newer(self, held: Notice?, arriving: Report, now: Uptime) -> Notice {
+  if held is some(notice) and (notice.report.is_current(now) or notice.sent > @sent) {
+    return notice
+  }
+
+  report = Report { value: not arriving.value, expires: @sent }
+  Notice { report, sent: @sent, is_stamped: @is_stamped }
+}
+
 // A report that has expired still has to be kept for as long as an older one could be believed.
 pub fn Notice.can_be_dropped(self, now: Uptime) -> Bool {
   claim result == (@report.expires <= now and now - @sent > 5s)

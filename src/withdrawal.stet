@@ -10,6 +10,7 @@ pub fn Board.withdraw(edit self, edit tx: Tx, prefix: Str, sent: Uptime) -> Rece
     (name, notice) => notice.report.is_current(@now) and name.starts_with(prefix)
   )
   ids = @waiters.keys_where((_, waiter) => waiter.names.any(name => name.starts_with(prefix)))
+  @remember(prefix, Withdrawal { sent, is_stamped: true })
   for name in names { @mark_changed(edit tx, name) }
   count = withdraw_each(edit @notices, names, sent, @now)
   for id in ids {
@@ -63,4 +64,27 @@ fn Waiter.hear_withdrawal(
   @watch.allow_for(LateNews { name: prefix, sent, is_prefix: true })
   for name, notice in spared { @watch.hear(name, notice.report, notice.sent) }
   @has_news = true
+}
+
+// A report that was sent before a withdrawal may still be unread, and be its fact's first.
+fn Board.remember(edit self, prefix: Str, withdrawal: Withdrawal) {
+  if @withdrawn.get(prefix) is some(other) and other.sent > withdrawal.sent { return }
+  @withdrawn.put(prefix, withdrawal)
+}
+
+// The latest that has been said of a fact, by a report of it or by a withdrawal.
+fn Board.last_word(self, name: Str, arriving: Report) -> Notice? {
+  withdrawal = latest_withdrawal(@withdrawn, name) else return @notices.get(name)
+  withdrawal.or_newer(@notices.get(name), arriving, @now)
+}
+
+fn latest_withdrawal(withdrawn: Table<Text, Withdrawal>, name: Str) -> Withdrawal? {
+  var latest: Withdrawal? = none
+  for at, byte in name.bytes {
+    if byte != '/' { continue }
+    withdrawal = withdrawn.get(name[..at + 1]) else continue
+    if not (latest is some(other) and other.sent > withdrawal.sent) { latest = withdrawal }
+  }
+
+  latest
 }
