@@ -46,6 +46,7 @@ pub type Board {
   heard_until: Uptime = 0s,  // Every report that was sent before this has been applied.
   unconfirmed: Table<WaiterId, Uptime> = Table(),  // whom to wake once `heard_until` gets that far
   changed: Table<Text, Version> = Table(),  // the facts whose latest change isn't on disk yet
+  changed_prefixes: Table<Text, Version> = Table(),  // the same, for `withdrawn`
   listed: Roster = Roster.new(),
   unlisted: Table<Text, ()> = Table(),  // the facts whose latest change isn't in `listed` yet
   version: Version = 0,
@@ -81,6 +82,7 @@ fn Board.visit_tables(edit self, edit visitor: Visitor) {
   @waiters.visit(edit visitor)
   @unconfirmed.visit(edit visitor)
   @changed.visit(edit visitor)
+  @changed_prefixes.visit(edit visitor)
   @unlisted.visit(edit visitor)
 }
 
@@ -287,6 +289,7 @@ fn Board.sweep(edit self, edit tx: Tx) {
   }
 
   for prefix in @withdrawn.keys_where((_, withdrawal) => protocol.is_stale(withdrawal.sent, @now)) {
+    @mark_prefix_changed(edit tx, prefix)
     @withdrawn.remove(prefix)
   }
 
@@ -500,8 +503,14 @@ fn Board.mark_changed(edit self, edit tx: Tx, name: Str) {
   tx.wake_all(report_changed)
 }
 
+fn Board.mark_prefix_changed(edit self, edit tx: Tx, prefix: Str) {
+  @version += 1
+  @changed_prefixes.put(prefix, @version)
+  tx.wake_all(report_changed)
+}
+
 // What the disk needs to be as of `version`. A fact with no report has been dropped.
-pub data Unsaved { reports: Map<Text, Report?>, version: Version }
+pub data Unsaved { reports: Map<Text, Report?>, is_withdrawn: Map<Text, Bool>, version: Version }
 
 pub fn unsaved() -> Unsaved { read(board => board.unsaved()) }
 
@@ -533,7 +542,8 @@ fn Board.unsaved(self) -> Unsaved {
     reports[name] = @report_of(name)
   }
 
-  Unsaved { reports, version: @version }
+  is_withdrawn = Map.of(@changed_prefixes.keys(), prefix => (prefix, @withdrawn.has(prefix)))
+  Unsaved { reports, is_withdrawn, version: @version }
 }
 
 pub fn Board.mark_saved(edit self, edit tx: Tx, version: Version) {
@@ -547,6 +557,7 @@ pub fn Board.mark_saved(edit self, edit tx: Tx, version: Version) {
     if @changed.at(name) <= version { @changed.remove(name) }
   }
 
+  @changed_prefixes.retain((_, owed) => owed > version)
   @saved_version = version
   tx.wake_all(report_saved)
 }

@@ -1537,3 +1537,71 @@ test "a report whose rounded SENT may be before a withdrawal is told that it fai
       == "{too_late}ok\n"
   })
 }
+
+test "a withdrawal outlasts a restart, and still keeps older reports out" with scenarios {
+  with_machine(() => {
+    daemon = start_daemon()
+    report_true(["s/old", "s/again"])
+    earlier = machine_uptime() - 1ms
+    withdraw("s/", 2)
+    report_true(["s/again"])
+    daemon.signal(:kill)
+    _ = start_daemon()
+    expect first_reply("report {each("s/old", "s/new")} true 1h {earlier}\n") == too_late
+    report_true(["s/later"])
+    expect known_names() == ["s/again", "s/later"]
+    wait(15s)
+    expect stored_rows("reports").size == 2 and stored_rows("withdrawn").is_empty()
+  })
+}
+
+test "a withdrawal that can't be saved takes effect, but fails, even when it's repeated"
+    with scenarios {
+  with_daemon(() => {
+    report_true(["s/a", "b"])
+    set_disk_fault(:full)
+    for _ in 0..2 {
+      expect run_command("withdraw s/") == CommandResult {
+        exit_code: 3,
+        stderr: "holds: the withdrawal is in effect, but hasn't been saved\n",
+      }
+
+      expect known_names() == ["b"]
+    }
+  })
+}
+
+test "a withdrawal that was stuck in the socket takes effect, but fails" with scenarios {
+  with_machine(() => {
+    daemon = start_daemon()
+    report_true(["s/a", "b"])
+    reply = reply_after_stop(daemon, 6s, "withdraw s/ SENT\n")
+    expect reply.starts_with("failed the withdrawal arrived too late") and known_names() == ["b"]
+  })
+}
+
+test "whatever fails, withdrawals that run together each take all of their facts or none"
+    with scenarios {
+  with_machine(() => {
+    main_host().start_service("serve --data data")
+    wait(1s)
+    for name in ["s/a", "s/b", "t/a", "t/b", "other"] { report("{name} true 1h") }
+    commands = ["withdraw s/", "withdraw t/", "report other true 2h"]
+
+    // A new date can't be told from time that passed while the power was off.
+    codes = simulate(
+      except: [:clock_jump],
+      () => tasks.map(commands, command => run_command(command).exit_code),
+    )
+    power_loss()
+    main_host().start()
+    wait(1s)
+
+    known = known_names()
+    if codes[2] == 0 { expect known.has("other") }
+    for index, prefix in ["s/", "t/"] {
+      left = known.count(name => name.starts_with(prefix))
+      expect left == 0 or left == 2 and codes[index] != 0
+    }
+  })
+}

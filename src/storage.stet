@@ -8,7 +8,7 @@ import server/saved_state
 import server/store
 import ./board
 import ./facts { Report, Uptime, uptime }
-import ./ordering { Notice }
+import ./ordering { Notice, Withdrawal }
 
 const retry_delay = 1s
 
@@ -19,7 +19,11 @@ fn read_clocks() -> Clocks { Clocks { date: Clock.now(), uptime: uptime() } }
 
 data SavedReport { value: Bool, time_left: Duration, saved: Clocks }
 
-pub type Saved { reports: store.Table<Text, SavedReport> = store.Table() }
+pub type Saved {
+  reports: store.Table<Text, SavedReport> = store.Table(),
+  withdrawn: store.Table<Text, ()> = store.Table(),  // the prefixes that were withdrawn lately
+}
+
 pub Saved is store.Tables
 
 pub Saved is saved_state.Stored {
@@ -83,6 +87,12 @@ pub fn restore() {
       panic("the board has room for all that it saved")
     }
   }
+
+  // The reports already show what these took, so they only have to keep older reports out.
+  withdrawal = Withdrawal { sent: now.uptime, is_stamped: false }
+  for (prefix, _) in database.state().withdrawn.all().to_list() {
+    board.change((state, tx) => state.remember(edit tx, prefix, withdrawal))
+  }
 }
 
 // Saves each change to the reports, until it's canceled.
@@ -91,14 +101,15 @@ pub fn keep_saving() {
   claim before board.Board.mark_saved(_, _, version) {
     last board.unsaved returned asked
       and asked.version == version
-      and last save(reports) returned _
+      and last save(reports, is_withdrawn) returned _
       and reports == asked.reports
+      and is_withdrawn == asked.is_withdrawn
   }
 
   var is_failing = false
   while board.wait_for_unsaved() {
     unsaved = board.unsaved()
-    save(unsaved.reports) catch e {
+    save(unsaved.reports, unsaved.is_withdrawn) catch e {
       if tasks.is_canceled() { return }
       if not is_failing {
         Log.line("holds: can't save reports, and will keep trying: {e}")
@@ -114,7 +125,7 @@ pub fn keep_saving() {
   }
 }
 
-fn save(reports: Map<Text, Report?>) {
+fn save(reports: Map<Text, Report?>, is_withdrawn: Map<Text, Bool>) {
   // The store returns from a change only once it's synced to disk.
   claim if succeeds {
     saved_state.Database.change returned _ and Saved.update called
@@ -125,7 +136,12 @@ fn save(reports: Map<Text, Report?>) {
   }
 
   now = read_clocks()
-  database.change(rules.no_caller(), (state, _) => state.update(reports, now))
+  database.change(rules.no_caller(), (state, _) => {
+    state.update(reports, now)
+    for prefix, is_kept in is_withdrawn {
+      if is_kept { state.withdrawn.put(prefix, ()) } else { state.withdrawn.remove(prefix) }
+    }
+  })
 }
 
 fn Saved.update(edit self, reports: Map<Text, Report?>, now: Clocks) {

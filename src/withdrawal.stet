@@ -10,7 +10,7 @@ pub fn Board.withdraw(edit self, edit tx: Tx, prefix: Str, sent: Uptime) -> Rece
     (name, notice) => notice.report.is_current(@now) and name.starts_with(prefix)
   )
   ids = @waiters.keys_where((_, waiter) => waiter.names.any(name => name.starts_with(prefix)))
-  @remember(prefix, Withdrawal { sent, is_stamped: true })
+  @remember(edit tx, prefix, Withdrawal { sent, is_stamped: true })
   for name in names { @mark_changed(edit tx, name) }
   count = withdraw_each(edit @notices, names, sent, @now)
   for id in ids {
@@ -67,7 +67,8 @@ fn Waiter.hear_withdrawal(
 }
 
 // A report that was sent before a withdrawal may still be unread, and be its fact's first.
-fn Board.remember(edit self, prefix: Str, withdrawal: Withdrawal) {
+pub fn Board.remember(edit self, edit tx: Tx, prefix: Str, withdrawal: Withdrawal) {
+  @mark_prefix_changed(edit tx, prefix)
   if @withdrawn.get(prefix) is some(other) and other.sent > withdrawal.sent { return }
   @withdrawn.put(prefix, withdrawal)
 }
