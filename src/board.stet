@@ -20,6 +20,7 @@ const max_silence = 1s
 const heartbeat_interval = 250ms
 
 const sweep_interval = 5s
+const max_drops_per_change = 5000  // A withdrawal can leave every fact to be dropped at once.
 
 const news = tasks.Notify.new()
 const condition_met = tasks.Notify.new()
@@ -109,11 +110,21 @@ pub fn keep_time() {
   }
 }
 
+// Goes between jobs that may each touch every fact, as they do after a large withdrawal. Back to
+// back, they would keep word of a lapse from its guard, and could pass for downtime.
+pub fn give_way() {
+  _ = tasks.yield_now()
+  change((_, _) => {})
+}
+
 // Makes room by dropping the reports that have expired, until it's canceled.
 pub fn keep_sweeping() {
   while tasks.sleep(sweep_interval) is :woke {
-    change((board, tx) => board.sweep(edit tx))
-    _ = change((board, _) => board.roster())  // or dropped names would pile up until a listing
+    loop {
+      is_finished = change((board, tx) => board.sweep(edit tx))
+      _ = change((board, _) => board.roster())  // or dropped names would pile up until a listing
+      if is_finished or tasks.sleep(1ms) is not :woke { break }
+    }
   }
 }
 
@@ -281,7 +292,8 @@ fn Waiter.hear(
   @has_news = true
 }
 
-fn Board.sweep(edit self, edit tx: Tx) {
+// Returns false if there's more to drop.
+fn Board.sweep(edit self, edit tx: Tx) -> Bool {
   claim has_only_dropped(old @notices, @notices, @now)
 
   for name in @flipped.keys_where((_, flip) => protocol.is_stale(flip, @now)) {
@@ -298,11 +310,13 @@ fn Board.sweep(edit self, edit tx: Tx) {
     @notices.get(name) is some(notice) and notice.report.expires <= @now and @now - notice.sent > 5s
   }
 
-  for dropped in names {
+  for dropped in names.first_items(max_drops_per_change) {
     invariant has_only_dropped(old @notices, @notices, @now)
 
     @drop(edit tx, dropped)
   }
+
+  names.size <= max_drops_per_change
 }
 
 fn Board.drop(edit self, edit tx: Tx, name: Str) {

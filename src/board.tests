@@ -194,7 +194,7 @@ test "a sweep doesn't hide that a fact changed sooner than it seemed to" {
     if second == 8 { board.tell(edit tx, "b", true, 8s, 1h) }
   }
 
-  board.sweep(edit tx)
+  expect board.sweep(edit tx)
   board.tell(edit tx, "a", true, 10s, 1h)
   expect board.guard_status(edit tx, id, none) is :holding(_)
   board.tell(edit tx, "a", true, 7s, 1h)
@@ -271,7 +271,7 @@ test "reports and withdrawals leave what they would have, had each arrived as it
   var board = Board { now: 0s, up_since: 0s }, tx = Tx.for_test()
   for second in 0..20 {
     board.set_time(edit tx, second * 1s)
-    board.sweep(edit tx)
+    expect board.sweep(edit tx)
     for step, (deed, delay) in deeds {
       if step + delay != second { continue }
       match deed {
@@ -295,4 +295,13 @@ test "reports and withdrawals leave what they would have, had each arrived as it
 
   expect board.known() == ideal.keys().sorted() and board.withdrawn.is_empty()
   for name, value in ideal { expect board.report_of(name)?.value == value }
+}
+
+test "what a large withdrawal leaves is swept in several changes" {
+  var board = Board { now: 0s, up_since: 0s }, tx = Tx.for_test()
+  for number in 0..=max_drops_per_change { board.tell(edit tx, "s/{number}", true, 0s, 1h) }
+  _ = board.withdraw(edit tx, "s/", 0s)
+  board.set_time(edit tx, 6s)
+  expect not board.sweep(edit tx) and board.notices.size() == 1
+  expect board.sweep(edit tx) and board.notices.is_empty()
 }

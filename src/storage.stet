@@ -108,7 +108,9 @@ pub fn keep_saving() {
 
   var is_failing = false
   while board.wait_for_unsaved() {
+    board.give_way()
     unsaved = board.unsaved()
+    board.give_way()
     save(unsaved.reports, unsaved.is_withdrawn) catch e {
       if tasks.is_canceled() { return }
       if not is_failing {
