@@ -18,7 +18,7 @@ None.
 
 ## Other rules
 - A name has 1 to 200 ASCII letters, digits or `_-./:`. It can't begin with `-`, or be `all`, `any`, `at` or `not`.
-- Anyone who can open the socket may report any fact.
+- Anyone who can open the socket may report or withdraw any fact.
 - A holding period starts no earlier than its waiter's arrival.
 - A holding period can't be negated, so `not (a held for 5m)` is refused. `not a held for 5m` means that `a` has been false for that long.
 - Reports outlast a restart, until their own expiry. But if the date at a restart is before a report was saved, its age can't be known, so the fact is unknown. After a reboot, its age is judged mostly by the date.

@@ -32,7 +32,7 @@ released
 
 The exit code is 0 for success, 1 if a wait timed out, 2 if the command was refused, and 3 if the daemon couldn't be reached or couldn't do its part. If a report ends with 3, the earlier one may still stand, so run the check again and report that. If a withdrawal does, its facts may still stand, so withdraw again. A command that can't write its output ends with 141 for a closed pipe, and otherwise 101. `run` has its own codes, below.
 
-Anyone who may write to the socket may report any fact. Its mode follows the daemon's umask, so to share it among teams, start the daemon with `umask 007` in a setgid folder of their group.
+Anyone who may write to the socket may report or withdraw any fact. Its mode follows the daemon's umask, so to share it among teams, start the daemon with `umask 007` in a setgid folder of their group.
 
 ## Conditions
 | Condition | It's true when |
@@ -91,9 +91,11 @@ Any request may get `failed REASON`, or `refused REASON`, which also closes the 
 
 A withdrawal needs its SENT too, as in `withdraw sat1/ 5021.372816s`, and takes its place in that order as a report of `0s` would. So it takes a report that was sent before it, and spares one that was sent after it, whichever arrives first.
 
+The daemon does nothing else during a withdrawal. With 100,000 facts on hand, each takes about 3 ms, and one that takes them all can take half a second. On a machine so slow that it takes over a second, that counts as downtime.
+
 /proc/uptime rounds down to a hundredth of a second, so it can't always show that order. A report with an exact SENT wins if it arrives after one that was rounded down to the same hundredth, though it may be the older. If two clients may report one fact that close together, have both use CLOCK_BOOTTIME, as `holds report` does.
 
-Before it releases anyone, the daemon reads the reports that are already in its sockets. To do that it connects to its own socket, so leave that file where it is. NOTES.md has the details of both.
+Before it releases anyone, the daemon reads the reports and withdrawals that are already in its sockets. To do that it connects to its own socket, so leave that file where it is. NOTES.md has the details of both.
 
 ### Guarding a step of your own
 Send `guard GUARD`. To wait for another condition at the same time, send `after CONDITION` on the line before it. Start your step at `released`, unless more has arrived already. From then on you can send only these:
@@ -117,10 +119,17 @@ Parsing is only tested, and so is waking a waiter on time.
 
 **Reports and releases.** These are proved of the reports that the daemon has read (src/ordering.stet and src/board.stet):
 - Of two reports of a fact that arrive in time, and whose SENTs show which is later, the later one wins, in either order of arrival. Older news never makes known what newer news didn't say, and a lapse that it shows reaches the waiters. A report whose SENT is over 5 s old leaves its fact unknown.
-- Every waiter has the daemon's report of each fact in its condition, after any join, report or sweep. A sweep drops only reports that have expired.
+- Every waiter has the daemon's report of each fact in its condition, after any join, report, withdrawal or sweep. A sweep drops only reports that have expired.
 - The daemon decides on a release exactly when the same facts have kept the condition true since a moment up to which it has read all the news, and a wait makes a release line only on that decision. The daemon's own reports then satisfy the condition, and no time counts from before its last silence of over a second.
 
 Refusing a report with no SENT, counting a lifetime from SENT, and keeping a burst in order on its way to the waiters (src/intake.stet) are only tested. That the daemon really has read all the news by then is only tested too (src/inbox.stet), and NOTES.md says what becomes of a client that holds it up. Finding a gap when two facts' reports cross is also only tested, as are reading the clock often enough, noticing that reporters can't get in, and `holds wait` distrusting an old release.
+
+**Withdrawals.** These are proved of a withdrawal that the daemon has read (src/withdrawal.stet):
+- In one step, it leaves every fact under its prefix unknown, and every other fact as it was. It spares only a report that was surely sent after it, and only if it arrived within 5 s itself.
+- While the daemon remembers it, a report that was sent before it can't make one of those facts known again.
+- Each fact that it takes goes on the list to be saved in that step.
+
+The count in `withdrew N` is only tested, as are refusing a bad prefix, the lines that waiters and guards then print, and the lapse of a fact that it spares. So are remembering it for long enough, and saving it whole through a crash.
 
 **The facts in the way.** It's proved that the list which the daemon works out has exactly the facts that src/in_the_way.stet defines: those that are unknown, wrong or being held, outside any part of the condition that's already true. Each is in the condition, and has the state that's shown. If putting any facts right would satisfy the condition, holding periods aside, so would putting right the listed ones.
 
@@ -142,7 +151,7 @@ That a lapse reaches `holds run` and stops the step in time is only tested, as a
 
 Passing those version numbers between tasks, giving each client of a burst its own replies, and loading the saved reports at startup, are only tested. So the whole rule, that an accepted report outlasts a crash, rests on tests too.
 
-**Listings and load.** That a listing is whole and shows one moment is only tested. So are the daemon's speed and memory under bursts of reports (test/bursts.py) and many listings (test/listings.py).
+**Listings and load.** That a listing is whole and shows one moment is only tested. So are the daemon's speed and memory under bursts of reports (test/bursts.py), many listings (test/listings.py) and the largest withdrawal (test/withdrawals.py).
 
 **Checked as it runs:** that the uptime never goes backward.
 

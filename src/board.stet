@@ -57,6 +57,9 @@ pub type Board {
   is_unreachable: Bool = false,  // Reports can't get in, though the daemon is running.
 }
   claim @up_since <= @now
+  claim every prefix: Text {
+    if @withdrawn.get(prefix) is some(withdrawal) { withdrawal.sent <= @now }
+  }
   claim every id: WaiterId {
     if @waiters.get(id) is some(waiter) {
       id < @next_id and is_on_time(waiter.watch, @up_since, @now)
@@ -189,6 +192,16 @@ pub fn Board.report(edit self, edit tx: Tx, name: Str, notice: Notice) -> Receip
 
   claim every other: Text {
     other == name or @notices.get(other) == (old @notices).get(other)
+  }
+
+  // A report that was sent before a withdrawal of its prefix doesn't undo it.
+  claim every prefix: Text {
+    if prefix.ends_with("/")
+        and name.starts_with(prefix)
+        and @withdrawn.get(prefix) is some(withdrawal)
+        and notice.sent < withdrawal.sent {
+      is_known_in(old @notices, name, @now) or not is_known_in(@notices, name, @now)
+    }
   }
 
   // The receipt is for a version that no earlier save can have had.

@@ -55,6 +55,36 @@ spec fn has_heard(before: Waiter, after: Waiter, name: Text, verdict: Verdict) -
     }
 }
 
+spec fn is_known_in(notices: Table<Text, Notice>, name: Text, now: Uptime) -> Bool {
+  notices.get(name) is some(notice) and now < notice.report.expires
+}
+
+// The watch has only taken more looks, all at the same moment.
+spec fn goes_on(before: Watch, after: Watch) -> Bool {
+  after.now == before.now
+    and after.looks[0].at == before.looks[0].at
+    and after.condition.value == before.condition.value
+    and watch.carries_on(before.guard, after.guard)
+}
+
+spec fn has_heard_withdrawal(
+  before: Waiter,
+  after: Waiter,
+  prefix: Text,
+  notices: Table<Text, Notice>,
+) -> Bool {
+  after.has_news
+    and identical(after.names, before.names)
+    and watch.carries_on(before.watch.guard, after.watch.guard)
+    and every name: Text {
+      if before.names.has(name) and name.starts_with(prefix) and notices.get(name) is some(notice) {
+        after.watch.reports.get(name) == notice.report
+      } else {
+        after.watch.reports.get(name) == before.watch.reports.get(name)
+      }
+    }
+}
+
 // The fact was unknown at the look before the last.
 spec fn has_just_lapsed(looks: [Look], name: Text) -> Bool {
   looks.get(looks.size - 2) is some(look)

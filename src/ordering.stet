@@ -82,8 +82,17 @@ fn too_late(latest: Notice, now: Uptime) -> Verdict {
 
 // What's kept of a fact when a withdrawal arrives. That has no value of its own to disagree with.
 pub fn Notice.after_withdrawal(self, sent: Uptime, now: Uptime) -> Notice {
+  claim if @is_spared(sent, now) { result == self } else { result.report.expires <= max(sent, now) }
+
   report = Report { value: @report.value, expires: sent }
   weigh(self, Notice { report, sent, is_stamped: true }, now).kept
+}
+
+// A withdrawal that arrives in time spares a report that was surely sent after it.
+pub spec fn Notice.is_spared(self, withdrawn_at: Uptime, now: Uptime) -> Bool {
+  now - withdrawn_at <= 5s
+    and @is_stamped
+    and @sent - withdrawn_at >= if withdrawn_at % 10ms == 0s { 10ms } else { 1us }
 }
 
 // When a prefix was withdrawn. The fields are as a Notice's.

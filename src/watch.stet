@@ -360,6 +360,12 @@ pub fn Watch.hear(edit self, name: Str, report: Report, sent: Uptime, is_past: B
 
 // Takes in reports that have all expired, in a single look, so that a lapse names all of them.
 pub fn Watch.hear_together(edit self, expired: Map<Text, Report>) {
+  claim every name: Text {
+    @reports.get(name) == (expired.get(name) else (old @reports).get(name))
+  }
+
+  claim identical(@looks, old @looks + [Look { at: old @now, reports: @reports }])
+
   for name, report in expired { @reports[name] = report }
   @progress = progress_of(@condition, @progress, @reports, @now, @looks)
   @looks = proof_only(@looks + [Look { at: @now, reports: @reports }])
