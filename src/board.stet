@@ -323,11 +323,7 @@ fn Board.sweep(edit self, edit tx: Tx) -> Bool {
     @notices.get(name) is some(notice) and notice.report.expires <= @now and @now - notice.sent > 5s
   }
 
-  for dropped in names.first_items(max_drops_per_change) {
-    invariant has_only_dropped(old @notices, @notices, @now)
-
-    @drop(edit tx, dropped)
-  }
+  for dropped in names.first_items(max_drops_per_change) { @drop(edit tx, dropped) }
 
   names.size <= max_drops_per_change
 }

@@ -114,7 +114,7 @@ fn Progress.revise(
       prove every at in 0..parts.size {
         if not mentions(parts[at], name) { describes(@parts[at], parts[at], looks) }
       } by {
-        stays_right(@parts[at], parts[at], past, look)
+        stays_right(@parts[at], parts[at], past, look)  // None of its facts has changed.
       }
 
       positions = index.parts_with(name)

@@ -173,15 +173,6 @@ fn hear_each(edit watching: Watch, notices: Map<Text, Notice>, is_past: Bool) {
   }
 
   for name, notice in notices {
-    invariant goes_on(old watching, watching)
-    invariant every each: Text {
-      if notices.get(each) is some(heard) {
-        is_past or _rest.has(each) or watching.reports.get(each) == heard.report
-      } else {
-        watching.reports.get(each) == (old watching).reports.get(each)
-      }
-    }
-
     report = if is_past { Report { ..notice.report, expires: watching.now } } else { notice.report }
     watching.hear(name, report, notice.sent, is_past)
   }
