@@ -1416,6 +1416,7 @@ test "a bad withdrawal is refused, and one with no daemon fails" with scenarios 
     }
 
     expect run_command("withdraw 'sat1/ 0s\nwithdraw x/'").exit_code == 2
+    expect exchange("withdraw\n").contains("`withdraw PREFIX SENT`")
     expect is_refusal_for_sent(exchange("withdraw sat1/\n"))
     expect exchange("withdraw sat1/ 1000h\n").starts_with("refused the withdrawal's time")
     expect known_names() == ["sat1/battery"]

@@ -60,8 +60,8 @@ pub fn Request.parse(line: [u8]) -> Request {
     ["after", ..] => :after(text.trim().trim_prefix("after").trim())
     ["guard", ..] => :guard(text.trim().trim_prefix("guard").trim())
     else => fail Refusal {
-      reason: "expected `report NAME true|false LIFETIME SENT`, `wait CONDITION`, "
-        + "`guard CONDITION` or `facts`",
+      reason: "expected `report NAME true|false LIFETIME SENT`, `withdraw PREFIX SENT`, "
+        + "`wait CONDITION`, `guard CONDITION` or `facts`",
     }
   }
 }
