@@ -89,7 +89,7 @@ A client of your own sends lines, and keeps the connection open until it has its
 
 Any request may get `failed REASON`, or `refused REASON`, which also closes the connection. SENT is the machine's uptime when the line was sent, such as `5021.372816s`. Read it from CLOCK_BOOTTIME, or else from /proc/uptime. A report's lifetime counts from its SENT, and one without it is refused. SENT guards against a message that sat in the socket while its reader was stopped: a report that's over 5 s old makes its fact unknown, and `holds wait` asks again if its release is that old. It also puts a fact's reports in order, so one that was overtaken on its way gets `ok` and replaces nothing.
 
-A withdrawal needs its SENT too, as in `withdraw sat1/ 5021.372816s`, and takes its place in that order as a report of `0s` would. So it takes a report that was sent before it, and spares one that was sent after it, whichever arrives first.
+A withdrawal needs its SENT too, as in `withdraw sat1/ 5021.372816s`, and takes its place in that order as a report of `0s` would. So it takes a report that was sent before it, and spares one that was sent after it, whichever arrives first. The limit of /proc/uptime, below, applies to it too.
 
 The daemon does nothing else during a withdrawal. With 100,000 facts on hand, each takes about 3 ms, and one that takes them all can take half a second. On a machine so slow that it takes over a second, that counts as downtime.
 
@@ -108,50 +108,56 @@ Send `guard GUARD`. To wait for another condition at the same time, send `after 
 At a lapse, the daemon sends `lapsed NAME=STATE …`, `lapsed late report` or `lapsed daemon down` without being asked. That or `held` ends the guard, and any `ping` or `done` that it hadn't read is refused. A daemon that's dead or frozen can't tell you so. So send `ping` a few times a second, and count a closed connection, or over 2 s with no reply, as a lapse.
 
 ## What's proved, and what's tested
-**One waiter's condition.** src/meaning.stet says what a condition means. These are proved of the code that follows a parsed condition, for whatever reports and times it's given:
-- It counts as met exactly when the condition is true by that meaning.
+The proofs cover the decisions below, one at a time. The code that joins them up is only tested: reading and parsing requests, reading the clock, waking clients on time, wording the replies, and the commands' reading of them. So what a command prints, and its exit code, always rest on tests too.
+
+**One waiter's condition** (src/meaning.stet and src/watch.stet). Proved, for whatever reports and times the waiter is given:
+- Its condition counts as met exactly when it's true, as the table of conditions defines that.
 - A true condition is satisfied by the facts of one moment.
-- Losing a fact, as by expiry, never makes a condition true. A negation is true only when what it negates is known to be false.
-- No expiry goes unseen, and a holding period needs an unbroken run. Once the code is told of downtime, nothing from before it counts.
-- Until the time that it gives for the next change, only a new report can change its answer.
+- Losing a fact, as by expiry, never makes a condition true. `not C` is true only when C is known to be false.
+- No expiry goes unseen, and a holding period needs an unbroken run. Once downtime is noticed, no time from before it counts.
+- The daemon works out when to look at the condition next. Until then, only news or downtime can change the answer.
 
-Parsing is only tested, and so is waking a waiter on time.
+When reports of different facts cross, the daemon may restart a holding period to be safe. It's only tested that it does so whenever there was a gap, and that it leaves the period alone when nothing crossed.
 
-**Reports and releases.** These are proved of the reports that the daemon has read (src/ordering.stet and src/board.stet):
-- Of two reports of a fact that arrive in time, and whose SENTs show which is later, the later one wins, in either order of arrival. Older news never makes known what newer news didn't say, and a lapse that it shows reaches the waiters. A report whose SENT is over 5 s old leaves its fact unknown.
-- Every waiter has the daemon's report of each fact in its condition, after any join, report, withdrawal or sweep. A sweep drops only reports that have expired.
-- The daemon decides on a release exactly when the same facts have kept the condition true since a moment up to which it has read all the news, and a wait makes a release line only on that decision. The daemon's own reports then satisfy the condition, and no time counts from before its last silence of over a second.
+**Reports and releases** (src/ordering.stet and src/board.stet). Proved of the reports that the daemon has read:
+- If two reports of a fact arrive in time, and their SENTs show which is later, the later one wins, whichever arrives first. The older can't add to what the newer says, but a lapse that it shows reaches the waiters.
+- A report whose SENT is over 5 s old leaves its fact unknown.
+- Every waiter goes by the same reports as the daemon. Clearing out old reports drops only those that have expired.
+- A waiter is released only while the daemon's reports satisfy its condition. No time counts from before the daemon's last pause of over a second.
+- The daemon decides on a release exactly when the same facts have kept the condition true since a moment up to which it counts all the news as read.
 
-Refusing a report with no SENT, counting a lifetime from SENT, and keeping a burst in order on its way to the waiters (src/intake.stet) are only tested. That the daemon really has read all the news by then is only tested too (src/inbox.stet), and NOTES.md says what becomes of a client that holds it up. Finding a gap when two facts' reports cross is also only tested, as are reading the clock often enough, noticing that reporters can't get in, and `holds wait` distrusting an old release.
+Only tested: that it really has read all that news, refusing a report with no SENT, counting a lifetime from SENT, keeping a burst in order, noticing that reporters can't get in, and `holds wait` distrusting an old release.
 
-**Withdrawals.** These are proved of a withdrawal that the daemon has read (src/withdrawal.stet):
-- In one step, it leaves every fact under its prefix unknown, and every other fact as it was. It spares only a report that was surely sent after it, and only if it arrived within 5 s itself.
-- While the daemon remembers it, a report that was sent before it can't make one of those facts known again.
-- Each fact that it takes goes on the list to be saved in that step.
+**Withdrawals** (src/withdrawal.stet). Proved of a withdrawal that the daemon has read:
+- At one moment, it makes the facts under its prefix unknown, and leaves every other fact as it was. If the withdrawal arrives within 5 s, it spares the reports that were surely sent after it. Otherwise it spares none.
+- While the daemon remembers the withdrawal, a report with an earlier SENT can't make one of those facts known again. That goes by the SENTs as written. If the withdrawal's is from /proc/uptime, a report sent before it in the same hundredth of a second can still get in.
+- Each fact that it takes is queued to be saved.
 
-The count in `withdrew N` is only tested, as are refusing a bad prefix, the lines that waiters and guards then print, and the lapse of a fact that it spares. So are remembering it for long enough, and saving it whole through a crash.
+Only tested: the count in `withdrew N`, refusing a bad prefix, the lapse of a fact that it spares, remembering it for long enough, and saving it whole through a crash.
 
-**The facts in the way.** It's proved that the list which the daemon works out has exactly the facts that src/in_the_way.stet defines: those that are unknown, wrong or being held, outside any part of the condition that's already true. Each is in the condition, and has the state that's shown. If putting any facts right would satisfy the condition, holding periods aside, so would putting right the listed ones.
+**The facts in the way** (src/in_the_way.stet). Proved:
+- The list has exactly the facts that are unknown, wrong or being held, outside any part of the condition that's already true. Each is in the condition, and has the state that's given for it.
+- If putting some facts right would satisfy the condition, holding periods aside, so would putting right the listed ones.
 
-That each listed fact could make the difference is only tested, on conditions that name no fact twice. In `any(a, all(a, b))`, b is listed though it can't. Writing the list out, and sending it at each change, are only tested.
+That each listed fact could make the difference is only tested, on conditions that name no fact twice. In `any(a, all(a, b))`, b is listed though it can't.
 
-**Guards.** These steps are proved (src/guard.stet, src/board.stet and src/guarded_run.stet):
-- A guard begins with the history of its wait. Each time after that at which its condition is untrue counts as a lapse, as does downtime that it's told of, and its first lapse is never forgotten or replaced.
-- Taking in a report that renews a fact before it expires causes no lapse. Weighing it against reports that it crossed is only tested.
-- The daemon decides that a guard has held only if it counts all the news up to the step's end as read, and its condition was true from the release until then. It makes a `held` line only on that decision.
-- A step is started at most once, and only after the wait has returned a release. The code that runs it gives success only if the step's exit code was 0, and the daemon said `held` when it was asked after the step's end.
+**Guards** (src/guard.stet, src/board.stet and src/guarded_run.stet). Proved:
+- A guard's holding periods carry on from its wait. From then on, any moment at which it isn't true is a lapse, as is any downtime that's noticed. Its first lapse is never forgotten or replaced.
+- The daemon says `held` only if the guard was true from the release until the step's end, and it counts all the news up to then as read.
+- A step is started at most once, and only after a release. It counts as a success only if it ended with 0, and the daemon then said `held`.
+- Renewing a fact before it expires isn't in itself a lapse. But a renewal is then checked against the reports that it may have crossed, and one that was overtaken can stop a step. So that timely renewals never stop a step is only tested.
 
-That a lapse reaches `holds run` and stops the step in time is only tested, as are the lines that it prints, signals, seeing the step's end and finding all that it started (test/steps.py and test/step_errors.py). So the whole rule, that 0 means an unbroken guard, rests on tests too.
+Also only tested: guarding the right condition under `--while`, stopping the step in time, signals, seeing the step's end, and finding all that it started (test/steps.py and test/step_errors.py). So the whole rule, that 0 means an unbroken guard, rests on tests too.
 
-**Saving.** Each of these steps is proved, taking the store's word for its tables and that a change which returns is on disk:
-- A report gets a new version number, and its fact stays on the list to be saved until that version counts as saved.
-- A save is given the current report of every fact on that list, and writes each with the time that it has left. A version counts as saved only after that save has succeeded.
-- The reply is `ok` exactly when the report was accepted and its version is no later than the one given as saved.
-- A report that's read back is unchanged if neither clock was disturbed, and after a reboot has lost the time that the date says has passed. Whatever the clocks did, it isn't known once its lifetime is over by either the date or the uptime.
+**Saving** (src/storage.stet and src/board.stet). Proved, trusting the store to keep what it says it has written:
+- A changed fact stays queued until a save that includes the change has succeeded.
+- A save writes the current report of every queued fact, with the time that it has left.
+- A report gets `ok` exactly when it was accepted and the daemon counts it as saved.
+- A report that's read back is unchanged if neither clock was disturbed. After a reboot, it has lost the time that the date says has passed. It's unknown if either the date or the uptime shows that its lifetime is over. But if the date is behind after a reboot, neither may show that, and an expired report can come back.
 
-Passing those version numbers between tasks, giving each client of a burst its own replies, and loading the saved reports at startup, are only tested. So the whole rule, that an accepted report outlasts a crash, rests on tests too.
+Only tested: matching each reply to its own report and save, and loading the saved reports at startup. So the whole rule, that an accepted report outlasts a crash, rests on tests too.
 
-**Listings and load.** That a listing is whole and shows one moment is only tested. So are the daemon's speed and memory under bursts of reports (test/bursts.py), many listings (test/listings.py) and the largest withdrawal (test/withdrawals.py).
+**Listings and load.** That a listing is whole and shows one moment is only tested. So are the daemon's speed and memory under bursts of reports (test/bursts.py), many listings (test/listings.py) and the largest withdrawal (test/withdrawals.py). Its speed when a burst expires isn't tested, and REVIEWS.md shows it falling behind.
 
 **Checked as it runs:** that the uptime never goes backward.
 
