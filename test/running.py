@@ -4,11 +4,17 @@ import os
 import subprocess
 import tempfile
 import time
+from pathlib import Path
 
 from helpers import uptime
 
 PROGRAM = os.environ["PROGRAM"]
 os.environ["HOLDS_SOCKET"] = "holds.sock"
+
+# At SIGTERM, `./charge N` takes N seconds to make things safe. A second SIGTERM would kill it.
+CHARGE = """#!/bin/sh
+trap 'trap - TERM; sleep $1; echo safe; exit' TERM; sleep 500 & wait
+"""
 
 
 def report(name, value, lifetime="10m"):
@@ -27,9 +33,11 @@ def holds(*arguments, **options):
 
 @contextlib.contextmanager
 def fresh_daemon():
-    """Moves to a new folder, and starts a daemon there that knows `a` to be true."""
+    """Moves to a new folder with `./charge` in it, and starts a daemon there that knows `a` to be true."""
     with contextlib.chdir(tempfile.mkdtemp(dir=".")), holds("serve", "--data", "data") as daemon:
         assert daemon.stdout.readline() == b"ready\n"
+        Path("charge").write_text(CHARGE)
+        Path("charge").chmod(0o755)
         report("a", "true")
         yield daemon
 
