@@ -59,3 +59,11 @@ def are_gone(pids, within=0):
             return False
         time.sleep(0.01)
     return True
+
+
+def fill(writer):
+    os.set_blocking(writer, False)
+    with contextlib.suppress(BlockingIOError):
+        while True:
+            os.write(writer, b"." * 1024)
+    os.set_blocking(writer, True)

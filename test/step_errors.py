@@ -1,25 +1,16 @@
 #!/usr/bin/env python3
 """Checks that no standard error keeps the built `holds run` from stopping its step."""
-import contextlib
 import os
 import socket
 
 from helpers import wait_for_other_loads
-from running import are_gone, fresh_daemon, holds, read_pids, report
+from running import are_gone, fill, fresh_daemon, holds, read_pids, report
 
 STUBBORN = ["run", "--grace", "200ms", "a", "--", "sh", "-c", "trap '' TERM; sleep 30 & echo $$ $!; wait"]
 
 
 def socket_pair():
     return [end.detach() for end in socket.socketpair()]
-
-
-def fill(writer):
-    os.set_blocking(writer, False)
-    with contextlib.suppress(BlockingIOError):
-        while True:
-            os.write(writer, b"." * 1024)
-    os.set_blocking(writer, True)
 
 
 def lapse(runner):
