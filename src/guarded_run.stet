@@ -32,10 +32,20 @@ pub fn run(socket: Path, plan: Plan) -> Exit {
       messages.finish()
 
       // A signal that comes while a step is being stopped for a lapse doesn't hide that lapse.
-      if signal is none or outcome is :lapsed { return outcome }
-      if signal is some(:int) { :interrupted } else { :terminated }
+      if outcome is :lapsed { return outcome }
+      if signal is some(:int) or has_interrupt(signals) { return :interrupted }
+      if signal is none { outcome } else { :terminated }
     }
   })
+}
+
+// Ctrl-C counts even if it came when the run was already ending.
+fn has_interrupt(signals: sockets.SignalQueue) -> Bool {
+  while signals.next(wait: 0s) is some(signal) {
+    if signal is :int { return true }
+  }
+
+  false
 }
 
 fn wait_and_run(socket: Path, plan: Plan, command: Command) -> Exit {

@@ -3,6 +3,7 @@ import cli
 import error
 import io
 import settings
+import sockets { Signals }
 import system
 import ./client
 import ./daemon
@@ -90,6 +91,8 @@ fn main() -> u8 {
     }
   }
 
+  // A shell ends its script at Ctrl-C only if the command ended by that signal.
+  if exit is :interrupted { Signals.exit_with_signal(:int) }
   exit.code
 }
 

@@ -126,11 +126,11 @@ def a_report_at_the_very_end_counts(_):
 
 def signals_end_the_step(_):
     for script in [SLEEPS, f"{ESCAPES}; wait"]:
-        for number, code in [(signal.SIGTERM, 143), (signal.SIGINT, 130), (signal.SIGKILL, -9)]:
+        for number, code in [(signal.SIGTERM, 143), (signal.SIGINT, -2), (signal.SIGKILL, -9)]:
             with shell(script, "--grace", "300ms", "a", start_new_session=True) as runner:
                 pids = read_pids(runner)
                 os.killpg(runner.pid, number)
-                assert runner.wait(2) == code and are_gone(pids, within=2 if code < 0 else 0)
+                assert runner.wait(2) == code and are_gone(pids, within=2 if code == -9 else 0)
 
 
 def a_frozen_run_catches_up(_):
