@@ -8,8 +8,11 @@ sys.path.insert(0, os.path.join(os.path.dirname(os.path.abspath(__file__)), "../
 
 from helpers import uptime
 from running import fresh_daemon, holds, report
+from stopping import each_gets_one_sigterm_and_its_grace
 
 WRAPPED = ["--", "sh", "-c", "./charge 65; echo done"]
+
+each_gets_one_sigterm_and_its_grace(grace=65)
 
 with fresh_daemon():
     report("b", "true")

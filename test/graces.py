@@ -5,6 +5,7 @@ import time
 
 from helpers import uptime, wait_for_other_loads
 from running import are_gone, fresh_daemon, holds, read_pids, report
+from stopping import each_gets_one_sigterm_and_its_grace
 
 
 def a_cleanup_outlasts_the_run(number):
@@ -29,6 +30,7 @@ def the_grace_ends_when_it_was_due_to():
 
 
 wait_for_other_loads()
+each_gets_one_sigterm_and_its_grace(grace=3)
 a_cleanup_outlasts_the_run(signal.SIGHUP)
 a_cleanup_outlasts_the_run(signal.SIGKILL)
 the_grace_ends_when_it_was_due_to()
