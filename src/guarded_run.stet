@@ -1,6 +1,6 @@
 // `holds run`, which runs a step only while its guard holds.
 import exec { Command }
-import sockets
+import sockets { SignalQueue }
 import tasks
 import ./client { Guard, Verdict }
 import ./exits { Exit }
@@ -17,15 +17,15 @@ pub data Plan {
 }
 
 pub fn run(socket: Path, plan: Plan) -> Exit {
-  // The step is started at most once, and only after a release.
+  // The step's keeper is started at most once, and only after a release.
   claim exec.start.calls.size <= 1
   claim before exec.start(_, _) { client.wait_and_guard returned some(_) }
 
   command = step.find(plan.program, plan.arguments)
-  sockets.receive_signals([:term, :int], signals => {
+  sockets.receive_signals([:term, :int], signals => step.listen_to_keeper(from_keeper => {
     with Messages = messages.new() {
       (outcome, signal, _) = tasks.race(
-        () => wait_and_run(socket, plan, command),
+        () => wait_and_run(socket, plan, command, from_keeper),
         () => signals.next(),
         messages.keep_sending,
       )
@@ -36,11 +36,11 @@ pub fn run(socket: Path, plan: Plan) -> Exit {
       if signal is some(:int) or has_interrupt(signals) { return :interrupted }
       if signal is none { outcome } else { :terminated }
     }
-  })
+  }))
 }
 
 // Ctrl-C counts even if it came when the run was already ending.
-fn has_interrupt(signals: sockets.SignalQueue) -> Bool {
+fn has_interrupt(signals: SignalQueue) -> Bool {
   while signals.next(wait: 0s) is some(signal) {
     if signal is :int { return true }
   }
@@ -48,7 +48,7 @@ fn has_interrupt(signals: sockets.SignalQueue) -> Bool {
   false
 }
 
-fn wait_and_run(socket: Path, plan: Plan, command: Command) -> Exit {
+fn wait_and_run(socket: Path, plan: Plan, command: Command, from_keeper: SignalQueue) -> Exit {
   released = client.wait_and_guard(socket, plan.condition, plan.guard, plan.timeout) catch refusal {
     messages.print("holds: {refusal.reason}")
     return :refused
@@ -61,16 +61,21 @@ fn wait_and_run(socket: Path, plan: Plan, command: Command) -> Exit {
   }
 
   messages.print("released")
-  run_step(guard, command, plan.grace)
+  run_step(guard, command, plan.grace, from_keeper)
 }
 
-fn run_step(take released: Guard, command: Command, grace: Duration) -> Exit {
+fn run_step(
+  take released: Guard,
+  command: Command,
+  grace: Duration,
+  from_keeper: SignalQueue,
+) -> Exit {
   // It succeeds only if the step did, and the daemon then said that the guard had held.
   claim if result is :done {
     step.Step.exit_code returned 0 and Guard.finish returned some(:held)
   }
 
-  claim before Guard.finish(_) { step.Step.wait_for_exit returned true }
+  claim before Guard.finish(_) { step.Step.wait_for_exit returned some(:exited) }
   claim after step.start(_, _) returned _ { step.Step.stop called or step.Step.exit_code called }
 
   var guard = take released
@@ -79,7 +84,14 @@ fn run_step(take released: Guard, command: Command, grace: Duration) -> Exit {
     return :step_failed
   }
 
-  (lapse, has_exited) = tasks.race(() => guard.wait_for_lapse(), () => running.wait_for_exit())
+  (lapse, ending) =
+    tasks.race(() => guard.wait_for_lapse(), () => running.wait_for_exit(from_keeper))
+  if ending is some(:not_started) {
+    messages.print("step failed {running.why_not_started()}")
+    return :step_failed
+  }
+
+  has_exited = ending is some(:exited)
   verdict: Verdict? = if lapse is some(line) {
     :lapsed(line)
   } else if has_exited {

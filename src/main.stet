@@ -10,6 +10,7 @@ import ./daemon
 import ./exits { Exit }
 import ./guarded_run { Plan }
 import ./protocol { Refusal }
+import ./step
 
 // Lets scripts wait until a whole set of expiring readiness reports holds.
 data Holds {
@@ -78,6 +79,7 @@ fn RunOptions.plan(self) -> Plan {
 }
 
 fn main() -> u8 {
+  if step.read_orders() is some(orders) { return step.keep(orders) }
   holds = cli.read<Holds>("holds") catch e { return cli.report(e) }
   socket = holds.socket?.path()
     else settings.path("HOLDS_SOCKET")

@@ -11,7 +11,13 @@ import server/scenarios {
 import ./facts { Uptime }
 
 fn with_machine(scene: fn()) {
-  scenarios.run(main, autostart: false, settings: ["HOLDS_SOCKET=holds.sock"], scene)
+  scenarios.run(
+    main,
+    autostart: false,
+    settings: ["HOLDS_SOCKET=holds.sock"],
+    other_programs: _ => main(),  // a step's keeper
+    scene,
+  )
 }
 
 fn start_daemon() -> HostProcess {
@@ -1126,7 +1132,7 @@ test "a step runs once, with its own arguments, and a renewal doesn't stop it" w
     report("a true 10m")
     expect_end(runner, 1s, 0, "released")
     expect runner.stderr() == "waiting a=holding:1s\nreleased\n"
-    expect Exec.calls == [["step", "--grace b", "--", "-h"]]
+    expect Exec.calls[1..] == [["step", "--grace b", "--", "-h"]]  // The first is its keeper.
   })
 }
 
@@ -1191,7 +1197,9 @@ test "any lapse stops a step, however short, and says what was in the way" with 
     )
     _ = first_reply("report {reports}\n")
     expect_end(runner, 0s, 4, "lapsed {reason}")
-    expect Exec.signals.first() == :term and Exec.calls.size == 1
+
+    // Its keeper is started and signaled first.
+    expect Exec.signals.first_items(2) == [:term, :term] and Exec.calls.size == 2
   })
 }
 
@@ -1335,7 +1343,9 @@ test "SIGTERM or SIGINT stops a step as a lapse would" with scenarios {
     }
 
     expect_end(runner, if is_stubborn { 19s } else { 0s }, code, "released")
-    expect Exec.signals.first() == :term and Exec.calls.size == 1
+
+    // Its keeper is started and signaled first.
+    expect Exec.signals.first_items(2) == [:term, :term] and Exec.calls.size == 2
   })
 }
 

@@ -1,11 +1,14 @@
 // Starts the user's command, and stops it along with all that it started.
+part step_keeper
+
 import exec { Command, Exec }
+import sockets { SignalQueue }
 import system
 import tasks
-import unix { Machine, ProcessControl }
+import unix { Machine, Process, ProcessControl, SignalKind }
 import ./protocol { Refusal }
 
-pub type Step { child: exec.Child, grace: Duration }
+pub type Step { keeper: exec.Child }
 
 pub data NotStarted { reason: Text }
 
@@ -19,24 +22,28 @@ pub fn find(program: Str, arguments: [Text]) -> Command {
   command
 }
 
+// Gives `f` the queue that `wait_for_exit` needs. This has to be called in main's own task.
+pub fn listen_to_keeper<R: Owned>(f: fn(SignalQueue) -> R) -> R {
+  sockets.receive_signals([has_ended, has_not_started], f)
+}
+
 pub fn start(command: Command, grace: Duration) -> Step {
-  // A tree has a process of its own to track it. That finds what has left the step's group, and
-  // stops it all if the step ends or this program is killed.
-  options = exec.Start {
+  // In a group of its own, the keeper is spared what's sent to this program's job.
+  options = exec.Start { ..inheriting(), group: :new_group, parent_death_signal: :hup }
+  match exec.start(Orders { run: Process.pid(), grace, command }.keeper(), options) {
+    :started(keeper) => Step { keeper }
+    :not_runnable => fail NotStarted { reason: "its keeper can't be run" }
+    :failed(reason) => fail NotStarted { reason: "{reason}" }
+  }
+}
+
+fn inheriting() -> exec.Start {
+  exec.Start {
     input: :inherit,
     output: :inherit,
     error: :inherit,
     passes_inherited_fds: true,
     env: withheld_variables(),
-    group: :tree(0s),
-    ends_group: :after(grace),
-    parent_death_signal: :term,
-  }
-
-  match exec.start(command, options) {
-    :started(child) => Step { child, grace }
-    :not_runnable => fail NotStarted { reason: "it isn't a program, and has no #! line" }
-    :failed(reason) => fail NotStarted { reason: "{reason}" }
   }
 }
 
@@ -47,43 +54,39 @@ fn withheld_variables() -> List<exec.Variable> {
   })
 }
 
+pub type Ending = exited | not_started
+
 // Waits for the step's own process to end, though others that it started may be running. Returns
-// false if it's canceled first.
-pub fn Step.wait_for_exit(self) -> Bool {
-  // The second side is for the simulated machine, where only the end of a tree wakes a task.
-  (own_end, tree_end) =
-    tasks.race(() => wait_for_process(Exec.pid(@child)) or @wait_for_tree(), () => @wait_for_tree())
-  own_end or tree_end
-}
-
-fn Step.wait_for_tree(self) -> Bool { Exec.wait_without_reaping(@child) is :exited }
-
-// Returns false if it's canceled, or the system hides the process. Only the end of the whole tree
-// can then be seen.
-fn wait_for_process(pid: Int) -> Bool {
-  start_time = match Machine.process(pid) {
-    :ok(process) => process.start_time else return false
-    :failed(:missing) => 0  // The wait tells one that has ended from one that's hidden.
-    :failed(_) => return false
-  }
-
-  ProcessControl.wait_for_exit(pid, start_time) is :exited
+// none if it's canceled first.
+pub fn Step.wait_for_exit(self, from_keeper: SignalQueue) -> Ending? {
+  (word, is_gone) = tasks.race(() => from_keeper.next(), () => wait_for_end(@keeper))
+  if word == has_not_started { return :not_started }
+  if word == has_ended or is_gone { :exited } else { none }
 }
 
 // This and `exit_code` return once all the step's processes are gone, even in a canceled task.
-pub fn Step.stop(self) {
-  if exec.stop(@child, :term, @grace) is :timed_out { _ = @wait_until_gone() }
+pub fn Step.stop(self) -> ignorable Int {
+  _ = Exec.signal(@keeper, :term, false)
+  wait_until_gone(@keeper)
 }
 
-// The code as a shell gives it, for a step that has exited. Its tree is stopping what it left.
-pub fn Step.exit_code(self) -> Int {
-  match @wait_until_gone() {
+// The code as a shell gives it, for a step that has exited. Its keeper is stopping what it left.
+pub fn Step.exit_code(self) -> Int { wait_until_gone(@keeper) }
+
+pub fn Step.why_not_started(self) -> Text {
+  start_failures().get(@stop()) else "its keeper was killed"
+}
+
+fn wait_for_end(child: exec.Child) -> Bool { Exec.wait_without_reaping(child) is :exited }
+
+fn wait_until_gone(child: exec.Child) -> Int {
+  shell_code(tasks.uncanceled(forever, () => exec.wait_for_end(child)))
+}
+
+fn shell_code(outcome: exec.StopResult) -> Int {
+  match outcome {
     :exited(code) => code
     :killed(signal) => 128 + signal
-    :gone | :timed_out => panic("a step is finished once, with no time limit")
+    :gone | :timed_out => panic("a process is finished once, with no time limit")
   }
-}
-
-fn Step.wait_until_gone(self) -> exec.StopResult {
-  tasks.uncanceled(forever, () => exec.wait_for_end(@child))
 }
