@@ -1,0 +1,99 @@
+#!/usr/bin/env python3
+"""Checks that the built daemon accepts reports in time while a burst arrives or expires."""
+import contextlib
+import resource
+import socket
+import threading
+import time
+
+from helpers import stamp, uptime, wait_for_other_loads
+from running import ending, fresh_daemon, holds, report
+
+NAMES = [f"sat{number}/battery" for number in range(1998)]
+TOGETHER = f"all({', '.join(NAMES)}) held for 5m"
+EACH = f"all({', '.join(name + ' held for 5m' for name in NAMES)})"
+
+
+def send(requests):
+    connection = socket.socket(socket.AF_UNIX)
+    connection.connect("holds.sock")
+    connection.settimeout(60)
+    connection.sendall(requests.encode())
+    return connection.makefile("rb", buffering=1 << 16)
+
+
+class Waiter(threading.Thread):
+    """Keeps reading, and remembers the last that it was told."""
+
+    def __init__(self, condition):
+        super().__init__(daemon=True)
+        self.lines = send(f"wait {condition}\n")
+        self.told = self.lines.readline()
+        assert self.told.startswith(b"waiting "), self.told
+        self.start()
+
+    def run(self):
+        with contextlib.suppress(OSError):
+            for self.told in self.lines:
+                pass
+
+
+@contextlib.contextmanager
+def crowd(condition, count):
+    """Gives that many waiters. An unrelated step runs beside them, and mustn't be stopped."""
+    with holds("run", "a", "--", "cat") as runner:
+        assert runner.stderr.readline() == b"released\n"
+        yield [Waiter(condition) for _ in range(count)]
+        assert ending(runner) == (0, b"", b"")
+
+
+def in_one_write(lifetime, spacing):
+    """Reports every fact true, with SENTs that far apart. Returns the last SENT."""
+    now = uptime()
+    lines = [f"report {name} true {lifetime} {stamp(now - age * spacing)}\n" for age, name in enumerate(NAMES)]
+    replies = send("".join(reversed(lines)))
+    assert all(replies.readline() == b"ok\n" for _ in NAMES)
+    check_time("the burst", now)
+    return now
+
+
+def check_time(what, began):
+    took = uptime() - began
+    print(f"  {what} took {took:.2f} s", flush=True)
+    assert took < 2
+
+
+def report_at(moment, name):
+    time.sleep(max(moment - uptime(), 0))
+    began = uptime()
+    report(name, "true")
+    check_time(f"a report of {name}", began)
+
+
+def a_burst_expires(condition, count, spacing):
+    with fresh_daemon(), crowd(condition, count) as waiters:
+        report_at(in_one_write("4s", spacing) + 4.05, "a")
+        time.sleep(1)
+        assert all(waiter.told.count(b"=unknown") == len(NAMES) for waiter in waiters)
+
+
+def over_a_connection_each(value, lifetime):
+    began = uptime()
+    replies = [send(f"report {name} {value} {lifetime} {stamp(uptime())}\n") for name in NAMES]
+    assert all(lines.readline() == b"ok\n" for lines in replies)
+    check_time("a connection each", began)
+    return began
+
+
+def a_burst_is_renewed_over_a_connection_each():
+    with fresh_daemon():
+        in_one_write("10m", 0)
+        with crowd(TOGETHER, 20):
+            over_a_connection_each("true", "10m")
+
+
+resource.setrlimit(resource.RLIMIT_NOFILE, (resource.getrlimit(resource.RLIMIT_NOFILE)[1],) * 2)
+wait_for_other_loads()
+a_burst_is_renewed_over_a_connection_each()
+a_burst_expires(EACH, 60, 2e-6)
+a_burst_expires(TOGETHER, 100, 65e-6)
