@@ -92,8 +92,25 @@ def a_burst_is_renewed_over_a_connection_each():
             over_a_connection_each("true", "10m")
 
 
+def every_stage_of_a_burst(condition):
+    """Each fact arrives, changes, ends its holding period and expires at a moment of its own."""
+    print(f"under {condition[:40]}…")
+    with fresh_daemon(), crowd(condition, 20):
+        for value, lifetime in [("true", "10m"), ("true", "10m"), ("false", "10m"), ("true", "1500ms")]:
+            over_a_connection_each(value, lifetime)
+        ends = uptime() + 1.6
+        while uptime() < ends:
+            for name in ["a", NAMES[7]]:
+                report_at(uptime() + 0.1, name)
+
+
 resource.setrlimit(resource.RLIMIT_NOFILE, (resource.getrlimit(resource.RLIMIT_NOFILE)[1],) * 2)
 wait_for_other_loads()
 a_burst_is_renewed_over_a_connection_each()
 a_burst_expires(EACH, 60, 2e-6)
 a_burst_expires(TOGETHER, 100, 65e-6)
+every_stage_of_a_burst(TOGETHER)
+every_stage_of_a_burst(EACH)
+every_stage_of_a_burst(f"any({', '.join(name + ' held for 1s' for name in NAMES)}) held for 5m")
+groups = [f"any({', '.join(NAMES[first:first + 6])}) held for 1s" for first in range(0, 1704, 6)]
+every_stage_of_a_burst(f"at least 100 of ({', '.join(groups)}) held for 5m")
