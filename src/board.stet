@@ -4,7 +4,7 @@ part board_rules, withdrawal
 import shared_state { SharedState, Table, Tx, Visitor }
 import tasks
 import ./conditions { Condition }
-import ./facts { Report, Uptime, uptime }
+import ./facts { Report, Uptime, end_of_time, uptime }
 import ./in_the_way { blocks }
 import ./meaning { Look, has_stood_since, holds_at_once, is_known, is_true, mentions }
 import ./ordering { Notice, Verdict, Withdrawal }
@@ -389,8 +389,8 @@ pub fn Board.leave(edit self, id: WaiterId) {
 
 pub type Status =
   | released
-  | unconfirmed(next_change: Uptime?)  // The condition is met, unless there's unread news.
-  | waiting(blockers: List<Blocker>, next_change: Uptime?)
+  | unconfirmed(next_change: Uptime)  // The condition is met, unless there's unread news.
+  | waiting(blockers: List<Blocker>, next_change: Uptime)
 
 // A release isn't remembered, so a waiter is never let go for a moment that has already passed.
 pub fn Board.status(edit self, edit tx: Tx, id: WaiterId) -> Status {
@@ -444,8 +444,8 @@ pub fn Board.start_guard(edit self, id: WaiterId) {
 }
 
 pub type GuardStatus =
-  | holding(next_change: Uptime?)  // There's no lapse to tell of, unless there's unread news.
-  | held                           // It held until its step ended.
+  | holding(next_change: Uptime)  // There's no lapse to tell of, unless there's unread news.
+  | held                          // It held until its step ended.
   | lapsed(Lapse)
 
 // `ended` is a time by which the guard's step had ended, if it has.
@@ -474,7 +474,7 @@ pub fn Board.guard_status(edit self, edit tx: Tx, id: WaiterId, ended: Uptime?) 
   // Clients ask often, and changing a watch copies it.
   if ended is none and watch.guard is :holding and not @has_news(id) {
     next_change = watch.next_change()
-    if next_change is some(at) and at > @now { return :holding(next_change) }
+    if next_change > @now { return :holding(next_change) }
   }
 
   edit waiter = @waiters.at_to_edit(id)
@@ -488,7 +488,7 @@ pub fn Board.guard_status(edit self, edit tx: Tx, id: WaiterId, ended: Uptime?) 
   if end <= @heard_until { return :held }
   @unconfirmed.put(id, end)
   tx.wake_all(condition_met)
-  :holding(none)
+  :holding(end_of_time)
 }
 
 pub fn Board.mark_heard(edit self, edit tx: Tx, until: Uptime) {

@@ -382,7 +382,7 @@ fn has_news(id: WaiterId, ended: Uptime? = none) -> Bool {
   board.read(state => state.has_news(id, ended))
 }
 
-fn time_until(moment: Uptime?) -> Duration { (moment else return forever) - uptime() }
+fn time_until(moment: Uptime) -> Duration { moment - uptime() }
 
 fn read_guard(edit connection: Connection) -> Text {
   Inbox.set_activity(connection.socket, :silent)

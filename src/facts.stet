@@ -5,6 +5,9 @@ import unix { Process }
 // runs on while the machine is asleep, so neither can keep a report alive past its expiry.
 pub type Uptime = Duration
 
+// No moment is later than this, since a Duration goes no higher.
+pub const end_of_time: Uptime = (1 << 60) * 1us
+
 pub fn uptime() -> Uptime { Process.read_clock(:since_boot) / 1000 * 1us }
 
 pub const max_name_size = 200
@@ -24,3 +27,8 @@ pub fn is_name(word: Str) -> Bool {
 pub data Report { value: Bool, expires: Uptime }
 
 pub fn Report.is_current(self, now: Uptime) -> Bool { now < @expires }
+
+// This is `end_of_time` once it has expired.
+pub fn Report.next_expiry(self, now: Uptime) -> Uptime {
+  if @is_current(now) { @expires } else { end_of_time }
+}

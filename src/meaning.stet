@@ -47,11 +47,11 @@ pub spec fn is_in_order(looks: [Look]) -> Bool {
   }
 }
 
-// No report expired unseen, between one look and the next.
-pub spec fn misses_no_expiry(looks: [Look]) -> Bool {
+// No report of the condition's facts expired unseen, between one look and the next.
+pub spec fn misses_no_expiry(condition: Condition, looks: [Look]) -> Bool {
   every index in 1..looks.size {
-    every _, report in looks[index - 1].reports {
-      not (looks[index - 1].at < report.expires < looks[index].at)
+    every name, report in looks[index - 1].reports {
+      not (mentions(condition, name) and looks[index - 1].at < report.expires < looks[index].at)
     }
   }
 }
@@ -107,7 +107,9 @@ pub proof fn nothing_changes(condition: Condition, looks: [Look], next: Look) {
 
   require is_in_order(looks), latest.at <= next.at
   require identical(next.reports, latest.reports), no_hold_ends(condition, looks, next.at)
-  require every _, report in latest.reports { not (latest.at < report.expires <= next.at) }
+  require every name, report in latest.reports {
+    not (mentions(condition, name) and latest.at < report.expires <= next.at)
+  }
 
   claim is_true(condition, looks + [next]) == is_true(condition, looks)
 

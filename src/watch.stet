@@ -3,11 +3,12 @@
 // A watch takes a *look* at every moment when something can change: when a report arrives, when one
 // expires, and when a holding period ends. So it sees every lapse, however short, and however late
 // it's asked.
-part guard, late_news
+part guard, late_news, passing_time
 
+import ./agenda { Agenda }
 import ./conditions { Condition }
 import ./fact_index { Index, are_positions, is_index_of }
-import ./facts { Report, Uptime }
+import ./facts { Report, Uptime, end_of_time }
 import ./in_the_way { blocks, supports }
 import ./meaning {
   Look, has_stood_since, is_in_order, is_known, is_true, mentions, misses_no_expiry, no_hold_ends,
@@ -19,6 +20,8 @@ data Progress {
   since: Uptime?,  // when it last became true, or none if it isn't true
   parts: List<Progress>,
   true_parts: Size,
+  due: Uptime,     // when a report in it next expires, or a holding period in it ends
+  agenda: Agenda,  // for a list of conditions, when each is due
 
   // No holding period in it ended after this, and none of its facts came true after it. A fact has
   // been true since its report was sent, though that was read later.
@@ -53,24 +56,34 @@ fn progress_of(
   }
 
   claim describes(result, condition, looks)
+  claim is_on_schedule(result, condition, reports, now)
 
-  var parts = List<Progress>()
+  var parts = List<Progress>(), agenda = Agenda([]), due = end_of_time
   is_met = match condition {
-    :fact(name, wanted) =>
-      reports.get(name) is some(report) and report.is_current(now) and report.value == wanted
+    :fact(name, wanted) => {
+      report = reports.get(name)
+      if report is some(known) { due = known.next_expiry(now) }
+      report is some(known) and known.is_current(now) and known.value == wanted
+    }
     :at_least(count, conditions) => {
       for index, part in conditions {
         invariant parts.size == index
         invariant every done in 0..index { describes(parts[done], conditions[done], looks) }
+        invariant every done in 0..index {
+          is_on_schedule(parts[done], conditions[done], reports, now)
+        }
 
         parts.push(progress_of(part, before?.parts[index], reports, now, past))
       }
 
+      agenda = Agenda(parts.map(part => part.due))
+      due = agenda.earliest()
       parts.count(part => part.since is not none) >= count
     }
     :held(part, period) => {
       parts.push(progress_of(part, before?.parts[0], reports, now, past))
       proof meaning.holding_needs_one_time(part, period, looks)
+      due = parts[0].due_when_held(period, now)
       parts[0].since is some(since) and now - since >= period
     }
   }
@@ -79,7 +92,14 @@ fn progress_of(
   var last_takeover = before?.last_takeover else 0s
   for part in parts { last_takeover = max(last_takeover, part.last_takeover) }
   if condition is :held(_, _) and since is some(ended) { last_takeover = max(last_takeover, ended) }
-  Progress { since, true_parts: parts.count(part => part.since is not none), parts, last_takeover }
+  Progress {
+    since,
+    true_parts: parts.count(part => part.since is not none),
+    parts,
+    due,
+    agenda,
+    last_takeover,
+  }
 }
 
 // Does what `progress_of` does, for a look at which only this fact's report is new.
@@ -97,7 +117,8 @@ fn Progress.revise(
   spec looks = past + [look]
   proved require is_in_order(past), is_next_report(past, look, name, report), look.at == now
   proved require is_index_of(index, condition), describes(self, condition, past)
-  claim describes(self, condition, looks)
+  proved require is_on_schedule(self, condition, past[past.size - 1].reports, now)
+  claim describes(self, condition, looks), is_on_schedule(self, condition, look.reports, now)
 
   is_met = match condition {
     :fact(own_name, wanted) => {
@@ -107,6 +128,7 @@ fn Progress.revise(
       }
 
       @last_takeover = min(if @since is none { now } else { @last_takeover }, sent)
+      @due = report.next_expiry(now)
       report.is_current(now) and report.value == wanted
     }
     :at_least(count, parts) => {
@@ -134,6 +156,7 @@ fn Progress.revise(
         @parts[at].revise(parts[at], index.parts[at], name, report, sent, now, past, look)
         if @parts[at].since is not none { @true_parts += 1 }
         @last_takeover = max(@last_takeover, @parts[at].last_takeover)
+        @agenda.set(at, @parts[at].due)
       }
 
       prove every at in 0..parts.size { describes(@parts[at], parts[at], looks) }
@@ -141,16 +164,22 @@ fn Progress.revise(
         (@parts[at].since is not none) == is_true(parts[at], looks)
       }
 
+      @due = @agenda.earliest()
       @true_parts >= count
     }
     :held(part, period) => {
       @parts[0].revise(part, index, name, report, sent, now, past, look)
       proof meaning.holding_needs_one_time(part, period, looks)
       @last_takeover = max(@last_takeover, @parts[0].last_takeover)
+      @due = @parts[0].due_when_held(period, now)
       @parts[0].since is some(since) and now - since >= period
     }
   }
 
+  @conclude(condition, is_met, now)
+}
+
+fn Progress.conclude(edit self, condition: Condition, is_met: Bool, now: Uptime) {
   @since = if is_met { @since else now } else { none }
   if condition is :held(_, _) and @since is some(ended) {
     @last_takeover = max(@last_takeover, ended)
@@ -203,48 +232,6 @@ proof fn stays_right(progress: Progress, condition: Condition, past: [Look], loo
   prove is_true(condition, past + [look]) == is_true(condition, past)
 }
 
-// When the first of the holding periods that are under way will end.
-fn next_hold_end(
-  condition: Condition,
-  progress: Progress,
-  looks: ProofOnly<List<Look>>,
-) -> Uptime? {
-  proved require looks.size > 0, is_in_order(looks), describes(progress, condition, looks)
-  claim if result is some(end) { end >= looks[looks.size - 1].at }
-  claim every moment: Uptime {
-    if is_before(moment, result) { no_hold_ends(condition, looks, moment) }
-  }
-
-  match condition {
-    :fact(_, _) => none
-    :at_least(_, parts) => {
-      var first: Uptime? = none
-      for index, part in parts {
-        first = earlier(first, next_hold_end(part, progress.parts[index], looks))
-      }
-
-      first
-    }
-    :held(part, period) => {
-      inner = next_hold_end(part, progress.parts[0], looks)
-      if progress.since is none and progress.parts[0].since is some(since) {
-        earlier(inner, since + period)
-      } else {
-        inner
-      }
-    }
-  }
-}
-
-// No deadline means never.
-spec fn is_before(moment: Uptime, deadline: Uptime?) -> Bool {
-  deadline is none or deadline is some(at) and moment < at
-}
-
-fn earlier(first: Uptime?, second: Uptime?) -> Uptime? {
-  min(first else return second, second else return first)
-}
-
 // The board copies a watch to change it, so the large parts that it can share are frozen.
 pub type Watch {
   pub readonly condition: Frozen<Condition>,
@@ -258,8 +245,9 @@ pub type Watch {
 }
   claim @looks.size > 0 and @looks[@looks.size - 1].at == @now
   claim identical(@looks[@looks.size - 1].reports, @reports)
-  claim is_in_order(@looks) and misses_no_expiry(@looks)
+  claim is_in_order(@looks) and misses_no_expiry(@condition, @looks)
   claim describes(@progress, @condition, @looks) and is_index_of(@index, @condition)
+  claim is_on_schedule(@progress, @condition, @reports, @now)
   claim every method { @condition.value == (old @condition).value }
   claim misses_no_lapse(@guard, @release.look, @condition, @looks)
   claim if @guard is :holding { is_true(@condition, @looks) }
@@ -419,21 +407,19 @@ pub fn Watch.advance(edit self, up_since: Uptime, until: Uptime) {
   claim if old @now < up_since { @guard is :off | :lapsed(_, none) }
 
   if @now < up_since { @restart(up_since) }
-  while @now < until {
-    if @next_change() is some(at) and at <= until { @look(at) } else { @skip_to(until) }
-  }
+  while @now < until { @look(min(@next_change(), until)) }
 }
 
 // The next time that anything changes, unless a report arrives first.
-pub fn Watch.next_change(self) -> Uptime? {
-  claim if result is some(at) { at >= @now }
-  claim every _, report in @reports {
-    if report.expires > @now { result is some(at) and at <= report.expires }
+pub fn Watch.next_change(self) -> Uptime {
+  claim result >= @now
+  claim every name, report in @reports {
+    if mentions(@condition, name) and report.expires > @now { result <= report.expires }
   }
 
   // A waiter that sleeps until then misses nothing.
   claim every moment: Uptime {
-    if @now <= moment and is_before(moment, result) {
+    if @now <= moment < result {
       is_true(@condition, @looks + [Look { at: moment, reports: @reports }])
         == is_true(@condition, @looks)
     }
@@ -441,20 +427,8 @@ pub fn Watch.next_change(self) -> Uptime? {
     meaning.nothing_changes(@condition, @looks, Look { at: moment, reports: @reports })
   }
 
-  claim every moment: Uptime {
-    if @now <= moment and is_before(moment, result) {
-      describes(@progress, @condition, @looks + [Look { at: moment, reports: @reports }])
-    }
-  } by {
-    stays_right(@progress, @condition, @looks, Look { at: moment, reports: @reports })
-  }
-
-  var first = next_hold_end(@condition, @progress, @looks)
-  for _, report in @reports {
-    if report.is_current(@now) { first = earlier(first, report.expires) }
-  }
-
-  first
+  proof nothing_is_sooner(@progress, @condition, @looks)
+  @progress.due
 }
 
 fn Watch.restart(edit self, now: Uptime) {
@@ -466,24 +440,15 @@ fn Watch.restart(edit self, now: Uptime) {
 
 fn Watch.look(edit self, now: Uptime) {
   proved require now >= @now
-  proved require every _, report in @reports { not (@now < report.expires < now) }
+  proved require now <= @progress.due
 
-  @progress = progress_of(@condition, @progress, @reports, now, @looks)
+  proof nothing_is_sooner(@progress, @condition, @looks)
+  @progress.pass_to(@condition, @reports, now, @looks)
   @looks = proof_only(@looks + [Look { at: now, reports: @reports }])
   @now = now
   if @guard.is_broken_by(@progress) {
     @guard.record(:blocked(blockers_of(@condition, @progress, @reports, now, @looks), now), now)
   }
-}
-
-// Takes a look that can show nothing new.
-fn Watch.skip_to(edit self, now: Uptime) {
-  proved require now >= @now
-  proved require describes(@progress, @condition, @looks + [Look { at: now, reports: @reports }])
-  proved require every _, report in @reports { not (@now < report.expires < now) }
-
-  @looks = proof_only(@looks + [Look { at: now, reports: @reports }])
-  @now = now
 }
 
 // A fact that is in a waiter's way.

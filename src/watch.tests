@@ -247,7 +247,7 @@ test "a watch agrees with a model that remembers every second" (
       }
       :pass(seconds) => {
         was_met = watch.is_met()
-        next_change = watch.next_change() else forever
+        next_change = watch.next_change()
         for _ in 0..seconds {
           model.second += 1
           model.take_snapshot()
