@@ -12,6 +12,10 @@ import ./protocol { Refusal }
 // short of what counts as downtime.
 const max_turn = 40ms
 
+// A burst is over when no report has come for this long.
+const lull = 1ms
+const max_gathering = 100ms
+
 // A withdrawal travels as one more report, so it keeps its place among them, is never split between
 // two changes, and is read before any release.
 pub type Item = report(name: Text, notice: Notice) | withdrawal(prefix: Text, sent: Uptime)
@@ -31,9 +35,19 @@ pub type Batches {
   unfinished: Map<BatchId, Batch> = Map(),
   outcomes: Map<BatchId, Outcome> = Map(),
   latest_id: BatchId = 0,
+  last_turn: Duration = 0s,  // how long it took
 }
 
-pub shared port Intake = Batches { add, starting_at, record, outcome, remove }
+pub shared port Intake = Batches {
+  add,
+  latest,
+  is_costly,
+  set_last_turn,
+  starting_at,
+  record,
+  outcome,
+  remove,
+}
 
 pub fn new() -> Batches { Batches {} }
 
@@ -43,6 +57,12 @@ pub fn Batches.add(edit self, take reports: Reports) -> BatchId {
   @outcomes[@latest_id] = Outcome {}
   @latest_id
 }
+
+pub fn Batches.latest(self) -> BatchId { @latest_id }
+
+pub fn Batches.is_costly(self) -> Bool { @last_turn >= lull }
+
+pub fn Batches.set_last_turn(edit self, took: Duration) { @last_turn = took }
 
 // This batch and the later ones that are unfinished, in order.
 pub fn Batches.starting_at(self, first: BatchId) -> List<(BatchId, Batch)> {
@@ -81,12 +101,31 @@ pub fn apply(take reports: Reports) -> Outcome {
   if reports.is_empty() { return Outcome {} }
   ticket = Ticket { id: Intake.add(reports) }
   loop {
-    _ = tasks.sleep(0s)  // Other clients may add their batches now, or apply this one.
+    gather(ticket.id)
     if Intake.outcome(ticket.id) is some(outcome) { return outcome }
     batches = Intake.starting_at(ticket.id)
+    began = Clock.monotonic()
     for index, outcome in take_turn(batches.map(each => each.1)) {
       Intake.record(batches[index].0, outcome)
     }
+
+    Intake.set_last_turn(Clock.monotonic() - began)
+  }
+}
+
+// Lets other clients add their batches, or apply this one. The listener lets in only a few clients
+// between two turns. So if those are costly, this waits a while for a lull.
+fn gather(id: BatchId) {
+  if not Intake.is_costly() {
+    _ = tasks.sleep(0s)
+    return
+  }
+
+  began = Clock.monotonic()
+  var latest = Intake.latest()
+  while tasks.sleep(lull) is :woke and Intake.latest() > latest and Intake.outcome(id) is none {
+    if Clock.monotonic() - began >= max_gathering { return }
+    latest = Intake.latest()
   }
 }
 
@@ -102,8 +141,7 @@ pub fn apply_at_once(take reports: Reports) {
 // Returns an outcome for each batch that it reached. It always deals with at least one report.
 fn take_turn(batches: [Batch]) -> List<Outcome> {
   board.change((state, tx) => {
-    began = Clock.monotonic()
-    var outcomes = List<Outcome>()
+    var outcomes = List<Outcome>(), began: MonotonicTime? = none
     for index, batch in batches {
       outcomes.push(Outcome {})
       for item in batch.reports[batch.next..] {
@@ -116,7 +154,11 @@ fn take_turn(batches: [Batch]) -> List<Outcome> {
         }
 
         outcomes[index].receipts.push(receipt)
-        if Clock.monotonic() - began >= max_turn { return outcomes }
+
+        // The first report pays for the copies, which mustn't leave the turn no time to share them.
+        now = Clock.monotonic()
+        if now - (began else now) >= max_turn { return outcomes }
+        began = began else now
       }
     }
 
