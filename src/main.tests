@@ -464,6 +464,7 @@ test "a sweep doesn't let an older report undo a withdrawal" with scenarios {
 }
 
 const too_late = "failed the report arrived too late, so the fact is now unknown\n"
+const unordered = "failed the report's order couldn't be told, so the fact is now unknown\n"
 
 test "a restart doesn't let an older report win" with scenarios {
   with_machine(() => {
@@ -1545,7 +1546,7 @@ test "a report whose rounded SENT may be before a withdrawal is told that it fai
     wait(proc_uptime() + 11ms - machine_uptime())
     withdraw("s/", 1)
     expect exchange("report s/a {each(true, false)} 1h {proc_uptime()}\nfacts\n")
-      == "{too_late}ok\n"
+      == "{unordered}ok\n"
   })
 }
 
