@@ -1617,3 +1617,27 @@ test "whatever fails, withdrawals that run together each take all of their facts
     }
   })
 }
+
+type Earlier = report | withdrawal
+
+test "a report is told that it's too late exactly when it's over 5 s old" (
+  earlier: Earlier,
+  restarts: Bool,
+  is_rounded: Bool,
+  age: Tenths,
+) with scenarios {
+  with_machine(() => {
+    daemon = start_daemon()
+    wait(proc_uptime() + 11ms - machine_uptime())
+    sent = if is_rounded { proc_uptime() } else { machine_uptime() }
+    if earlier is :report { report("s/a false 1h") } else { withdraw("s/", 0) }
+    if restarts {
+      daemon.signal(:kill)
+      _ = start_daemon()
+    }
+
+    wait(max(sent + age * 100ms + 50ms - machine_uptime(), 0s))
+    expect first_reply("report s/a true 1h {sent}\n")
+      == if age >= 50 { too_late } else if restarts or is_rounded { unordered } else { "ok\n" }
+  })
+}
