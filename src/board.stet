@@ -177,6 +177,7 @@ fn Board.report_of(self, name: Str) -> Report? { @notices.get(name)?.report }
 
 pub data Receipt {
   is_accepted: Bool,
+  is_late: Bool = false,   // A report that's neither accepted nor late couldn't be put in order.
   version: Version,        // what has to be saved for the report to be safe
   withdrew: Size? = none,  // for a withdrawal, how many known facts became unknown
 }
@@ -267,7 +268,8 @@ pub fn Board.report(edit self, edit tx: Tx, name: Str, notice: Notice) -> Receip
 
   prove @notices.get(name) == verdict.kept
 
-  Receipt { is_accepted: verdict.is_accepted, version: @version }
+  is_late = protocol.is_stale(notice.sent, @now)
+  Receipt { is_accepted: verdict.is_accepted, is_late, version: @version }
 }
 
 fn waiters_on(waiters: Table<WaiterId, Waiter>, name: Str) -> List<WaiterId> {

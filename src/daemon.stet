@@ -317,8 +317,10 @@ fn withdrawal_failure(receipt: Receipt, saved: Version) -> Text? {
 fn reply_to_report(receipt: Receipt, saved: Version) -> Str {
   claim (result == "ok\n") == (receipt.is_accepted and receipt.version <= saved)
 
-  if not receipt.is_accepted {
+  if not receipt.is_accepted and receipt.is_late {
     "failed the report arrived too late, so the fact is now unknown\n"
+  } else if not receipt.is_accepted {
+    "failed the report's order couldn't be told, so the fact is now unknown\n"
   } else if receipt.version <= saved {
     "ok\n"
   } else {

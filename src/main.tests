@@ -473,7 +473,7 @@ test "a restart doesn't let an older report win" with scenarios {
     report(each("a false 1h", "a false 0s"))
     daemon.signal(:kill)
     _ = start_daemon()
-    expect exchange("report a true 1h {earlier}\n") == too_late
+    expect exchange("report a true 1h {earlier}\n") == unordered
     expect known_facts() == ""
   })
 }
@@ -481,7 +481,7 @@ test "a restart doesn't let an older report win" with scenarios {
 test "if either of two reports may be the latest, only what both say is known" with scenarios {
   with_machine(() => {
     (other, replies) = each(
-      ("false 1h", "{too_late}"),
+      ("false 1h", "{unordered}"),
       ("true 1h", "ok\nfact a true 1m0s\n"),
       ("true 10s", "ok\nfact a true 9s\n"),
     )
@@ -651,7 +651,7 @@ test "bad news whose SENT is from /proc/uptime isn't overruled by the report jus
   with_daemon(() => {
     wait(proc_uptime() + 11ms - machine_uptime())
     report("a true 1h")
-    expect exchange("report a false 1h {proc_uptime()}\nfacts\n") == "{too_late}ok\n"
+    expect exchange("report a false 1h {proc_uptime()}\nfacts\n") == "{unordered}ok\n"
   })
 }
 
@@ -1559,7 +1559,7 @@ test "a withdrawal outlasts a restart, and still keeps older reports out" with s
     report_true(["s/again"])
     daemon.signal(:kill)
     _ = start_daemon()
-    expect first_reply("report {each("s/old", "s/new")} true 1h {earlier}\n") == too_late
+    expect first_reply("report {each("s/old", "s/new")} true 1h {earlier}\n") == unordered
     report_true(["s/later"])
     expect known_names() == ["s/again", "s/later"]
     wait(15s)

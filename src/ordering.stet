@@ -57,14 +57,14 @@ pub fn weigh(held: Notice?, arriving: Notice, now: Uptime) -> Verdict {
 
   newer: Notice? = if held is some(notice) and notice.sent > arriving.sent { notice } else { none }
   if arriving.is_stamped and protocol.is_stale(arriving.sent, now) {
-    return too_late(newer else arriving, now)
+    return rejected(newer else arriving, now)
   }
 
   var kept = newer else return Verdict { kept: arriving }
   agrees = kept.report.value == arriving.report.value
   if not kept.is_surely_after(arriving) {
     // Either may be the latest, so only what both say is known.
-    if not agrees { return too_late(kept, now) }
+    if not agrees { return rejected(kept, now) }
     kept.report.expires = min(kept.report.expires, arriving.report.expires)
   }
 
@@ -75,7 +75,7 @@ spec fn says_no_more(report: Report, than: Report) -> Bool {
   report.value == than.value and report.expires <= than.expires
 }
 
-fn too_late(latest: Notice, now: Uptime) -> Verdict {
+fn rejected(latest: Notice, now: Uptime) -> Verdict {
   unknown = Report { ..latest.report, expires: min(latest.report.expires, now) }
   Verdict { kept: Notice { ..latest, report: unknown }, is_accepted: false }
 }
