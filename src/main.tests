@@ -1641,3 +1641,39 @@ test "a report is told that it's too late exactly when it's over 5 s old" (
       == if age >= 50 { too_late } else if restarts or is_rounded { unordered } else { "ok\n" }
   })
 }
+
+// `a` expires at 2 s, and is renewed at `renewal`, while the daemon is paused from 1.6 s to 2.2 s.
+// Returns a run and a waiter that both began at 0 s.
+fn renew_during_pause(daemon: HostProcess, renewal: Duration) -> (HostProcess, HostProcess) {
+  report("a true 2s")
+  runner = start_run("a")
+  waiter = start_command("wait 'a held for 3s'")
+  wait(1600ms)
+  daemon.signal(:stop)
+  wait(renewal - 1600ms)
+  reporter = start_command("report a true 1h")
+  wait(2200ms - renewal)
+  daemon.signal(:cont)
+  expect reporter.wait_for_exit(10ms) == 0
+  (runner, waiter)
+}
+
+test "a renewal that waits out a brief pause in the socket leaves no gap" with scenarios {
+  with_machine(() => {
+    Exec.register("step", lasting(3s))
+    (runner, waiter) = renew_during_pause(start_daemon(), 1600ms)
+    expect_release(waiter, 800ms)
+    expect_end(runner, 0s, 0, "released")
+    expect waiter.stdout() == "waiting a=holding:3s\nreleased\n"
+  })
+}
+
+test "an expiry during a brief pause is a lapse, though the renewal is read with it"
+    with scenarios {
+  with_machine(() => {
+    Exec.register("step", lasting(3s))
+    (runner, waiter) = renew_during_pause(start_daemon(), 2100ms)
+    expect_end(runner, 0s, 4, "lapsed a=unknown")
+    expect waiter.wait_for_exit(2850ms) is none and waiter.wait_for_exit(200ms) == 0
+  })
+}
