@@ -44,10 +44,14 @@ fn known_facts() -> Text {
 // Puts the time in place of each SENT. A test's clients do this to all that they write.
 fn stamped(requests: [u8]) -> List<u8> { requests.replace("SENT", "{facts.uptime()}") }
 
+fn connect() -> net.Conn {
+  net.connect_at("holds.sock") catch _ { panic("the daemon isn't listening") }
+}
+
 // Sends bytes as a client of one's own would, and returns all that the daemon says within a second.
 fn exchange(request: [u8]) -> Text {
   main_host().run_function(() => {
-    connection = net.connect_at("holds.sock") catch _ { panic("the daemon isn't listening") }
+    connection = connect()
     _ = Net.write(connection, stamped(request))
     var reply = List<u8>()
     tasks.limit_waits(1s, () => {
@@ -540,7 +544,7 @@ test "bad news that arrives during a brief pause is heard before any release" wi
 // Runs a scene beside a client that sends these pieces, 100 ms apart, and never reads.
 fn with_client(pieces: [Text], hangs_up: Bool = false, scene: fn()) {
   tasks.cancel_when(scene, () => main_host().run_function(() => {
-    connection = net.connect_at("holds.sock") catch _ { panic("the daemon isn't listening") }
+    connection = connect()
     for piece in pieces {
       _ = Net.write(connection, stamped(piece))
       _ = tasks.sleep(100ms)
@@ -668,7 +672,7 @@ fn Stamp.text(self) -> Text {
 // Like `exchange`, but returns as soon as the daemon has said something.
 fn first_reply(request: [u8]) -> Text {
   main_host().run_function(() => {
-    connection = net.connect_at("holds.sock") catch _ { panic("the daemon isn't listening") }
+    connection = connect()
     _ = Net.write(connection, stamped(request))
     var reply = List<u8>()
     _ = Net.read(connection, edit reply, 4096)
@@ -1012,7 +1016,7 @@ test "a slow listing is whole and delays no release, though its client has stopp
     waiter = start_waiter("a held for 1s")
     (listing, _) = tasks.all(
       () => main_host().run_function(() => {
-        connection = net.connect_at("holds.sock") catch _ { panic("the daemon isn't listening") }
+        connection = connect()
         _ = Net.write(connection, "facts\n")
         _ = tasks.sleep(100ms)
         Net.shutdown(connection)
@@ -1054,7 +1058,7 @@ test "`holds facts` gives up on silence, and not on a long listing" with scenari
 // Sends these pieces a second apart, and returns all the replies, with no time in a release.
 fn converse(pieces: [Text]) -> List<Text> {
   replies = main_host().run_function(() => {
-    connection = net.connect_at("holds.sock") catch _ { panic("the daemon isn't listening") }
+    connection = connect()
     var reply = List<u8>()
     for piece in pieces {
       _ = Net.write(connection, stamped(piece))
@@ -1675,5 +1679,71 @@ test "an expiry during a brief pause is a lapse, though the renewal is read with
     (runner, waiter) = renew_during_pause(start_daemon(), 2100ms)
     expect_end(runner, 0s, 4, "lapsed a=unknown")
     expect waiter.wait_for_exit(2850ms) is none and waiter.wait_for_exit(200ms) == 0
+  })
+}
+
+// The lifetimes and the period below end between two beats, so that nothing ties.
+table Check | report: Str {
+  brief     | "true 130ms"
+  short     | "true 330ms"
+  lasting   | "true 1h"
+  bad       | "false 1h"
+}
+
+// At each beat, 100 ms apart, a check may report `a` or `b`, on a kept connection or a new one.
+data Beat { is_a: Bool, check: Check, is_kept: Bool }
+type Beats = [Beat?; 8]
+
+const guards: List<Text> = [
+  "N/a",
+  "any(N/a, N/b)",
+  "any(N/a, N/b held for 250ms)",
+  "any(N/a, not N/a, N/b)",
+  "any(not N/a, not N/b)",
+]
+
+// Returns what each guard is told. The facts are under `prefix`, and `a` starts true for 460 ms.
+fn play(beats: Beats, prefix: Str, meanwhile: concurrent fn()) -> List<Text> {
+  report("{prefix}b false 1h")
+  report("{prefix}a true 460ms")
+  (replies, _, _) = tasks.all(
+    () => tasks.map(guards, guard => converse([
+      "guard {guard.replace("N/", prefix)}\n",
+      "",
+      "done\n",
+    ])),
+    meanwhile,
+    () => main_host().run_function(() => {
+      var connections = List<net.Conn>()
+      connections.push(connect())
+      for beat in beats {
+        _ = tasks.sleep(100ms)
+        Beat { is_a, check, is_kept } = beat else continue
+        if not is_kept { connections.push(connect()) }
+        line = "report {prefix}{if is_a { "a" } else { "b" }} {check.report} SENT\n"
+        _ = Net.write(connections[if is_kept { 0 } else { connections.size - 1 }], stamped(line))
+      }
+
+      _ = tasks.sleep(2s)
+    }),
+  )
+
+  replies.map(lines => lines.join(", ").replace(prefix, ""))
+}
+
+test "a pause that's only a delay neither makes a lapse nor hides one" (beats: Beats)
+    with scenarios {
+  with_machine(() => {
+    daemon = start_daemon()
+    unpaused = play(beats, "x/", () => {})
+    expect unpaused.all(told => told.starts_with("released, "))
+    for number, (start, length) in [(0, 7), (1, 2), (2, 5), (3, 1), (4, 1), (4, 4)] {
+      expect unpaused == play(beats, "y{number}/", () => {
+        wait(start * 100ms + 10ms)
+        daemon.signal(:stop)
+        wait(length * 100ms + 10ms)
+        daemon.signal(:cont)
+      })
+    }
   })
 }
