@@ -1,5 +1,5 @@
 // The state that all connections share: the facts, and who is waiting on them.
-part board_rules, withdrawal
+part board_rules, board_time, withdrawal
 
 import shared_state { SharedState, Table, Tx, Visitor }
 import tasks
@@ -13,11 +13,6 @@ import ./roster { Roster }
 import ./watch { Blocker, Lapse, LateNews, Watch }
 
 const max_facts = 100_000
-
-// A daemon that hasn't run for longer than this was down, though its process lived: it was stopped,
-// starved of the processor, or on a machine that slept. It couldn't have heard bad news meanwhile.
-const max_silence = 1s
-const heartbeat_interval = 250ms
 
 const sweep_interval = 5s
 const max_drops_per_change = 5000  // A withdrawal can leave every fact to be dropped at once.
@@ -52,11 +47,14 @@ pub type Board {
   unlisted: Table<Text, ()> = Table(),  // the facts whose latest change isn't in `listed` yet
   version: Version = 0,
   saved_version: Version = 0,
-  pub readonly now: Uptime,      // when the daemon last ran
-  up_since: Uptime,              // when it last came back from being down
-  is_unreachable: Bool = false,  // Reports can't get in, though the daemon is running.
+  pub readonly now: Uptime,           // This is `last_ran`, unless the board has fallen behind.
+  last_ran: Uptime,                   // when the daemon last ran
+  resumed_at: Uptime = 0s,            // when its last pause ended
+  next_expiry: Uptime = end_of_time,  // No fact that's waited on expires between `now` and this.
+  up_since: Uptime,                   // when it last came back from being down
+  is_unreachable: Bool = false,       // Reports can't get in, though the daemon is running.
 }
-  claim @up_since <= @now
+  claim @up_since <= @now <= @last_ran
   claim every prefix: Text {
     if @withdrawn.get(prefix) is some(withdrawal) { withdrawal.sent <= @now }
   }
@@ -92,10 +90,10 @@ fn Board.visit_tables(edit self, edit visitor: Visitor) {
 
 pub fn new() -> SharedState<Board> {
   now = uptime()
-  shared_state.new(Board { now, up_since: now }, Board.visit_tables)
+  shared_state.new(Board { now, last_ran: now, up_since: now }, Board.visit_tables)
 }
 
-// Every change goes through here, so none can act on an old time, or before downtime is noticed.
+// Every change goes through here, so none can act before a pause or downtime is noticed.
 pub fn change<R: Owned, E>(f: fn(edit Board, edit Tx) -> R fails E) -> R fails E {
   now = uptime()
   shared_state.change(Shared, (board, tx) => {
@@ -106,18 +104,11 @@ pub fn change<R: Owned, E>(f: fn(edit Board, edit Tx) -> R fails E) -> R fails E
 
 pub fn read<R: Owned>(f: pure fn(Board) -> R) -> R { shared_state.read(Shared, f) }
 
-// Shows that the daemon is running, even when nothing happens, until it's canceled.
-pub fn keep_time() {
-  while tasks.sleep(heartbeat_interval) is :woke {
-    change((_, _) => {})
-  }
-}
-
 // Goes between jobs that may each touch every fact, as they do after a large withdrawal. Back to
 // back, they would keep word of a lapse from its guard, and could pass for downtime.
 pub fn give_way() {
   _ = tasks.yield_now()
-  change((_, _) => {})
+  check_clock()
 }
 
 // Makes room by dropping the reports that have expired, until it's canceled.
@@ -131,18 +122,6 @@ pub fn keep_sweeping() {
   }
 }
 
-fn Board.set_time(edit self, edit tx: Tx, now: Uptime) {
-  require now >= @now
-  claim @now == now and @up_since == if now - old @now > 1s { now } else { old @up_since }
-
-  if now - @now > max_silence {
-    tx.log_after_commit("holds: didn't run for {now - @now}, so holding periods start again")
-    @come_back(edit tx, now)
-  }
-
-  @now = now
-}
-
 // Says that reports can't reach the daemon. A guard can't wait for the end of that to be told.
 pub fn begin_downtime() { change((board, tx) => board.set_unreachable(edit tx, true)) }
 
@@ -154,7 +133,7 @@ fn Board.set_unreachable(edit self, edit tx: Tx, is_unreachable: Bool) {
 // Says that reports couldn't reach the daemon until now, though it was running.
 pub fn end_downtime() {
   // A watch restarts only if its latest look was before the downtime ended.
-  while uptime() == read(board => board.now) {
+  while uptime() == read(board => board.last_ran) {
     if tasks.sleep(1ms) is not :woke { return }
   }
 
@@ -166,9 +145,10 @@ pub fn end_downtime() {
 }
 
 fn Board.come_back(edit self, edit tx: Tx, now: Uptime) {
-  require now > @now
+  require now > @last_ran
 
-  @now = now
+  @last_ran = now
+  @move_to(edit tx, now)
   @up_since = now
   for id in @waiters.keys() { tx.wake_all(news_for(id)) }
 }
@@ -235,6 +215,10 @@ pub fn Board.report(edit self, edit tx: Tx, name: Str, notice: Notice) -> Receip
   ids = waiters_on(@waiters, name)
   @mark_changed(edit tx, name)
   @notices.put(name, verdict.kept)
+  if not ids.is_empty() {
+    @next_expiry = min(@next_expiry, verdict.kept.report.next_expiry(@now))
+  }
+
   for done, id in ids {
     invariant every each: WaiterId { @waiters.has(each) == (old @waiters).has(each) }
     invariant every each: WaiterId {
@@ -358,6 +342,7 @@ pub fn Board.join(edit self, condition: Condition) -> WaiterId {
 
   names = Frozen.of(Set.of(condition.names()))
   reports = @reports_of(names)
+  @next_expiry = min(@next_expiry, first_expiry(reports, @now))
   id = @next_id
   @next_id += 1
   @waiters.put(id, Waiter { names, watch: Watch.new(condition, reports, @now) })
@@ -400,16 +385,20 @@ pub fn Board.status(edit self, edit tx: Tx, id: WaiterId) -> Status {
     and after.watch.now == @now
     and (result is not :waiting(_, _)) == is_true(after.watch.condition, after.watch.looks)
 
-  // It's released exactly when the facts that satisfy its condition have done so since a moment
-  // whose news is all in.
+  // It's released only when the facts that satisfy its condition have done so since a moment whose
+  // news is all in. That's enough, unless the board has fallen behind.
   claim @waiters.get(id) is some(after)
-    and (result is :released)
-      == has_stood_since(after.watch.condition, after.watch.looks, @heard_until)
+    and if has_stood_since(after.watch.condition, after.watch.looks, @heard_until) {
+      result is :released or @now < @last_ran
+    } else {
+      result is not :released
+    }
 
-  // Nobody is released unless the board's own reports satisfy their condition now, or for time
-  // before the daemon was last down.
+  // Nobody is released unless the board's own reports satisfy their condition by the clock, or for
+  // time before the daemon was last down.
   claim if result is :released and @waiters.get(id) is some(after) {
-    is_satisfied(after.watch.condition, @notices, @now) and after.watch.looks[0].at >= @up_since
+    is_satisfied(after.watch.condition, @notices, @last_ran)
+      and after.watch.looks[0].at >= @up_since
   }
 
   // One that has to wait is told exactly which facts are in its way.
@@ -424,13 +413,40 @@ pub fn Board.status(edit self, edit tx: Tx, id: WaiterId) -> Status {
   waiter.watch.advance(@up_since, @now)
   met_since = waiter.watch.met_since()
     else return :waiting(waiter.watch.blockers(), waiter.watch.next_change())
-  spec looks = waiter.watch.looks
-  proof meaning.facts_hold_together(waiter.watch.condition, looks)
-  proof copies_agree(waiter.watch.condition, looks[looks.size - 1], @notices)
-  if waiter.watch.stands_since(@heard_until) { return :released }
+  if waiter.watch.stands_since(@heard_until)
+      and still_stands(waiter.watch, proof_only(@notices), @heard_until, @last_ran) {
+    return :released
+  }
+
   @unconfirmed.put(id, met_since)
   tx.wake_all(condition_met)
   :unconfirmed(waiter.watch.next_change())
+}
+
+// Whether a condition would still stand at the clock's time, if no renewal is waiting to be read.
+fn still_stands(
+  watching: Watch,
+  notices: ProofOnly<Table<Text, Notice>>,
+  since: Uptime,
+  clock: Uptime,
+) -> Bool {
+  require clock >= watching.now
+  proved require every name: Text {
+    if mentions(watching.condition, name) {
+      is_copy(watching.reports.get(name), notices.get(name), watching.now)
+    }
+  }
+
+  claim if result { is_satisfied(watching.condition, notices, clock) }
+  claim if clock == watching.now {
+    result == has_stood_since(watching.condition, watching.looks, since)
+  }
+
+  var later = copy watching
+  if clock > later.now { later.advance(later.now, clock) }
+  proof meaning.facts_hold_together(later.condition, later.looks)
+  proof copies_agree(later.condition, later.looks[later.looks.size - 1], notices)
+  later.stands_since(since)
 }
 
 // Has a waiter that was released in this same change go on as a guard of its condition's last part.
@@ -452,6 +468,8 @@ pub type GuardStatus =
 
 // `ended` is a time by which the guard's step had ended, if it has.
 pub fn Board.guard_status(edit self, edit tx: Tx, id: WaiterId, ended: Uptime?) -> GuardStatus {
+  require (ended else @now) <= @now
+
   // It has held only if all the news up to the step's end is in, there has been no downtime, and
   // every look from the release to that end found its condition true.
   claim if result is :held {

@@ -18,6 +18,14 @@ table News | value: Bool | lifetime: Duration {
   rework   | true        | 0s  // This withdraws the fact's whole prefix, which c itself isn't under.
 }
 
+fn new_board() -> Board { Board { now: 0s, last_ran: 0s, up_since: 0s } }
+
+// Lets time pass, with nothing waiting in the sockets.
+fn Board.run_until(edit self, edit tx: Tx, clock: Uptime) {
+  @set_time(edit tx, clock)
+  @mark_caught_up(edit tx, clock)
+}
+
 data Letter { arrives: Uptime, name: Name, said: News, notice: Notice }
 
 fn Board.receive(edit self, edit tx: Tx, letter: Letter) {
@@ -81,13 +89,13 @@ test "an overtaken report can show that a fact changed sooner than it seemed to"
 }
 
 fn compare_with_ideal(condition: Condition, world: Int, mail: Mail) {
-  var board = Board { now: 0s, up_since: 0s }, tx = Tx.for_test()
+  var board = new_board(), tx = Tx.for_test()
   var ideal = Watch.new(copy condition, Map(), 0s)
   var in_transit = List<Letter>()
   id = board.join(condition)
   for step in 0..35 {
     now = step * tick
-    board.set_time(edit tx, now)
+    board.run_until(edit tx, now)
     ideal.advance(0s, now)
     if letter_at(step, world, mail) is some(letter) {
       letter.tell(edit ideal)
@@ -132,12 +140,12 @@ test "a guard lapses exactly when a holding period around it restarts" (mail: Ma
 }
 
 fn compare_with_period(guard: Condition, world: Int, mail: Mail) {
-  var board = Board { now: 0s, up_since: 0s }, tx = Tx.for_test()
+  var board = new_board(), tx = Tx.for_test()
   id = board.join(:at_least(1, [copy guard]))
   period = board.join(:held(copy guard, 1h))
   letters = List.filled_by(20, step => letter_at(step, world, mail)).filter_map(letter => letter)
   for step in 0..20 {
-    board.set_time(edit tx, step * tick)
+    board.run_until(edit tx, step * tick)
     for letter in letters { board.receive(edit tx, letter) }
 
     if step == 7 and not board.try_guard(edit tx, id) { return }
@@ -161,12 +169,12 @@ test "a guard has held only if it would have, had each report arrived as it was 
 }
 
 fn compare_ending(guard: Condition, world: Int, mail: Mail, last_step: Int) {
-  var board = Board { now: 0s, up_since: 0s }, tx = Tx.for_test()
+  var board = new_board(), tx = Tx.for_test()
   var ideal = Watch.new(copy guard, Map(), 0s), has_held = true
   id = board.join(:at_least(1, [copy guard]))
   letters = List.filled_by(20, step => letter_at(step, world, mail))
   for step, sent_now in letters {
-    board.set_time(edit tx, step * tick)
+    board.run_until(edit tx, step * tick)
     for letter in letters.filter_map(each => each) { board.receive(edit tx, letter) }
 
     if step == 7 and not board.try_guard(edit tx, id) { return }
@@ -185,12 +193,12 @@ fn compare_ending(guard: Condition, world: Int, mail: Mail, last_step: Int) {
 }
 
 test "a sweep doesn't hide that a fact changed sooner than it seemed to" {
-  var board = Board { now: 0s, up_since: 0s }, tx = Tx.for_test()
+  var board = new_board(), tx = Tx.for_test()
   id = board.join(parser.parse("all(any(not a, b))"))
   board.tell(edit tx, "a", false, 0s, 9s)
   expect board.try_guard(edit tx, id)
   for second in 1..=10 {
-    board.set_time(edit tx, second * 1s)
+    board.run_until(edit tx, second * 1s)
     if second == 8 { board.tell(edit tx, "b", true, 8s, 1h) }
   }
 
@@ -211,11 +219,11 @@ fn Board.known(self) -> List<Text> {
 
 // Returns a board at 10 s, on which these facts are true and waiter 0 has guarded this since 0 s.
 fn guarding(guard: Str, names: [Str]) -> Board {
-  var board = Board { now: 0s, up_since: 0s }, tx = Tx.for_test()
+  var board = new_board(), tx = Tx.for_test()
   for name in names { board.tell(edit tx, name, true, 0s, 1h) }
   id = board.join(parser.parse("all({guard})"))
   expect board.try_guard(edit tx, id)
-  for second in 1..=10 { board.set_time(edit tx, second * 1s) }
+  for second in 1..=10 { board.run_until(edit tx, second * 1s) }
   board
 }
 
@@ -268,9 +276,9 @@ type Deeds = List<(Deed, Delay)> where it.size <= 12
 test "reports and withdrawals leave what they would have, had each arrived as it was sent" (
   deeds: Deeds,
 ) {
-  var board = Board { now: 0s, up_since: 0s }, tx = Tx.for_test()
+  var board = new_board(), tx = Tx.for_test()
   for second in 0..20 {
-    board.set_time(edit tx, second * 1s)
+    board.run_until(edit tx, second * 1s)
     expect board.sweep(edit tx)
     for step, (deed, delay) in deeds {
       if step + delay != second { continue }
@@ -298,10 +306,22 @@ test "reports and withdrawals leave what they would have, had each arrived as it
 }
 
 test "what a large withdrawal leaves is swept in several changes" {
-  var board = Board { now: 0s, up_since: 0s }, tx = Tx.for_test()
+  var board = new_board(), tx = Tx.for_test()
   for number in 0..=max_drops_per_change { board.tell(edit tx, "s/{number}", true, 0s, 1h) }
   _ = board.withdraw(edit tx, "s/", 0s)
-  board.set_time(edit tx, 6s)
+  board.run_until(edit tx, 6s)
   expect not board.sweep(edit tx) and board.notices.size() == 1
   expect board.sweep(edit tx) and board.notices.is_empty()
+}
+
+test "a board that has fallen behind releases nobody on a fact that may have expired" {
+  var board = new_board(), tx = Tx.for_test()
+  board.tell(edit tx, "a", true, 0s, 50ms)
+  board.tell(edit tx, "b", true, 0s, 1h)
+  (doubtful, safe) = (board.join(parser.parse("a")), board.join(parser.parse("any(a, b)")))
+  board.mark_heard(edit tx, 0s)
+  board.set_time(edit tx, 50ms)
+  expect board.now == 0s
+  expect board.status(edit tx, doubtful) is :unconfirmed(_)
+    and board.status(edit tx, safe) is :released
 }

@@ -7,7 +7,7 @@ import server/listener { Connection }
 import server/saved_state
 import ./board { GuardStatus, Receipt, Shared, Status, Version, WaiterId }
 import ./conditions { Condition }
-import ./facts { Report, Uptime, uptime }
+import ./facts { Report, Uptime, end_of_time, uptime }
 import ./inbox { Inbox }
 import ./intake { Intake, Reports }
 import ./ordering { Notice }
@@ -60,9 +60,19 @@ pub fn serve(socket: Path, data: Path) {
           storage.keep_saving,
           inbox.keep_tidying,
           () => keep_confirming(socket),
+          () => keep_catching_up(socket),
         ),
       )
     })
+  }
+}
+
+// Whenever the board falls behind the clock, gives it what was sent meanwhile, until it's canceled.
+fn keep_catching_up(socket: Path) {
+  while tasks.sleep(0s) is :woke and board.wait_until_behind() {
+    until = inbox.read_ahead(socket)
+    intake.replay(until)
+    board.change((state, tx) => state.mark_caught_up(edit tx, until))
   }
 }
 
@@ -156,15 +166,17 @@ fn answer_batch(edit connection: Connection, first: List<u8>?) {
 
   // If the last batch left much in the buffer, this one may not empty the socket.
   has_room = connection.buffered_size() < max_batch_size / 2
+  began = uptime()
   problem = buffer_input(edit connection)
+  read_until = if problem is some(:closed) { end_of_time } else { began }
   var receipts = List<Receipt>()
-  other = take_reports(edit connection, first, edit receipts) catch e {
+  other = take_reports(edit connection, first, read_until, edit receipts) catch e {
     answer_reports(edit connection, receipts)
     fail e
   }
 
   if problem is some(:aborted) { fail listener.EndReason.aborted }
-  if has_room and problem is none and not has_request(connection) {
+  if has_room and problem is none | some(:closed) and not has_request(connection) {
     Inbox.answer(connection.socket, round)
   }
 
@@ -181,13 +193,12 @@ fn answer_batch(edit connection: Connection, first: List<u8>?) {
   }
 }
 
-// Returns what kept it from reading, such as an earlier reply that couldn't be sent.
+// Returns what kept it from reading, such as the end of the input, or an earlier reply that
+// couldn't be sent.
 fn buffer_input(edit connection: Connection) -> listener.EndReason? {
   while connection.buffered_size() < max_batch_size and Net.peek(connection.socket) is not :quiet {
     // What came before the end of the input still counts, and the next read finds the end again.
-    connection.fill_buffer() catch e {
-      return if e is :closed { none } else { e }
-    }
+    connection.fill_buffer() catch e { return e }
   }
 
   none
@@ -199,15 +210,16 @@ type Query = wait(condition: Text) | facts | after(condition: Text) | guard(cond
 fn take_reports(
   edit connection: Connection,
   take first: List<u8>?,
+  read_until: Uptime,
   edit receipts: List<Receipt>,
 ) -> Query? {
   var reports: Reports = []
   other = read_reports(edit connection, first, edit reports) catch e {
-    apply_reports(reports, edit receipts)
+    apply_reports(connection.socket, reports, read_until, edit receipts)
     fail e
   }
 
-  apply_reports(reports, edit receipts)
+  apply_reports(connection.socket, reports, read_until, edit receipts)
   other
 }
 
@@ -232,8 +244,16 @@ fn read_reports(
   }
 }
 
-fn apply_reports(take reports: Reports, edit receipts: List<Receipt>) {
+fn apply_reports(
+  socket: net.ConnId,
+  take reports: Reports,
+  read_until: Uptime,
+  edit receipts: List<Receipt>,
+) {
+  last_sent = reports.map(item => item.sent()).max() else return
+  Inbox.set_activity(socket, :queued(max(read_until, last_sent)))
   outcome = intake.apply(reports)
+  Inbox.set_activity(socket, :reading)
   receipts += outcome.receipts
   if outcome.refusal is some(refusal) { fail refusal }
 }
@@ -339,6 +359,7 @@ fn wait(edit connection: Connection, condition: Condition, is_guard: Bool = fals
     last ask_status returned (decision, decided_at) and decision is :released and sent == decided_at
   }
 
+  board.wait_until(uptime())
   if not has_room_for_waiter() { fail listener.EndReason.full }
   waiter = Waiter { id: board.change((state, _) => state.join(condition)) }
   Inbox.set_activity(connection.socket, :silent)
@@ -351,8 +372,10 @@ fn wait(edit connection: Connection, condition: Condition, is_guard: Bool = fals
         connection.send(protocol.release_line(now))
         return waiter
       }
-      :unconfirmed(next_change) =>
+      :unconfirmed(next_change) => {
         _ = connection.wait_for(news, time_until(next_change), () => has_news(waiter.id))
+        wait_if_due(next_change)
+      }
       :waiting(blockers, next_change) => {
         if blockers != told { connection.send(protocol.waiting_line(blockers, now)) }
         told = blockers
@@ -360,6 +383,7 @@ fn wait(edit connection: Connection, condition: Condition, is_guard: Bool = fals
         woken_by =
           connection.wait_for_input_or(news, time_until(next_change), () => has_news(waiter.id))
         if woken_by is :input { fail Refusal { reason: "nothing can be sent during a wait" } }
+        wait_if_due(next_change)
       }
     }
   }
@@ -386,6 +410,11 @@ fn has_news(id: WaiterId, ended: Uptime? = none) -> Bool {
 
 fn time_until(moment: Uptime) -> Duration { moment - uptime() }
 
+// A board that has fallen behind has nothing new to say until it gets there.
+fn wait_if_due(moment: Uptime) {
+  if moment <= uptime() { board.wait_until(moment) }
+}
+
 fn read_guard(edit connection: Connection) -> Text {
   Inbox.set_activity(connection.socket, :silent)
   :guard(condition) = Request.parse(connection.read_line(protocol.max_request_size))
@@ -405,6 +434,7 @@ fn guard(edit connection: Connection, take conditions: List<Condition>) {
   loop {
     request = next_guard_request(edit connection)
     if request is some(:done) and ended is none { ended = uptime() }
+    if ended is some(end) { board.wait_until(end) }
     next_change = match ask_guard_status(waiter.id, ended) {
       :holding(at) => at
       :held => return connection.send(protocol.held_line())
@@ -418,6 +448,7 @@ fn guard(edit connection: Connection, take conditions: List<Condition>) {
       time_until(next_change),
       () => has_news(waiter.id, ended),
     )
+    wait_if_due(next_change)
   }
 }
 
@@ -440,6 +471,7 @@ fn ask_guard_status(id: WaiterId, ended: Uptime?) -> GuardStatus {
 }
 
 fn list_facts(edit connection: Connection) {
+  board.wait_until(uptime())
   (roster, now) = board.change((state, _) => (state.roster(), state.now))
   var lines = ""
   for page in roster.pages.value {

@@ -18,6 +18,11 @@ const patience_steps = 60
 const steps_between_tries = 5
 const steps_to_accept = 20
 
+// An expiry has to stop a step within half a second, so reading ahead waits only 100 ms for what's
+// stuck. That's counted in steps too.
+const brief_step = 25ms
+const brief_steps = 4
+
 // A report that took longer than this to get in wouldn't be believed.
 const marker_timeout = 5s
 
@@ -28,9 +33,10 @@ const client_cut_off = tasks.Notify.new()
 pub type Round = Int
 
 pub type Activity =
-  | reading   // Its task may hold input that it hasn't applied.
+  | reading  // Its task may hold input that it hasn't applied.
+  | queued(read_until: Uptime)  // All that it wrote by then is in the intake, or applied.
   | replying  // Its task has applied all that it read, so anything more is in the socket.
-  | silent    // It can't report: it's a waiter, or it has hung up and all its input is applied.
+  | silent  // It can't report: it's a waiter, or it has hung up and all its input is applied.
 
 data Client {
   socket: ConnId,
@@ -150,6 +156,46 @@ pub fn catch_up(own_socket: Path) -> Uptime {
   began
 }
 
+// Has each client's task read its socket, and doesn't wait for that to be applied. Returns a moment
+// by which all that was written has been read, except from clients that are stuck.
+pub fn read_ahead(own_socket: Path) -> Uptime {
+  var until = uptime()
+  round = Inbox.begin_round()
+
+  // If the socket doesn't work, that's downtime, which `catch_up`'s caller finds for itself.
+  tasks.cancel_when(() => accept_queued(own_socket) catch _ {}, return_when_accepts_stop)
+  var steps = 0
+  for socket in Inbox.possible_reporters() {
+    while steps < brief_steps
+        and not round_answered.wait_until(brief_step, () => is_read(socket, round)) {
+      steps += 1
+    }
+  }
+
+  // A task that's waiting for the intake can't read what has come since.
+  for socket in Inbox.possible_reporters() {
+    if Inbox.find(socket)?.activity is some(:queued(read_until))
+        and read_until < until
+        and Net.peek(socket) is not :quiet {
+      until = read_until
+    }
+  }
+
+  until
+}
+
+fn is_read(socket: ConnId, round: Round) -> Bool {
+  is_heard(socket, round) or Inbox.find(socket)?.activity is some(:queued(_))
+}
+
+fn return_when_accepts_stop() {
+  var accepted = Inbox.accepted_count(), steps = 0
+  while steps < brief_steps and tasks.sleep(brief_step) is :woke {
+    steps = if Inbox.accepted_count() > accepted { 0 } else { steps + 1 }
+    accepted = Inbox.accepted_count()
+  }
+}
+
 // The kernel queues connections in order. So once a new one has been accepted and closed, all the
 // earlier ones have been accepted. This fails if a new reporter wouldn't get through either.
 pub fn accept_queued(own_socket: Path) {
@@ -183,7 +229,7 @@ fn return_if_deserted(accepted_before: Int) {
 fn is_heard(socket: ConnId, round: Round) -> Bool {
   client = Inbox.find(socket) else return true
   client.answered >= round or not Net.is_open(socket) or match client.activity {
-    :reading => false
+    :reading | :queued(_) => false
     :replying => Net.peek(socket) is :quiet
     :silent => true
   }

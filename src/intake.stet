@@ -4,7 +4,7 @@
 // what a report does, so a burst has to share it, whether it comes from one client or from many.
 import tasks
 import ./board { Receipt }
-import ./facts { Uptime }
+import ./facts { Uptime, end_of_time }
 import ./ordering { Notice }
 import ./protocol { Refusal }
 
@@ -21,13 +21,20 @@ const max_gathering = 100ms
 pub type Item = report(name: Text, notice: Notice) | withdrawal(prefix: Text, sent: Uptime)
 pub type Reports = List<Item>
 
+pub fn Item.sent(self) -> Uptime {
+  match self {
+    :report(_, notice) => notice.sent
+    :withdrawal(_, sent) => sent
+  }
+}
+
 // A refusal ends a batch, so the receipts are for the reports ahead of it.
 pub data Outcome { receipts: List<Receipt> = [], refusal: Refusal? = none }
 
 type BatchId = Int
 
 // The reports that one client sent together. Those before `next` have been dealt with.
-data Batch { reports: Frozen<Reports>, next: Size = 0 }
+data Batch { id: BatchId = 0, reports: Frozen<Reports>, next: Size = 0 }
 
 fn Batch.is_finished(self) -> Bool { @next >= @reports.size }
 
@@ -44,6 +51,7 @@ pub shared port Intake = Batches {
   is_costly,
   set_last_turn,
   starting_at,
+  next_sent,
   record,
   outcome,
   remove,
@@ -53,7 +61,7 @@ pub fn new() -> Batches { Batches {} }
 
 pub fn Batches.add(edit self, take reports: Reports) -> BatchId {
   @latest_id += 1
-  @unfinished[@latest_id] = Batch { reports: Frozen.of(reports) }
+  @unfinished[@latest_id] = Batch { id: @latest_id, reports: Frozen.of(reports) }
   @outcomes[@latest_id] = Outcome {}
   @latest_id
 }
@@ -65,11 +73,14 @@ pub fn Batches.is_costly(self) -> Bool { @last_turn >= lull }
 pub fn Batches.set_last_turn(edit self, took: Duration) { @last_turn = took }
 
 // This batch and the later ones that are unfinished, in order.
-pub fn Batches.starting_at(self, first: BatchId) -> List<(BatchId, Batch)> {
-  @unfinished
-    .map((id, batch) => (id, batch))
-    .filter(each => each.0 >= first)
-    .sorted_by(each => each.0)
+pub fn Batches.starting_at(self, first: BatchId) -> List<Batch> {
+  @unfinished.values().filter(batch => batch.id >= first).sorted_by(batch => batch.id)
+}
+
+// When the batch's next report was sent, or none if it's finished.
+pub fn Batches.next_sent(self, id: BatchId) -> Uptime? {
+  batch = try @unfinished.get(id)
+  batch.reports[batch.next].sent()
 }
 
 pub fn Batches.record(edit self, id: BatchId, take more: Outcome) {
@@ -102,15 +113,48 @@ pub fn apply(take reports: Reports) -> Outcome {
   ticket = Ticket { id: Intake.add(reports) }
   loop {
     gather(ticket.id)
+    if Intake.next_sent(ticket.id) is some(sent) { board.wait_until(sent) }
     if Intake.outcome(ticket.id) is some(outcome) { return outcome }
     batches = Intake.starting_at(ticket.id)
-    began = Clock.monotonic()
-    for index, outcome in take_turn(batches.map(each => each.1)) {
-      Intake.record(batches[index].0, outcome)
-    }
-
-    Intake.set_last_turn(Clock.monotonic() - began)
+    apply_some(batches, sent_by(batches, board.read(state => state.now)))
   }
+}
+
+// Applies all that was sent by `until`, in the order of sending, for a board that has fallen
+// behind.
+pub fn replay(until: Uptime) {
+  loop {
+    batches = Intake.starting_at(0)
+    places = sent_by(batches, until).sorted_by(place => place.sent)
+    if places.is_empty() { return }
+    apply_some(batches, places)
+    _ = tasks.sleep(0s)
+  }
+}
+
+// Stands for the next report of one of several batches. So that a batch keeps its order, `sent` is
+// the latest SENT in it so far.
+data Place { batch: Size, sent: Uptime }
+
+// Each batch's reports in turn, up to the first that was sent after `until`.
+fn sent_by(batches: [Batch], until: Uptime) -> List<Place> {
+  var places = List<Place>()
+  for index, batch in batches {
+    var sent = batch.reports[batch.next].sent()
+    for item in batch.reports[batch.next..] {
+      sent = max(sent, item.sent())
+      if sent > until { break }
+      places.push(Place { batch: index, sent })
+    }
+  }
+
+  places
+}
+
+fn apply_some(batches: [Batch], places: [Place]) {
+  began = Clock.monotonic()
+  for index, outcome in take_turn(batches, places) { Intake.record(batches[index].id, outcome) }
+  Intake.set_last_turn(Clock.monotonic() - began)
 }
 
 // Lets other clients add their batches, or apply this one. The listener lets in only a few clients
@@ -133,33 +177,34 @@ fn gather(id: BatchId) {
 pub fn apply_at_once(take reports: Reports) {
   var batch = Batch { reports: Frozen.of(reports) }
   while not batch.is_finished() {
-    outcome = take_turn([batch])[0]
+    outcome = take_turn([batch], sent_by([batch], end_of_time))[0]
     batch.next += outcome.receipts.size + if outcome.refusal is none { 0 } else { 1 }
   }
 }
 
-// Returns an outcome for each batch that it reached. It always deals with at least one report.
-fn take_turn(batches: [Batch]) -> List<Outcome> {
+// Returns an outcome for each batch. It always deals with at least the first of `places`.
+fn take_turn(batches: [Batch], places: [Place]) -> List<Outcome> {
   board.change((state, tx) => {
-    var outcomes = List<Outcome>(), began: MonotonicTime? = none
-    for index, batch in batches {
-      outcomes.push(Outcome {})
-      for item in batch.reports[batch.next..] {
-        receipt = match item {
-          :report(name, notice) => state.report(edit tx, name, notice) catch refusal {
-            outcomes[index].refusal = refusal
-            break
-          }
-          :withdrawal(prefix, sent) => state.withdraw(edit tx, prefix, sent)
+    var outcomes = List.filled(batches.size, Outcome {}), began: MonotonicTime? = none
+    for place in places {
+      batch = batches[place.batch]
+      edit outcome = outcomes[place.batch]
+      if outcome.refusal is not none { continue }
+      state.move_to(edit tx, place.sent)
+      receipt = match batch.reports[batch.next + outcome.receipts.size] {
+        :report(name, notice) => state.report(edit tx, name, notice) catch refusal {
+          outcome.refusal = refusal
+          continue
         }
-
-        outcomes[index].receipts.push(receipt)
-
-        // The first report pays for the copies, which mustn't leave the turn no time to share them.
-        now = Clock.monotonic()
-        if now - (began else now) >= max_turn { return outcomes }
-        began = began else now
+        :withdrawal(prefix, sent) => state.withdraw(edit tx, prefix, sent)
       }
+
+      outcome.receipts.push(receipt)
+
+      // The first report pays for the copies, which mustn't leave the turn no time to share them.
+      now = Clock.monotonic()
+      if now - (began else now) >= max_turn { break }
+      began = began else now
     }
 
     outcomes

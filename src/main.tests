@@ -576,7 +576,7 @@ test "a lapse that's read after the holding period ended still restarts it" with
     with_client(["report a false 1h SENT\n", "report a true 1h SENT\n"], () => {
       wait(500ms)
       daemon.signal(:cont)
-      expect_release(waiter, 2s)
+      expect_release(waiter, 1600ms)  // The fact came true again 400 ms ago.
     })
   })
 }
