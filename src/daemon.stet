@@ -372,10 +372,8 @@ fn wait(edit connection: Connection, condition: Condition, is_guard: Bool = fals
         connection.send(protocol.release_line(now))
         return waiter
       }
-      :unconfirmed(next_change) => {
+      :unconfirmed(next_change) =>
         _ = connection.wait_for(news, time_until(next_change), () => has_news(waiter.id))
-        wait_if_due(next_change)
-      }
       :waiting(blockers, next_change) => {
         if blockers != told { connection.send(protocol.waiting_line(blockers, now)) }
         told = blockers
@@ -383,9 +381,11 @@ fn wait(edit connection: Connection, condition: Condition, is_guard: Bool = fals
         woken_by =
           connection.wait_for_input_or(news, time_until(next_change), () => has_news(waiter.id))
         if woken_by is :input { fail Refusal { reason: "nothing can be sent during a wait" } }
-        wait_if_due(next_change)
       }
     }
+
+    // A large condition is costly to look at, and that mustn't slow a board that's catching up.
+    board.wait_until(uptime())
   }
 }
 
@@ -409,11 +409,6 @@ fn has_news(id: WaiterId, ended: Uptime? = none) -> Bool {
 }
 
 fn time_until(moment: Uptime) -> Duration { moment - uptime() }
-
-// A board that has fallen behind has nothing new to say until it gets there.
-fn wait_if_due(moment: Uptime) {
-  if moment <= uptime() { board.wait_until(moment) }
-}
 
 fn read_guard(edit connection: Connection) -> Text {
   Inbox.set_activity(connection.socket, :silent)
@@ -448,7 +443,7 @@ fn guard(edit connection: Connection, take conditions: List<Condition>) {
       time_until(next_change),
       () => has_news(waiter.id, ended),
     )
-    wait_if_due(next_change)
+    if next_change <= uptime() { board.wait_until(next_change) }
   }
 }
 

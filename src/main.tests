@@ -1747,3 +1747,33 @@ test "a pause that's only a delay neither makes a lapse nor hides one" (beats: B
     }
   })
 }
+
+test "a client that's stuck with unread requests delays word of an expiry by only 100 ms"
+    with scenarios {
+  with_daemon(() => {
+    report("{"x".repeat(200)} true 1h")
+    report("a true 2s")
+    Exec.register("step", lasting(1m))
+    runner = start_run("a")
+    wait(1s)
+    with_client(["facts\n".repeat(5000)], () => expect_end(runner, 1050ms, 4, "lapsed a=unknown"))
+  })
+}
+
+test "a renewal counts though its client's last report is still being dealt with" with scenarios {
+  with_machine(() => {
+    daemon = start_daemon()
+    report("a true 2s")
+    Exec.register("step", lasting(3s))
+    runner = start_run("a")
+    wait(1800ms)
+    set_disk_fault(:slow(10ms))
+    with_client(["report b true 1h SENT\n", "report a true 1h SENT\n"], () => {
+      wait(each(1us, 1ms, 5ms))
+      daemon.signal(:stop)
+      wait(each(200ms, 500ms))
+      daemon.signal(:cont)
+      expect runner.wait_for_exit(2s) == 0
+    })
+  })
+}
