@@ -10,7 +10,8 @@ pub type Agenda { pub readonly times: List<Uptime> = [], blocks: List<Uptime> = 
   claim every block in 0..@blocks.size { is_earliest_in(@blocks[block], @times, block) }
 
 spec fn is_earliest_in(time: Uptime, times: [Uptime], block: Int) -> Bool {
-  (every at in 0..times.size { at / block_size != block or time <= times[at] }) and times.has(time)
+  (every at in 0..times.size { at / block_size != block or time <= times[at] })
+    and any at in 0..times.size { at / block_size == block and time == times[at] }
 }
 
 fn earliest_in(times: [Uptime], block: Size) -> Uptime {
@@ -43,23 +44,33 @@ pub fn Agenda.earliest(self) -> Uptime {
   claim every time in @times { result <= time }
   claim result == end_of_time or @times.has(result)
 
+  prove every at in 0..@times.size { @blocks[at / block_size] <= @times[at] }
   @blocks.min() else end_of_time
 }
 
 // The positions whose time has come, in order.
 pub fn Agenda.due_by(self, now: Uptime) -> List<Size> {
-  claim every at in 0..@times.size { @times[at] > now or result.has(at) }
-  claim every later in 0..result.size {
-    result[later] < @times.size and every earlier in 0..later { result[earlier] < result[later] }
-  }
+  claim lists_due(result, @times, now, @times.size)
 
   var due = List<Size>()
   for block, earliest in @blocks {
+    invariant lists_due(due, @times, now, min(block * block_size, @times.size))
+
     if earliest > now { continue }
     for at in block * block_size..min((block + 1) * block_size, @times.size) {
+      invariant lists_due(due, @times, now, at)
+
       if @times[at] <= now { due.push(at) }
     }
   }
 
   due
+}
+
+// The positions are all below `end`, include each one there whose time has come, and have none
+// twice.
+pub spec fn lists_due(found: [Size], times: [Uptime], now: Uptime, end: Int) -> Bool {
+  (every at in 0..end { times[at] > now or found.has(at) }) and every later in 0..found.size {
+    found[later] < end and every earlier in 0..later { found[earlier] < found[later] }
+  }
 }

@@ -15,9 +15,8 @@ fn Progress.pass_to(
   proved require past.last() is some(latest)
     and latest.at <= now
     and identical(latest.reports, reports)
-    and is_on_schedule(self, condition, reports, latest.at)
-  proved require is_in_order(past), describes(self, condition, past)
-  claim describes(self, condition, looks), is_on_schedule(self, condition, reports, now)
+  proved require is_in_order(past), is_up_to_date(self, condition, past)
+  claim is_up_to_date(self, condition, looks)
 
   if now < @due {
     proof can_be_passed_over(self, condition, past, look)
@@ -26,21 +25,39 @@ fn Progress.pass_to(
 
   is_met = match condition {
     :fact(name, wanted) => {
-      report = reports.get(name)
-      @due = report?.next_expiry(now) else end_of_time
-      report is some(known) and known.is_current(now) and known.value == wanted
+      @due = reports.get(name)?.next_expiry(now) else end_of_time
+      reports.get(name) is some(report) and report.is_current(now) and report.value == wanted
     }
     :at_least(count, parts) => {
-      positions = @agenda.due_by(now)
-      for at in positions {
-        if @parts[at].since is not none { @true_parts -= 1 }
-        @parts[at].pass_to(parts[at], reports, now, past)
-        if @parts[at].since is not none { @true_parts += 1 }
-        @last_takeover = max(@last_takeover, @parts[at].last_takeover)
-        @agenda.set(at, @parts[at].due)
+      // This is why the other parts needn't be visited.
+      prove every at in 0..parts.size {
+        if now < @parts[at].due { is_up_to_date(@parts[at], parts[at], looks) }
+      } by {
+        can_be_passed_over(@parts[at], parts[at], past, look)
       }
 
-      @due = @agenda.earliest()
+      positions = @agenda.due_by(now)
+      for done, at in positions {
+        invariant @parts.size == parts.size and @since == old @since and has_totals(self)
+        invariant every later in done..positions.size {
+          is_up_to_date(@parts[positions[later]], parts[positions[later]], past)
+        }
+
+        invariant every each in 0..parts.size {
+          positions[done..].has(each) or is_up_to_date(@parts[each], parts[each], looks)
+        }
+
+        was_true = @parts[at].since is not none
+        @parts[at].pass_to(parts[at], reports, now, past)
+        @count_in(at, was_true)
+      }
+
+      prove every at in 0..parts.size { is_up_to_date(@parts[at], parts[at], looks) }
+      prove every at in 0..parts.size {
+        (@parts[at].since is not none) == is_true(parts[at], looks)
+      }
+
+      @due = earliest_due(@agenda, proof_only(@parts), proof_only(now))
       @true_parts >= count
     }
     :held(part, period) => {
@@ -55,9 +72,31 @@ fn Progress.pass_to(
   @conclude(condition, is_met, now)
 }
 
+fn earliest_due(
+  agenda: Agenda,
+  parts: ProofOnly<List<Progress>>,
+  now: ProofOnly<Uptime>,
+) -> Uptime {
+  proved require lists_each_due(agenda, parts), every at in 0..parts.size { parts[at].due >= now }
+  claim result >= now and every at in 0..parts.size { result <= parts[at].due }
+
+  agenda.earliest()
+}
+
 // When a holding period around this part is due.
 fn Progress.due_when_held(self, period: Duration, now: Uptime) -> Uptime {
   if @since is some(since) and now - since < period { min(@due, since + period) } else { @due }
+}
+
+spec fn is_up_to_date(progress: Progress, condition: Condition, looks: [Look]) -> Bool {
+  describes(progress, condition, looks)
+    and looks.last() is some(latest)
+    and is_on_schedule(progress, condition, latest.reports, latest.at)
+}
+
+spec fn lists_each_due(agenda: Agenda, parts: [Progress]) -> Bool {
+  agenda.times.size == parts.size
+    and every at in 0..parts.size { agenda.times[at] == parts[at].due }
 }
 
 // Whether a condition and all of its parts are due no later than anything in them changes.
@@ -71,14 +110,16 @@ spec fn is_on_schedule(
     :fact(name, _) =>
       not (reports.get(name) is some(report) and now < report.expires < progress.due)
     :at_least(_, parts) => progress.parts.size == parts.size
-      and progress.agenda.times.size == parts.size
+      and lists_each_due(progress.agenda, progress.parts)
       and every at in 0..parts.size {
         progress.due <= progress.parts[at].due
-          and progress.agenda.times[at] == progress.parts[at].due
           and is_on_schedule(progress.parts[at], parts[at], reports, now)
       }
     :held(part, period) => progress.parts.size == 1
-      and progress.due <= progress.parts[0].due_when_held(period, now)
+      and progress.due <= progress.parts[0].due
+      and (if progress.parts[0].since is some(since) and now - since < period {
+        progress.due <= since + period
+      })
       and is_on_schedule(progress.parts[0], part, reports, now)
   }
 }
@@ -97,12 +138,7 @@ spec fn is_quiet_until(due: Uptime, condition: Condition, looks: [Look]) -> Bool
 }
 
 proof fn nothing_is_sooner(progress: Progress, condition: Condition, looks: [Look]) {
-  require looks.size > 0
-
-  spec latest = looks[looks.size - 1]
-
-  require is_in_order(looks), describes(progress, condition, looks)
-  require is_on_schedule(progress, condition, latest.reports, latest.at)
+  require is_in_order(looks), is_up_to_date(progress, condition, looks)
 
   claim is_quiet_until(progress.due, condition, looks)
 
@@ -128,15 +164,13 @@ proof fn can_be_passed_over(progress: Progress, condition: Condition, past: [Loo
 
   spec latest = past[past.size - 1]
 
-  require is_in_order(past), describes(progress, condition, past)
-  require is_on_schedule(progress, condition, latest.reports, latest.at)
+  require is_in_order(past), is_up_to_date(progress, condition, past)
   require look.at == latest.at or latest.at <= look.at < progress.due
   require every name: Text {
     if mentions(condition, name) { look.reports.get(name) == latest.reports.get(name) }
   }
 
-  claim describes(progress, condition, past + [look])
-  claim is_on_schedule(progress, condition, look.reports, look.at)
+  claim is_up_to_date(progress, condition, past + [look])
 
   nothing_is_sooner(progress, condition, past)
   stays_right(progress, condition, past, look)

@@ -61,9 +61,8 @@ fn progress_of(
   var parts = List<Progress>(), agenda = Agenda([]), due = end_of_time
   is_met = match condition {
     :fact(name, wanted) => {
-      report = reports.get(name)
-      if report is some(known) { due = known.next_expiry(now) }
-      report is some(known) and known.is_current(now) and known.value == wanted
+      due = reports.get(name)?.next_expiry(now) else end_of_time
+      reports.get(name) is some(report) and report.is_current(now) and report.value == wanted
     }
     :at_least(count, conditions) => {
       for index, part in conditions {
@@ -77,7 +76,11 @@ fn progress_of(
       }
 
       agenda = Agenda(parts.map(part => part.due))
-      due = agenda.earliest()
+      due = earliest_due(agenda, proof_only(parts), proof_only(now))
+      prove every at in 0..parts.size {
+        (parts[at].since is not none) == is_true(conditions[at], looks)
+      }
+
       parts.count(part => part.since is not none) >= count
     }
     :held(part, period) => {
@@ -116,14 +119,13 @@ fn Progress.revise(
 ) {
   spec looks = past + [look]
   proved require is_in_order(past), is_next_report(past, look, name, report), look.at == now
-  proved require is_index_of(index, condition), describes(self, condition, past)
-  proved require is_on_schedule(self, condition, past[past.size - 1].reports, now)
-  claim describes(self, condition, looks), is_on_schedule(self, condition, look.reports, now)
+  proved require is_index_of(index, condition), is_up_to_date(self, condition, past)
+  claim is_up_to_date(self, condition, looks)
 
   is_met = match condition {
     :fact(own_name, wanted) => {
       if own_name != name {
-        proof stays_right(self, condition, past, look)
+        proof can_be_passed_over(self, condition, past, look)
         return
       }
 
@@ -134,37 +136,34 @@ fn Progress.revise(
     :at_least(count, parts) => {
       // This is why the other parts needn't be visited.
       prove every at in 0..parts.size {
-        if not mentions(parts[at], name) { describes(@parts[at], parts[at], looks) }
+        if not mentions(parts[at], name) { is_up_to_date(@parts[at], parts[at], looks) }
       } by {
-        stays_right(@parts[at], parts[at], past, look)  // None of its facts has changed.
+        can_be_passed_over(@parts[at], parts[at], past, look)  // None of its facts has changed.
       }
 
       positions = index.parts_with(name)
       prove are_positions(positions, name, parts)
       for done, at in positions {
-        invariant @parts.size == parts.size and @since == old @since
-        invariant @true_parts == @parts.count(part => part.since is not none)
+        invariant @parts.size == parts.size and @since == old @since and has_totals(self)
         invariant every later in done..positions.size {
-          describes(@parts[positions[later]], parts[positions[later]], past)
+          is_up_to_date(@parts[positions[later]], parts[positions[later]], past)
         }
 
         invariant every each in 0..parts.size {
-          positions[done..].has(each) or describes(@parts[each], parts[each], looks)
+          positions[done..].has(each) or is_up_to_date(@parts[each], parts[each], looks)
         }
 
-        if @parts[at].since is not none { @true_parts -= 1 }
+        was_true = @parts[at].since is not none
         @parts[at].revise(parts[at], index.parts[at], name, report, sent, now, past, look)
-        if @parts[at].since is not none { @true_parts += 1 }
-        @last_takeover = max(@last_takeover, @parts[at].last_takeover)
-        @agenda.set(at, @parts[at].due)
+        @count_in(at, was_true)
       }
 
-      prove every at in 0..parts.size { describes(@parts[at], parts[at], looks) }
+      prove every at in 0..parts.size { is_up_to_date(@parts[at], parts[at], looks) }
       prove every at in 0..parts.size {
         (@parts[at].since is not none) == is_true(parts[at], looks)
       }
 
-      @due = @agenda.earliest()
+      @due = earliest_due(@agenda, proof_only(@parts), proof_only(now))
       @true_parts >= count
     }
     :held(part, period) => {
@@ -177,6 +176,19 @@ fn Progress.revise(
   }
 
   @conclude(condition, is_met, now)
+}
+
+// Brings a list's totals up to date, after this part has changed.
+inline fn Progress.count_in(edit self, at: Size, was_true: Bool) {
+  if was_true { @true_parts -= 1 }
+  if @parts[at].since is not none { @true_parts += 1 }
+  @last_takeover = max(@last_takeover, @parts[at].last_takeover)
+  @agenda.set(at, @parts[at].due)
+}
+
+spec fn has_totals(progress: Progress) -> Bool {
+  progress.true_parts == progress.parts.count(part => part.since is not none)
+    and lists_each_due(progress.agenda, progress.parts)
 }
 
 fn Progress.conclude(edit self, condition: Condition, is_met: Bool, now: Uptime) {
@@ -246,8 +258,7 @@ pub type Watch {
   claim @looks.size > 0 and @looks[@looks.size - 1].at == @now
   claim identical(@looks[@looks.size - 1].reports, @reports)
   claim is_in_order(@looks) and misses_no_expiry(@condition, @looks)
-  claim describes(@progress, @condition, @looks) and is_index_of(@index, @condition)
-  claim is_on_schedule(@progress, @condition, @reports, @now)
+  claim is_up_to_date(@progress, @condition, @looks) and is_index_of(@index, @condition)
   claim every method { @condition.value == (old @condition).value }
   claim misses_no_lapse(@guard, @release.look, @condition, @looks)
   claim if @guard is :holding { is_true(@condition, @looks) }
