@@ -1777,3 +1777,10 @@ test "a renewal counts though its client's last report is still being dealt with
     })
   })
 }
+
+test "a keeper that can't say why its step didn't start still fails" with scenarios {
+  with_machine(() => {
+    Exec.register("notes", Script { runnable: false })
+    expect start_command("--keep-step 1 0 notes").wait_for_exit(1s) == 127
+  })
+}

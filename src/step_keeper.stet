@@ -68,13 +68,14 @@ pub fn keep(orders: Orders) -> u8 {
 }
 
 fn Orders.give_up(self, requests: SignalQueue, failure: Int) -> u8 {
-  @tell(has_not_started)
+  if not @tell(has_not_started) { return 127 }  // It's then taken for the step's own code.
   _ = requests.next()
   u8(failure)
 }
 
-fn Orders.tell(self, word: SignalKind) {
-  if Process.identity().parent == @run and @run > 1 { _ = ProcessControl.signal(@run, word) }
+// Returns false if `holds run` is gone, or is process 1, which can't be signaled.
+fn Orders.tell(self, word: SignalKind) -> ignorable Bool {
+  Process.identity().parent == @run and @run > 1 and ProcessControl.signal(@run, word) is :done
 }
 
 // Waits for the step's own process to end, though others that it started may be running. Returns
