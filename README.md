@@ -47,13 +47,15 @@ They nest, with parentheses where needed. `any(a, b) held for 5m` lets b take ov
 
 The daemon counts as down if it exited or was killed, and also if it didn't run for a second, as when it's stopped or the machine sleeps. So it does while it finds that a new reporter couldn't reach it. Time is the kernel's time since boot, so setting the date has no effect on a running daemon.
 
+A shorter pause is only a delay. Before the daemon lets a fact that someone waits on expire, it reads what's in its sockets, so a renewal that was waiting there with a SENT before the expiry leaves no gap. A renewal that's stuck behind an earlier request on its connection is waited for only 100 ms. And an orderly restart can leave a fact unknown, if its renewal was on its way.
+
 A fact in the way shows as `unknown`, as `true` or `false` if it has the wrong value, or as `holding:TIME` if it's right but its holding period has that long to run. Where periods nest, that's the inner one, and the outer begins when it ends.
 
 ## Running a step
 ```sh
 holds run 'not range/lightning held for 1s' -- ./charge-battery sat1
 ```
-Once it's released, `holds run` starts the command, its *step*, once, with your environment, folder and standard streams. The step can't read from a terminal. The lines that `holds run` prints itself go to standard error, and `--timeout` covers only the wait.
+Once it's released, `holds run` starts the command, its *step*, once, with your environment, folder and standard streams. The step can't read from a terminal, and one that sets its terminal's modes, as `stty` does, hangs. The lines that `holds run` prints itself go to standard error, and `--timeout` covers only the wait.
 
 The *guard* is the condition, unless `--while` gives another. Then the wait is for both at once, and only the guard matters after the start. Its holding periods carry on from the wait. A *lapse* is whatever would restart a holding period around the whole guard, however short. It prints one of these:
 
@@ -63,7 +65,7 @@ The *guard* is the condition, unless `--while` gives another. Then the wait is f
 | `lapsed late report` | Reports that arrived out of order show a gap, or can't rule one out |
 | `lapsed daemon down` | The daemon was down |
 
-The step's process group then gets SIGTERM, within half a second, or 2 s under heavy load, or 3 s for downtime. The step and all that it started are killed if they're still there after the grace, which is 5s unless you give one. The same happens if `holds run` gets SIGTERM or SIGINT or is killed, and to whatever a finished step leaves behind. It returns once they're all gone.
+The step and all that it started then get one SIGTERM, within half a second, or 2 s under heavy load, or 3 s for downtime. They're killed if they're still there after the grace, which is 5s unless you give one. The same happens if `holds run` gets SIGTERM or SIGINT or is killed, and to whatever a finished step leaves behind. It returns once they're all gone. Once a grace has begun, it runs its course even if `holds run` is killed or frozen, or its terminal is closed.
 
 | Exit code | Meaning |
 |-|-|
@@ -72,9 +74,10 @@ The step's process group then gets SIGTERM, within half a second, or 2 s under h
 | 2 | The command line or a condition was refused, or the command can't be found |
 | 4 | The guard lapsed, or may have before the step ended |
 | 5 | The guard held, but the step failed. It prints `step failed`, and the code as a shell gives it or why it couldn't start |
-| 130, 143 | `holds run` got SIGINT or SIGTERM |
+| 130 | `holds run` got SIGINT, and ended by that signal. So Ctrl-C ends your script too, unless a lapse had already been heard of, which gives 4 |
+| 143 | `holds run` got SIGTERM |
 
-**Limits.** A frozen `holds run`, as after Ctrl-Z, can't stop anything until it runs again, and its step runs on meanwhile. It can't stop a process that has become another user, as under sudo, or work that the step handed to another service. A helper process, the step's parent, tracks what the step starts, so if that's killed too, those may run on. And bad news can't stop a step until the daemon has read it, so send it on a connection with no replies outstanding, as `holds report` does. Behind an earlier request, it's read only once that's answered: up to 5 s later if the disk is failing, or a minute if its client leaves its replies unread. The half second counts from then, though such news still rules out an exit code of 0.
+**Limits.** A frozen `holds run`, as after Ctrl-Z, can't begin to stop anything until it runs again, and its step runs on meanwhile. It can't stop a process that has become another user, as under sudo, or work that the step handed to another service. A helper process, the step's parent, tracks what the step starts. If it's killed, even alone, the step's work may run on, and `holds run` just says that the step failed. The helper's own parent, `/proc/self/exe --keep-step`, times the grace. If that's killed, the step gets a SIGTERM and a grace, even if it has had them already, and `holds run` doesn't wait for it. As process 1 of a container, `holds run` sees a step's end only once its leftovers are gone too, and gives `step failed 127` for one that can't start. And bad news can't stop a step until the daemon has read it, so send it on a connection with no replies outstanding, as `holds report` does. Behind an earlier request, it's read only once that's answered: up to 5 s later if the disk is failing, or a minute if its client leaves its replies unread. The half second counts from then, though such news still rules out an exit code of 0.
 
 ## The protocol
 A client of your own sends lines, and keeps the connection open until it has its answer.
@@ -89,11 +92,11 @@ A client of your own sends lines, and keeps the connection open until it has its
 
 Any request may get `failed REASON`, or `refused REASON`, which also closes the connection. SENT is the machine's uptime when the line was sent, such as `5021.372816s`. Read it from CLOCK_BOOTTIME, or else from /proc/uptime. A report's lifetime counts from its SENT, and one without it is refused. SENT guards against a message that sat in the socket while its reader was stopped: a report that's over 5 s old makes its fact unknown, and `holds wait` asks again if its release is that old. It also puts a fact's reports in order, so one that was overtaken on its way gets `ok` and replaces nothing.
 
-A withdrawal needs its SENT too, as in `withdraw sat1/ 5021.372816s`, and takes its place in that order as a report of `0s` would. So it takes a report that was sent before it, and spares one that was sent after it, whichever arrives first. The limit of /proc/uptime, below, applies to it too.
+A withdrawal needs its SENT too, as in `withdraw sat1/ 5021.372816s`, and takes its place in that order as a report of `0s` would. So it takes a report that was sent before it, and spares one that was sent after it, whichever arrives first. But a withdrawal that's stamped from /proc/uptime can't be ordered against a report in the same hundredth of a second, so such a report may stand though it was sent first.
 
 The daemon does nothing else during a withdrawal. With 100,000 facts on hand, each takes about 3 ms, and one that takes them all can take half a second. On a machine so slow that it takes over a second, that counts as downtime.
 
-/proc/uptime rounds down to a hundredth of a second, so it can't always show that order. A report with an exact SENT wins if it arrives after one that was rounded down to the same hundredth, though it may be the older. If two clients may report one fact that close together, have both use CLOCK_BOOTTIME, as `holds report` does.
+/proc/uptime rounds down to a hundredth of a second, so it can't always show that order. A report with an exact SENT wins if it arrives after one that was rounded down to the same hundredth, though it may be the older. A rounded one that arrives second may get `failed the report's order couldn't be told`, and leave its fact unknown. If two clients may report one fact that close together, have both use CLOCK_BOOTTIME, as `holds report` does.
 
 Before it releases anyone, the daemon reads the reports and withdrawals that are already in its sockets. To do that it connects to its own socket, so leave that file where it is. NOTES.md has the details of both.
 
@@ -114,7 +117,7 @@ The proofs cover the decisions below, one at a time. The code that joins them up
 - Its condition counts as met exactly when it's true, as the table of conditions defines that.
 - A true condition is satisfied by the facts of one moment.
 - Losing a fact, as by expiry, never makes a condition true. `not C` is true only when C is known to be false.
-- No expiry goes unseen, and a holding period needs an unbroken run. Once downtime is noticed, no time from before it counts.
+- No expiry of its facts goes unseen, and a holding period needs an unbroken run. Once downtime is noticed, no time from before it counts.
 - The daemon works out when to look at the condition next. Until then, only news or downtime can change the answer.
 
 When reports of different facts cross, the daemon may restart a holding period to be safe. It's only tested that it does so whenever there was a gap, and that it leaves the period alone when nothing crossed.
@@ -123,10 +126,11 @@ When reports of different facts cross, the daemon may restart a holding period t
 - If two reports of a fact arrive in time, and their SENTs show which is later, the later one wins, whichever arrives first. The older can't add to what the newer says, but a lapse that it shows reaches the waiters.
 - A report whose SENT is over 5 s old leaves its fact unknown.
 - Every waiter goes by the same reports as the daemon. Clearing out old reports drops only those that have expired.
-- A waiter is released only while the daemon's reports satisfy its condition. No time counts from before the daemon's last pause of over a second.
-- The daemon decides on a release exactly when the same facts have kept the condition true since a moment up to which it counts all the news as read.
+- A waiter is released only while the daemon's reports satisfy its condition by the clock, even while it's catching up after a pause. No time counts from before the daemon's last pause of over a second.
+- The daemon decides on a release only when the same facts have kept the condition true since a moment up to which it counts all the news as read. Unless it's catching up, it always does then.
+- While it catches up, the time that it goes by is at most 1.5 s behind the clock.
 
-Only tested: that it really has read all that news, refusing a report with no SENT, counting a lifetime from SENT, keeping a burst in order, noticing that reporters can't get in, and `holds wait` distrusting an old release.
+Only tested: that a short pause neither makes a lapse nor hides one (test/pauses.py), that it really has read all that news, refusing a report with no SENT, counting a lifetime from SENT, keeping a burst in order, noticing that reporters can't get in, and `holds wait` distrusting an old release.
 
 **Withdrawals** (src/withdrawal.stet). Proved of a withdrawal that the daemon has read:
 - At one moment, it makes the facts under its prefix unknown, and leaves every other fact as it was. If the withdrawal arrives within 5 s, it spares the reports that were surely sent after it. Otherwise it spares none.
@@ -141,13 +145,14 @@ Only tested: the count in `withdrew N`, refusing a bad prefix, the lapse of a fa
 
 That each listed fact could make the difference is only tested, on conditions that name no fact twice. In `any(a, all(a, b))`, b is listed though it can't.
 
-**Guards** (src/guard.stet, src/board.stet and src/guarded_run.stet). Proved:
+**Guards** (src/guard.stet, src/board.stet, src/guarded_run.stet and src/step_keeper.stet). Proved:
 - A guard's holding periods carry on from its wait. From then on, any moment at which it isn't true is a lapse, as is any downtime that's noticed. Its first lapse is never forgotten or replaced.
 - The daemon says `held` only if the guard was true from the release until the step's end, and it counts all the news up to then as read.
-- A step is started at most once, and only after a release. It counts as a success only if it ended with 0, and the daemon then said `held`.
+- `holds run` starts a step's keeper at most once, and only after a release. It counts as a success only if the keeper ended with 0, and the daemon then said `held`.
+- A keeper starts its step at most once. It stops it at most once, by SIGTERM with the whole grace that it was given.
 - Renewing a fact before it expires isn't in itself a lapse. But a renewal is then checked against the reports that it may have crossed, and one that was overtaken can stop a step. So that timely renewals never stop a step is only tested.
 
-Also only tested: guarding the right condition under `--while`, stopping the step in time, signals, seeing the step's end, and finding all that it started (test/steps.py and test/step_errors.py). So the whole rule, that 0 means an unbroken guard, rests on tests too.
+Also only tested: guarding the right condition under `--while`, stopping the step in time, signals, what `holds run` and the keeper tell each other, seeing the step's end, finding all that it started, and that nothing else cuts its grace short (test/steps.py, test/step_errors.py, test/graces.py, test/ctrl_c.py and slow/long_grace.py). So the whole rule, that 0 means an unbroken guard, rests on tests too.
 
 **Saving** (src/storage.stet and src/board.stet). Proved, trusting the store to keep what it says it has written:
 - A changed fact stays queued until a save that includes the change has succeeded.
@@ -157,8 +162,8 @@ Also only tested: guarding the right condition under `--while`, stopping the ste
 
 Only tested: matching each reply to its own report and save, and loading the saved reports at startup. So the whole rule, that an accepted report outlasts a crash, rests on tests too.
 
-**Listings and load.** That a listing is whole and shows one moment is only tested. So are the daemon's speed and memory under bursts of reports (test/bursts.py), many listings (test/listings.py) and the largest withdrawal (test/withdrawals.py). Its speed when a burst expires isn't tested, and REVIEWS.md shows it falling behind.
+**Listings and load.** That a listing is whole and shows one moment is only tested. So are the daemon's speed and memory under bursts of reports as they arrive and expire (test/bursts.py and test/keeping_up.py), many listings (test/listings.py) and the largest withdrawal (test/withdrawals.py).
 
 **Checked as it runs:** that the uptime never goes backward.
 
-The tests compare conditions with a slow model, run the daemon on a simulated machine with pauses, kills, power failures and a failing disk, and run the built program with real signals, with bad news queued in its sockets, and at its limits.
+The tests compare conditions with a slow model, run the daemon on a simulated machine with pauses, kills, power failures and a failing disk, and run the built program with real signals, with bad news queued in its sockets, and at its limits. slow/long_grace.py takes over two minutes, so run it by hand, in an empty folder, with the built program's path in PROGRAM.
