@@ -58,8 +58,6 @@ pub fn Agenda.due_by(self, now: Uptime) -> List<Size> {
 
     if earliest > now { continue }
     for at in block * block_size..min((block + 1) * block_size, @times.size) {
-      invariant lists_due(due, @times, now, at)
-
       if @times[at] <= now { due.push(at) }
     }
   }

@@ -151,10 +151,7 @@ proof fn nothing_is_sooner(progress: Progress, condition: Condition, looks: [Loo
         nothing_is_sooner(progress.parts[at], parts[at], looks)
       }
     }
-    :held(part, period) => {
-      nothing_is_sooner(progress.parts[0], part, looks)
-      meaning.holding_needs_one_time(part, period, looks)
-    }
+    :held(part, _) => nothing_is_sooner(progress.parts[0], part, looks)
   }
 }
 

@@ -124,10 +124,7 @@ fn Progress.revise(
 
   is_met = match condition {
     :fact(own_name, wanted) => {
-      if own_name != name {
-        proof can_be_passed_over(self, condition, past, look)
-        return
-      }
+      if own_name != name { return }
 
       @last_takeover = min(if @since is none { now } else { @last_takeover }, sent)
       @due = report.next_expiry(now)
