@@ -128,7 +128,7 @@ When reports of different facts cross, the daemon may restart a holding period t
 - Every waiter goes by the same reports as the daemon. Clearing out old reports drops only those that have expired.
 - A waiter is released only while the daemon's reports satisfy its condition by the clock, even while it's catching up after a pause. No time counts from before the daemon's last pause of over a second.
 - The daemon decides on a release only when the same facts have kept the condition true since a moment up to which it counts all the news as read. Unless it's catching up, it always does then.
-- While it catches up, the time that it goes by is at most 1.5 s behind the clock.
+- While it catches up, the time that it goes by is at most 1.5 s behind the clock. A report's age, in all of these, is judged by that time.
 
 Only tested: that a short pause neither makes a lapse nor hides one (test/pauses.py), that it really has read all that news, refusing a report with no SENT, counting a lifetime from SENT, keeping a burst in order, noticing that reporters can't get in, and `holds wait` distrusting an old release.
 
