@@ -4,7 +4,7 @@ stet 55 sha384:26ddffcae810c9e652173bd82c143449b901fbec22662ef3d37be99e9c436ea6b
 limits src/main.stet
   may connect to $--socket, $HOLDS_SOCKET
   may listen on $--socket, $HOLDS_SOCKET
-  may read $--socket, $BACKUP_SENT
+  may read $--socket, $BACKUP_SENT, /proc/*/stat, /proc/*/cmdline, /proc/*/task
   may edit $--data
   may run anything
   only src/step may use exec.any_program

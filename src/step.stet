@@ -1,11 +1,12 @@
 // Starts the user's command, and stops it along with all that it started.
-part step_keeper
+part step_keeper, step_stopping
 
 import exec { Command, Exec }
 import sockets { SignalQueue }
 import system
 import tasks
 import unix { Machine, Process, ProcessControl, SignalKind }
+import ./processes { Status }
 import ./protocol { Refusal }
 
 pub type Step { keeper: exec.Child }

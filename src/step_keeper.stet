@@ -4,6 +4,7 @@
 // The two talk by signals and the keeper's exit code, since the step would inherit a pipe.
 part of step
 
+const keeper_program = "/proc/self/exe"
 const keeper_flag = "--keep-step"
 
 // What a keeper sends to `holds run`. After `has_ended`, it exits with the step's code, once all
@@ -23,7 +24,7 @@ pub data Orders { run: Int, grace: Duration, command: Command }
 
 fn Orders.keeper(self) -> Command {
   words: List<Text> = [keeper_flag, "{@run}", "{@grace.micros()}"]
-  exec.any_program("/proc/self/exe", words + @command.words())
+  exec.any_program(keeper_program, words + @command.words())
 }
 
 // This is none unless this process was started as a keeper.
@@ -38,11 +39,21 @@ pub fn read_orders() -> Orders? {
   }
 }
 
-// Runs the step until it ends, `holds run` sends SIGTERM, or the end of `holds run` sends SIGHUP.
+// Runs the step until it ends, `holds run` or an outer keeper sends SIGTERM, or the end of
+// `holds run` sends SIGHUP.
 pub fn keep(orders: Orders) -> u8 {
-  // The step is started at most once, and stopped once, with its whole grace.
-  claim exec.start.calls.size <= 1 and exec.stop.calls.size <= 1
-  claim before exec.stop(_, signal, grace) { signal is :term and grace == orders.grace }
+  // The step is started at most once, and gets one round of SIGTERMs, from here or the runtime.
+  claim exec.start.calls.size <= 1 and exec.stop.calls.size <= 1 and Tree.terminate.calls.size <= 1
+  claim before Tree.terminate(_) { exec.stop never called }
+  claim before exec.stop(_, signal, grace) {
+    (signal is :term and grace == orders.grace and Tree.terminate never called)
+      or (signal is :kill and has_outlasted(orders.grace))
+  }
+
+  // Nothing is killed until it has had its whole grace, counted from then.
+  claim before ends_within(_, _) { Tree.terminate returned _ }
+  claim before Tree.signal_group(_, signal) { signal is not :kill or has_outlasted(orders.grace) }
+  claim before signal_process(_, signal) { signal is not :kill or has_outlasted(orders.grace) }
 
   // A tree has a process of its own to track it, which finds what has left the step's group. With
   // no time limit, that signals nothing by itself, unless the keeper is killed.
@@ -62,10 +73,12 @@ pub fn keep(orders: Orders) -> u8 {
 
     (_, has_exited) = tasks.race(() => requests.next(), () => wait_for_own_exit(child))
     if has_exited { orders.tell(has_ended) }
-    outcome = exec.stop(child, :term, orders.grace)
+    outcome = stop_tree(child, orders.grace)
     u8(if outcome is :timed_out { wait_until_gone(child) } else { shell_code(outcome) })
   })
 }
+
+spec fn has_outlasted(length: Duration) -> Bool { ends_within(grace: length) returned false }
 
 fn Orders.give_up(self, requests: SignalQueue, failure: Int) -> u8 {
   if not @tell(has_not_started) { return 127 }  // It's then taken for the step's own code.

@@ -1,0 +1,64 @@
+// Finds a process's descendants in /proc. Any of them may end meanwhile, and one that has ended
+// can't be told from one that the system hides. So what can't be read is left out.
+import io
+
+// With `start_time`, `pid` still names one process after the ID has been reused.
+pub data Status { pid: Int, name: Text, parent: Int, group: Int, threads: Int, start_time: Int }
+
+// Processes that keep starting others would otherwise keep a search going forever.
+const max_passes = 4
+
+pub fn status(pid: Int) -> Status? { parse_status(try read_entry(pid, "stat")) }
+
+// A name may have any bytes, even spaces and parentheses.
+fn parse_status(line: [u8]) -> Status? {
+  (pid, some(rest)) = line.cut('(') else return none
+  (name, some(numbers)) = rest.cut_last(')') else return none
+  fields = numbers.words().list()
+  Status {
+    pid: try pid.trim().to_int(),
+    name: name.utf8_lossy(),
+    parent: try fields.get(1)?.to_int(),
+    group: try fields.get(2)?.to_int(),
+    threads: try fields.get(17)?.to_int(),
+    start_time: try fields.get(19)?.to_int(),
+  }
+}
+
+pub fn read_entry(pid: Int, name: Str) -> List<u8>? {
+  io.read("/proc/{pid}/{name}") catch _ { return none }
+}
+
+// Lists each descendant once, after its parent, but none of those below one that `is_boundary`.
+// That's asked after its children are read, so the answer is about the program that started them.
+pub fn Status.descendants(self, is_boundary: fn(Status) -> Bool) -> List<Status> {
+  // A pass can miss a process whose parent or sibling ends during it.
+  var found = Map<Int, Status>()
+  for _ in 0..max_passes {
+    count = found.size
+    var pending = @children()
+    while pending.pop() is some(pid) {
+      process = status(pid) else continue
+      children = process.children()
+      if not children.is_empty() and not is_boundary(process) { pending.append(children) }
+      found[pid] = process
+    }
+
+    if found.size == count { break }
+  }
+
+  found.values()
+}
+
+// Each thread has children of its own.
+fn Status.children(self) -> List<Int> {
+  @thread_ids().flat_map(thread => {
+    listed = io.read("/proc/{@pid}/task/{thread}/children") catch _ { List<u8>() }
+    listed.words().filter_map(word => word.to_int())
+  })
+}
+
+fn Status.thread_ids(self) -> List<Text> {
+  if @threads == 1 { return ["{@pid}"] }
+  io.list_names("/proc/{@pid}/task") catch _ { List<Text>() }
+}
