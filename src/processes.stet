@@ -8,7 +8,7 @@ pub data Status { pid: Int, name: Text, parent: Int, group: Int, threads: Int, s
 // Processes that keep starting others would otherwise keep a search going forever.
 const max_passes = 4
 
-pub fn status(pid: Int) -> Status? { parse_status(try read_entry(pid, "stat")) }
+pub fn status(pid: Int) -> Status? { parse_status(try read_entry("/proc/{pid}/stat")) }
 
 // A name may have any bytes, even spaces and parentheses.
 fn parse_status(line: [u8]) -> Status? {
@@ -25,8 +25,11 @@ fn parse_status(line: [u8]) -> Status? {
   }
 }
 
-pub fn read_entry(pid: Int, name: Str) -> List<u8>? {
-  io.read("/proc/{pid}/{name}") catch _ { return none }
+// Each word ends with a NUL.
+pub fn command_line(pid: Int) -> List<u8>? { read_entry("/proc/{pid}/cmdline") }
+
+fn read_entry(path: Path) -> List<u8>? {
+  io.read(path) catch _ { return none }
 }
 
 // Lists each descendant once, after its parent, but none of those below one that `is_boundary`.
@@ -53,7 +56,7 @@ pub fn Status.descendants(self, is_boundary: fn(Status) -> Bool) -> List<Status>
 // Each thread has children of its own.
 fn Status.children(self) -> List<Int> {
   @thread_ids().flat_map(thread => {
-    listed = io.read("/proc/{@pid}/task/{thread}/children") catch _ { List<u8>() }
+    listed = read_entry("/proc/{@pid}/task/{thread}/children") else []
     listed.words().filter_map(word => word.to_int())
   })
 }

@@ -5,11 +5,8 @@
 // that's below it when its own grace ends.
 part of step
 
-// The runtime's name for the process that tracks a tree. It's the step's parent, and adopts its
-// orphans.
-const helper_name = "stet-exec"
-
-// `group` is the step's process group. `own` has the processes that this is the nearest keeper to.
+// `helper` is the runtime's process that tracks the tree. It's the step's parent, and adopts its
+// orphans. `group` is the step's, and `own` has the processes that this is the nearest keeper to.
 type Tree { helper: Status, group: Int, own: List<Status> }
 
 fn stop_tree(child: exec.Child, grace: Duration) -> exec.StopResult {
@@ -29,18 +26,21 @@ fn find_tree(step_pid: Int) -> Tree? {
 
   // An orphaned helper's keeper was killed, and it's already stopping its step.
   own = helper.descendants(process => {
-    is_keeper(process.pid) or (process.name == helper_name and process.parent == helper.pid)
+    is_keeper(process.pid) or (process.parent == helper.pid and is_helper(process.pid))
   })
 
   if not own.any(process => process.pid == step_pid) { return none }
   Tree { helper, group: step_pid, own }
 }
 
-// The name is tried first, since reading the arguments of a process that's stuck can hang.
-fn is_keeper(pid: Int) -> Bool {
-  processes.status(pid)?.name == "exe"
-    and processes.read_entry(pid, "cmdline") is some(words)
-    and words.starts_with("{keeper_program}\0{keeper_flag}\0")
+fn is_keeper(pid: Int) -> Bool { was_started_as(pid, "{keeper_program}\0{keeper_flag}\0") }
+fn is_helper(pid: Int) -> Bool { was_started_as(pid, "stet-exec\0") }
+
+// Keepers and helpers are named after /proc/self/exe. That's tried first, since reading the
+// arguments of a process that's stuck can hang.
+fn was_started_as(pid: Int, first_words: Str) -> Bool {
+  if processes.status(pid)?.name != "exe" { return false }
+  processes.command_line(pid) is some(words) and words.starts_with(first_words)
 }
 
 // The group is signaled as a whole, which reaches a process that it has only just started. The rest

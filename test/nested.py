@@ -5,8 +5,10 @@ import multiprocessing
 import os
 import shlex
 import signal
+import sys
 import time
 from concurrent.futures import ProcessPoolExecutor
+from pathlib import Path
 
 from helpers import uptime, wait_for_other_loads
 from running import PROGRAM, are_gone, ending, fresh_daemon, holds, read_pids, report
@@ -97,6 +99,63 @@ def only_the_inner_guard_lapses():
         assert ending(runner) == (5, b"", b"released\nreleased\nlapsed b=false\nstep failed 4\n")
 
 
+def parent_of(pid):
+    return int(Path(f"/proc/{pid}/stat").read_text().rpartition(")")[2].split()[1])
+
+
+def the_inner_keeper_is_signaled(number, safe_at):
+    """If it's killed, its helper stops the step then. If it's frozen, the outer run wakes it."""
+    with a_second_into("holds run a -- holds run b -- sh -c 'echo $PPID; exec ./charge 2'") as (runner, _, clock):
+        os.kill(parent_of(*read_pids(runner)), number)
+        time.sleep(1)
+        runner.terminate()
+        expect_safe(runner, clock, at=safe_at)
+        expect_end(runner, 143)
+
+
+def a_thread_starts_the_inner_run():
+    script = """
+import subprocess, threading
+command = "holds run b -- ./charge 1".split()
+threading.Thread(target=lambda: subprocess.run(command, start_new_session=True)).start()
+"""
+    with a_second_into(f"holds run a -- {shlex.join([sys.executable, '-c', script])}") as (runner, _, clock):
+        report("a", "false")
+        expect_safe(runner, clock, at=2)
+        expect_end(runner, 4)
+
+
+def a_cleanup_has_a_run_of_its_own():
+    script = "trap 'holds run b -- sleep 1 && echo safe; exit' TERM; sleep 30 & wait"
+    with a_second_into(f"holds run a -- holds run a -- sh -c {shlex.quote(script)}") as (runner, _, clock):
+        report("a", "false")
+        expect_safe(runner, clock, at=2)
+        expect_end(runner, 4)
+
+
+def fifty_runs_deep():
+    inner = ["holds", "run", "a", "--"] * 49
+    with fresh_daemon(), holds("run", "--grace", "1s", "a", "--", *inner, "sh", "-c", STUBBORN) as runner:
+        pids = read_pids(runner)
+        began = uptime()
+        runner.terminate()
+        assert runner.stdout.readline() == b"TERM\n" and uptime() - began < 0.5
+        assert runner.wait(5) == 143 and are_gone(pids) and 1 <= uptime() - began < 1.7
+        assert runner.stdout.read() == b""
+
+
+def inner_runs_are_just_starting():
+    """Whatever was missed would last until the end of the grace."""
+    inner = ["holds", "run", "a", "--"] * 2
+    with fresh_daemon():
+        for delay in range(100):
+            with holds("run", "--grace", "10s", "a", "--", *inner, "sleep", "30") as runner:
+                assert runner.stderr.readline() == b"released\n"
+                time.sleep(delay / 5000)
+                runner.terminate()
+                assert runner.wait(5) == 143
+
+
 def cases():
     for command in [
         "holds run a -- sh -c 'holds run b -- ./charge 2; echo next'",
@@ -112,6 +171,10 @@ def cases():
     yield the_shorter_grace_wins, "2s", "10s"
     yield the_shorter_grace_wins, "10s", "2s"
     yield (only_the_inner_guard_lapses,)
+    yield the_inner_keeper_is_signaled, signal.SIGKILL, 3
+    yield the_inner_keeper_is_signaled, signal.SIGSTOP, 4
+    yield (a_thread_starts_the_inner_run,)
+    yield (a_cleanup_has_a_run_of_its_own,)
 
 
 def side_by_side(cases):
@@ -127,3 +190,5 @@ os.symlink(PROGRAM, "holds")
 os.environ["PATH"] = f"{os.getcwd()}:{os.environ['PATH']}"
 wait_for_other_loads()
 side_by_side(cases())
+fifty_runs_deep()
+inner_runs_are_just_starting()
