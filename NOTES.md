@@ -13,9 +13,9 @@ None.
 7. A report that I send on time is accepted within 2 s, even while a burst of 2,000 that twenty scripts all wait on is arriving, over however many connections, or one that a hundred wait on is expiring, or while 120 clients list 99,000 facts.
 8. A listing is whole, and shows the facts of one moment. One that's left unread doesn't keep me from mine.
 9. `holds run` ends with 0 only if my guard was true without a break from the release until my step ended.
-10. Any lapse stops my step and all that it started, within README.md's limits, such as a helper that's killed. Timely renewals never do.
+10. Any lapse stops my step and all that it started, inner runs and their steps included, within README.md's limits, such as a helper that's killed. Timely renewals never do.
 11. A withdrawal takes all the facts under my prefix at one moment, and no others.
-12. A step that's being stopped has its whole grace, and no longer, with no second SIGTERM.
+12. A step that's being stopped gets one SIGTERM, however many runs are around it, within README.md's limits, such as a keeper that's killed. It has until the first of the graces that have begun around it ends, and no longer.
 13. A pause that's only a delay never makes a lapse, and never hides one.
 
 ## Other rules
@@ -46,6 +46,8 @@ None.
 - There can be 100,000 facts, and an expired one takes up its place for up to 10 s more. A request can have 64 KB, and a condition 2,000 terms, nested 64 deep.
 - A guard lapses at whatever would restart a holding period around the whole of it, however short. So crossed reports may stop a step needlessly too, as `lapsed late report`.
 - A step gets SIGTERM within half a second of a lapse, or 2 s under the loads of rule 7, or 3 s for downtime. What's left after the grace is killed. A step is started at most once, and not if word of a lapse has already arrived.
+- Each process gets a SIGCONT after its SIGTERM, so that one that's frozen can clean up. An outer run therefore stops the step of a frozen inner run.
+- An outer run's stop begins the grace of each run inside it that hasn't begun one. A run that a cleanup starts is part of that cleanup, so it isn't sent a SIGTERM, and is killed with the rest.
 - If word of a lapse comes before the start, `holds run` reconnects to wait again, so CONDITION's holding periods start from zero too. It prints `released` only when it starts the step.
 - `holds run` counts the daemon as down if it leaves a ping unanswered for 2.25 s.
 - `holds run` needs the `--`. A COMMAND that's there but can't be run, such as a file that isn't executable or has no `#!` line, gives 5 after the wait. The step also gets the caller's other open descriptors, as it would from a shell.

@@ -77,7 +77,17 @@ The step and all that it started then get one SIGTERM, within half a second, or 
 | 130 | `holds run` got SIGINT, and ended by that signal. So Ctrl-C ends your script too, unless a lapse had already been heard of, which gives 4 |
 | 143 | `holds run` got SIGTERM |
 
-**Limits.** A frozen `holds run`, as after Ctrl-Z, can't begin to stop anything until it runs again, and its step runs on meanwhile. It can't stop a process that has become another user, as under sudo, or work that the step handed to another service. A helper process, the step's parent, tracks what the step starts. If it's killed, even alone, the step's work may run on, and `holds run` just says that the step failed. The helper's own parent, `/proc/self/exe --keep-step`, times the grace. If that's killed, the step gets a SIGTERM and a grace, even if it has had them already, and `holds run` doesn't wait for it. As process 1 of a container, `holds run` sees a step's end only once its leftovers are gone too, and gives `step failed 127` for one that can't start. And bad news can't stop a step until the daemon has read it, so send it on a connection with no replies outstanding, as `holds report` does. Behind an earlier request, it's read only once that's answered: up to 5 s later if the disk is failing, or a minute if its client leaves its replies unread. The half second counts from then, though such news still rules out an exit code of 0.
+**Runs inside runs.** A step may use `holds run` itself, to any depth:
+```sh
+holds run --grace 30s 'not range/lightning' -- sh -c 'holds run --grace 20s sat1/battery -- ./charge-battery sat1'
+```
+- Each of a step's processes gets one SIGTERM, when the first run around it has cause to stop it. Another run's stop doesn't disturb a cleanup that has begun.
+- What's left is killed when the first of the graces that have begun around it ends. So a shorter outer grace wins, even the default 5s: give the outer run as long as its inner steps need.
+- The outer run returns once everything is gone. Each run has its own lines and exit code, and an inner run that's stopped by an outer one has had a SIGTERM.
+
+**Limits.** A SIGTERM that something else sends isn't counted. So a process that gets one from your script's own `kill`, or from a wrapper that passes signals on, still gets one from the runs. A process that's starting or leaving its group just as the SIGTERM is sent can miss it, and is then only killed after the grace. Runs find each other through /proc. Where that hides a step's helper (below) or lists no children, as under `hidepid` or on a kernel without CONFIG_PROC_CHILDREN, an inner step gets a SIGTERM from each run.
+
+A frozen `holds run`, as after Ctrl-Z, can't begin to stop anything until it runs again, and its step runs on meanwhile. It can't stop a process that has become another user, as under sudo, or work that the step handed to another service. A helper process, the step's parent, tracks what the step starts. If it's killed, even alone, the step's work may run on, and `holds run` just says that the step failed. The helper's own parent, `/proc/self/exe --keep-step`, times the grace. If that's killed, the step gets a SIGTERM and a grace, even if it has had them already, and `holds run` doesn't wait for it. The steps of any runs inside it get that SIGTERM as well as their own. As process 1 of a container, `holds run` sees a step's end only once its leftovers are gone too, and gives `step failed 127` for one that can't start. And bad news can't stop a step until the daemon has read it, so send it on a connection with no replies outstanding, as `holds report` does. Behind an earlier request, it's read only once that's answered: up to 5 s later if the disk is failing, or a minute if its client leaves its replies unread. The half second counts from then, though such news still rules out an exit code of 0.
 
 ## The protocol
 A client of your own sends lines, and keeps the connection open until it has its answer.
@@ -149,7 +159,7 @@ That each listed fact could make the difference is only tested, on conditions th
 - A guard's holding periods carry on from its wait. From then on, any moment at which it isn't true is a lapse, as is any downtime that's noticed. Its first lapse is never forgotten or replaced.
 - The daemon says `held` only if the guard was true from the release until the step's end, and it counts all the news up to then as read.
 - `holds run` starts a step's keeper at most once, and only after a release. It counts as a success only if the keeper ended with 0, and the daemon then said `held`.
-- A keeper starts its step at most once. It stops it at most once, by SIGTERM with the whole grace that it was given.
+- A keeper starts its step at most once. It stops it at most once, however often it's asked to, and kills nothing until it has waited with the whole grace that it was given. Which processes that stop signals is only tested, and so is all that nested runs do together (test/nested.py and test/nested_graces.py).
 - Renewing a fact before it expires isn't in itself a lapse. But a renewal is then checked against the reports that it may have crossed, and one that was overtaken can stop a step. So that timely renewals never stop a step is only tested.
 
 Also only tested: guarding the right condition under `--while`, stopping the step in time, signals, what `holds run` and the keeper tell each other, seeing the step's end, finding all that it started, and that nothing else cuts its grace short (test/steps.py, test/step_errors.py, test/graces.py, test/ctrl_c.py and slow/long_grace.py). So the whole rule, that 0 means an unbroken guard, rests on tests too.
@@ -166,4 +176,4 @@ Only tested: matching each reply to its own report and save, and loading the sav
 
 **Checked as it runs:** that the uptime never goes backward.
 
-The tests compare conditions with a slow model, run the daemon on a simulated machine with pauses, kills, power failures and a failing disk, and run the built program with real signals, with bad news queued in its sockets, and at its limits. slow/long_grace.py takes over two minutes, so run it by hand, in an empty folder, with the built program's path in PROGRAM.
+The tests compare conditions with a slow model, run the daemon on a simulated machine with pauses, kills, power failures and a failing disk, and run the built program with real signals, with bad news queued in its sockets, and at its limits. The simulated machine has no /proc, so only the scripts cover a keeper's search of it. slow/long_grace.py takes over two minutes, so run it by hand, in an empty folder, with the built program's path in PROGRAM.
