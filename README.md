@@ -159,7 +159,7 @@ That each listed fact could make the difference is only tested, on conditions th
 - A guard's holding periods carry on from its wait. From then on, any moment at which it isn't true is a lapse, as is any downtime that's noticed. Its first lapse is never forgotten or replaced.
 - The daemon says `held` only if the guard was true from the release until the step's end, and it counts all the news up to then as read.
 - `holds run` starts a step's keeper at most once, and only after a release. It counts as a success only if the keeper ended with 0, and the daemon then said `held`.
-- A keeper starts its step at most once. It stops it at most once, however often it's asked to, and kills nothing until it has waited with the whole grace that it was given. Which processes that stop signals is only tested, and so is all that nested runs do together (test/nested.py and test/nested_graces.py).
+- A keeper starts its step at most once. However often it's asked to, it stops it at most once, by SIGTERM with the whole grace that it was given. Which processes that stop signals is only tested, and so is all that nested runs do together (test/nested.py and test/nested_graces.py).
 - Renewing a fact before it expires isn't in itself a lapse. But a renewal is then checked against the reports that it may have crossed, and one that was overtaken can stop a step. So that timely renewals never stop a step is only tested.
 
 Also only tested: guarding the right condition under `--while`, stopping the step in time, signals, what `holds run` and the keeper tell each other, seeing the step's end, finding all that it started, and that nothing else cuts its grace short (test/steps.py, test/step_errors.py, test/graces.py, test/ctrl_c.py and slow/long_grace.py). So the whole rule, that 0 means an unbroken guard, rests on tests too.

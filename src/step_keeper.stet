@@ -50,10 +50,11 @@ pub fn keep(orders: Orders) -> u8 {
       or (signal is :kill and has_outlasted(orders.grace))
   }
 
-  // Nothing is killed until it has had its whole grace, counted from then.
+  // It's sent nothing harsher until it has had its whole grace, counted from then.
   claim before ends_within(_, _) { Tree.terminate returned _ }
-  claim before Tree.signal_group(_, signal) { signal is not :kill or has_outlasted(orders.grace) }
-  claim before signal_process(_, signal) { signal is not :kill or has_outlasted(orders.grace) }
+  claim before ProcessControl.signal_group(_, signal) { may_send(signal, orders.grace) }
+  claim before ProcessControl.signal_exact(_, _, signal) { may_send(signal, orders.grace) }
+  claim never uses Exec.signal except [exec.start, exec.stop]
 
   // A tree has a process of its own to track it, which finds what has left the step's group. With
   // no time limit, that signals nothing by itself, unless the keeper is killed.
@@ -79,6 +80,10 @@ pub fn keep(orders: Orders) -> u8 {
 }
 
 spec fn has_outlasted(length: Duration) -> Bool { ends_within(grace: length) returned false }
+
+spec fn may_send(signal: SignalKind, grace: Duration) -> Bool {
+  signal is :term | :cont or has_outlasted(grace)
+}
 
 fn Orders.give_up(self, requests: SignalQueue, failure: Int) -> u8 {
   if not @tell(has_not_started) { return 127 }  // It's then taken for the step's own code.

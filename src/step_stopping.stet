@@ -46,6 +46,8 @@ fn was_started_as(pid: Int, first_words: Str) -> Bool {
 // The group is signaled as a whole, which reaches a process that it has only just started. The rest
 // are signaled parents first, so that a script doesn't see its command end and start the next.
 fn Tree.terminate(self) {
+  claim ProcessControl.signal_group(@group, :term).calls.size == 1
+
   @signal_group(:term)
   others = @own.filter(process => process.group != @group)
   for process in others { signal_process(process, :term) }
