@@ -176,4 +176,4 @@ Only tested: matching each reply to its own report and save, and loading the sav
 
 **Checked as it runs:** that the uptime never goes backward.
 
-The tests compare conditions with a slow model, run the daemon on a simulated machine with pauses, kills, power failures and a failing disk, and run the built program with real signals, with bad news queued in its sockets, and at its limits. The simulated machine has no /proc, so only the scripts cover a keeper's search of it. slow/long_grace.py takes over two minutes, so run it by hand, in an empty folder, with the built program's path in PROGRAM.
+The tests compare conditions with a slow model, run the daemon on a simulated machine with pauses, kills, power failures and a failing disk, and run the built program with real signals, with bad news queued in its sockets, and at its limits. The simulated machine has no /proc, so only the scripts cover a keeper's search of it. slow/long_grace.py takes over three minutes, so run it by hand, in an empty folder, with the built program's path in PROGRAM.
