@@ -9,32 +9,19 @@ import subprocess
 import threading
 import time
 
-from helpers import stamped
+from talking import connect, report_all, send, write
 
 PERIOD = 0.5
-
-
-def connect(requests=""):
-    connection = socket.socket(socket.AF_UNIX)
-    connection.connect("holds.sock")
-    connection.settimeout(60)
-    connection.sendall(stamped(requests))
-    return connection
-
-
-def report_true(name):
-    assert connect(f"report {name} true 1h SENT\n").makefile().readline() == "ok\n"
 
 
 def brief_pause(names, is_connected, ahead):
     """Has each fact reported false while the daemon is stopped, behind `ahead` other reports.
 
     Returns false if this machine was too slow to send the reports before the periods ended."""
-    for name in names:
-        report_true(name)
+    report_all(names, "true")
     reporters = [connect() if is_connected else None for _ in names]
     began = time.monotonic()
-    waiters = [connect(f"wait {name} held for {PERIOD}s\n").makefile() for name in names]
+    waiters = [send(f"wait {name} held for {PERIOD}s\n") for name in names]
     for lines in waiters:
         assert "holding" in lines.readline()
 
@@ -43,7 +30,7 @@ def brief_pause(names, is_connected, ahead):
     os.waitpid(daemon.pid, os.WUNTRACED)
     reporters = [reporter or connect() for reporter in reporters]
     for name, reporter in zip(names, reporters):
-        reporter.sendall(stamped("report other true 1h SENT\n" * ahead + f"report {name} false 1h SENT\n"))
+        write(reporter, "report other true 1h SENT\n" * ahead + f"report {name} false 1h SENT\n")
     was_in_time = time.monotonic() - began < PERIOD
     time.sleep(0.45)
     daemon.send_signal(signal.SIGCONT)
@@ -59,15 +46,15 @@ def endless_reporter():
     reporter = connect()
     is_over = threading.Event()
 
-    def send():
+    def keep_reporting():
         while not is_over.is_set():
-            reporter.sendall(stamped("report busy true 1h SENT\n" * 1000))
+            write(reporter, "report busy true 1h SENT\n" * 1000)
         reporter.shutdown(socket.SHUT_WR)
 
-    threads = [threading.Thread(target=job, daemon=True) for job in [send, reporter.makefile().read]]
+    threads = [threading.Thread(target=job, daemon=True) for job in [keep_reporting, reporter.makefile().read]]
     for thread in threads:
         thread.start()
-    lines = connect("wait busy held for 200ms\n").makefile()
+    lines = send("wait busy held for 200ms\n")
     assert any(line.startswith("released ") for line in lines)
     is_over.set()
     for thread in threads:
@@ -83,12 +70,12 @@ def half_closed_client():
 
 def hung_up_client():
     """Bad news isn't lost because the replies to the requests ahead of it can't be sent."""
-    report_true("gone")
+    report_all(["gone"], "true")
     reporter = connect()
     reporter.shutdown(socket.SHUT_RD)
-    reporter.sendall(stamped("report other true 1h SENT\nfacts\n" * 2 + "report gone false 1h SENT\n"))
+    write(reporter, "report other true 1h SENT\nfacts\n" * 2 + "report gone false 1h SENT\n")
     reporter.close()
-    reply = connect("wait gone\n").makefile().readline()
+    reply = send("wait gone\n").readline()
     assert reply == "waiting gone=unknown\n", reply
 
 
@@ -97,19 +84,19 @@ def full_daemon():
     reporter = connect("report go false 1h SENT\n")
     assert reporter.makefile().readline() == "ok\n"
     waiters = []
-    while (reply := (lines := connect("wait go\n").makefile()).readline()) == "waiting go=false\n":
+    while (reply := (lines := send("wait go\n")).readline()) == "waiting go=false\n":
         waiters.append(lines)
     assert reply == "failed the daemon has too many clients\n", reply
-    reporter.sendall(stamped("report go true 1h SENT\n"))
+    write(reporter, "report go true 1h SENT\n")
     assert all(lines.readline().startswith("released ") for lines in waiters)
 
 
 def missing_socket():
     """Nobody is released while bad news has no way to reach the daemon."""
-    report_true("z")
+    report_all(["z"], "true")
     waiter = connect()
     os.rename("holds.sock", "moved.sock")
-    waiter.sendall(b"wait z\n")
+    write(waiter, "wait z\n")
     assert select.select([waiter], [], [], 1)[0] == []
     os.rename("moved.sock", "holds.sock")
     assert waiter.makefile().readline().startswith("released ")

@@ -3,26 +3,18 @@
 import contextlib
 import os
 import random
-import socket
 import subprocess
 import tempfile
 import time
 from concurrent.futures import ThreadPoolExecutor
 
-from helpers import stamp, stamped, uptime, wait_for_other_loads
+from helpers import uptime, wait_for_other_loads
 from running import fresh_daemon, holds
+from talking import send, stamp
 
 NAMES = [f"f{number}" for number in range(1998)]
 LIST = ",".join(NAMES)
 WAITERS = 20
-
-
-def send(requests):
-    connection = socket.socket(socket.AF_UNIX)
-    connection.connect("holds.sock")
-    connection.settimeout(60)
-    connection.sendall(stamped(requests))
-    return connection.makefile()
 
 
 def reports(value, names=NAMES):

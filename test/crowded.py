@@ -2,18 +2,11 @@
 """Checks that waiters can't take up the room that the built daemon needs to hear reports."""
 import os
 import resource
-import socket
 import subprocess
 
+from talking import send
+
 HOLDS = [os.environ["PROGRAM"], "--socket", "holds.sock"]
-
-
-def send(request):
-    connection = socket.socket(socket.AF_UNIX)
-    connection.connect("holds.sock")
-    connection.settimeout(60)
-    connection.sendall(request.encode())
-    return connection.makefile()
 
 
 def report(name, value):

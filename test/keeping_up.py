@@ -1,25 +1,16 @@
 #!/usr/bin/env python3
 """Checks that the built daemon accepts reports in time while a burst arrives or expires."""
 import contextlib
-import resource
-import socket
 import threading
 import time
 
-from helpers import stamp, uptime, wait_for_other_loads
+from helpers import allow_many_connections, sleep_until, uptime, wait_for_other_loads
 from running import ending, fresh_daemon, holds, report
+from talking import connect, send, stamp
 
 NAMES = [f"sat{number}/battery" for number in range(1998)]
 TOGETHER = f"all({', '.join(NAMES)}) held for 5m"
 EACH = f"all({', '.join(name + ' held for 5m' for name in NAMES)})"
-
-
-def send(requests):
-    connection = socket.socket(socket.AF_UNIX)
-    connection.connect("holds.sock")
-    connection.settimeout(60)
-    connection.sendall(requests.encode())
-    return connection.makefile("rb", buffering=1 << 16)
 
 
 class Waiter(threading.Thread):
@@ -27,7 +18,7 @@ class Waiter(threading.Thread):
 
     def __init__(self, condition):
         super().__init__(daemon=True)
-        self.lines = send(f"wait {condition}\n")
+        self.lines = connect(f"wait {condition}\n").makefile("rb", buffering=1 << 16)
         self.told = self.lines.readline()
         assert self.told.startswith(b"waiting "), self.told
         self.start()
@@ -52,7 +43,7 @@ def in_one_write(lifetime, spacing):
     now = uptime()
     lines = [f"report {name} true {lifetime} {stamp(now - age * spacing)}\n" for age, name in enumerate(NAMES)]
     replies = send("".join(reversed(lines)))
-    assert all(replies.readline() == b"ok\n" for _ in NAMES)
+    assert all(replies.readline() == "ok\n" for _ in NAMES)
     check_time("the burst", now)
     return now
 
@@ -64,7 +55,7 @@ def check_time(what, began):
 
 
 def report_at(moment, name):
-    time.sleep(max(moment - uptime(), 0))
+    sleep_until(moment)
     began = uptime()
     report(name, "true")
     check_time(f"a report of {name}", began)
@@ -80,7 +71,7 @@ def a_burst_expires(condition, count, spacing):
 def over_a_connection_each(value, lifetime):
     began = uptime()
     replies = [send(f"report {name} {value} {lifetime} {stamp(uptime())}\n") for name in NAMES]
-    assert all(lines.readline() == b"ok\n" for lines in replies)
+    assert all(lines.readline() == "ok\n" for lines in replies)
     check_time("a connection each", began)
     return began
 
@@ -104,7 +95,7 @@ def every_stage_of_a_burst(condition):
                 report_at(uptime() + 0.1, name)
 
 
-resource.setrlimit(resource.RLIMIT_NOFILE, (resource.getrlimit(resource.RLIMIT_NOFILE)[1],) * 2)
+allow_many_connections()
 wait_for_other_loads()
 a_burst_is_renewed_over_a_connection_each()
 a_burst_expires(EACH, 60, 2e-6)

@@ -1,10 +1,9 @@
 #!/usr/bin/env python3
 """Runs the built daemon at its limits: many waiters, the largest condition and the most facts."""
 import os
-import socket
 import subprocess
 
-from helpers import stamped
+from talking import report_all, send
 
 PROGRAM = os.environ["PROGRAM"]
 os.environ["HOLDS_SOCKET"] = "holds.sock"
@@ -22,31 +21,14 @@ def stop(daemon):
     assert daemon.wait(30) == 0
 
 
-def send(requests):
-    connection = socket.socket(socket.AF_UNIX)
-    connection.connect("holds.sock")
-    connection.settimeout(60)
-    connection.sendall(stamped(requests))
-    return connection.makefile()
-
-
 def run(*arguments):
     return subprocess.run([PROGRAM, *arguments], capture_output=True, text=True, timeout=60)
-
-
-def report_true(names, teams=500):
-    shares = [names[team::teams] for team in range(min(teams, len(names)))]
-    replies = [send("".join(f"report {name} true 1h SENT\n" for name in share)) for share in shares]
-    for share, lines in zip(shares, replies):
-        for _ in share:
-            reply = lines.readline()
-            assert reply == "ok\n", reply
 
 
 def many_waiters():
     waiters = [send("wait go held for 1s\n") for _ in range(900)]
     assert all(lines.readline() == "waiting go=unknown\n" for lines in waiters)
-    report_true(["go"])
+    report_all(["go"], "true")
     assert all(any(line.startswith("released ") for line in lines) for lines in waiters)
 
 
@@ -57,7 +39,7 @@ def largest_condition(names):
     assert result.stdout == "waiting " + " ".join(f"{name}=unknown" for name in names) + "\n"
 
     waiter = subprocess.Popen([PROGRAM, "wait", "--timeout", "60s", condition], stdout=subprocess.DEVNULL)
-    report_true(names)
+    report_all(names, "true", teams=500)
     assert waiter.wait() == 0
     assert run("run", "--while", condition, condition, "--", "true").returncode == 0
 
@@ -67,7 +49,7 @@ def largest_condition(names):
 
 
 def most_facts(already):
-    report_true([str(number).zfill(200) for number in range(MAX_FACTS - already)])
+    report_all([str(number).zfill(200) for number in range(MAX_FACTS - already)], "true", teams=500)
     assert run("report", "one-more", "true", "1h").returncode == 2
     assert run("report", "go", "false", "1h").returncode == 0
 

@@ -1,27 +1,14 @@
 #!/usr/bin/env python3
 """Checks that large listings neither keep reports out of the built daemon nor fill its memory."""
 import os
-import socket
 import subprocess
 
-from helpers import stamped, uptime, wait_for_other_loads
+from helpers import uptime, wait_for_other_loads
 from running import ending, holds
+from talking import report_all, send
 
 HOLDS = [os.environ["PROGRAM"], "--socket", "holds.sock"]
 NAMES = [str(number).rjust(200, "0") for number in range(99_000)]
-
-
-def send(requests):
-    connection = socket.socket(socket.AF_UNIX)
-    connection.connect("holds.sock")
-    connection.settimeout(60)
-    connection.sendall(stamped(requests))
-    return connection.makefile()
-
-
-def report_all(names, value):
-    replies = send("".join(f"report {name} {value} 1h SENT\n" for name in names))
-    assert all(replies.readline() == "ok\n" for _ in names)
 
 
 def report_in_time(name):

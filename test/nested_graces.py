@@ -11,7 +11,7 @@ from collections import defaultdict, namedtuple
 from concurrent.futures import ThreadPoolExecutor
 from pathlib import Path
 
-from helpers import uptime, wait_for_other_loads
+from helpers import sleep_until, uptime, wait_for_other_loads
 from running import PROGRAM, are_gone, fresh_daemon, holds, report
 
 STUBBORN = "trap 'echo $$' TERM; echo stubborn $1 $$; while :; do sleep 30 & wait; done"
@@ -91,7 +91,7 @@ def fault_in(number):
         observed = pool.submit(observe, runner, depths, began)
         happened = []
         for event in events:
-            time.sleep(max(began + event.time - uptime(), 0))
+            sleep_until(began + event.time)
             happened.append(event._replace(time=uptime() - began))
             inflict(event, runs, pids)
         if runner.wait(10) not in [-signal.SIGHUP, -signal.SIGKILL] and not are_gone(sum(pids.values(), [])):

@@ -1,30 +1,17 @@
 #!/usr/bin/env python3
 """Pauses the built daemon briefly while facts expire, with their renewals in its sockets."""
-import resource
 import signal
-import socket
-import time
 
-from helpers import stamp, uptime, wait_for_other_loads
+from helpers import allow_many_connections, sleep_until, uptime, wait_for_other_loads
 from running import ending, fresh_daemon, holds
+from talking import connect, stamp, write
 
 NAMES = [f"f{number}" for number in range(1998)]
 
 
-def connect():
-    connection = socket.socket(socket.AF_UNIX)
-    connection.connect("holds.sock")
-    connection.settimeout(60)
-    return connection
-
-
 def renew(name, connection):
-    connection.sendall(f"report {name} true 1h {stamp(uptime())}\n".encode())
+    write(connection, f"report {name} true 1h SENT\n")
     return connection
-
-
-def sleep_until(moment):
-    time.sleep(max(moment - uptime(), 0))
 
 
 def pause_across_an_expiry(names, late_name=None):
@@ -32,11 +19,11 @@ def pause_across_an_expiry(names, late_name=None):
     condition = f"all({','.join(names)})"
     with fresh_daemon() as daemon:
         began, kept = uptime(), connect()
-        kept.sendall("".join(f"report {name} true 2s {stamp(began)}\n" for name in names).encode())
+        write(kept, "".join(f"report {name} true 2s {stamp(began)}\n" for name in names))
         replies = kept.makefile()
         assert all(replies.readline() == "ok\n" for _ in names)
         with holds("run", condition, "--", "sleep", "3") as runner, connect() as waiter:
-            waiter.sendall(f"wait {condition} held for 3s\n".encode())
+            write(waiter, f"wait {condition} held for 3s\n")
             sleep_until(began + 1.6)
             daemon.send_signal(signal.SIGSTOP)
             renewals = [renew(name, connect() if at else kept) for at, name in enumerate(names) if name != late_name]
@@ -55,7 +42,7 @@ def pause_across_an_expiry(names, late_name=None):
             assert late_name or ending(runner) == (0, b"", b"released\n")
 
 
-resource.setrlimit(resource.RLIMIT_NOFILE, (resource.getrlimit(resource.RLIMIT_NOFILE)[1],) * 2)
+allow_many_connections()
 wait_for_other_loads()
 for names in [NAMES[:1], NAMES]:
     pause_across_an_expiry(names)

@@ -6,7 +6,7 @@ import time
 from concurrent.futures import ThreadPoolExecutor
 from pathlib import Path
 
-from helpers import uptime
+from helpers import sleep_until, uptime
 from running import are_gone, fresh_daemon, holds, report
 
 STUBBORN = "trap 'echo $$' TERM; echo $$; while :; do sleep 200 & wait; done"
@@ -38,7 +38,7 @@ def fault_in(number, cause, disturbance, grace):
         inflict(cause, runner, fact)
         time.sleep(1)
         inflict(disturbance, runner, fact)
-        time.sleep(max(began + grace - 0.4 - uptime(), 0))
+        sleep_until(began + grace - 0.4)
         if any(are_gone([pid]) for pid in pids):
             return "cut short"
         if not are_gone(pids, within=1.1):

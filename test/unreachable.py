@@ -7,18 +7,11 @@ import socket
 import subprocess
 import time
 
-from helpers import stamped, uptime
+from helpers import uptime
+from talking import send
 
 PERIOD = 2
 OUTAGE = 1.5
-
-
-def send(request):
-    connection = socket.socket(socket.AF_UNIX)
-    connection.connect("holds.sock")
-    connection.settimeout(60)
-    connection.sendall(stamped(request))
-    return connection.makefile()
 
 
 @contextlib.contextmanager

@@ -1,28 +1,13 @@
 #!/usr/bin/env python3
 """Withdraws the most facts that the built daemon can hold, while others wait, guard and list."""
 import contextlib
-import socket
 import time
 
-from helpers import stamp, stamped, uptime, wait_for_other_loads
+from helpers import uptime, wait_for_other_loads
 from running import ending, fresh_daemon, holds, report
+from talking import report_all, send, stamp
 
 ROOM = 100_000 - 1  # A fresh daemon already knows `a`.
-
-
-def send(requests):
-    connection = socket.socket(socket.AF_UNIX)
-    connection.connect("holds.sock")
-    connection.settimeout(60)
-    connection.sendall(stamped(requests))
-    return connection.makefile()
-
-
-def report_true(names):
-    for first in range(0, len(names), 1000):
-        share = names[first:first + 1000]
-        replies = send("".join(f"report {name} true 1h SENT\n" for name in share))
-        assert all(replies.readline() == "ok\n" for _ in share)
 
 
 def count_facts(listing):
@@ -31,7 +16,7 @@ def count_facts(listing):
 
 def the_longest_names_go_at_once_and_stay_gone():
     with fresh_daemon() as daemon:
-        report_true([f"s/{number:0198}" for number in range(ROOM)])
+        report_all([f"s/{number:0198}" for number in range(ROOM)], "true")
         with holds("withdraw", "s/") as withdrawal:
             listings = []
             for _ in range(10):
@@ -52,7 +37,7 @@ def other_satellites_carry_on():
     names = [f"sat1/cell{number}" for number in range(ROOM)]
     renewed = names[:1997]
     with fresh_daemon(), contextlib.ExitStack() as stack:
-        report_true(names)
+        report_all(names, "true")
         small = {name: send(f"wait {name} held for 1h\n") for name in names[-500:]}
         large = [send(f"wait any({','.join(renewed)}, not a) held for 1h\n") for _ in range(20)]
         assert all("holding" in lines.readline() for lines in [*small.values(), *large])
@@ -62,7 +47,7 @@ def other_satellites_carry_on():
 
         sent = stamp(uptime())
         time.sleep(0.02)
-        report_true(renewed)
+        report_all(renewed, "true")
         began = uptime()
         withdrawal = send(f"withdraw sat1/ {sent}\n")
         assert ending(doomed) == (4, b"", f"lapsed {names[-1]}=unknown\n".encode())
