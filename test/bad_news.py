@@ -1,14 +1,13 @@
 #!/usr/bin/env python3
 """Checks that the built daemon reads what's in its sockets before it releases anyone."""
 import os
-import resource
 import select
 import signal
 import socket
-import subprocess
 import threading
 import time
 
+from running import running_daemon
 from talking import connect, report_all, send, write
 
 PERIOD = 0.5
@@ -102,14 +101,7 @@ def missing_socket():
     assert waiter.makefile().readline().startswith("released ")
 
 
-def limit_files():
-    resource.setrlimit(resource.RLIMIT_NOFILE, (800, 800))
-
-
-command = [os.environ["PROGRAM"], "--socket", "holds.sock", "serve", "--data", "data"]
-daemon = subprocess.Popen(command, stdout=subprocess.PIPE, preexec_fn=limit_files)
-try:
-    assert daemon.stdout.readline() == b"ready\n"
+with running_daemon(max_files=800) as daemon:
     for count, is_connected, ahead in [(10, False, 0), (100, False, 0), (10, True, 0), (10, True, 2000)]:
         names = [f"fact-{number}" for number in range(count)]
         assert any(brief_pause(names, is_connected, ahead) for _ in range(20)), "never in time"
@@ -118,5 +110,3 @@ try:
     hung_up_client()
     missing_socket()
     full_daemon()
-finally:
-    daemon.kill()

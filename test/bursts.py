@@ -1,15 +1,13 @@
 #!/usr/bin/env python3
 """Checks that the built daemon keeps up with a burst of reports under large conditions."""
 import contextlib
-import os
 import random
-import subprocess
 import tempfile
 import time
 from concurrent.futures import ThreadPoolExecutor
 
 from helpers import uptime, wait_for_other_loads
-from running import fresh_daemon, holds
+from running import fresh_daemon, holds, running_daemon
 from talking import send, stamp
 
 NAMES = [f"f{number}" for number in range(1998)]
@@ -44,18 +42,12 @@ def release_time(lines):
 @contextlib.contextmanager
 def launch(condition, known):
     """Starts a daemon and its waiters. Gives when they began, and when each will be released."""
-    data = tempfile.mkdtemp(dir=".")
-    command = [os.environ["PROGRAM"], "--socket", "holds.sock", "serve", "--data", data]
-    with ThreadPoolExecutor(WAITERS) as pool, subprocess.Popen(command, stdout=subprocess.PIPE) as daemon:
-        try:
-            assert daemon.stdout.readline() == b"ready\n"
-            burst(known)
-            began = uptime()
-            waiters = [send(f"wait {condition}\n") for _ in range(WAITERS)]
-            assert all(lines.readline().startswith("waiting ") for lines in waiters)
-            yield began, [pool.submit(release_time, lines) for lines in waiters]
-        finally:
-            daemon.kill()
+    with ThreadPoolExecutor(WAITERS) as pool, running_daemon(tempfile.mkdtemp(dir=".")):
+        burst(known)
+        began = uptime()
+        waiters = [send(f"wait {condition}\n") for _ in range(WAITERS)]
+        assert all(lines.readline().startswith("waiting ") for lines in waiters)
+        yield began, [pool.submit(release_time, lines) for lines in waiters]
 
 
 def renewals_cost_no_time():

@@ -1,16 +1,9 @@
 #!/usr/bin/env python3
 """Checks that waiters can't take up the room that the built daemon needs to hear reports."""
 import os
-import resource
-import subprocess
 
+from running import report, running_daemon
 from talking import send
-
-HOLDS = [os.environ["PROGRAM"], "--socket", "holds.sock"]
-
-
-def report(name, value):
-    subprocess.run([*HOLDS, "report", name, value, "1h"], check=True, timeout=60)
 
 
 def crowd():
@@ -45,21 +38,7 @@ def crowd():
     assert all(lines.readline().startswith("released ") for lines in waiters)
 
 
-def run(files, memory):
-    daemon = subprocess.Popen(
-        [*HOLDS, "serve", "--data", f"data-{files}"],
-        stdout=subprocess.PIPE,
-        env={**os.environ, "STET_MEMORY": memory},
-        preexec_fn=lambda: resource.setrlimit(resource.RLIMIT_NOFILE, (files, files)),
-    )
-    try:
-        assert daemon.stdout.readline() == b"ready\n"
-        crowd()
-    finally:
-        daemon.kill()
-        daemon.wait()
-
-
 # The daemon's room is set by its files or its memory, whichever runs out first.
 for files, memory in [(128, "1G"), (256, "1G"), (800, "1G"), (1000, "24M")]:
-    run(files, memory)
+    with running_daemon(f"data-{files}", max_files=files, env=os.environ | {"STET_MEMORY": memory}):
+        crowd()

@@ -1,19 +1,11 @@
 #!/usr/bin/env python3
 """Runs the built daemon at its limits: many waiters, the largest condition and the most facts."""
-import os
 import subprocess
 
+from running import PROGRAM, running_daemon
 from talking import report_all, send
 
-PROGRAM = os.environ["PROGRAM"]
-os.environ["HOLDS_SOCKET"] = "holds.sock"
 MAX_FACTS = 100_000
-
-
-def start_daemon():
-    daemon = subprocess.Popen([PROGRAM, "serve", "--data", "data"], stdout=subprocess.PIPE)
-    assert daemon.stdout.readline() == b"ready\n"
-    return daemon
 
 
 def stop(daemon):
@@ -60,17 +52,14 @@ def most_facts(already):
     assert run("report", "go", "false", "1h").returncode == 0
 
 
-daemon = start_daemon()
-try:
+with running_daemon() as daemon:
     many_waiters()
     checks = [f"satellite-{number:04}/battery-test-ok" for number in range(1999)]
     largest_condition(checks)
     most_facts(already=1 + len(checks))
     stop(daemon)
 
-    daemon = start_daemon()
+with running_daemon() as daemon:
     facts = run("facts").stdout.splitlines()
     assert len(facts) == MAX_FACTS and any(fact.startswith("go false ") for fact in facts)
     stop(daemon)
-finally:
-    daemon.kill()

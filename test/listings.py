@@ -1,19 +1,17 @@
 #!/usr/bin/env python3
 """Checks that large listings neither keep reports out of the built daemon nor fill its memory."""
-import os
 import subprocess
 
 from helpers import uptime, wait_for_other_loads
-from running import ending, holds
+from running import PROGRAM, ending, holds, running_daemon
 from talking import report_all, send
 
-HOLDS = [os.environ["PROGRAM"], "--socket", "holds.sock"]
 NAMES = [str(number).rjust(200, "0") for number in range(99_000)]
 
 
 def report_in_time(name):
     began = uptime()
-    code = subprocess.run([*HOLDS, "report", name, "false", "10m"]).returncode
+    code = subprocess.run([PROGRAM, "report", name, "false", "10m"]).returncode
     took = uptime() - began
     assert code == 0 and took < 2, f"the report ended with {code} after {took:.1f} s"
 
@@ -35,7 +33,7 @@ def many_at_once(doomed, spared):
     unread = send("facts\n")
 
     # They give way to the other scripts, which run beside this one and keep time.
-    listers = [subprocess.Popen(["nice", "-n", "19", *HOLDS, "facts"], stdout=subprocess.PIPE) for _ in range(120)]
+    listers = [subprocess.Popen(["nice", "-n", "19", PROGRAM, "facts"], stdout=subprocess.PIPE) for _ in range(120)]
     try:
         began = uptime()
         report_in_time("a")
@@ -72,14 +70,9 @@ def each_of_its_own_moment():
 
 
 wait_for_other_loads()
-daemon = subprocess.Popen([*HOLDS, "serve", "--data", "data"], stdout=subprocess.PIPE)
-try:
-    assert daemon.stdout.readline() == b"ready\n"
-    for first in range(0, len(NAMES), 1000):
-        report_all(NAMES[first:first + 1000], "true")
+with running_daemon() as daemon:
+    report_all(NAMES, "true")
     report_all(["a"], "true")
     with holds("run", "a", "--", "sleep", "60") as doomed, holds("run", NAMES[0], "--", "cat") as spared:
         many_at_once(doomed, spared)
     each_of_its_own_moment()
-finally:
-    daemon.kill()

@@ -1,6 +1,7 @@
-"""What the scripts that try `holds run` share."""
+"""Runs the built program: its daemon, its commands and their steps."""
 import contextlib
 import os
+import resource
 import subprocess
 import tempfile
 import time
@@ -32,10 +33,19 @@ def holds(*arguments, **options):
 
 
 @contextlib.contextmanager
+def running_daemon(data="data", max_files=None, **options):
+    """Gives a daemon that's ready, and kills it afterward. It logs to the script's standard error."""
+    if max_files:
+        options["preexec_fn"] = lambda: resource.setrlimit(resource.RLIMIT_NOFILE, (max_files, max_files))
+    with holds("--socket", "holds.sock", "serve", "--data", data, stderr=None, **options) as daemon:
+        assert daemon.stdout.readline() == b"ready\n"
+        yield daemon
+
+
+@contextlib.contextmanager
 def fresh_daemon():
     """Moves to a new folder with `./charge` in it, and starts a daemon there that knows `a` to be true."""
-    with contextlib.chdir(tempfile.mkdtemp(dir=".")), holds("serve", "--data", "data") as daemon:
-        assert daemon.stdout.readline() == b"ready\n"
+    with contextlib.chdir(tempfile.mkdtemp(dir=".")), running_daemon() as daemon:
         Path("charge").write_text(CHARGE)
         Path("charge").chmod(0o755)
         report("a", "true")

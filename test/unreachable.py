@@ -2,31 +2,16 @@
 """Checks that time in which reports can't reach the built daemon counts as downtime."""
 import contextlib
 import os
-import resource
 import socket
 import subprocess
 import time
 
 from helpers import uptime
+from running import PROGRAM, running_daemon
 from talking import send
 
 PERIOD = 2
 OUTAGE = 1.5
-
-
-@contextlib.contextmanager
-def running_daemon(data):
-    daemon = subprocess.Popen(
-        [os.environ["PROGRAM"], "--socket", "holds.sock", "serve", "--data", data],
-        stdout=subprocess.PIPE,
-        preexec_fn=lambda: resource.setrlimit(resource.RLIMIT_NOFILE, (128, 128)),
-    )
-    try:
-        assert daemon.stdout.readline() == b"ready\n"
-        yield
-    finally:
-        daemon.kill()
-        daemon.wait()
 
 
 @contextlib.contextmanager
@@ -73,7 +58,7 @@ def restarts_holding_period(outage):
     with outage():
         time.sleep(OUTAGE)
         ended = uptime()
-    command = [os.environ["PROGRAM"], "--socket", "holds.sock", "report", over, "true", "1h"]
+    command = [PROGRAM, "--socket", "holds.sock", "report", over, "true", "1h"]
     assert any(subprocess.run(command).returncode == 0 for _ in range(20))
     assert any(line.startswith("released ") for line in lines)
     assert uptime() - ended >= PERIOD, f"released early after {over}"
@@ -93,7 +78,7 @@ def ends_guard(outage, is_round_slow):
         assert uptime() - began < 3, f"a guard was told late of {outage.__name__}"
 
 
-with running_daemon("data"):
+with running_daemon(max_files=128):
     assert send("report a true 1h SENT\n").readline() == "ok\n"
     for outage in [socket_moved, another_daemon, silent_listener, full_of_reporters]:
         restarts_holding_period(outage)

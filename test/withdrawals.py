@@ -4,7 +4,7 @@ import contextlib
 import time
 
 from helpers import uptime, wait_for_other_loads
-from running import ending, fresh_daemon, holds, report
+from running import ending, fresh_daemon, holds, report, running_daemon
 from talking import report_all, send, stamp
 
 ROOM = 100_000 - 1  # A fresh daemon already knows `a`.
@@ -27,8 +27,7 @@ def the_longest_names_go_at_once_and_stay_gone():
 
         daemon.kill()
         daemon.wait()
-        with holds("serve", "--data", "data") as daemon:
-            assert daemon.stdout.readline() == b"ready\n"
+        with running_daemon():
             assert count_facts(send("facts\n")) == 1
 
 
