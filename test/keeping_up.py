@@ -4,9 +4,10 @@ import contextlib
 import threading
 import time
 
+from bursting import burst, check_time
 from helpers import allow_many_connections, sleep_until, uptime, wait_for_other_loads
 from running import ending, fresh_daemon, holds, report
-from talking import connect, send, stamp
+from talking import connect, reports
 
 NAMES = [f"sat{number}/battery" for number in range(1998)]
 TOGETHER = f"all({', '.join(NAMES)}) held for 5m"
@@ -39,19 +40,12 @@ def crowd(condition, count):
 
 
 def in_one_write(lifetime, spacing):
-    """Reports every fact true, with SENTs that far apart. Returns the last SENT."""
-    now = uptime()
-    lines = [f"report {name} true {lifetime} {stamp(now - age * spacing)}\n" for age, name in enumerate(NAMES)]
-    replies = send("".join(reversed(lines)))
-    assert all(replies.readline() == "ok\n" for _ in NAMES)
-    check_time("the burst", now)
-    return now
+    """Reports every fact true, the last one first. Returns the latest SENT."""
+    return burst(reports(reversed(NAMES), "true", lifetime), spacing=spacing)
 
 
-def check_time(what, began):
-    took = uptime() - began
-    print(f"  {what} took {took:.2f} s", flush=True)
-    assert took < 2
+def over_a_connection_each(value, lifetime):
+    burst(reports(NAMES, value, lifetime), teams=len(NAMES), spacing=None)
 
 
 def report_at(moment, name):
@@ -66,14 +60,6 @@ def a_burst_expires(condition, count, spacing):
         report_at(in_one_write("4s", spacing) + 4.05, "a")
         time.sleep(1)
         assert all(waiter.told.count(b"=unknown") == len(NAMES) for waiter in waiters)
-
-
-def over_a_connection_each(value, lifetime):
-    began = uptime()
-    replies = [send(f"report {name} {value} {lifetime} {stamp(uptime())}\n") for name in NAMES]
-    assert all(lines.readline() == "ok\n" for lines in replies)
-    check_time("a connection each", began)
-    return began
 
 
 def a_burst_is_renewed_over_a_connection_each():

@@ -2,8 +2,9 @@
 """Checks that large listings neither keep reports out of the built daemon nor fill its memory."""
 import subprocess
 
+from bursting import check_time
 from helpers import uptime, wait_for_other_loads
-from running import PROGRAM, ending, holds, running_daemon
+from running import PROGRAM, ending, holds, report, running_daemon
 from talking import report_all, send
 
 NAMES = [str(number).rjust(200, "0") for number in range(99_000)]
@@ -11,9 +12,8 @@ NAMES = [str(number).rjust(200, "0") for number in range(99_000)]
 
 def report_in_time(name):
     began = uptime()
-    code = subprocess.run([PROGRAM, "report", name, "false", "10m"]).returncode
-    took = uptime() - began
-    assert code == 0 and took < 2, f"the report ended with {code} after {took:.1f} s"
+    report(name, "false")
+    check_time(f"a report of {name}", began)
 
 
 def check_memory():
