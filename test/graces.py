@@ -4,7 +4,7 @@ import signal
 import time
 
 from helpers import uptime, wait_for_other_loads
-from running import are_gone, fresh_daemon, holds, read_pids, report
+from running import are_gone, fresh_daemon, holds, read_pids, report, sigterm_line
 from stopping import each_gets_one_sigterm_and_its_grace
 
 
@@ -19,14 +19,13 @@ def a_cleanup_outlasts_the_run(number):
 
 
 def the_grace_ends_when_it_was_due_to():
-    script = "trap 'echo TERM' TERM; echo $$; while :; do sleep 30 & wait; done"
-    with fresh_daemon(), holds("run", "--grace", "3s", "a", "--", "sh", "-c", script) as runner:
+    with fresh_daemon(), holds("run", "--grace", "3s", "a", "--", "./stubborn") as runner:
         pids = read_pids(runner)
         report("a", "false")
         time.sleep(2)
         runner.kill()
         assert not are_gone(pids, within=0.7) and are_gone(pids, within=1)
-        assert runner.stdout.read() == b"TERM\n"
+        assert runner.stdout.read() == sigterm_line(*pids)
 
 
 wait_for_other_loads()

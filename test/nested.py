@@ -11,9 +11,7 @@ from concurrent.futures import ProcessPoolExecutor
 from pathlib import Path
 
 from helpers import uptime, wait_for_other_loads
-from running import PROGRAM, are_gone, ending, fresh_daemon, holds, read_pids, report
-
-STUBBORN = "trap 'echo TERM' TERM; echo $$; while :; do sleep 30 & wait; done"
+from running import PROGRAM, are_gone, ending, fresh_daemon, holds, read_pids, report, sigterm_line
 
 
 @contextlib.contextmanager
@@ -83,13 +81,13 @@ def three_runs_deep():
 
 
 def the_shorter_grace_wins(outer, inner):
-    command = f"holds run --grace {outer} a -- holds run --grace {inner} b -- sh -c {shlex.quote(STUBBORN)}"
+    command = f"holds run --grace {outer} a -- holds run --grace {inner} b -- ./stubborn"
     with a_second_into(command) as (runner, _, clock):
         pids = read_pids(runner)
         report("a", "false")
         assert not are_gone(pids, within=2.7 - clock())
         assert runner.wait(3.7 - clock()) == 4 and are_gone(pids)
-        assert ending(runner) == (4, b"TERM\n", b"released\nreleased\nlapsed a=false\n")
+        assert ending(runner) == (4, sigterm_line(*pids), b"released\nreleased\nlapsed a=false\n")
 
 
 def only_the_inner_guard_lapses():
@@ -135,11 +133,11 @@ def a_cleanup_has_a_run_of_its_own():
 
 def fifty_runs_deep():
     inner = ["holds", "run", "a", "--"] * 49
-    with fresh_daemon(), holds("run", "--grace", "1s", "a", "--", *inner, "sh", "-c", STUBBORN) as runner:
+    with fresh_daemon(), holds("run", "--grace", "1s", "a", "--", *inner, "./stubborn") as runner:
         pids = read_pids(runner)
         began = uptime()
         runner.terminate()
-        assert runner.stdout.readline() == b"TERM\n" and uptime() - began < 0.5
+        assert runner.stdout.readline() == sigterm_line(*pids) and uptime() - began < 0.5
         assert runner.wait(5) == 143 and are_gone(pids) and 1 <= uptime() - began < 1.7
         assert runner.stdout.read() == b""
 

@@ -9,12 +9,10 @@ import signal
 import time
 from collections import defaultdict, namedtuple
 from concurrent.futures import ThreadPoolExecutor
-from pathlib import Path
 
 from helpers import sleep_until, uptime, wait_for_other_loads
 from running import PROGRAM, are_gone, fresh_daemon, holds, report
 
-STUBBORN = "trap 'echo $$' TERM; echo stubborn $1 $$; while :; do sleep 30 & wait; done"
 CAUSES = ["a lapse", "its own end", "SIGTERM", "SIGINT", "SIGHUP", "SIGKILL"]
 
 # Runs are listed from the outermost, at depth 0. `prefix` may take one out of its caller's group.
@@ -46,7 +44,7 @@ def kill_time(runs, events, depth):
 
 def arguments(runs, depth=0):
     """Each step starts two processes that carry on after SIGTERM, one outside its group, and the next run."""
-    script = f"echo step {depth} $$; sh stubborn {depth} & setsid sh stubborn {depth} & "
+    script = f"echo step {depth} $$; ./stubborn child {depth} & setsid ./stubborn child {depth} & "
     if depth + 1 < len(runs):
         inner = shlex.join([PROGRAM, *arguments(runs, depth + 1)])
         script += f"{runs[depth + 1].prefix} {inner} & echo run {depth + 1} $!; "
@@ -72,7 +70,7 @@ def observe(runner, watched, began):
         time.sleep(0.02)
         ends |= {pid: uptime() - began for pid in watched if pid not in ends and are_gone([pid])}
         while select.select([runner.stdout], [], [], 0)[0] and (line := runner.stdout.readline()):
-            sigterms[int(line)].append(uptime() - began)
+            sigterms[int(line.removeprefix(b"TERM "))].append(uptime() - began)
     return sigterms, ends
 
 
@@ -86,7 +84,7 @@ def fault_in(number):
         for _ in range(4 * len(runs) - 1):
             kind, depth, pid = runner.stdout.readline().decode().split()
             pids[kind, int(depth)].append(int(pid))
-        depths = {pid: depth for depth in range(len(runs)) for pid in pids["stubborn", depth]}
+        depths = {pid: depth for depth in range(len(runs)) for pid in pids["child", depth]}
         began = uptime()
         observed = pool.submit(observe, runner, depths, began)
         happened = []
@@ -110,7 +108,6 @@ def fault_in(number):
 wait_for_other_loads()
 signal.signal(signal.SIGHUP, signal.SIG_DFL)  # Under nohup, the runs would ignore it.
 with fresh_daemon(), ThreadPoolExecutor(15) as nests:
-    Path("stubborn").write_text(STUBBORN)
     results = list(nests.map(fault_in, range(60)))
 faults = [f"{fault}: {draw(number)}" for number, fault in enumerate(results) if fault]
 assert not faults, "\n".join([f"{len(faults)} of {len(results)}", *faults])

@@ -17,6 +17,11 @@ CHARGE = """#!/bin/sh
 trap 'trap - TERM; sleep $1; echo safe; exit' TERM; sleep 500 & wait
 """
 
+# `./stubborn` prints its arguments and its process ID. At each SIGTERM, it says so and carries on.
+STUBBORN = """#!/bin/sh
+trap 'echo TERM $$' TERM; echo "$@" $$; while :; do sleep 200 & wait; done
+"""
+
 
 def report(name, value, lifetime="10m"):
     subprocess.run([PROGRAM, "report", name, value, lifetime], check=True, timeout=60)
@@ -44,10 +49,11 @@ def running_daemon(data="data", max_files=None, **options):
 
 @contextlib.contextmanager
 def fresh_daemon():
-    """Moves to a new folder with `./charge` in it, and starts a daemon there that knows `a` to be true."""
+    """Moves to a new folder with `./charge` and `./stubborn`, and starts a daemon there that knows `a` to be true."""
     with contextlib.chdir(tempfile.mkdtemp(dir=".")), running_daemon() as daemon:
-        Path("charge").write_text(CHARGE)
-        Path("charge").chmod(0o755)
+        for name, script in [("charge", CHARGE), ("stubborn", STUBBORN)]:
+            Path(name).write_text(script)
+            Path(name).chmod(0o755)
         report("a", "true")
         yield daemon
 
@@ -59,6 +65,11 @@ def ending(process, given=None):
 
 def read_pids(runner):
     return [int(word) for word in runner.stdout.readline().split()]
+
+
+def sigterm_line(pid):
+    """What `./stubborn` prints at a SIGTERM."""
+    return b"TERM %d\n" % pid
 
 
 def are_gone(pids, within=0):

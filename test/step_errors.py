@@ -6,7 +6,7 @@ import socket
 from helpers import wait_for_other_loads
 from running import are_gone, fill, fresh_daemon, holds, read_pids, report
 
-STUBBORN = ["run", "--grace", "200ms", "a", "--", "sh", "-c", "trap '' TERM; sleep 30 & echo $$ $!; wait"]
+DEAF_RUN = ["run", "--grace", "200ms", "a", "--", "sh", "-c", "trap '' TERM; sleep 30 & echo $$ $!; wait"]
 
 
 def socket_pair():
@@ -22,7 +22,7 @@ def lapse(runner):
 def unread(make_stream, is_read_in_the_end):
     reader, writer = make_stream()
     fill(writer)
-    with fresh_daemon(), holds(*STUBBORN, stderr=writer) as runner:
+    with fresh_daemon(), holds(*DEAF_RUN, stderr=writer) as runner:
         lapse(runner)
         assert os.get_blocking(writer), "the step's standard error was changed"
         os.close(writer)
@@ -35,7 +35,7 @@ def broken(**options):
     with fresh_daemon():
         with holds("run", "a held for 100ms", "--", "true", **options) as runner:
             assert runner.wait(10) == 0
-        with holds(*STUBBORN, **options) as runner:
+        with holds(*DEAF_RUN, **options) as runner:
             lapse(runner)
             assert runner.wait(10) == 4
 

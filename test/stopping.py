@@ -4,15 +4,12 @@ import os
 import signal
 import time
 from concurrent.futures import ThreadPoolExecutor
-from pathlib import Path
 
 from helpers import sleep_until, uptime
-from running import are_gone, fresh_daemon, holds, report
-
-STUBBORN = "trap 'echo $$' TERM; echo $$; while :; do sleep 200 & wait; done"
+from running import are_gone, fresh_daemon, holds, report, sigterm_line
 
 # The step's own process ends at SIGTERM or at the end of its input. One child leaves its group.
-STEP = "sh stubborn & setsid sh stubborn & read _"
+STEP = "./stubborn & setsid ./stubborn & read _"
 
 SIGNALS = ["SIGTERM", "SIGINT", "SIGHUP", "SIGKILL"]
 CAUSES = ["a lapse", "its own end", *SIGNALS]
@@ -44,14 +41,13 @@ def fault_in(number, cause, disturbance, grace):
         if not are_gone(pids, within=1.1):
             return "outlasted it"
         runner.kill()
-        if sorted(int(line) for line in runner.stdout) != sorted(pids):
+        if sorted(runner.stdout) != sorted(map(sigterm_line, pids)):
             return "not one SIGTERM each"
 
 
 def each_gets_one_sigterm_and_its_grace(grace):
     cases = list(itertools.product(CAUSES, DISTURBANCES))
     with fresh_daemon(), ThreadPoolExecutor(len(cases)) as pool:
-        Path("stubborn").write_text(STUBBORN)
         runs = {case: pool.submit(fault_in, number, *case, grace) for number, case in enumerate(cases)}
         faults = {case: run.result() for case, run in runs.items() if run.result()}
     assert not faults, f"{len(faults)} of {len(cases)}: {faults}"
