@@ -41,25 +41,45 @@ fn known_facts() -> Text {
   result.stdout
 }
 
-// Puts the time in place of each SENT. A test's clients do this to all that they write.
-fn stamped(requests: [u8]) -> List<u8> { requests.replace("SENT", "{facts.uptime()}") }
-
 fn connect() -> net.Conn {
   net.connect_at("holds.sock") catch _ { panic("the daemon isn't listening") }
 }
 
-// Sends bytes as a client of one's own would, and returns all that the daemon says within a second.
-fn exchange(request: [u8]) -> Text {
+// Puts the time in place of each SENT.
+fn send(connection: net.Conn, requests: [u8]) {
+  _ = Net.write(connection, requests.replace("SENT", "{facts.uptime()}"))
+}
+
+type Listening = for_a_second | until_a_reply
+
+// Sends these pieces on one connection, listening after each, and returns all that the daemon said.
+fn talk(pieces: [[u8]], listening: Listening) -> Text {
   main_host().run_function(() => {
     connection = connect()
-    _ = Net.write(connection, stamped(request))
-    var reply = List<u8>()
-    tasks.limit_waits(1s, () => {
-      while Net.read(connection, edit reply, 4096) is :ok(_) {}
-    })
+    var replies = List<u8>()
+    for piece in pieces {
+      send(connection, piece)
+      match listening {
+        :until_a_reply => _ = Net.read(connection, edit replies, 4096)
+        :for_a_second => tasks.limit_waits(1s, () => {
+          while Net.read(connection, edit replies, 4096) is :ok(_) {}
+        })
+      }
+    }
 
-    reply.utf8_lossy()
+    replies.utf8_lossy()
   })
+}
+
+// This takes a second, unless the daemon closes the connection.
+fn exchange(requests: [u8]) -> Text { talk([requests], :for_a_second) }
+
+fn first_reply(requests: [u8]) -> Text { talk([requests], :until_a_reply) }
+
+// Sends these pieces a second apart, and returns each reply, with no time in a release.
+fn converse(pieces: [Text]) -> List<Text> {
+  replies = talk(pieces.map(piece => piece.bytes), :for_a_second)
+  replies.lines().map(line => if line.starts_with("released ") { "released" } else { copy line })
 }
 
 test "a fact is known until it expires, and the latest report wins" with scenarios {
@@ -546,7 +566,7 @@ fn with_client(pieces: [Text], hangs_up: Bool = false, scene: fn()) {
   tasks.cancel_when(scene, () => main_host().run_function(() => {
     connection = connect()
     for piece in pieces {
-      _ = Net.write(connection, stamped(piece))
+      send(connection, piece)
       _ = tasks.sleep(100ms)
     }
 
@@ -667,17 +687,6 @@ fn Stamp.text(self) -> Text {
     :hundredths => "{proc_uptime()}"
     :missing => ""
   }
-}
-
-// Like `exchange`, but returns as soon as the daemon has said something.
-fn first_reply(request: [u8]) -> Text {
-  main_host().run_function(() => {
-    connection = connect()
-    _ = Net.write(connection, stamped(request))
-    var reply = List<u8>()
-    _ = Net.read(connection, edit reply, 4096)
-    reply.utf8_lossy()
-  })
 }
 
 type Micros = Int where 0 <= it <= 12_000
@@ -1017,7 +1026,7 @@ test "a slow listing is whole and delays no release, though its client has stopp
     (listing, _) = tasks.all(
       () => main_host().run_function(() => {
         connection = connect()
-        _ = Net.write(connection, "facts\n")
+        send(connection, "facts\n")
         _ = tasks.sleep(100ms)
         Net.shutdown(connection)
         var reply = List<u8>()
@@ -1053,24 +1062,6 @@ test "`holds facts` gives up on silence, and not on a long listing" with scenari
     expect result.exit_code == code
     expect result.stdout == if code == 0 { "a true 1s\nb true 1s\n" } else { "" }
   })
-}
-
-// Sends these pieces a second apart, and returns all the replies, with no time in a release.
-fn converse(pieces: [Text]) -> List<Text> {
-  replies = main_host().run_function(() => {
-    connection = connect()
-    var reply = List<u8>()
-    for piece in pieces {
-      _ = Net.write(connection, stamped(piece))
-      tasks.limit_waits(1s, () => {
-        while Net.read(connection, edit reply, 4096) is :ok(_) {}
-      })
-    }
-
-    reply.utf8_lossy()
-  })
-
-  replies.lines().map(line => if line.starts_with("released ") { "released" } else { copy line })
 }
 
 test "a client of one's own can ask for a guard, and for another after it" with scenarios {
@@ -1721,7 +1712,7 @@ fn play(beats: Beats, prefix: Str, meanwhile: concurrent fn()) -> List<Text> {
         Beat { is_a, check, is_kept } = beat else continue
         if not is_kept { connections.push(connect()) }
         line = "report {prefix}{if is_a { "a" } else { "b" }} {check.report} SENT\n"
-        _ = Net.write(connections[if is_kept { 0 } else { connections.size - 1 }], stamped(line))
+        send(connections[if is_kept { 0 } else { connections.size - 1 }], line)
       }
 
       _ = tasks.sleep(2s)
