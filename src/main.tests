@@ -8,9 +8,16 @@ import server/scenarios {
   CommandResult, HostProcess, becomes_true, main_host, move_clock, power_loss, run_command,
   set_disk_fault, start_command, stored_rows, wait,
 }
-import ./facts { Uptime }
+import ./scenarios/command_helpers {
+  expect_end, expect_release, known_facts, known_names, lasting, report, report_true, start_daemon,
+  start_run, start_waiter, with_daemon, withdraw,
+}
+import ./scenarios/socket_helpers {
+  connect, converse, exchange, first_reply, is_refusal_for_sent, machine_uptime, proc_uptime,
+  reply_after_stop, send, too_late, unordered, with_client,
+}
 
-fn with_machine(scene: fn()) {
+pub fn with_machine(scene: fn()) {
   scenarios.run(
     main,
     autostart: false,
@@ -18,68 +25,6 @@ fn with_machine(scene: fn()) {
     other_programs: _ => main(),  // a step's keeper
     scene,
   )
-}
-
-fn start_daemon() -> HostProcess {
-  daemon = start_command("serve --data data")
-  expect becomes_true(5s, () => daemon.stdout() == "ready\n")
-  daemon
-}
-
-fn with_daemon(scene: fn()) {
-  with_machine(() => {
-    _ = start_daemon()
-    scene()
-  })
-}
-
-fn report(arguments: Str) { expect run_command("report {arguments}") == CommandResult {} }
-
-fn known_facts() -> Text {
-  result = run_command("facts")
-  expect result.exit_code == 0
-  result.stdout
-}
-
-fn connect() -> net.Conn {
-  net.connect_at("holds.sock") catch _ { panic("the daemon isn't listening") }
-}
-
-// Puts the time in place of each SENT.
-fn send(connection: net.Conn, requests: [u8]) {
-  _ = Net.write(connection, requests.replace("SENT", "{facts.uptime()}"))
-}
-
-type Listening = for_a_second | until_a_reply
-
-// Sends these pieces on one connection, listening after each, and returns all that the daemon said.
-fn talk(pieces: [[u8]], listening: Listening) -> Text {
-  main_host().run_function(() => {
-    connection = connect()
-    var replies = List<u8>()
-    for piece in pieces {
-      send(connection, piece)
-      match listening {
-        :until_a_reply => _ = Net.read(connection, edit replies, 4096)
-        :for_a_second => tasks.limit_waits(1s, () => {
-          while Net.read(connection, edit replies, 4096) is :ok(_) {}
-        })
-      }
-    }
-
-    replies.utf8_lossy()
-  })
-}
-
-// This takes a second, unless the daemon closes the connection.
-fn exchange(requests: [u8]) -> Text { talk([requests], :for_a_second) }
-
-fn first_reply(requests: [u8]) -> Text { talk([requests], :until_a_reply) }
-
-// Sends these pieces a second apart, and returns each reply, with no time in a release.
-fn converse(pieces: [Text]) -> List<Text> {
-  replies = talk(pieces.map(piece => piece.bytes), :for_a_second)
-  replies.lines().map(line => if line.starts_with("released ") { "released" } else { copy line })
 }
 
 test "a fact is known until it expires, and the latest report wins" with scenarios {
@@ -124,19 +69,6 @@ test "a command fails with 3 if there's no daemon" with scenarios {
   with_machine(() => {
     expect run_command(each("facts", "report a true 1m")).exit_code == 3
   })
-}
-
-fn start_waiter(condition: Str) -> HostProcess {
-  waiter = start_command("wait '{condition}'")
-  wait(10ms)
-  waiter
-}
-
-// Expects the waiter to be released after this long, to within a tenth of a second.
-fn expect_release(waiter: HostProcess, after: Duration) {
-  if after > 0s { expect waiter.wait_for_exit(after - 100ms) is none }
-  expect waiter.wait_for_exit(200ms) == 0
-  expect waiter.stdout().ends_with("released\n")
 }
 
 test "a waiter is released when its facts hold together" with scenarios {
@@ -446,8 +378,6 @@ test "a waiter that died or stopped reading doesn't hold up the others" with sce
   })
 }
 
-fn machine_uptime() -> Uptime { main_host().run_function(facts.uptime) }
-
 test "a report that was overtaken replaces nothing" with scenarios {
   with_daemon(() => {
     sent = machine_uptime()
@@ -486,9 +416,6 @@ test "a sweep doesn't let an older report undo a withdrawal" with scenarios {
     expect known_facts() == ""
   })
 }
-
-const too_late = "failed the report arrived too late, so the fact is now unknown\n"
-const unordered = "failed the report's order couldn't be told, so the fact is now unknown\n"
 
 test "a restart doesn't let an older report win" with scenarios {
   with_machine(() => {
@@ -559,20 +486,6 @@ test "bad news that arrives during a brief pause is heard before any release" wi
     for index, waiter in waiters { expect waiter.stdout().ends_with("waiting f{index}=false\n") }
     expect untouched.exit_code() == 0
   })
-}
-
-// Runs a scene beside a client that sends these pieces, 100 ms apart, and never reads.
-fn with_client(pieces: [Text], hangs_up: Bool = false, scene: fn()) {
-  tasks.cancel_when(scene, () => main_host().run_function(() => {
-    connection = connect()
-    for piece in pieces {
-      send(connection, piece)
-      _ = tasks.sleep(100ms)
-    }
-
-    if hangs_up { Net.close(connection) }
-    _ = tasks.sleep(1h)
-  }))
 }
 
 test "a release waits for bad news that came while an earlier report was being saved"
@@ -666,9 +579,6 @@ test "a wait that's met at once can have another request behind it" with scenari
     expect replies.starts_with("ok\nreleased ") and replies.ends_with("\nfact a true 1h0m0s\nok\n")
   })
 }
-
-// /proc/uptime gives whole hundredths of a second.
-fn proc_uptime() -> Uptime { machine_uptime() / 10ms * 10ms }
 
 test "bad news whose SENT is from /proc/uptime isn't overruled by the report just before it"
     with scenarios {
@@ -834,12 +744,6 @@ test "bad news still counts when a reply that's ahead of it can't be delivered" 
   })
 }
 
-fn is_refusal_for_sent(reply: Str) -> Bool {
-  reply.starts_with("refused ")
-    and reply.lines().size == 1
-    and ["SENT", "CLOCK_BOOTTIME", "/proc/uptime"].all(word => reply.contains(word))
-}
-
 test "a report that ran out in a stopped daemon's socket releases nobody" with scenarios {
   with_machine(() => {
     daemon = start_daemon()
@@ -850,20 +754,6 @@ test "a report that ran out in a stopped daemon's socket releases nobody" with s
     expect waiter.wait_for_exit(2s) == 1 and waiter.stdout() == "waiting a=unknown\n"
     expect if sent == "" { is_refusal_for_sent(reply) } else { reply == "ok\n" }
   })
-}
-
-// Leaves a request in the daemon's socket for a while.
-fn reply_after_stop(daemon: HostProcess, length: Duration, request: Str) -> Text {
-  daemon.signal(:stop)
-  (reply, _) = tasks.all(
-    () => first_reply(request),
-    () => {
-      wait(length)
-      daemon.signal(:cont)
-    },
-  )
-
-  reply
 }
 
 test "a report with no SENT is refused, and leaves its fact as it was" with scenarios {
@@ -1104,19 +994,6 @@ test "a line that has no place in a guard is refused" with scenarios {
     )
     expect converse([first, second]).last() is some(reply) and reply.starts_with("refused ")
   })
-}
-
-fn lasting(length: Duration, code: Int = 0, ignores_signals: Bool = false) -> Script {
-  Script { steps: [:sleep(length)], code, ignores_signals }
-}
-
-fn start_run(arguments: Str) -> HostProcess { start_command("run {arguments} -- step") }
-
-// Expects it to end after this long, to within a tenth of a second.
-fn expect_end(runner: HostProcess, after: Duration, code: Int, last_line: Str) {
-  if after > 0s { expect runner.wait_for_exit(after - 100ms) is none }
-  expect runner.wait_for_exit(200ms) == code
-  expect runner.stderr().lines().last() == last_line and runner.stdout() == ""
 }
 
 test "a step runs once, with its own arguments, and a renewal doesn't stop it" with scenarios {
@@ -1378,16 +1255,6 @@ test "a timely renewal that crosses a handover costs a guard or a holding period
     expect_release(waiter, 0s)
   })
 }
-
-fn report_true(names: [Str]) {
-  for name in names { report("{name} true 10m") }
-}
-
-fn withdraw(prefix: Str, count: Int) {
-  expect run_command("withdraw {prefix}") == CommandResult { stdout: "withdrew {count}\n" }
-}
-
-fn known_names() -> List<Text> { known_facts().lines().map(line => copy line.cut(' ').0) }
 
 test "a withdrawal takes the facts under its prefix, and no others" with scenarios {
   with_daemon(() => {
