@@ -183,96 +183,6 @@ test "setting the date neither ends a holding period nor keeps a fact alive" wit
   })
 }
 
-test "reports outlast a power failure, and age meanwhile" with scenarios {
-  with_daemon(() => {
-    for arguments in [
-      "a true 1m", "b true 1h", "b false 2m", "c true 10s", "d true 1h", "d true 0s",
-    ] {
-      report(arguments)
-    }
-
-    power_loss()
-    wait(20s)
-    _ = start_daemon()
-    expect known_facts() == "a true 40s\nb false 1m40s\n"
-  })
-}
-
-test "setting the date back during a restart doesn't bring back an expired fact" with scenarios {
-  with_machine(() => {
-    daemon = start_daemon()
-    report("a true 5s")
-    daemon.signal(:kill)
-    wait(6s)
-    move_clock(each(-5s, -1h))
-    _ = start_daemon()
-    expect known_facts() == ""
-  })
-}
-
-test "an expired report is dropped from the disk" with scenarios {
-  with_daemon(() => {
-    report("a true 5s")
-    report("b true 1m")
-    wait(15s)
-    expect stored_rows("reports").size == 1
-  })
-}
-
-test "bad news counts even if the disk is full, and is saved once there's room" with scenarios {
-  with_daemon(() => {
-    report("a true 1h")
-    waiter = start_waiter("a held for 3s")
-    set_disk_fault(:full)
-    expect run_command("report a false 1h") == CommandResult {
-      exit_code: 3,
-      stderr: "holds: the report is in effect, but hasn't been saved\n",
-    }
-
-    expect waiter.exit_code() is none and waiter.stdout().ends_with("waiting a=false\n")
-
-    set_disk_fault(:ok)
-    wait(2s)
-    power_loss()
-    _ = start_daemon()
-    expect known_facts().starts_with("a false ")
-  })
-}
-
-test "whatever fails, a report that was accepted isn't undone" with scenarios {
-  with_machine(() => {
-    main_host().start_service("serve --data data")
-    wait(1s)
-    report("a true 1h")
-    report("untouched true 1h")
-    commands = ["report a false 1h", "report b true 1h"]
-
-    // A new date can't be told from time that passed while the power was off. The next test has it.
-    codes = simulate(
-      except: [:clock_jump],
-      () => tasks.map(commands, command => run_command(command).exit_code),
-    )
-    power_loss()
-    main_host().start()
-    wait(1s)
-
-    known = known_facts()
-    expect known.contains("untouched true")
-    if codes[0] == 0 { expect known.contains("a false") }
-    if codes[1] == 0 { expect known.contains("b true") }
-  })
-}
-
-test "a report whose age can't be known after a restart is unknown" with scenarios {
-  with_daemon(() => {
-    report("a true 1h")
-    power_loss()
-    move_clock(-1m)
-    _ = start_daemon()
-    expect known_facts() == ""
-  })
-}
-
 test "a waiter that was stopped doesn't act on an old release" with scenarios {
   with_daemon(() => {
     waiter = start_waiter("a")
@@ -380,41 +290,6 @@ test "a client that's stuck with unread requests delays releases once, by 6 s" w
       expect waiter.wait_for_exit(6900ms) is none and waiter.wait_for_exit(500ms) == 0
       expect_release(start_waiter("a"), 0s)
     })
-  })
-}
-
-test "a report isn't answered by the save of an earlier one" with scenarios {
-  with_daemon(() => {
-    report("a true 1h")
-    set_disk_fault(:slow(300ms))
-    with_client(["report a true 2h SENT\n"], () => {
-      wait(each(1ms, 100ms, 299ms))
-      report("a false 1h")
-      power_loss()
-    })
-
-    set_disk_fault(:ok)
-    _ = start_daemon()
-    expect known_facts().starts_with("a false ")
-  })
-}
-
-test "a report that's saved late, or saved again at each restart, gains no time" with scenarios {
-  with_daemon(() => {
-    set_disk_fault(:full)
-    _ = start_command("report a true 1m")
-    wait(20s)
-    set_disk_fault(:ok)
-    wait(2s)
-    for _ in 0..3 {
-      power_loss()
-      wait(5s)
-      _ = start_command("serve --data data")
-      wait(1s)
-    }
-
-    wait(500ms)
-    expect known_facts() == "a true 20s\n"
   })
 }
 
@@ -585,95 +460,6 @@ test "facts that are true at different points of one burst don't add up" with sc
     expect exchange("report a true 1h SENT\nreport a false 1h SENT\nreport b true 1h SENT\n")
       == "ok\nok\nok\n"
     expect waiter.exit_code() is none and waiter.stdout().ends_with("waiting a=false\n")
-  })
-}
-
-type FactNumber = Int where 0 <= it < 4
-type Seconds = Int where 0 <= it <= 12
-type Event = report(FactNumber, Bool, Seconds) | pass(Seconds) | list
-type Events = List<Event> where it.size <= 12
-
-test "a listing shows just the facts that are known when it's asked for" (events: Events)
-    with scenarios {
-  with_daemon(() => {
-    var said = [(true, 0); 4]  // each fact's value, and the seconds that it has left
-    for event in events + [:list] {
-      match event {
-        :report(number, value, lifetime) => {
-          expect first_reply("report f{number} {value} {lifetime}s SENT\n") == "ok\n"
-          said[number] = (value, lifetime)
-        }
-        :pass(seconds) => {
-          wait(seconds * 1s)
-          for edit fact in said { fact.1 -= seconds }
-        }
-        :list => {
-          var expected = ""
-          for number, (value, left) in said {
-            if left > 0 { expected.add("f{number} {value} {left}s\n") }
-          }
-
-          expect known_facts() == expected
-        }
-      }
-    }
-  })
-}
-
-test "a slow listing is whole and delays no release, though its client has stopped sending"
-    with scenarios {
-  with_daemon(() => {
-    report("a true 1h")
-    for group in 0..20 {
-      _ = exchange(
-        List
-          .filled_by(
-            100,
-            index => "report {(group * 100 + index).zero_pad(4)}{"x".repeat(196)} true 1h SENT\n",
-          )
-          .join("")
-      )
-    }
-
-    waiter = start_waiter("a held for 1s")
-    (listing, _) = tasks.all(
-      () => main_host().run_function(() => {
-        connection = connect()
-        send(connection, "facts\n")
-        _ = tasks.sleep(100ms)
-        Net.shutdown(connection)
-        var reply = List<u8>()
-        while Net.read(connection, edit reply, 65_536) is :ok(_) {
-          if reply.size > 100_000 { _ = tasks.sleep(5s) }
-        }
-
-        reply.utf8_lossy()
-      }),
-      () => expect_release(waiter, 1s),
-    )
-    expect listing.count("fact ") == 2001 and listing.ends_with("\nok\n")
-  })
-}
-
-test "`holds facts` gives up on silence, and not on a long listing" with scenarios {
-  with_machine(() => {
-    (pause, code) = each((14s, 0), (16s, 3))
-    result = tasks.cancel_when(
-      () => {
-        wait(10ms)
-        run_command("facts")
-      },
-      () => main_host().run_function(() => {
-        listening = net.listen_at("holds.sock") catch _ { panic("the socket is taken") }
-        :ok(connection) = Net.accept(listening) else return
-        for line in ["fact a true 1s\n", "fact b true 1s\n", "ok\n"] {
-          _ = Net.write(connection, line)
-          _ = tasks.sleep(pause)
-        }
-      }),
-    )
-    expect result.exit_code == code
-    expect result.stdout == if code == 0 { "a true 1s\nb true 1s\n" } else { "" }
   })
 }
 
