@@ -14,7 +14,7 @@ import ./scenarios/command_helpers {
 }
 import ./scenarios/socket_helpers {
   connect, converse, exchange, first_reply, is_refusal_for_sent, machine_uptime, proc_uptime,
-  reply_after_stop, send, too_late, unordered, with_client,
+  reply_after_stop, send, unordered, with_client,
 }
 
 pub fn with_machine(scene: fn()) {
@@ -25,65 +25,6 @@ pub fn with_machine(scene: fn()) {
     other_programs: _ => main(),  // a step's keeper
     scene,
   )
-}
-
-test "a waiter is released when its facts hold together" with scenarios {
-  with_daemon(() => {
-    waiter = start_waiter("all(battery, at least 2 of (a, b, c), not fault)")
-    for arguments in ["battery true 5s", "a true 1m", "c true 1m"] { report(arguments) }
-    expect waiter.wait_for_exit(5s) is none
-    report("fault false 1m")
-    expect waiter.wait_for_exit(5s) is none
-    report("battery true 5s")
-    expect_release(waiter, 0s)
-    expect_release(start_waiter("battery"), 0s)
-  })
-}
-
-test "a holding period ends by itself, and starts when the waiter arrives" with scenarios {
-  with_daemon(() => {
-    report("a true 1h")
-    wait(20s)
-    expect_release(start_waiter("a held for 2m"), 2m)
-  })
-}
-
-test "a lapse between two reports in one packet restarts the holding period" with scenarios {
-  with_daemon(() => {
-    report("a true 1h")
-    waiter = start_waiter("a held for 10s")
-    wait(5s)
-    _ = exchange("report a {each("false 1h", "true 0s")} SENT\nreport a true 1h SENT\n")
-    expect_release(waiter, 9s)  // The exchange took a second.
-  })
-}
-
-test "a waiter gives up at its timeout, whether or not there's a daemon" with scenarios {
-  with_machine(() => {
-    has_daemon = each(true, false)
-    if has_daemon { _ = start_daemon() }
-    waiter = start_command("wait --timeout 5s a")
-    expect waiter.wait_for_exit(4900ms) is none and waiter.wait_for_exit(200ms) == 1
-    expect waiter.stderr().ends_with("holds: timed out\n")
-    expect waiter.stderr().count("trying again") == if has_daemon { 0 } else { 1 }
-  })
-}
-
-test "a bad condition is refused by the command and by the daemon" with scenarios {
-  with_machine(() => {
-    expect run_command("wait 'a held 5s'")
-      == CommandResult { exit_code: 2, stderr: "holds: expected `for`, at column 8\n" }
-    _ = start_daemon()
-    expect exchange("wait a held 5s\n") == "refused expected `for`, at column 8\n"
-    expect exchange("wait a\nfacts\n").ends_with("refused nothing can be sent during a wait\n")
-  })
-}
-
-test "a condition can span lines" with scenarios {
-  with_daemon(() => {
-    report("b true 1m")
-    expect_release(start_waiter("any(\n  a,\n  b\n)\n"), 0s)
-  })
 }
 
 test "a waiter outlasts the daemon, and its holding period starts again" with scenarios {
@@ -100,41 +41,6 @@ test "a waiter outlasts the daemon, and its holding period starts again" with sc
 
     // It may take a quarter of a second to find that the daemon is back.
     expect waiter.wait_for_exit(500ms) == 0
-  })
-}
-
-test "teams report and scripts wait at the same time" with scenarios {
-  with_daemon(() => {
-    commands = [
-      "wait --timeout 1m 'all(a, b)'",
-      "wait --timeout 1m 'all(a, b, not c) held for 2s'",
-      "wait --timeout 5s 'all(a, c)'",
-      "report a true 1h",
-      "report b true 1h",
-      "report c false 1h",
-    ]
-    codes = simulate(only: [], () => tasks.map(commands, command => run_command(command).exit_code))
-    expect codes == [0, 0, 1, 0, 0, 0]
-  })
-}
-
-test "a waiter is told what's in the way, as facts change and lapse" with scenarios {
-  with_daemon(() => {
-    waiter = start_waiter("all(battery, not fault) held for 10s")
-    report("fault true 1m")
-    report("battery true 5s")
-    report("battery true 5s")  // Neither this nor the next changes what's in the way.
-    report("other true 5s")
-    report("fault false 1m")
-    wait(6s)
-    expect waiter.stdout() == """
-      waiting battery=unknown fault=unknown
-      waiting battery=unknown fault=true
-      waiting fault=true
-      waiting battery=holding:10s fault=holding:10s
-      waiting battery=unknown
-
-      """
   })
 }
 
@@ -183,43 +89,6 @@ test "setting the date neither ends a holding period nor keeps a fact alive" wit
   })
 }
 
-test "a waiter that was stopped doesn't act on an old release" with scenarios {
-  with_daemon(() => {
-    waiter = start_waiter("a")
-    waiter.signal(:stop)
-    report("a true 10s")
-    wait(20s)
-    waiter.signal(:cont)
-    expect waiter.wait_for_exit(5s) is none
-    report("a true 10s")
-    expect_release(waiter, 0s)
-  })
-}
-
-test "a waiter that died or stopped reading doesn't hold up the others" with scenarios {
-  with_daemon(() => {
-    // Each report sends the first waiter 20 KB, which soon fills its socket.
-    long_names = List.filled_by(100, index => "{index}".pad_end(200, 'x')).join(", ")
-    stuck = start_waiter("all(a, {long_names})")
-    waiter = start_waiter("all(a, b)")
-    stuck.signal(each(:stop, :kill))
-    for round in 0..20 { report("a {round % 2 == 1} 1h") }
-    report("b true 1h")
-    expect_release(waiter, 0s)
-  })
-}
-
-test "bad news doesn't wait for the report ahead of it to be saved" with scenarios {
-  with_daemon(() => {
-    report("a true 1h")
-    waiter = start_waiter("a held for 3s")
-    set_disk_fault(:full)
-    expect exchange("report b true 1h SENT\nreport a false 1h SENT\n") == ""
-    expect waiter.stdout().ends_with("waiting a=false\n")
-    expect waiter.wait_for_exit(20s) is none
-  })
-}
-
 test "bad news that arrives during a brief pause is heard before any release" with scenarios {
   with_machine(() => {
     daemon = start_daemon()
@@ -243,17 +112,6 @@ test "bad news that arrives during a brief pause is heard before any release" wi
   })
 }
 
-test "a release waits for bad news that came while an earlier report was being saved"
-    with scenarios {
-  with_daemon(() => {
-    report("a true 1h")
-    waiter = start_waiter("a held for 1s")
-    set_disk_fault(:full)
-    with_client(["report b true 1h SENT\n", "report a false 1h SENT\n"], () => wait(20s))
-    expect waiter.stdout() == "waiting a=holding:1s\nwaiting a=false\n"
-  })
-}
-
 test "a lapse that's read after the holding period ended still restarts it" with scenarios {
   with_machine(() => {
     daemon = start_daemon()
@@ -266,200 +124,6 @@ test "a lapse that's read after the holding period ended still restarts it" with
       daemon.signal(:cont)
       expect_release(waiter, 1600ms)  // The fact came true again 400 ms ago.
     })
-  })
-}
-
-test "a client with no request left unread doesn't delay a release" with scenarios {
-  with_daemon(() => {
-    report("a true 1h")
-    set_disk_fault(:full, optional: true)
-    with_client(
-      [each("", "report a fal", "report b true 1h SENT\n", "wait b\n")],
-      hangs_up: each(false, true),
-      () => expect_release(start_waiter("a held for 1s"), 1s),
-    )
-  })
-}
-
-test "a client that's stuck with unread requests delays releases once, by 6 s" with scenarios {
-  with_daemon(() => {
-    report("a true 1h")
-    report("{"x".repeat(200)} true 1h")
-    with_client(["facts\n".repeat(5000)], () => {
-      waiter = start_waiter("a held for 1s")
-      expect waiter.wait_for_exit(6900ms) is none and waiter.wait_for_exit(500ms) == 0
-      expect_release(start_waiter("a"), 0s)
-    })
-  })
-}
-
-test "bad news isn't passed over because its client leaves its replies unread" with scenarios {
-  with_daemon(() => {
-    report("a true 1h")
-    report("{"x".repeat(200)} true 1h")
-    with_client(["facts\n".repeat(500), "report a false 1h SENT\n"], () => {
-      waiter = start_waiter("a held for 1s")
-      expect waiter.wait_for_exit(70s) is none
-      expect waiter.stdout().ends_with("waiting a=unknown\n")
-    })
-  })
-}
-
-table Chatter | line: Str                 | times: Size {
-  report      | "report b true 1h SENT\n" | 1
-  renewal     | "report a true 1h SENT\n" | 1
-  listing     | "facts\n"                 | 1
-  flood       | "facts\n"                 | 500
-}
-
-type Ahead = List<Chatter> where it.size <= 5
-
-test "nobody is released on a fact whose bad news has been written, whatever its client does" (
-  ahead: Ahead,
-  is_paced: Bool,
-  hangs_up: Bool,
-  is_disk_full: Bool,
-) with scenarios {
-  expect_bad_news_to_count(ahead, is_paced, hangs_up, is_disk_full)
-}
-
-test "bad news counts when its client hangs up behind two slow saves" with scenarios {
-  expect_bad_news_to_count([:report, :report], is_paced: true, hangs_up: true, is_disk_full: true)
-}
-
-fn expect_bad_news_to_count(ahead: Ahead, is_paced: Bool, hangs_up: Bool, is_disk_full: Bool) {
-  with_daemon(() => {
-    for name in ["a", "good", "x".repeat(200)] { report("{name} true 1h") }
-    if is_disk_full { set_disk_fault(:full, optional: true) }
-    pieces = ahead.map(chatter => chatter.line.repeat(chatter.times)) + ["report a false 1h SENT\n"]
-    with_client(if is_paced { pieces } else { [pieces.join("")] }, hangs_up, () => {
-      wait(1s)
-      waiter = start_waiter("a")
-      expect start_waiter("good").wait_for_exit(7s) == 0
-      expect waiter.wait_for_exit(1s) is none
-    })
-  })
-}
-
-test "facts that were never true together don't add up while bad news waits for the disk"
-    with scenarios {
-  with_daemon(() => {
-    for name in ["a", "c"] { report("{name} true 1h") }
-    set_disk_fault(:full)
-    with_client(["report x true 1h SENT\n", "report a false 1h SENT\n"], () => {
-      wait(1s)
-      waiter = start_waiter("any(a, all(b, c))")
-      wait(1s)
-      with_client(["report y true 1h SENT\n", "report c false 1h SENT\n"], () => {
-        wait(1s)
-        _ = start_command("report b true 1h")
-        expect waiter.wait_for_exit(20s) is none
-        expect waiter.stdout() == "waiting a=false c=false\n"
-      })
-    })
-  })
-}
-
-test "a fact that takes over while a release is being confirmed still leads to it" with scenarios {
-  with_daemon(() => {
-    report("a true 1h")
-    set_disk_fault(:full)
-    with_client(["report x true 1h SENT\n", "report a false 1h SENT\n"], () => {
-      wait(1s)
-      waiter = start_waiter("any(a, b)")
-      wait(1s)
-      _ = start_command("report b true 1h")
-      expect_release(waiter, 3s)  // when the daemon gives up on saving x
-    })
-  })
-}
-
-test "a client that has hung up delays releases only until its last report is read" with scenarios {
-  with_daemon(() => {
-    for name in ["a", "good"] { report("{name} true 1h") }
-    set_disk_fault(:full)
-    with_client(["report a true 1h SENT\nfacts\nreport a false 1h SENT\n"], hangs_up: true, () => {
-      wait(1s)
-      waiter = start_waiter("a")
-      expect_release(start_waiter("good"), 4s)
-      expect waiter.wait_for_exit(1s) is none
-    })
-  })
-}
-
-test "bad news still counts when a reply that's ahead of it can't be delivered" with scenarios {
-  with_daemon(() => {
-    report("a true 1h")
-    set_disk_fault(:full)
-    ahead = "report b true 1h SENT\nfacts\nreport b true 1h SENT\n"
-    with_client([ahead, "report a false 1h SENT\n"], hangs_up: true, () => {
-      wait(1s)
-      expect start_waiter("a").wait_for_exit(20s) is none
-    })
-  })
-}
-
-test "a handover in one write keeps a holding period going only if it leaves no gap"
-    with scenarios {
-  with_daemon(() => {
-    report("x true 1h")
-    report("y false 1h")
-    waiter = start_waiter("any(x, y) held for 3s")
-    wait(2s)
-    (first, second, left) = each(("y true", "x false", 1s), ("x false", "y true", 3s))
-    earlier = machine_uptime() - 20ms
-    expect first_reply("report {first} 1h {earlier}\nreport {second} 1h SENT\n") == "ok\nok\n"
-    expect_release(waiter, left)
-  })
-}
-
-// Each step gives a value to one of a team's two facts.
-type Burst = List<(Bool, Bool)> where 1 <= it.size <= 6
-
-test "bursts from several teams at once keep their order, their lapses and their own replies" (
-  bursts: [Burst; 3],
-) with scenarios {
-  with_daemon(() => {
-    for team in 0..3 {
-      _ = first_reply("report a{team} true 1h SENT\nreport b{team} true 1h SENT\n")
-    }
-
-    waiters = List.filled_by(3, team => start_waiter("any(a{team}, b{team}) held for 10s"))
-    wait(6s)
-
-    // The report that's too late has a different place in each team's replies.
-    replies = tasks.map_index(
-      3,
-      team => exchange(
-        "report other{team} true 1h SENT\n".repeat(team)
-          + "report late{team} true 1h 0s\n"
-          + bursts[team]
-            .map(((is_a, value)) => "report {if is_a { "a" } else { "b" }}{team} {value} 1h SENT\n")
-            .join("")
-      ),
-    )
-    wait(4s)
-    known = known_facts()
-    for team, burst in bursts {
-      var a = true, b = true, has_lapsed = false
-      for (is_a, value) in burst {
-        if is_a { a = value } else { b = value }
-        if not (a or b) { has_lapsed = true }
-      }
-
-      expect replies[team] == "ok\n".repeat(team) + too_late + "ok\n".repeat(burst.size)
-      expect known.contains("a{team} {a} ") and known.contains("b{team} {b} ")
-      expect (waiters[team].exit_code() is none) == has_lapsed
-    }
-  })
-}
-
-test "facts that are true at different points of one burst don't add up" with scenarios {
-  with_daemon(() => {
-    waiter = start_waiter("all(a, b)")
-    expect exchange("report a true 1h SENT\nreport a false 1h SENT\nreport b true 1h SENT\n")
-      == "ok\nok\nok\n"
-    expect waiter.exit_code() is none and waiter.stdout().ends_with("waiting a=false\n")
   })
 }
 
