@@ -2,6 +2,7 @@
 """Runs real steps under the built `holds run`."""
 import os
 import signal
+import subprocess
 import sys
 import time
 from pathlib import Path
@@ -51,6 +52,13 @@ def passes_everything_on_exactly(_):
     assert run("a", "--", "pwd")[1].decode() == os.getcwd() + "\n"
 
 
+def has_the_callers_other_descriptors(_):
+    script = """"$PROGRAM" run a -- sh -c 'echo hi >&3' 3>out"""
+    result = subprocess.run(script, shell=True, capture_output=True, timeout=60)
+    assert (result.returncode, result.stdout, result.stderr) == (0, b"", b"released\n")
+    assert Path("out").read_text() == "hi\n"
+
+
 def refusals_and_failures(_):
     assert run("--timeout", "1s", "b", "--", "touch", "started")[0] == 1 and not os.path.exists("started")
     for arguments in [["no-such-program"], ["./no-such-program"], [""], []]:
@@ -78,6 +86,14 @@ def an_expiry_kills_what_escaped(_):
         pids = read_pids(runner)
         assert runner.wait(10) == 4 and are_gone(pids) and 3 <= uptime() - began < 3.5
         assert runner.stderr.read() == b"released\nlapsed a=unknown\n"
+
+
+def a_frozen_process_does_not_sit_out_the_grace(_):
+    with shell("setsid sleep 30 & sleep 0.2; kill -STOP $!; wait", "--grace", "10s", "a") as runner:
+        time.sleep(1)
+        began = uptime()
+        report("a", "false")
+        assert ending(runner) == (4, b"", b"released\nlapsed a=false\n") and uptime() - began < 1
 
 
 def leftovers_are_stopped_and_a_later_lapse_is_ignored(_):
@@ -161,9 +177,11 @@ wait_for_other_loads()
 for case in [
     has_the_callers_streams_and_variables,
     passes_everything_on_exactly,
+    has_the_callers_other_descriptors,
     refusals_and_failures,
     a_lapse_lets_the_step_make_safe,
     an_expiry_kills_what_escaped,
+    a_frozen_process_does_not_sit_out_the_grace,
     leftovers_are_stopped_and_a_later_lapse_is_ignored,
     a_step_runs_until_its_last_thread_ends,
     the_daemon_is_killed,

@@ -1,7 +1,9 @@
 // Reports and other requests: how they're answered, and which are refused.
 import server/scenarios { run_command, wait }
 import /src/main { with_machine }
-import ./command_helpers { known_facts, report, with_daemon }
+import ./command_helpers {
+  expect_release, known_facts, known_names, report, start_waiter, with_daemon,
+}
 import ./socket_helpers { exchange, is_refusal_for_sent }
 
 test "a fact is known until it expires, and the latest report wins" with scenarios {
@@ -25,6 +27,17 @@ test "a bad report is refused, and changes nothing" with scenarios {
     sent = each("", " SENT")
     expect exchange("report {arguments}{sent}\nreport b true 1m SENT\n").starts_with("refused ")
     expect known_facts() == ""
+  })
+}
+
+test "a fact can be named `held`, but can't have a name of 201 letters" with scenarios {
+  with_daemon(() => {
+    for name in ["a", "held"] { report("{name} true 1h") }
+    waiter = start_waiter("held held for 1s")
+    expect_release(waiter, 1s)
+    expect waiter.stdout() == "waiting held=holding:1s\nreleased\n"
+    expect run_command("report {"x".repeat(201)} true 1h").exit_code == 2
+    expect known_names() == ["a", "held"]
   })
 }
 

@@ -48,6 +48,24 @@ test "a waiter is told what's in the way, as facts change and lapse" with scenar
   })
 }
 
+test "where holding periods nest, a waiter is told of the inner and then the outer" with scenarios {
+  with_daemon(() => {
+    report("a true 1h")
+    waiter = start_waiter("(a held for 1s) held for 2s")
+    expect_release(waiter, 3s)
+    expect waiter.stdout() == "waiting a=holding:1s\nwaiting a=holding:2s\nreleased\n"
+  })
+}
+
+test "a fact that's named twice counts twice, and is listed once" with scenarios {
+  with_daemon(() => {
+    report("a true 1h")
+    expect_release(start_waiter("at least 2 of (a, all(a))"), 0s)
+    result = run_command("wait --timeout 1s 'any(b, all(b, c))'")
+    expect result.exit_code == 1 and result.stdout == "waiting b=unknown c=unknown\n"
+  })
+}
+
 test "a condition can span lines" with scenarios {
   with_daemon(() => {
     report("b true 1m")
