@@ -374,13 +374,13 @@ pub fn Board.leave(edit self, id: WaiterId) {
   @unconfirmed.remove(id)
 }
 
-pub type Status =
+pub type WaitStatus =
   | released
   | unconfirmed(next_change: Uptime)  // The condition is met, unless there's unread news.
   | waiting(blockers: List<Blocker>, next_change: Uptime)
 
 // A release isn't remembered, so a waiter is never let go for a moment that has already passed.
-pub fn Board.status(edit self, edit tx: Tx, id: WaiterId) -> Status {
+pub fn Board.status(edit self, edit tx: Tx, id: WaiterId) -> WaitStatus {
   claim @waiters.get(id) is some(after)
     and after.watch.now == @now
     and (result is not :waiting(_, _)) == is_true(after.watch.condition, after.watch.looks)

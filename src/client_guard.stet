@@ -7,10 +7,10 @@ const ping_interval = 250ms
 const ping_timeout = 2250ms
 
 // A guard that the daemon has released, and goes on watching until this is dropped.
-pub type Guard { call: Call }
+pub type GuardCall { call: Call }
 
 // A lapse holds the line to print.
-pub type Verdict = held | lapsed(Text)
+pub type GuardOutcome = held | lapsed(Text)
 
 // Waits as `wait` does, for the condition and any other guard at once. The release is only returned
 // if no word of a lapse has followed it.
@@ -19,7 +19,7 @@ pub fn wait_and_guard(
   condition: Str,
   other_guard: Text?,
   timeout: Duration,
-) -> Guard? {
+) -> GuardCall? {
   requests = guard_requests(condition, other_guard)
   keep_trying(
     timeout,
@@ -34,7 +34,7 @@ pub fn wait_and_guard(
 
       if tasks.is_canceled() { fail error.other("the release couldn't be confirmed") }
       check_release(sent)
-      Guard { call }
+      GuardCall { call }
     },
   )
 }
@@ -57,12 +57,12 @@ fn guard_requests(condition: Str, other_guard: Text?) -> List<Request> {
 }
 
 // Returns the line to print for a lapse, or none if it's canceled first.
-pub fn Guard.wait_for_lapse(edit self) -> Text? { lapse_line(try @last_word()) }
+pub fn GuardCall.wait_for_lapse(edit self) -> Text? { lapse_line(try @last_word()) }
 
 // Says that the step has ended, and asks whether the guard held until then. Returns none if it's
 // canceled first.
-pub fn Guard.finish(take self) -> Verdict? {
-  claim if result is some(:held) { last Guard.last_word returned reply and reply == "held" }
+pub fn GuardCall.finish(take self) -> GuardOutcome? {
+  claim if result is some(:held) { last GuardCall.last_word returned reply and reply == "held" }
 
   var guard = take self
   guard.call.send("done")
@@ -77,7 +77,7 @@ fn lapse_line(last_word: Str) -> Text {
 }
 
 // Returns the first reply that isn't `pong`, which is empty if the daemon has gone or is silent.
-fn Guard.last_word(edit self) -> Text? {
+fn GuardCall.last_word(edit self) -> Text? {
   var reply = "pong"
   while reply == "pong" and not tasks.is_canceled() {
     reply = @call.poll() catch _ { "" }

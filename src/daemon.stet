@@ -5,7 +5,7 @@ import tasks
 import server/config
 import server/listener { Connection }
 import server/saved_state
-import ./board { GuardStatus, Receipt, Shared, Status, Version, WaiterId }
+import ./board { GuardStatus, Receipt, Shared, WaitStatus, Version, WaiterId }
 import ./conditions { Condition }
 import ./facts { Report, Uptime, end_of_time, uptime }
 import ./inbox { Inbox }
@@ -349,11 +349,11 @@ fn reply_to_report(receipt: Receipt, saved: Version) -> Str {
 }
 
 // However its connection ends, a waiter is taken off the board.
-unique type Waiter { id: WaiterId } cleanup leave(id)
+unique type Registration { id: WaiterId } cleanup leave(id)
 
 fn leave(id: WaiterId) { board.change((state, _) => state.leave(id)) }
 
-fn wait(edit connection: Connection, condition: Condition, is_guard: Bool = false) -> Waiter {
+fn wait(edit connection: Connection, condition: Condition, is_guard: Bool = false) -> Registration {
   // The only release that's sent is one that the board has just decided on.
   claim before protocol.release_line(sent) {
     last ask_status returned (decision, decided_at) and decision is :released and sent == decided_at
@@ -361,7 +361,7 @@ fn wait(edit connection: Connection, condition: Condition, is_guard: Bool = fals
 
   board.wait_until(uptime())
   if not has_room_for_waiter() { fail listener.EndReason.full }
-  waiter = Waiter { id: board.change((state, _) => state.join(condition)) }
+  waiter = Registration { id: board.change((state, _) => state.join(condition)) }
   Inbox.set_activity(connection.socket, :silent)
   news = board.news_for(waiter.id)
   var told = List<Blocker>()
@@ -396,7 +396,7 @@ fn has_room_for_waiter() -> Bool {
 }
 
 // A guard begins in the change that releases it, so that no lapse can come in between.
-fn ask_status(id: WaiterId, is_guard: Bool) -> (Status, Uptime) {
+fn ask_status(id: WaiterId, is_guard: Bool) -> (WaitStatus, Uptime) {
   board.change((state, tx) => {
     status = state.status(edit tx, id)
     if is_guard and status is :released { state.start_guard(id) }

@@ -2,7 +2,7 @@
 import exec { Command }
 import sockets { SignalQueue }
 import tasks
-import ./client { Guard, Verdict }
+import ./client { GuardCall, GuardOutcome }
 import ./exits { Exit }
 import ./messages { Messages }
 import ./step
@@ -65,17 +65,17 @@ fn wait_and_run(socket: Path, plan: Plan, command: Command, from_keeper: SignalQ
 }
 
 fn run_step(
-  take released: Guard,
+  take released: GuardCall,
   command: Command,
   grace: Duration,
   from_keeper: SignalQueue,
 ) -> Exit {
   // It succeeds only if the step did, and the daemon then said that the guard had held.
   claim if result is :done {
-    step.Step.exit_code returned 0 and Guard.finish returned some(:held)
+    step.Step.exit_code returned 0 and GuardCall.finish returned some(:held)
   }
 
-  claim before Guard.finish(_) { step.Step.wait_for_exit returned some(:exited) }
+  claim before GuardCall.finish(_) { step.Step.wait_for_exit returned some(:exited) }
   claim after step.start(_, _) returned _ { step.Step.stop called or step.Step.exit_code called }
 
   var guard = take released
@@ -92,7 +92,7 @@ fn run_step(
   }
 
   has_exited = ending is some(:exited)
-  verdict: Verdict? = if lapse is some(line) {
+  outcome: GuardOutcome? = if lapse is some(line) {
     :lapsed(line)
   } else if has_exited {
     guard.finish()
@@ -100,14 +100,14 @@ fn run_step(
     none
   }
 
-  if verdict is some(:lapsed(line)) { messages.print(line) }
+  if outcome is some(:lapsed(line)) { messages.print(line) }
   if not has_exited {
     running.stop()
-    return if verdict is none { :terminated } else { :lapsed }
+    return if outcome is none { :terminated } else { :lapsed }
   }
 
   code = running.exit_code()
-  if (verdict else return :terminated) is :lapsed(_) { return :lapsed }
+  if (outcome else return :terminated) is :lapsed(_) { return :lapsed }
   if code == 0 { return :done }
   messages.print("step failed {code}")
   :step_failed

@@ -3,19 +3,26 @@
 import io
 
 // With `start_time`, `pid` still names one process after the ID has been reused.
-pub data Status { pid: Int, name: Text, parent: Int, group: Int, threads: Int, start_time: Int }
+pub data ProcessInfo {
+  pid: Int,
+  name: Text,
+  parent: Int,
+  group: Int,
+  threads: Int,
+  start_time: Int,
+}
 
 // Processes that keep starting others would otherwise keep a search going forever.
 const max_passes = 4
 
-pub fn status(pid: Int) -> Status? { parse_status(try read_entry("/proc/{pid}/stat")) }
+pub fn info(pid: Int) -> ProcessInfo? { parse_stat(try read_entry("/proc/{pid}/stat")) }
 
 // A name may have any bytes, even spaces and parentheses.
-fn parse_status(line: [u8]) -> Status? {
+fn parse_stat(line: [u8]) -> ProcessInfo? {
   (pid, some(rest)) = line.cut('(') else return none
   (name, some(numbers)) = rest.cut_last(')') else return none
   fields = numbers.words().list()
-  Status {
+  ProcessInfo {
     pid: try pid.trim().to_int(),
     name: name.utf8_lossy(),
     parent: try fields.get(1)?.to_int(),
@@ -34,14 +41,14 @@ fn read_entry(path: Path) -> List<u8>? {
 
 // Lists each descendant once, after its parent, but none of those below one that `is_boundary`.
 // That's asked after its children are read, so the answer is about the program that started them.
-pub fn Status.descendants(self, is_boundary: fn(Status) -> Bool) -> List<Status> {
+pub fn ProcessInfo.descendants(self, is_boundary: fn(ProcessInfo) -> Bool) -> List<ProcessInfo> {
   // A pass can miss a process whose parent or sibling ends during it.
-  var found = Map<Int, Status>()
+  var found = Map<Int, ProcessInfo>()
   for _ in 0..max_passes {
     count = found.size
     var pending = @children()
     while pending.pop() is some(pid) {
-      process = status(pid) else continue
+      process = info(pid) else continue
       children = process.children()
       if not children.is_empty() and not is_boundary(process) { pending.append(children) }
       found[pid] = process
@@ -54,14 +61,14 @@ pub fn Status.descendants(self, is_boundary: fn(Status) -> Bool) -> List<Status>
 }
 
 // Each thread has children of its own.
-fn Status.children(self) -> List<Int> {
+fn ProcessInfo.children(self) -> List<Int> {
   @thread_ids().flat_map(thread => {
     listed = read_entry("/proc/{@pid}/task/{thread}/children") else []
     listed.words().filter_map(word => word.to_int())
   })
 }
 
-fn Status.thread_ids(self) -> List<Text> {
+fn ProcessInfo.thread_ids(self) -> List<Text> {
   if @threads == 1 { return ["{@pid}"] }
   io.list_names("/proc/{@pid}/task") catch _ { List<Text>() }
 }

@@ -6,7 +6,7 @@ import sockets { SignalQueue }
 import system
 import tasks
 import unix { Machine, Process, ProcessControl, SignalKind }
-import ./processes { Status }
+import ./processes { ProcessInfo }
 import ./protocol { Refusal }
 
 pub type Step { keeper: exec.Child }

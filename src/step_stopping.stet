@@ -7,7 +7,7 @@ part of step
 
 // `helper` is the runtime's process that tracks the tree. It's the step's parent, and adopts its
 // orphans. `group` is the step's, and `own` has the processes that this is the nearest keeper to.
-type Tree { helper: Status, group: Int, own: List<Status> }
+type Tree { helper: ProcessInfo, group: Int, own: List<ProcessInfo> }
 
 fn stop_tree(child: exec.Child, grace: Duration) -> exec.StopResult {
   // The runtime signals everything in a tree, inner steps included, so it's only a last resort.
@@ -21,7 +21,7 @@ fn stop_tree(child: exec.Child, grace: Duration) -> exec.StopResult {
 // This is none if the whole tree has ended, or /proc doesn't show it. The step's own process is
 // listed for as long as its tree lasts, even after it has exited.
 fn find_tree(step_pid: Int) -> Tree? {
-  helper = try processes.status(try processes.status(step_pid)?.parent)
+  helper = try processes.info(try processes.info(step_pid)?.parent)
   if helper.parent != Process.pid() { return none }
 
   // An orphaned helper's keeper was killed, and it's already stopping its step.
@@ -39,7 +39,7 @@ fn is_helper(pid: Int) -> Bool { was_started_as(pid, "stet-exec\0") }
 // Keepers and helpers are named after /proc/self/exe. That's tried first, since reading the
 // arguments of a process that's stuck can hang.
 fn was_started_as(pid: Int, first_words: Str) -> Bool {
-  if processes.status(pid)?.name != "exe" { return false }
+  if processes.info(pid)?.name != "exe" { return false }
   processes.command_line(pid) is some(words) and words.starts_with(first_words)
 }
 
@@ -73,6 +73,6 @@ fn Tree.kill_all_but_keepers(self) {
 // These fail only for processes that have ended, or have become another user.
 fn Tree.signal_group(self, signal: SignalKind) { _ = ProcessControl.signal_group(@group, signal) }
 
-fn signal_process(process: Status, signal: SignalKind) {
+fn signal_process(process: ProcessInfo, signal: SignalKind) {
   _ = ProcessControl.signal_exact(process.pid, process.start_time, signal)
 }
