@@ -60,12 +60,7 @@ fn letter_at(step: Int, world: Int, mail: Mail) -> Letter? {
   (name, said, delay) = try letter
   sent = step * tick
   report = Report { value: said.value, expires: sent + said.lifetime }
-  Letter {
-    arrives: sent + delay * tick,
-    name,
-    said,
-    notice: Notice { report, sent, is_stamped: true },
-  }
+  Letter { arrives: sent + delay * tick, name, said, notice: Notice { report, sent } }
 }
 
 test "no holding period ends sooner than if each report had arrived as it was sent" (mail: Mail) {
@@ -210,7 +205,7 @@ test "a sweep doesn't hide that a fact changed sooner than it seemed to" {
 }
 
 fn Board.tell(edit self, edit tx: Tx, name: Str, value: Bool, sent: Uptime, expires: Uptime) {
-  _ = @report(edit tx, name, Notice { report: Report { value, expires }, sent, is_stamped: true })
+  _ = @report(edit tx, name, Notice { report: Report { value, expires }, sent })
 }
 
 fn Board.known(self) -> List<Text> {

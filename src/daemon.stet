@@ -70,7 +70,7 @@ pub fn serve(socket: Path, data: Path) {
 // Whenever the board falls behind the clock, gives it what was sent meanwhile, until it's canceled.
 fn keep_catching_up(socket: Path) {
   while tasks.sleep(0s) is :woke and board.wait_until_behind() {
-    until = inbox.read_ahead(socket)
+    until = inbox.read_to_catch_up(socket)
     intake.replay(until)
     board.change((state, tx) => state.mark_caught_up(edit tx, until))
   }
@@ -80,13 +80,13 @@ fn keep_catching_up(socket: Path) {
 // be released. In between, checks that news can still get in. Runs until it's canceled.
 fn keep_confirming(socket: Path) {
   claim before board.Board.mark_heard(_, _, until) {
-    last inbox.catch_up returned began and until == began
+    last inbox.confirm_heard returned began and until == began
   }
 
   while not tasks.is_canceled() {
     {
       if board.wait_for_unconfirmed(probe_interval) {
-        heard_until = inbox.catch_up(socket)
+        heard_until = inbox.confirm_heard(socket)
         board.change((state, tx) => state.mark_heard(edit tx, heard_until))
       } else {
         inbox.accept_queued(socket)
@@ -269,7 +269,7 @@ fn notice_of(value: Bool, lifetime: Duration, sent: Uptime) -> Notice {
     fail Refusal { reason: "the report's time of sending is in the future" }
   }
 
-  Notice { report: Report { value, expires: sent + lifetime }, sent, is_stamped: true }
+  Notice { report: Report { value, expires: sent + lifetime }, sent }
 }
 
 fn withdrawal_of(prefix: Str, sent: Uptime) -> intake.Item {

@@ -18,7 +18,7 @@ const patience_steps = 60
 const steps_between_tries = 5
 const steps_to_accept = 20
 
-// An expiry has to stop a step within half a second, so reading ahead waits only 100 ms for what's
+// An expiry has to stop a step within half a second, so catching up waits only 100 ms for what's
 // stuck. That's counted in steps too.
 const brief_step = 25ms
 const brief_steps = 4
@@ -134,7 +134,7 @@ pub fn wait_until_cut_off(socket: ConnId) {
 
 // Returns once every report that had been sent before this call is on the board, or has made its
 // fact unknown. The result is when the call began.
-pub fn catch_up(own_socket: Path) -> Uptime {
+pub fn confirm_heard(own_socket: Path) -> Uptime {
   // A later time would vouch for news that came during the round.
   claim before uptime() { accept_queued never called }
   claim if succeeds { last uptime returned time and result == time }
@@ -158,11 +158,11 @@ pub fn catch_up(own_socket: Path) -> Uptime {
 
 // Has each client's task read its socket, and doesn't wait for that to be applied. Returns a moment
 // by which all that was written has been read, except from clients that are stuck.
-pub fn read_ahead(own_socket: Path) -> Uptime {
+pub fn read_to_catch_up(own_socket: Path) -> Uptime {
   var until = uptime()
   round = Inbox.begin_round()
 
-  // If the socket doesn't work, that's downtime, which `catch_up`'s caller finds for itself.
+  // If the socket doesn't work, that's downtime, which `confirm_heard`'s caller finds for itself.
   tasks.cancel_when(() => accept_queued(own_socket) catch _ {}, return_when_accepts_stop)
   var steps = 0
   for socket in Inbox.possible_reporters() {

@@ -3,9 +3,9 @@
 import ./facts { Report, Uptime }
 import ./protocol
 
-// A report, with when it was sent. One that was read from disk has lost its stamp, so its `sent` is
-// when the daemon started, and it may really be older.
-pub data Notice { report: Report, sent: Uptime, is_stamped: Bool }
+// A report, with when it was sent. The disk doesn't keep SENT, so if it was restored from there,
+// `sent` is when the daemon started, and it may really be older.
+pub data Notice { report: Report, sent: Uptime, is_restored: Bool = false }
 
 pub data Verdict {
   kept: Notice,
@@ -18,15 +18,15 @@ const uptime_tick = 10ms
 
 // Whether the stamps show that a report was sent after another, which may have been rounded down.
 fn Notice.is_surely_after(self, other: Notice) -> Bool {
-  claim if @is_stamped and @sent - other.sent >= 10ms { result }
-  claim if result { @is_stamped and @sent > other.sent }
+  claim if not @is_restored and @sent - other.sent >= 10ms { result }
+  claim if result { not @is_restored and @sent > other.sent }
 
   may_be_rounded = other.sent % uptime_tick == 0s
-  @is_stamped and @sent - other.sent >= if may_be_rounded { uptime_tick } else { 1us }
+  not @is_restored and @sent - other.sent >= if may_be_rounded { uptime_tick } else { 1us }
 }
 
 pub fn weigh(held: Notice?, arriving: Notice, now: Uptime) -> Verdict {
-  spec is_fresh = not arriving.is_stamped or now - arriving.sent <= 5s
+  spec is_fresh = arriving.is_restored or now - arriving.sent <= 5s
   spec is_latest = not (held is some(other) and other.sent > arriving.sent)
 
   // The latest report wins, whichever arrives first.
@@ -38,7 +38,7 @@ pub fn weigh(held: Notice?, arriving: Notice, now: Uptime) -> Verdict {
   // Older news never makes known what newer news didn't say, and never hides a lapse.
   claim if not is_latest and held is some(other) {
     result.kept.sent == other.sent
-      and result.kept.is_stamped == other.is_stamped
+      and result.kept.is_restored == other.is_restored
       and says_no_more(result.kept.report, other.report)
   }
 
@@ -56,7 +56,7 @@ pub fn weigh(held: Notice?, arriving: Notice, now: Uptime) -> Verdict {
   claim if result.is_accepted { is_fresh } else { result.kept.report.expires <= now }
 
   newer: Notice? = if held is some(notice) and notice.sent > arriving.sent { notice } else { none }
-  if arriving.is_stamped and protocol.is_stale(arriving.sent, now) {
+  if not arriving.is_restored and protocol.is_stale(arriving.sent, now) {
     return rejected(newer else arriving, now)
   }
 
@@ -85,18 +85,18 @@ pub fn Notice.after_withdrawal(self, sent: Uptime, now: Uptime) -> Notice {
   claim if @is_spared(sent, now) { result == self } else { result.report.expires <= max(sent, now) }
 
   report = Report { value: @report.value, expires: sent }
-  weigh(self, Notice { report, sent, is_stamped: true }, now).kept
+  weigh(self, Notice { report, sent }, now).kept
 }
 
 // A withdrawal that arrives in time spares a report that was surely sent after it.
 pub spec fn Notice.is_spared(self, withdrawn_at: Uptime, now: Uptime) -> Bool {
   now - withdrawn_at <= 5s
-    and @is_stamped
+    and not @is_restored
     and @sent - withdrawn_at >= if withdrawn_at % 10ms == 0s { 10ms } else { 1us }
 }
 
 // When a prefix was withdrawn. The fields are as a Notice's.
-pub data Withdrawal { sent: Uptime, is_stamped: Bool }
+pub data Withdrawal { sent: Uptime, is_restored: Bool = false }
 
 // What to weigh a report against, if its fact is under this withdrawal's prefix. The withdrawal is
 // given the other value, so that a report which may be the later isn't told `ok` and then ignored.
@@ -106,7 +106,7 @@ pub fn Withdrawal.or_newer(self, held: Notice?, arriving: Report, now: Uptime) -
   }
 
   report = Report { value: not arriving.value, expires: @sent }
-  Notice { report, sent: @sent, is_stamped: @is_stamped }
+  Notice { report, sent: @sent, is_restored: @is_restored }
 }
 
 // A report that has expired still has to be kept for as long as an older one could be believed.
@@ -118,7 +118,7 @@ pub fn Notice.can_be_dropped(self, now: Uptime) -> Bool {
 
 // Two reports that arrive in time, and whose order is known, leave the same result either way.
 pub proof fn order_of_arrival_is_ignored(first: Notice, second: Notice, now: Uptime) {
-  require first.is_stamped, second.is_surely_after(first), now - 5s <= first.sent
+  require not first.is_restored, second.is_surely_after(first), now - 5s <= first.sent
   claim weigh(weigh(none, first, now).kept, second, now).kept == second
   claim weigh(weigh(none, second, now).kept, first, now).kept == second
 }

@@ -10,8 +10,8 @@ import ./conditions { Condition }
 import ./facts { name_bytes }
 import ./protocol { Refusal }
 
-// A waiter's whole condition is looked at again whenever it's woken or one of its facts expires,
-// and other clients wait meanwhile.
+// A report or an expiry visits only the terms that it's about. But a change to a watch copies all
+// of them, and listing the facts in the way may visit them all. Other clients wait meanwhile.
 const max_terms = 2000
 
 type Parser { input: Scanner, terms: Size = 0 }

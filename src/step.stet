@@ -44,12 +44,12 @@ fn inheriting() -> exec.Start {
     output: :inherit,
     error: :inherit,
     passes_inherited_fds: true,
-    env: withheld_variables(),
+    env: stet_variables(),
   }
 }
 
-// A child inherits every variable but these.
-fn withheld_variables() -> List<exec.Variable> {
+// A step gets every variable. The runtime would leave these out, unless they're passed by name.
+fn stet_variables() -> List<exec.Variable> {
   Env.names().filter(name => name.starts_with("STET_")).filter_map(name => {
     exec.Variable { name: system.any_setting(name), value: copy Str(try Env.get_any(name)) }
   })

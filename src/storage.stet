@@ -82,14 +82,14 @@ pub proof fn saving_adds_no_time(report: Report, saved: Clocks, now: Clocks) {
 pub fn restore() {
   now = read_clocks()
   for (name, saved) in database.state().reports.all().to_list() {
-    notice = Notice { report: saved.restored(now), sent: now.uptime, is_stamped: false }
+    notice = Notice { report: saved.restored(now), sent: now.uptime, is_restored: true }
     _ = board.change((state, tx) => state.report(edit tx, name, notice)) catch _ {
       panic("the board has room for all that it saved")
     }
   }
 
   // The reports already show what these took, so they only have to keep older reports out.
-  withdrawal = Withdrawal { sent: now.uptime, is_stamped: false }
+  withdrawal = Withdrawal { sent: now.uptime, is_restored: true }
   for (prefix, _) in database.state().withdrawn.all().to_list() {
     board.change((state, tx) => state.remember(edit tx, prefix, withdrawal))
   }

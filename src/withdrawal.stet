@@ -32,7 +32,7 @@ pub fn Board.withdraw(edit self, edit tx: Tx, prefix: Str, sent: Uptime) -> Rece
 
   names = known_under(@notices, prefix, @now)
   ids = waiters_under(@waiters, prefix)
-  @remember(edit tx, prefix, Withdrawal { sent, is_stamped: true })
+  @remember(edit tx, prefix, Withdrawal { sent })
   @mark_each_changed(edit tx, names)
   count = withdraw_each(edit @notices, names, sent, @now)
   for done, id in ids {
