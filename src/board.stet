@@ -105,7 +105,8 @@ pub fn change<R: Owned, E>(f: fn(edit Board, edit Tx) -> R fails E) -> R fails E
 pub fn read<R: Owned>(f: pure fn(Board) -> R) -> R { shared_state.read(Shared, f) }
 
 // Goes between jobs that may each touch every fact, as they do after a large withdrawal. Back to
-// back, they would keep word of a lapse from its guard, and could pass for downtime.
+// back, they would keep word of a lapse from its guard, and could pass for downtime. Most are
+// small, so unlike `pacing.let_others_run`, this yields only after a millisecond of work.
 pub fn give_way() {
   _ = tasks.yield_now()
   check_clock()

@@ -11,6 +11,7 @@ import ./facts { Report, Uptime, end_of_time, uptime }
 import ./inbox { Inbox }
 import ./intake { Intake, Reports }
 import ./ordering { Notice }
+import ./pacing
 import ./parser
 import ./protocol { Refusal, Request }
 import ./roster { Entry }
@@ -28,7 +29,6 @@ const options = listener.Options {
 const save_timeout = 5s
 const hang_up_interval = 100ms
 const retry_delay = 250ms
-const probe_interval = 500ms
 
 // This is about five times what Linux lets a socket hold by default, so a batch has all that had
 // arrived when it began, even if its client never stops sending.
@@ -69,7 +69,8 @@ pub fn serve(socket: Path, data: Path) {
 
 // Whenever the board falls behind the clock, gives it what was sent meanwhile, until it's canceled.
 fn keep_catching_up(socket: Path) {
-  while tasks.sleep(0s) is :woke and board.wait_until_behind() {
+  // The board may be behind again at once, and then that wait neither yields nor notices a cancel.
+  while pacing.let_others_run() and board.wait_until_behind() {
     until = inbox.read_to_catch_up(socket)
     intake.replay(until)
     board.change((state, tx) => state.mark_caught_up(edit tx, until))
@@ -85,7 +86,7 @@ fn keep_confirming(socket: Path) {
 
   while not tasks.is_canceled() {
     {
-      if board.wait_for_unconfirmed(probe_interval) {
+      if board.wait_for_unconfirmed(inbox.probe_interval) {
         heard_until = inbox.confirm_heard(socket)
         board.change((state, tx) => state.mark_heard(edit tx, heard_until))
       } else {
@@ -477,7 +478,7 @@ fn list_facts(edit connection: Connection) {
         notice_hang_up(edit connection)
         connection.send(lines)
         lines.clear()
-        _ = tasks.sleep(0s)
+        pacing.let_others_run()
       }
     }
   }

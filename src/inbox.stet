@@ -7,21 +7,22 @@ import error
 import net { ConnId, ConnKey }
 import tasks
 import ./facts { Uptime, uptime }
+import ./pacing { Stopwatch }
 
-// A round cuts off the clients that hold it up for 6 s, which is longer than any waits for the
-// disk. That's counted in steps, so that a pause of the daemon uses up only one.
-const patience_step = 100ms
-const patience_steps = 60
+// A round cuts off the clients that hold it up for this long, which is longer than any waits for
+// the disk.
+const confirming_patience = 6s
+const confirming_tick = 100ms
 
-// Guards have to hear of downtime within 3 s. So the socket is tried even while a round is held up,
-// and a try fails early if the daemon accepts nobody at all meanwhile.
-const steps_between_tries = 5
-const steps_to_accept = 20
+// Guards have to hear of downtime within 3 s. So the socket is tried this often, even while a round
+// is held up, and a try fails early if the daemon accepts nobody at all meanwhile.
+pub const probe_interval = 5 * confirming_tick
+const accepting_patience = 2s
 
-// An expiry has to stop a step within half a second, so catching up waits only 100 ms for what's
-// stuck. That's counted in steps too.
-const brief_step = 25ms
-const brief_steps = 4
+// An expiry has to stop a step within half a second, so catching up can't wait long for what's
+// stuck.
+const catching_up_patience = 100ms
+const catching_up_tick = 25ms
 
 // A report that took longer than this to get in wouldn't be believed.
 const marker_timeout = 5s
@@ -143,13 +144,12 @@ pub fn confirm_heard(own_socket: Path) -> Uptime {
   began = uptime()
   accept_queued(own_socket)
   round = Inbox.begin_round()
-  var steps = 0
+  var waited = Stopwatch(confirming_tick)
   for socket in Inbox.possible_reporters() {
-    while not round_answered.wait_until(patience_step, () => is_heard(socket, round)) {
+    while not waited.wait_for(round_answered, () => is_heard(socket, round)) {
       if tasks.is_canceled() { fail error.other("the daemon is stopping") }
-      steps += 1
-      if steps > patience_steps { Inbox.cut_off(socket) }
-      if steps % steps_between_tries == 0 { accept_queued(own_socket) }
+      if waited.elapsed > confirming_patience { Inbox.cut_off(socket) }
+      if waited.elapsed % probe_interval == 0s { accept_queued(own_socket) }
     }
   }
 
@@ -164,11 +164,10 @@ pub fn read_to_catch_up(own_socket: Path) -> Uptime {
 
   // If the socket doesn't work, that's downtime, which `confirm_heard`'s caller finds for itself.
   tasks.cancel_when(() => accept_queued(own_socket) catch _ {}, return_when_accepts_stop)
-  var steps = 0
+  var waited = Stopwatch(catching_up_tick)
   for socket in Inbox.possible_reporters() {
-    while steps < brief_steps
-        and not round_answered.wait_until(brief_step, () => is_read(socket, round)) {
-      steps += 1
+    while waited.elapsed < catching_up_patience {
+      if waited.wait_for(round_answered, () => is_read(socket, round)) { break }
     }
   }
 
@@ -189,9 +188,9 @@ fn is_read(socket: ConnId, round: Round) -> Bool {
 }
 
 fn return_when_accepts_stop() {
-  var accepted = Inbox.accepted_count(), steps = 0
-  while steps < brief_steps and tasks.sleep(brief_step) is :woke {
-    steps = if Inbox.accepted_count() > accepted { 0 } else { steps + 1 }
+  var accepted = Inbox.accepted_count(), waited = Stopwatch(catching_up_tick)
+  while waited.elapsed < catching_up_patience and waited.sleep() {
+    if Inbox.accepted_count() > accepted { waited.reset() }
     accepted = Inbox.accepted_count()
   }
 }
@@ -219,8 +218,9 @@ pub fn accept_queued(own_socket: Path) {
 
 // Returns after 2 s if no more clients have been accepted, and otherwise when it's canceled.
 fn return_if_deserted(accepted_before: Int) {
-  for _ in 0..steps_to_accept {
-    if tasks.sleep(patience_step) is not :woke { return }
+  var waited = Stopwatch(confirming_tick)
+  while waited.elapsed < accepting_patience {
+    if not waited.sleep() { return }
   }
 
   if Inbox.accepted_count() > accepted_before { _ = tasks.sleep(forever) }

@@ -7,6 +7,7 @@ import ./board { Receipt }
 import ./facts { Uptime, end_of_time }
 import ./ordering { Notice }
 import ./protocol { Refusal }
+import ./pacing
 
 // How long a change goes on taking reports. Nothing else runs meanwhile, so this has to be well
 // short of what counts as downtime.
@@ -128,7 +129,7 @@ pub fn replay(until: Uptime) {
     places = sent_by(batches, until).sorted_by(place => place.sent)
     if places.is_empty() { return }
     apply_some(batches, places)
-    _ = tasks.sleep(0s)
+    pacing.let_others_run()  // so that the batches that are finished get their replies
   }
 }
 
@@ -161,7 +162,7 @@ fn apply_some(batches: [Batch], places: [Place]) {
 // between two turns. So if those are costly, this waits a while for a lull.
 fn gather(id: BatchId) {
   if not Intake.is_costly() {
-    _ = tasks.sleep(0s)
+    pacing.let_others_run()
     return
   }
 
