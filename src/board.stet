@@ -8,7 +8,7 @@ import ./facts { Report, Uptime, end_of_time, uptime }
 import ./in_the_way { blocks }
 import ./meaning { Look, has_stood_since, holds_at_once, is_known, is_true, mentions }
 import ./ordering { Notice, Verdict, Withdrawal }
-import ./protocol { Refusal }
+import ./protocol { Refusal, Update }
 import ./roster { Roster }
 import ./watch { Blocker, Lapse, LateNews, Watch }
 
@@ -161,6 +161,14 @@ pub data Receipt {
   is_late: Bool = false,   // A report that's neither accepted nor late couldn't be put in order.
   version: Version,        // what has to be saved for the report to be safe
   withdrew: Size? = none,  // for a withdrawal, how many known facts became unknown
+}
+
+pub fn Board.apply(edit self, edit tx: Tx, update: Update) -> Receipt {
+  match update {
+    :report(name, value, lifetime, sent) =>
+      @report(edit tx, name, Notice { report: Report { value, expires: sent + lifetime }, sent })
+    :withdrawal(prefix, sent) => @withdraw(edit tx, prefix, sent)
+  }
 }
 
 // Takes in a report of a fact. Every watch hears of it here, and not when its waiter's task next

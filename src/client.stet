@@ -39,7 +39,7 @@ fn unexpected_reply() -> error.Error { error.other("the daemon's reply makes no 
 pub fn report(socket: Path, name: Str, value: Bool, lifetime: Duration) {
   protocol.check_name(name)  // A space or a line break in it would make another request.
   tasks.limit_waits(reply_timeout, () => {
-    var call = Call.start(socket, [:report(name, value, lifetime, uptime())])
+    var call = Call.start(socket, [:update(:report(name, value, lifetime, uptime()))])
     if call.next_reply() != "ok" { fail unexpected_reply() }
   })
 }
@@ -48,14 +48,14 @@ pub fn report(socket: Path, name: Str, value: Bool, lifetime: Duration) {
 pub fn withdraw(socket: Path, prefix: Str) -> Int {
   protocol.check_prefix(prefix)
   tasks.limit_waits(reply_timeout, () => {
-    var call = Call.start(socket, [:withdraw(prefix, uptime())])
+    var call = Call.start(socket, [:update(:withdrawal(prefix, uptime()))])
     call.next_reply().strip_prefix("withdrew ")?.to_int() else fail unexpected_reply()
   })
 }
 
 // Returns a line for each fact that's known. That may take any time, so long as they keep coming.
 pub fn list_facts(socket: Path) -> List<Text> {
-  var call = tasks.limit_waits(reply_timeout, () => Call.start(socket, [:facts]))
+  var call = tasks.limit_waits(reply_timeout, () => Call.start(socket, [:query(:facts)]))
   var lines = List<Text>()
   loop {
     reply = tasks.limit_waits(reply_timeout, () => call.next_reply())
@@ -73,7 +73,7 @@ pub fn wait(socket: Path, condition: Str, timeout: Duration) -> Bool {
     timeout,
     line => Log.line(line),
     () => {
-      var call = Call.start(socket, [:wait(condition)])
+      var call = Call.start(socket, [:query(:wait(condition))])
       check_release(call.wait_for_release(line => Console.print(line)))
     },
   )

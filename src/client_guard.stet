@@ -44,9 +44,9 @@ fn guard_requests(condition: Str, other_guard: Text?) -> List<Request> {
   _ = parser.parse(condition)
   requests: List<Request> = if other_guard is some(guard) {
     _ = parser.parse(guard)
-    [:after(condition), :guard(guard)]
+    [:query(:after(condition)), :query(:guard(guard))]
   } else {
-    [:guard(condition)]
+    [:query(:guard(condition))]
   }
 
   if requests.any(request => request.line().trim().size > protocol.max_request_size) {

@@ -7,13 +7,12 @@ import server/listener { Connection }
 import server/saved_state
 import ./board { GuardStatus, Receipt, Shared, WaitStatus, Version, WaiterId }
 import ./conditions { Condition }
-import ./facts { Report, Uptime, end_of_time, uptime }
+import ./facts { Uptime, end_of_time, uptime }
 import ./inbox { Inbox }
-import ./intake { Intake, Reports }
-import ./ordering { Notice }
+import ./intake { Intake }
 import ./pacing
 import ./parser
-import ./protocol { Refusal, Request }
+import ./protocol { Query, Refusal, Request, Update }
 import ./roster { Entry }
 import ./storage { database }
 import ./watch { Blocker }
@@ -115,30 +114,29 @@ fn handle_connection(edit connection: Connection) {
     () => answer_requests(edit connection),
     () => inbox.wait_until_cut_off(visit.socket),
   ) catch e {
-    if e is not :too_long { withdraw_unread_reports(connection) }
+    if e is not :too_long { salvage_unread_updates(connection) }
     fail e
   }
 }
 
 // A report that's left on a broken connection may be bad news. It may also be old, or be meant to
-// follow a wait, so all that it can do is make its fact unknown.
-fn withdraw_unread_reports(connection: Connection) {
+// follow a wait, so all that it can do is make its fact unknown. That's all that a withdrawal does.
+fn salvage_unread_updates(connection: Connection) {
   var unread = copy connection.buffered()
   limit = unread.size + max_batch_size
   while Net.read_some(connection.socket, edit unread, limit - unread.size) is :ok(1..) {}
   end = unread.find_last('\n') else return
-  var withdrawals: Reports = []
+  var updates = List<Update>()
   for line in unread[..end].split('\n') {
-    {
-      match Request.parse(line) {
-        :report(name, value, _, sent) => withdrawals.push(:report(name, notice_of(value, 0s, sent)))
-        :withdraw(prefix, sent) => withdrawals.push(withdrawal_of(prefix, sent))
-        else => {}
-      }
-    } catch Refusal(_) {}
+    request = parse_request(line) catch Refusal(_) { continue }
+    match request {
+      :update(:report(name, value, _, sent)) => updates.push(:report(name, value, 0s, sent))
+      :update(:withdrawal(prefix, sent)) => updates.push(:withdrawal(prefix, sent))
+      :query(_) => {}
+    }
   }
 
-  intake.apply_at_once(withdrawals)
+  intake.apply_at_once(updates)
 }
 
 fn answer_requests(edit connection: Connection) {
@@ -159,9 +157,8 @@ fn answer_requests(edit connection: Connection) {
   }
 }
 
-// Answers the reports that have arrived, and then any one other request. The reports all take
-// effect before any is waited for, so bad news doesn't sit in line while an earlier report is
-// saved.
+// Answers the updates that have arrived, and then any one query. The updates all take effect before
+// any is waited for, so bad news doesn't sit in line while an earlier one is saved.
 fn answer_batch(edit connection: Connection, first: List<u8>?) {
   round = Inbox.round()
 
@@ -171,8 +168,8 @@ fn answer_batch(edit connection: Connection, first: List<u8>?) {
   problem = buffer_input(edit connection)
   read_until = if problem is some(:closed) { end_of_time } else { began }
   var receipts = List<Receipt>()
-  other = take_reports(edit connection, first, read_until, edit receipts) catch e {
-    answer_reports(edit connection, receipts)
+  query = take_updates(edit connection, first, read_until, edit receipts) catch e {
+    answer_updates(edit connection, receipts)
     fail e
   }
 
@@ -181,8 +178,8 @@ fn answer_batch(edit connection: Connection, first: List<u8>?) {
     Inbox.answer(connection.socket, round)
   }
 
-  answer_reports(edit connection, receipts)
-  match other else return {
+  answer_updates(edit connection, receipts)
+  match query else return {
     :wait(condition) => { _released = wait(edit connection, parser.parse(condition)) }
     :facts => list_facts(edit connection)
     :after(condition) => {
@@ -205,55 +202,58 @@ fn buffer_input(edit connection: Connection) -> listener.EndReason? {
   none
 }
 
-type Query = wait(condition: Text) | facts | after(condition: Text) | guard(condition: Text)
-
-// Stops at a request that isn't a report or a withdrawal, and returns it.
-fn take_reports(
+// Applies the updates that are ahead of the first query or refusal, and returns that query.
+fn take_updates(
   edit connection: Connection,
   take first: List<u8>?,
   read_until: Uptime,
   edit receipts: List<Receipt>,
 ) -> Query? {
-  var reports: Reports = []
-  other = read_reports(edit connection, first, edit reports) catch e {
-    apply_reports(connection.socket, reports, read_until, edit receipts)
+  var updates = List<Update>()
+  query = read_updates(edit connection, first, edit updates) catch e {
+    apply_updates(connection.socket, updates, read_until, edit receipts)
     fail e
   }
 
-  apply_reports(connection.socket, reports, read_until, edit receipts)
-  other
+  apply_updates(connection.socket, updates, read_until, edit receipts)
+  query
 }
 
-fn read_reports(
+fn read_updates(
   edit connection: Connection,
   take first: List<u8>?,
-  edit reports: Reports,
+  edit updates: List<Update>,
 ) -> Query? {
   var line = first else try next_request(edit connection)
   loop {
-    match Request.parse(line) {
-      :report(name, value, lifetime, sent) =>
-        reports.push(:report(name, notice_of(value, lifetime, sent)))
-      :withdraw(prefix, sent) => reports.push(withdrawal_of(prefix, sent))
-      :wait(condition) => return :wait(condition)
-      :facts => return :facts
-      :after(condition) => return :after(condition)
-      :guard(condition) => return :guard(condition)
+    match parse_request(line) {
+      :update(update) => updates.push(update)
+      :query(query) => return query
     }
 
     line = try next_request(edit connection)
   }
 }
 
-fn apply_reports(
+fn parse_request(line: [u8]) -> Request {
+  request = Request.parse(line)
+  if request is :update(update) and update.sent() > uptime() {
+    kind = if update is :withdrawal(_, _) { "withdrawal" } else { "report" }
+    fail Refusal { reason: "the {kind}'s time of sending is in the future" }
+  }
+
+  request
+}
+
+fn apply_updates(
   socket: net.ConnId,
-  take reports: Reports,
+  take updates: List<Update>,
   read_until: Uptime,
   edit receipts: List<Receipt>,
 ) {
-  last_sent = reports.map(item => item.sent()).max() else return
+  last_sent = updates.map(update => update.sent()).max() else return
   Inbox.set_activity(socket, :queued(max(read_until, last_sent)))
-  outcome = intake.apply(reports)
+  outcome = intake.apply(updates)
   Inbox.set_activity(socket, :reading)
   receipts += outcome.receipts
   if outcome.refusal is some(refusal) { fail refusal }
@@ -265,24 +265,8 @@ fn next_request(edit connection: Connection) -> List<u8>? {
 
 fn has_request(connection: Connection) -> Bool { connection.buffered().has('\n') }
 
-fn notice_of(value: Bool, lifetime: Duration, sent: Uptime) -> Notice {
-  if sent > uptime() {
-    fail Refusal { reason: "the report's time of sending is in the future" }
-  }
-
-  Notice { report: Report { value, expires: sent + lifetime }, sent }
-}
-
-fn withdrawal_of(prefix: Str, sent: Uptime) -> intake.Item {
-  if sent > uptime() {
-    fail Refusal { reason: "the withdrawal's time of sending is in the future" }
-  }
-
-  :withdrawal(prefix, sent)
-}
-
-fn answer_reports(edit connection: Connection, receipts: [Receipt]) {
-  // What's sent is a reply to each report, by the version that the board says is on disk.
+fn answer_updates(edit connection: Connection, receipts: [Receipt]) {
+  // What's sent is a reply to each update, by the version that the board says is on disk.
   claim before Connection.send(_, bytes) {
     last board.wait_until_saved returned on_disk and bytes == replies_to(receipts, on_disk).bytes
   }
@@ -413,7 +397,7 @@ fn time_until(moment: Uptime) -> Duration { moment - uptime() }
 
 fn read_guard(edit connection: Connection) -> Text {
   Inbox.set_activity(connection.socket, :silent)
-  :guard(condition) = Request.parse(connection.read_line(protocol.max_request_size))
+  :query(:guard(condition)) = Request.parse(connection.read_line(protocol.max_request_size))
     else fail Refusal { reason: "`after` has to be followed by `guard CONDITION`" }
   condition
 }

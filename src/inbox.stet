@@ -1,7 +1,7 @@
 // Finds out when the daemon has read all that was sent to it. Until then, bad news may be sitting
 // in a socket, or in a connection that the kernel has queued and the daemon hasn't accepted yet.
 //
-// This is done in *rounds*. Each connection's task answers a round once it has applied every report
+// This is done in *rounds*. Each connection's task answers a round once it has applied every update
 // that had arrived when the round began.
 import error
 import net { ConnId, ConnKey }
@@ -133,8 +133,8 @@ pub fn wait_until_cut_off(socket: ConnId) {
   _ = client_cut_off.wait_until(forever, () => Inbox.find(socket)?.is_cut_off else false)
 }
 
-// Returns once every report that had been sent before this call is on the board, or has made its
-// fact unknown. The result is when the call began.
+// Returns once every update that had been sent before this call is on the board, or has made its
+// facts unknown. The result is when the call began.
 pub fn confirm_heard(own_socket: Path) -> Uptime {
   // A later time would vouch for news that came during the round.
   claim before uptime() { accept_queued never called }

@@ -1,43 +1,30 @@
-// Puts the reports that have been read on the board, many in one change.
+// Puts the updates that have been read on the board, many in one change.
 //
 // A change copies each watch that it touches, and wakes its waiter. That can cost hundreds of times
-// what a report does, so a burst has to share it, whether it comes from one client or from many.
+// what an update does, so a burst has to share it, whether it comes from one client or from many.
 import tasks
 import ./board { Receipt }
 import ./facts { Uptime, end_of_time }
-import ./ordering { Notice }
-import ./protocol { Refusal }
+import ./protocol { Refusal, Update }
 import ./pacing
 
-// How long a change goes on taking reports. Nothing else runs meanwhile, so this has to be well
+// How long a change goes on taking updates. Nothing else runs meanwhile, so this has to be well
 // short of what counts as downtime.
 const max_turn = 40ms
 
-// A burst is over when no report has come for this long.
+// A burst is over when no update has come for this long.
 const lull = 1ms
 const max_gathering = 100ms
 
-// A withdrawal travels as one more report, so it keeps its place among them, is never split between
-// two changes, and is read before any release.
-pub type Item = report(name: Text, notice: Notice) | withdrawal(prefix: Text, sent: Uptime)
-pub type Reports = List<Item>
-
-pub fn Item.sent(self) -> Uptime {
-  match self {
-    :report(_, notice) => notice.sent
-    :withdrawal(_, sent) => sent
-  }
-}
-
-// A refusal ends a batch, so the receipts are for the reports ahead of it.
+// A refusal ends a batch, so the receipts are for the updates ahead of it.
 pub data Outcome { receipts: List<Receipt> = [], refusal: Refusal? = none }
 
 type BatchId = Int
 
-// The reports that one client sent together. Those before `next` have been dealt with.
-data Batch { id: BatchId = 0, reports: Frozen<Reports>, next: Size = 0 }
+// The updates that one client sent together. Those before `next` have been dealt with.
+data Batch { id: BatchId = 0, updates: Frozen<List<Update>>, next: Size = 0 }
 
-fn Batch.is_finished(self) -> Bool { @next >= @reports.size }
+fn Batch.is_finished(self) -> Bool { @next >= @updates.size }
 
 pub type Batches {
   unfinished: Map<BatchId, Batch> = Map(),
@@ -60,9 +47,9 @@ pub shared port Intake = Batches {
 
 pub fn new() -> Batches { Batches {} }
 
-pub fn Batches.add(edit self, take reports: Reports) -> BatchId {
+pub fn Batches.add(edit self, take updates: List<Update>) -> BatchId {
   @latest_id += 1
-  @unfinished[@latest_id] = Batch { id: @latest_id, reports: Frozen.of(reports) }
+  @unfinished[@latest_id] = Batch { id: @latest_id, updates: Frozen.of(updates) }
   @outcomes[@latest_id] = Outcome {}
   @latest_id
 }
@@ -78,10 +65,10 @@ pub fn Batches.starting_at(self, first: BatchId) -> List<Batch> {
   @unfinished.values().filter(batch => batch.id >= first).sorted_by(batch => batch.id)
 }
 
-// When the batch's next report was sent, or none if it's finished.
+// When the batch's next update was sent, or none if it's finished.
 pub fn Batches.next_sent(self, id: BatchId) -> Uptime? {
   batch = try @unfinished.get(id)
-  batch.reports[batch.next].sent()
+  batch.updates[batch.next].sent()
 }
 
 pub fn Batches.record(edit self, id: BatchId, take more: Outcome) {
@@ -106,12 +93,12 @@ pub fn Batches.remove(edit self, id: BatchId) {
 // However its client's task ends, a batch is forgotten.
 unique type Ticket { id: BatchId } cleanup Intake.remove(id)
 
-// Applies a client's reports in order. They've left its socket, so this finishes even if the task
+// Applies a client's updates in order. They've left its socket, so this finishes even if the task
 // is canceled. Each client's turn starts with its own batch, so a long one can't hold up the
 // others.
-pub fn apply(take reports: Reports) -> Outcome {
-  if reports.is_empty() { return Outcome {} }
-  ticket = Ticket { id: Intake.add(reports) }
+pub fn apply(take updates: List<Update>) -> Outcome {
+  if updates.is_empty() { return Outcome {} }
+  ticket = Ticket { id: Intake.add(updates) }
   loop {
     gather(ticket.id)
     if Intake.next_sent(ticket.id) is some(sent) { board.wait_until(sent) }
@@ -133,17 +120,17 @@ pub fn replay(until: Uptime) {
   }
 }
 
-// Stands for the next report of one of several batches. So that a batch keeps its order, `sent` is
+// Stands for the next update of one of several batches. So that a batch keeps its order, `sent` is
 // the latest SENT in it so far.
 data Place { batch: Size, sent: Uptime }
 
-// Each batch's reports in turn, up to the first that was sent after `until`.
+// Each batch's updates in turn, up to the first that was sent after `until`.
 fn sent_by(batches: [Batch], until: Uptime) -> List<Place> {
   var places = List<Place>()
   for index, batch in batches {
-    var sent = batch.reports[batch.next].sent()
-    for item in batch.reports[batch.next..] {
-      sent = max(sent, item.sent())
+    var sent = batch.updates[batch.next].sent()
+    for update in batch.updates[batch.next..] {
+      sent = max(sent, update.sent())
       if sent > until { break }
       places.push(Place { batch: index, sent })
     }
@@ -174,9 +161,9 @@ fn gather(id: BatchId) {
   }
 }
 
-// Applies each report that there's room for, before any other task runs.
-pub fn apply_at_once(take reports: Reports) {
-  var batch = Batch { reports: Frozen.of(reports) }
+// Applies each update that there's room for, before any other task runs.
+pub fn apply_at_once(take updates: List<Update>) {
+  var batch = Batch { updates: Frozen.of(updates) }
   while not batch.is_finished() {
     outcome = take_turn([batch], sent_by([batch], end_of_time))[0]
     batch.next += outcome.receipts.size + if outcome.refusal is none { 0 } else { 1 }
@@ -192,17 +179,15 @@ fn take_turn(batches: [Batch], places: [Place]) -> List<Outcome> {
       edit outcome = outcomes[place.batch]
       if outcome.refusal is not none { continue }
       state.move_to(edit tx, place.sent)
-      receipt = match batch.reports[batch.next + outcome.receipts.size] {
-        :report(name, notice) => state.report(edit tx, name, notice) catch refusal {
-          outcome.refusal = refusal
-          continue
-        }
-        :withdrawal(prefix, sent) => state.withdraw(edit tx, prefix, sent)
+      update = batch.updates[batch.next + outcome.receipts.size]
+      receipt = state.apply(edit tx, update) catch refusal {
+        outcome.refusal = refusal
+        continue
       }
 
       outcome.receipts.push(receipt)
 
-      // The first report pays for the copies, which mustn't leave the turn no time to share them.
+      // The first update pays for the copies, which mustn't leave the turn no time to share them.
       now = Clock.monotonic()
       if now - (began else now) >= max_turn { break }
       began = began else now

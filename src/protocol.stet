@@ -11,9 +11,21 @@ const max_delay = 5s
 
 pub fn is_stale(sent: Uptime, now: Uptime) -> Bool { now - sent > max_delay }
 
-pub type Request =
+pub type Request = update(Update) | query(Query)
+
+// A request that changes the facts. Both kinds take the same path to the board, so they keep their
+// order, and are read before any release.
+pub type Update =
   | report(name: Text, value: Bool, lifetime: Duration, sent: Uptime)
-  | withdraw(prefix: Text, sent: Uptime)
+  | withdrawal(prefix: Text, sent: Uptime)
+
+pub fn Update.sent(self) -> Uptime {
+  match self {
+    :report(_, _, _, sent) | :withdrawal(_, sent) => sent
+  }
+}
+
+pub type Query =
   | wait(condition: Text)
   | facts
   | after(condition: Text)  // The guard on the next line has to wait for this too.
@@ -47,18 +59,18 @@ pub fn Request.parse(line: [u8]) -> Request {
       reason: "a report needs SENT after its lifetime: {sent_help}",
     }
     ["report", name, value, lifetime, sent] =>
-      parse_report(name, value, lifetime, parse_uptime(sent))
+      :update(parse_report(name, value, lifetime, parse_uptime(sent)))
     ["withdraw", _] => fail Refusal {
       reason: "a withdrawal needs SENT after its prefix: {sent_help}",
     }
     ["withdraw", prefix, sent] => {
       check_prefix(prefix)
-      :withdraw(prefix, parse_uptime(sent))
+      :update(:withdrawal(prefix, parse_uptime(sent)))
     }
-    ["wait", ..] => :wait(text.trim().trim_prefix("wait").trim())
-    ["facts"] => :facts
-    ["after", ..] => :after(text.trim().trim_prefix("after").trim())
-    ["guard", ..] => :guard(text.trim().trim_prefix("guard").trim())
+    ["wait", ..] => :query(:wait(text.trim().trim_prefix("wait").trim()))
+    ["facts"] => :query(:facts)
+    ["after", ..] => :query(:after(text.trim().trim_prefix("after").trim()))
+    ["guard", ..] => :query(:guard(text.trim().trim_prefix("guard").trim()))
     else => fail Refusal {
       reason: "expected `report NAME true|false LIFETIME SENT`, `withdraw PREFIX SENT`, "
         + "`wait CONDITION`, `guard CONDITION` or `facts`",
@@ -66,7 +78,7 @@ pub fn Request.parse(line: [u8]) -> Request {
   }
 }
 
-fn parse_report(name: Str, value: Str, lifetime: Str, sent: Uptime) -> Request {
+fn parse_report(name: Str, value: Str, lifetime: Str, sent: Uptime) -> Update {
   check_name(name)
   :report(name, parse_value(value), parse_lifetime(lifetime), sent)
 }
@@ -91,13 +103,13 @@ fn parse_lifetime(word: Str) -> Duration {
 
 pub fn Request.line(self) -> Text {
   match self {
-    :report(name, value, lifetime, sent) =>
+    :update(:report(name, value, lifetime, sent)) =>
       "report {name} {value} {time.format_duration(lifetime)} {sent}\n"
-    :withdraw(prefix, sent) => "withdraw {prefix} {sent}\n"
-    :wait(condition) => "wait {on_one_line(condition)}\n"
-    :facts => "facts\n"
-    :after(condition) => "after {on_one_line(condition)}\n"
-    :guard(condition) => "guard {on_one_line(condition)}\n"
+    :update(:withdrawal(prefix, sent)) => "withdraw {prefix} {sent}\n"
+    :query(:wait(condition)) => "wait {on_one_line(condition)}\n"
+    :query(:facts) => "facts\n"
+    :query(:after(condition)) => "after {on_one_line(condition)}\n"
+    :query(:guard(condition)) => "guard {on_one_line(condition)}\n"
   }
 }
 

@@ -3,7 +3,7 @@ test "a report reads back exactly as it was written" (
   lifetime: Duration,
   sent: Uptime,
 ) {
-  request: Request = :report("sat-1/battery", value, lifetime.abs(), sent)
+  request: Request = :update(:report("sat-1/battery", value, lifetime.abs(), sent))
   expect Request.parse(request.line()) == request
 }
 
