@@ -156,12 +156,17 @@ fn Board.come_back(edit self, edit tx: Tx, now: Uptime) {
 
 fn Board.report_of(self, name: Str) -> Report? { @notices.get(name)?.report }
 
-pub data Receipt {
-  is_accepted: Bool,
-  is_late: Bool = false,   // A report that's neither accepted nor late couldn't be put in order.
-  version: Version,        // what has to be saved for the report to be safe
-  withdrew: Size? = none,  // for a withdrawal, how many known facts became unknown
-}
+// What came of an update. It's safe once `version` has been saved.
+pub data Receipt { kind: ReceiptKind, fate: Fate, version: Version }
+
+// A withdrawal's count is how many known facts became unknown.
+pub type ReceiptKind = report | withdrawal(count: Size)
+
+// An update that isn't accepted leaves its facts unknown.
+pub type Fate =
+  | accepted
+  | too_late
+  | unordered  // There's no telling whether it came before a report or withdrawal that disagrees.
 
 pub fn Board.apply(edit self, edit tx: Tx, update: Update) -> Receipt {
   match update {
@@ -177,7 +182,7 @@ pub fn Board.report(edit self, edit tx: Tx, name: Str, notice: Notice) -> Receip
   spec weighed = ordering.weigh((old self).last_word(name, notice.report), notice, old @now)
   claim fails == ((old @notices).size() >= 100_000 and not (old @notices).has(name))
   claim if succeeds {
-    @notices.get(name) == weighed.kept and result.is_accepted == weighed.is_accepted
+    @notices.get(name) == weighed.kept and (result.fate is :accepted) == weighed.is_accepted
   }
 
   claim every other: Text {
@@ -262,7 +267,15 @@ pub fn Board.report(edit self, edit tx: Tx, name: Str, notice: Notice) -> Receip
   prove @notices.get(name) == verdict.kept
 
   is_late = protocol.is_stale(notice.sent, @now)
-  Receipt { is_accepted: verdict.is_accepted, is_late, version: @version }
+  fate: Fate = if verdict.is_accepted {
+    :accepted
+  } else if is_late {
+    :too_late
+  } else {
+    :unordered
+  }
+
+  Receipt { kind: :report, fate, version: @version }
 }
 
 fn waiters_on(waiters: Table<WaiterId, Waiter>, name: Str) -> List<WaiterId> {

@@ -232,8 +232,8 @@ test "a withdrawal takes the facts under its prefix together, and counts those t
   var tx = Tx.for_test()
   board.tell(edit tx, "s/c/d", false, 9s, 1h)
   board.tell(edit tx, "s/expired", true, 9s, 10s)
-  expect board.withdraw(edit tx, "s/", 10s).withdrew == 4
-  expect board.withdraw(edit tx, "s/", 10s).withdrew == 0
+  expect board.withdraw(edit tx, "s/", 10s).kind == :withdrawal(4)
+  expect board.withdraw(edit tx, "s/", 10s).kind == :withdrawal(0)
   expect board.known() == ["r/s/a", "s", "s0/a"]
   expect board.lapse_line() == "lapsed s/a=unknown s/b=unknown\n"
 }
@@ -249,7 +249,7 @@ test "a withdrawal spares what's surely newer, unless it's over 5 s old" {
   var board = guarding("any(s/a, s/b)", ["s/a", "s/b"]), tx = Tx.for_test()
   for name in ["s/a", "s/b"] { board.tell(edit tx, name, true, 9002ms, 1h) }
   receipt = board.withdraw(edit tx, "s/", sent)
-  expect receipt.withdrew == count and receipt.is_accepted == (sent >= 5s)
+  expect receipt.kind == :withdrawal(count) and (receipt.fate is :accepted) == (sent >= 5s)
   expect board.known().size == 2 - count and board.lapse_line() == "lapsed {reason}\n"
 }
 
@@ -282,7 +282,7 @@ test "reports and withdrawals leave what they would have, had each arrived as it
         :withdraw(branch) => {
           known_before = board.known().size
           receipt = board.withdraw(edit tx, tree[branch], step * 1s)
-          expect receipt.withdrew == known_before - board.known().size
+          expect receipt.kind == :withdrawal(known_before - board.known().size)
         }
       }
     }

@@ -5,7 +5,7 @@ import tasks
 import server/config
 import server/listener { Connection }
 import server/saved_state
-import ./board { GuardStatus, Receipt, Shared, WaitStatus, Version, WaiterId }
+import ./board { Fate, GuardStatus, Receipt, ReceiptKind, Shared, WaitStatus, Version, WaiterId }
 import ./conditions { Condition }
 import ./facts { Uptime, end_of_time, uptime }
 import ./inbox { Inbox }
@@ -296,40 +296,36 @@ fn notice_hang_up(edit connection: Connection) {
 
 fn replies_to(receipts: [Receipt], saved: Version) -> Text {
   var replies = ""
-  for receipt in receipts {
-    if receipt.withdrew is some(count) {
-      replies.add(withdrawal_failure(receipt, saved) else "withdrew {count}\n")
-    } else {
-      replies.add(reply_to_report(receipt, saved))
-    }
-  }
-
+  for receipt in receipts { replies.add(reply_to(receipt, saved)) }
   replies
 }
 
-fn withdrawal_failure(receipt: Receipt, saved: Version) -> Text? {
-  claim (result is none) == (receipt.is_accepted and receipt.version <= saved)
+fn reply_to(receipt: Receipt, saved: Version) -> Text {
+  spec is_safe = receipt.fate is :accepted and receipt.version <= saved
+  claim if receipt.kind is :report { (result == "ok\n") == is_safe }
 
-  if not receipt.is_accepted {
-    "failed the withdrawal arrived too late, so even newer facts under its prefix are now unknown\n"
-  } else if receipt.version > saved {
-    "failed the withdrawal is in effect, but hasn't been saved\n"
-  } else {
-    none
+  if failure(receipt.kind, receipt.fate, receipt.version <= saved) is some(reason) {
+    return "failed {reason}\n"
+  }
+
+  match receipt.kind {
+    :report => "ok\n"
+    :withdrawal(count) => "withdrew {count}\n"
   }
 }
 
-fn reply_to_report(receipt: Receipt, saved: Version) -> Str {
-  claim (result == "ok\n") == (receipt.is_accepted and receipt.version <= saved)
+fn failure(kind: ReceiptKind, fate: Fate, is_saved: Bool) -> Str? {
+  claim (result is none) == (fate is :accepted and is_saved)
 
-  if not receipt.is_accepted and receipt.is_late {
-    "failed the report arrived too late, so the fact is now unknown\n"
-  } else if not receipt.is_accepted {
-    "failed the report's order couldn't be told, so the fact is now unknown\n"
-  } else if receipt.version <= saved {
-    "ok\n"
-  } else {
-    "failed the report is in effect, but hasn't been saved\n"
+  match (kind, fate) {
+    (_, :accepted) if is_saved => none
+    (:report, :accepted) => "the report is in effect, but hasn't been saved"
+    (:report, :too_late) => "the report arrived too late, so the fact is now unknown"
+    (:report, :unordered) => "the report's order couldn't be told, so the fact is now unknown"
+    (:withdrawal(_), :accepted) => "the withdrawal is in effect, but hasn't been saved"
+    (:withdrawal(_), :too_late) =>
+      "the withdrawal arrived too late, so even newer facts under its prefix are now unknown"
+    (:withdrawal(_), :unordered) => panic("a withdrawal has no value to disagree with")
   }
 }
 

@@ -27,7 +27,7 @@ pub fn Board.withdraw(edit self, edit tx: Tx, prefix: Str, sent: Uptime) -> Rece
   }
 
   claim @withdrawn.get(prefix) is some(withdrawal) and withdrawal.sent >= sent
-  claim result.is_accepted == (@now - sent <= 5s)
+  claim if @now - sent <= 5s { result.fate is :accepted } else { result.fate is :too_late }
   claim result.version == @version and @version > old @version
 
   names = known_under(@notices, prefix, @now)
@@ -52,7 +52,8 @@ pub fn Board.withdraw(edit self, edit tx: Tx, prefix: Str, sent: Uptime) -> Rece
     tx.wake_all(news_for(id))
   }
 
-  Receipt { is_accepted: not protocol.is_stale(sent, @now), version: @version, withdrew: count }
+  fate: Fate = if protocol.is_stale(sent, @now) { :too_late } else { :accepted }
+  Receipt { kind: :withdrawal(count), fate, version: @version }
 }
 
 fn known_under(notices: Table<Text, Notice>, prefix: Str, now: Uptime) -> List<Text> {
