@@ -224,7 +224,11 @@ fn guarding(guard: Str, names: [Str]) -> Board {
 
 fn Board.lapse_line(edit self) -> Text {
   var tx = Tx.for_test()
-  if @guard_status(edit tx, 0, none) is :lapsed(lapse) { protocol.lapse_line(lapse) } else { "" }
+  if @guard_status(edit tx, 0, none) is :lapsed(lapse) {
+    protocol.lapse_reply(lapse).line()
+  } else {
+    ""
+  }
 }
 
 test "a withdrawal takes the facts under its prefix together, and counts those that were known" {

@@ -9,7 +9,7 @@ import tasks
 import ./facts { Uptime, uptime }
 import ./messages
 import ./parser
-import ./protocol { Refusal, Request }
+import ./protocol { GuardRequest, Refusal, Reply, Request }
 
 const reply_timeout = 15s
 const reconnect_delay = 250ms
@@ -23,14 +23,11 @@ fn Call.start(socket: Path, requests: [Request]) -> Call {
   Call { connection, lines: streams.LineReader.new(system.no_limit) }
 }
 
-fn Call.next_reply(edit self) -> Text {
+fn Call.next_reply(edit self) -> Reply {
   if not @connection.next_line(edit @lines) { fail error.other("the daemon closed the connection") }
-  reply = @lines.line().utf8_lossy()
-  if reply.strip_prefix("refused ") is some(reason) { fail Refusal { reason } }
-  if reply.strip_prefix("failed ") is some(reason) {
-    fail error.other(system.unquoted_line(reason))
-  }
-
+  reply = Reply.parse(@lines.line().utf8_lossy())
+  if reply is :refused(reason) { fail Refusal { reason } }
+  if reply is :failed(reason) { fail error.other(system.unquoted_line(reason)) }
   reply
 }
 
@@ -40,7 +37,7 @@ pub fn report(socket: Path, name: Str, value: Bool, lifetime: Duration) {
   protocol.check_name(name)  // A space or a line break in it would make another request.
   tasks.limit_waits(reply_timeout, () => {
     var call = Call.start(socket, [:update(:report(name, value, lifetime, uptime()))])
-    if call.next_reply() != "ok" { fail unexpected_reply() }
+    if call.next_reply() is not :ok { fail unexpected_reply() }
   })
 }
 
@@ -49,7 +46,8 @@ pub fn withdraw(socket: Path, prefix: Str) -> Int {
   protocol.check_prefix(prefix)
   tasks.limit_waits(reply_timeout, () => {
     var call = Call.start(socket, [:update(:withdrawal(prefix, uptime()))])
-    call.next_reply().strip_prefix("withdrew ")?.to_int() else fail unexpected_reply()
+    :withdrew(count) = call.next_reply() else fail unexpected_reply()
+    count
   })
 }
 
@@ -58,9 +56,11 @@ pub fn list_facts(socket: Path) -> List<Text> {
   var call = tasks.limit_waits(reply_timeout, () => Call.start(socket, [:query(:facts)]))
   var lines = List<Text>()
   loop {
-    reply = tasks.limit_waits(reply_timeout, () => call.next_reply())
-    if reply == "ok" { return lines }
-    lines.push(reply.strip_prefix("fact ") else fail unexpected_reply())
+    match tasks.limit_waits(reply_timeout, () => call.next_reply()) {
+      :fact(description) => lines.push(description)
+      :ok => return lines
+      else => fail unexpected_reply()
+    }
   }
 }
 
@@ -105,9 +105,11 @@ fn keep_trying<T: Owned>(
 fn Call.wait_for_release(edit self, print: fn(Str)) -> Uptime {
   loop {
     reply = @next_reply()
-    if protocol.parse_release(reply) is some(sent) { return sent }
-    if not reply.starts_with("waiting ") { fail unexpected_reply() }
-    print(reply)
+    match reply {
+      :waiting(_) => print(reply.printed())
+      :released(sent) => return sent
+      else => fail unexpected_reply()
+    }
   }
 }
 

@@ -27,8 +27,8 @@ pub fn wait_and_guard(
     () => {
       var call = Call.start(socket, requests)
       sent = call.wait_for_release(line => messages.print_and_pace(line))
-      call.send("ping")
-      if call.reply_within(ping_timeout) != "pong" or call.reply_within(1ms) is not none {
+      call.send(:ping)
+      if call.reply_within(ping_timeout) is not some(:pong) or call.reply_within(1ms) is not none {
         fail error.other("the release didn't last")
       }
 
@@ -50,7 +50,7 @@ fn guard_requests(condition: Str, other_guard: Text?) -> List<Request> {
   }
 
   if requests.any(request => request.line().trim().size > protocol.max_request_size) {
-    fail Refusal { reason: "the request is too long" }
+    fail Refusal { reason: protocol.too_long }
   }
 
   requests
@@ -62,43 +62,48 @@ pub fn GuardCall.wait_for_lapse(edit self) -> Text? { lapse_line(try @last_word(
 // Says that the step has ended, and asks whether the guard held until then. Returns none if it's
 // canceled first.
 pub fn GuardCall.finish(take self) -> GuardOutcome? {
-  claim if result is some(:held) { last GuardCall.last_word returned reply and reply == "held" }
+  claim if result is some(:held) { last GuardCall.last_word returned some(:held) }
 
   var guard = take self
-  guard.call.send("done")
+  guard.call.send(:done)
   reply = try guard.last_word()
-  if reply == "held" { :held } else { :lapsed(lapse_line(reply)) }
+  if reply is :held { :held } else { :lapsed(lapse_line(reply)) }
 }
 
 // A daemon that says anything else can't be relied on.
-fn lapse_line(last_word: Str) -> Text {
-  if last_word.starts_with("lapsed ") { return last_word }
-  protocol.lapse_line(:daemon_down).trim()
+fn lapse_line(last_word: Reply) -> Text {
+  if last_word is :lapsed(_) { return last_word.printed() }
+  protocol.lapse_reply(:daemon_down).printed()
 }
 
-// Returns the first reply that isn't `pong`, which is empty if the daemon has gone or is silent.
-fn GuardCall.last_word(edit self) -> Text? {
-  var reply = "pong"
-  while reply == "pong" and not tasks.is_canceled() {
-    reply = @call.poll() catch _ { "" }
+// Returns the first reply that isn't `pong`, or none if it's canceled first. A daemon that has gone
+// or is silent can't say that it's down, so this says it instead.
+fn GuardCall.last_word(edit self) -> Reply? {
+  while not tasks.is_canceled() {
+    reply = @call.poll() catch _ {
+      if tasks.is_canceled() { return none }
+      protocol.lapse_reply(:daemon_down)
+    }
+
+    if reply is not :pong { return reply }
   }
 
-  if reply is "pong" | "" and tasks.is_canceled() { none } else { reply }
+  none
 }
 
-fn Call.poll(edit self) -> Text {
+fn Call.poll(edit self) -> Reply {
   if @reply_within(ping_interval) is some(reply) { return reply }
-  if not tasks.is_canceled() { @send("ping") }
+  if not tasks.is_canceled() { @send(:ping) }
   @reply_within(ping_timeout) else fail error.other("the daemon is silent")
 }
 
 // If this fails, so will a read, but only after any word of a lapse that's already on its way.
-fn Call.send(self, word: Str) { _ = Net.write_some(@connection, "{word}\n") }
+fn Call.send(self, request: GuardRequest) { _ = Net.write_some(@connection, request.line()) }
 
 // If this program was frozen, its time may have run out with a reply unread. That reply counts.
-fn Call.reply_within(edit self, timeout: Duration) -> Text? {
+fn Call.reply_within(edit self, timeout: Duration) -> Reply? {
   loop {
-    reply: Text? = tasks.limit_waits(timeout, () => {
+    reply: Reply? = tasks.limit_waits(timeout, () => {
       @next_reply() catch e {
         if tasks.is_canceled() { return none }
         fail e

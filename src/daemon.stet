@@ -12,7 +12,7 @@ import ./inbox { Inbox }
 import ./intake { Intake }
 import ./pacing
 import ./parser
-import ./protocol { Query, Refusal, Request, Update }
+import ./protocol { GuardRequest, Query, Refusal, Reply, Request, Update }
 import ./roster { Entry }
 import ./storage { database }
 import ./watch { Blocker }
@@ -152,7 +152,7 @@ fn answer_requests(edit connection: Connection) {
 
     // A refusal closes the connection, since the client may be speaking some other protocol.
     answer_batch(edit connection, first) catch Refusal { reason } {
-      return connection.send("refused {reason}\n")
+      return connection.send(Reply.refused(reason).line())
     }
   }
 }
@@ -296,27 +296,26 @@ fn notice_hang_up(edit connection: Connection) {
 
 fn replies_to(receipts: [Receipt], saved: Version) -> Text {
   var replies = ""
-  for receipt in receipts { replies.add(reply_to(receipt, saved)) }
+  for receipt in receipts { replies.add(reply_to(receipt, saved).line()) }
   replies
 }
 
-fn reply_to(receipt: Receipt, saved: Version) -> Text {
+fn reply_to(receipt: Receipt, saved: Version) -> Reply {
   spec is_safe = receipt.fate is :accepted and receipt.version <= saved
-  claim if receipt.kind is :report { (result == "ok\n") == is_safe }
+  claim (result is :failed(_)) == (not is_safe)
+  claim (result is :ok) == (is_safe and receipt.kind is :report)
 
   if failure(receipt.kind, receipt.fate, receipt.version <= saved) is some(reason) {
-    return "failed {reason}\n"
+    return :failed(reason)
   }
 
   match receipt.kind {
-    :report => "ok\n"
-    :withdrawal(count) => "withdrew {count}\n"
+    :report => :ok
+    :withdrawal(count) => :withdrew(count)
   }
 }
 
 fn failure(kind: ReceiptKind, fate: Fate, is_saved: Bool) -> Str? {
-  claim (result is none) == (fate is :accepted and is_saved)
-
   match (kind, fate) {
     (_, :accepted) if is_saved => none
     (:report, :accepted) => "the report is in effect, but hasn't been saved"
@@ -336,8 +335,12 @@ fn leave(id: WaiterId) { board.change((state, _) => state.leave(id)) }
 
 fn wait(edit connection: Connection, condition: Condition, is_guard: Bool = false) -> Registration {
   // The only release that's sent is one that the board has just decided on.
-  claim before protocol.release_line(sent) {
-    last ask_status returned (decision, decided_at) and decision is :released and sent == decided_at
+  claim before Reply.line(reply) {
+    if reply is :released(sent) {
+      last ask_status returned (decision, decided_at)
+        and decision is :released
+        and sent == decided_at
+    }
   }
 
   board.wait_until(uptime())
@@ -350,13 +353,16 @@ fn wait(edit connection: Connection, condition: Condition, is_guard: Bool = fals
     (status, now) = ask_status(waiter.id, is_guard)
     match status {
       :released => {
-        connection.send(protocol.release_line(now))
+        connection.send(Reply.released(now).line())
         return waiter
       }
       :unconfirmed(next_change) =>
         _ = connection.wait_for(news, time_until(next_change), () => has_news(waiter.id))
       :waiting(blockers, next_change) => {
-        if blockers != told { connection.send(protocol.waiting_line(blockers, now)) }
+        if blockers != told {
+          connection.send(protocol.waiting_reply(blockers, now).line())
+        }
+
         told = blockers
         connection.mark_idle()  // so that a shutdown doesn't wait for this client
         woken_by =
@@ -402,7 +408,7 @@ fn read_guard(edit connection: Connection) -> Text {
 // for as long as the client needed.
 fn guard(edit connection: Connection, take conditions: List<Condition>) {
   // It says `held` only when the board has just decided so.
-  claim before protocol.held_line() { last ask_guard_status returned :held }
+  claim before Reply.line(reply) { reply is not :held or last ask_guard_status returned :held }
 
   waiter = wait(edit connection, :at_least(conditions.size, conditions), is_guard: true)
   news = board.news_for(waiter.id)
@@ -413,11 +419,11 @@ fn guard(edit connection: Connection, take conditions: List<Condition>) {
     if ended is some(end) { board.wait_until(end) }
     next_change = match ask_guard_status(waiter.id, ended) {
       :holding(at) => at
-      :held => return connection.send(protocol.held_line())
-      :lapsed(lapse) => return connection.send(protocol.lapse_line(lapse))
+      :held => return connection.send(Reply.held.line())
+      :lapsed(lapse) => return connection.send(protocol.lapse_reply(lapse).line())
     }
 
-    if request is some(:ping) { connection.send("pong\n") }
+    if request is some(:ping) { connection.send(Reply.pong.line()) }
     connection.mark_idle()
     _ = connection.wait_for_more_input_or(
       news,
@@ -428,8 +434,6 @@ fn guard(edit connection: Connection, take conditions: List<Condition>) {
   }
 }
 
-type GuardRequest = ping | done
-
 fn next_guard_request(edit connection: Connection) -> GuardRequest? {
   // A stream of news could otherwise end every wait before it had read anything.
   _ = buffer_input(edit connection)
@@ -438,8 +442,7 @@ fn next_guard_request(edit connection: Connection) -> GuardRequest? {
     return none
   }
 
-  GuardRequest.from_name(line.utf8_lossy().trim())
-    else fail Refusal { reason: "only `ping` and `done` can be sent during a guard" }
+  GuardRequest.parse(line)
 }
 
 fn ask_guard_status(id: WaiterId, ended: Uptime?) -> GuardStatus {
@@ -453,7 +456,7 @@ fn list_facts(edit connection: Connection) {
   for page in roster.pages.value {
     for Entry { name, report } in page.value {
       if not report.is_current(now) { continue }
-      lines.add("fact {name.value} {report.value} {protocol.time_left(report.expires - now)}\n")
+      protocol.add_fact(edit lines, name.value, report.value, report.expires - now)
       if lines.size >= listing_piece_size {
         notice_hang_up(edit connection)
         connection.send(lines)
@@ -463,14 +466,16 @@ fn list_facts(edit connection: Connection) {
     }
   }
 
-  connection.send(lines + "ok\n")
+  connection.send(lines + Reply.ok.line())
 }
 
 fn send_goodbye(socket: net.Conn, reason: listener.EndReason) {
   Inbox.remove(socket.id())
-  match reason {
-    :full => _ = Net.write(socket, "failed the daemon has too many clients\n")
-    :too_long => _ = Net.write(socket, "refused the request is too long\n")
-    :draining | :idle | :stopped(_) | :closed | :aborted => {}
+  goodbye: Reply = match reason {
+    :full => :failed("the daemon has too many clients")
+    :too_long => :refused(protocol.too_long)
+    :draining | :idle | :stopped(_) | :closed | :aborted => return
   }
+
+  _ = Net.write(socket, goodbye.line())
 }

@@ -1,9 +1,13 @@
-// The lines that pass over the socket. README.md describes them.
+// The lines that pass over the socket: requests here, and replies in its part. README.md describes
+// them.
+part protocol_replies
+
 import time
 import ./facts { Uptime }
 import ./watch { Blocker, Lapse }
 
 pub const max_request_size = 64 << 10
+pub const too_long = "the request is too long"
 
 // A message can sit in the socket for any length of time, if its reader is stopped. So a report and
 // a release each say when they were sent, and one that's older than this isn't believed.
@@ -115,39 +119,12 @@ pub fn Request.line(self) -> Text {
 
 fn on_one_line(condition: Str) -> Text { condition.words().list().join(" ") }
 
-pub fn release_line(sent: Uptime) -> Text { "released {sent}\n" }
+// These are all that a client can send once its guard has been released.
+pub type GuardRequest = ping | done
 
-// Returns when the release was sent, or none if this line isn't one.
-pub fn parse_release(line: Str) -> Uptime? {
-  time.parse_duration(try line.strip_prefix("released "))
+pub fn GuardRequest.parse(line: [u8]) -> GuardRequest {
+  GuardRequest.from_name(line.utf8_lossy().trim())
+    else fail Refusal { reason: "only `ping` and `done` can be sent during a guard" }
 }
 
-pub fn waiting_line(blockers: [Blocker], now: Uptime) -> Text {
-  line_of_blockers("waiting", blockers, now)
-}
-
-pub fn held_line() -> Str { "held\n" }
-
-pub fn lapse_line(lapse: Lapse) -> Text {
-  match lapse {
-    :blocked(blockers, at) => line_of_blockers("lapsed", blockers, at)
-    :late_report => "lapsed late report\n"
-    :daemon_down => "lapsed daemon down\n"
-  }
-}
-
-fn line_of_blockers(first_word: Str, blockers: [Blocker], now: Uptime) -> Text {
-  var line: Text = first_word
-  for Blocker { name, reason } in blockers {
-    line.add(match reason {
-      :unknown => " {name}=unknown"
-      :reported(value) => " {name}={value}"
-      :holding(until) => " {name}=holding:{time_left(until - now)}"
-    })
-  }
-
-  line + "\n"
-}
-
-// Rounds up, so that some time never reads as none.
-pub fn time_left(left: Duration) -> Text { time.format_duration(left.round_up(1s)) }
+pub fn GuardRequest.line(self) -> Text { "{@name}\n" }

@@ -8,7 +8,11 @@ test "a report reads back exactly as it was written" (
 }
 
 test "a release reads back exactly as it was written" (sent: Uptime) {
-  expect parse_release(release_line(sent).trim()) == sent
+  expect Reply.parse(Reply.released(sent).printed()) == :released(sent)
+}
+
+test "every reply reads back as it was written" (reply: Reply) {
+  expect reply is :unrecognized(_) or Reply.parse(reply.printed()) == reply
 }
 
 test "time that's left is rounded up" {
