@@ -1,5 +1,5 @@
 // The state that all connections share: the facts, and who is waiting on them.
-part board_rules, board_time, withdrawal
+part board_rules, board_time, board_downtime, withdrawal
 
 import shared_state { SharedState, Table, Tx, Visitor }
 import tasks
@@ -121,37 +121,6 @@ pub fn keep_sweeping() {
       if is_finished or tasks.sleep(1ms) is not :woke { break }
     }
   }
-}
-
-// Says that reports can't reach the daemon. A guard can't wait for the end of that to be told.
-pub fn begin_downtime() { change((board, tx) => board.set_unreachable(edit tx, true)) }
-
-fn Board.set_unreachable(edit self, edit tx: Tx, is_unreachable: Bool) {
-  @is_unreachable = is_unreachable
-  for id in @waiters.keys() { tx.wake_all(news_for(id)) }
-}
-
-// Says that reports couldn't reach the daemon until now, though it was running.
-pub fn end_downtime() {
-  // A watch restarts only if its latest look was before the downtime ended.
-  while uptime() == read(board => board.last_ran) {
-    if tasks.sleep(1ms) is not :woke { return }
-  }
-
-  now = uptime()
-  shared_state.change(Shared, (board, tx) => {
-    board.come_back(edit tx, now)
-    board.set_unreachable(edit tx, false)
-  })
-}
-
-fn Board.come_back(edit self, edit tx: Tx, now: Uptime) {
-  require now > @last_ran
-
-  @last_ran = now
-  @move_to(edit tx, now)
-  @up_since = now
-  for id in @waiters.keys() { tx.wake_all(news_for(id)) }
 }
 
 fn Board.report_of(self, name: Str) -> Report? { @notices.get(name)?.report }

@@ -3,9 +3,6 @@
 // stays there until the daemon has read them, and each is applied at the time that it was sent.
 part of board
 
-// A daemon that hasn't run for longer than this was down, though its process lived: it was stopped,
-// starved of the processor, or on a machine that slept. It couldn't have heard bad news meanwhile.
-const max_silence = 1s
 const heartbeat_interval = 50ms
 const min_pause = 2 * heartbeat_interval
 
@@ -47,11 +44,7 @@ fn Board.set_time(edit self, edit tx: Tx, clock: Uptime) {
   claim @up_since == if clock - old @last_ran > 1s { clock } else { old @up_since }
 
   silence = clock - @last_ran
-  if silence > max_silence {
-    tx.log_after_commit("holds: didn't run for {silence}, so holding periods start again")
-    @come_back(edit tx, clock)
-  }
-
+  @count_long_silence_as_downtime(edit tx, clock)
   if silence > min_pause { @resumed_at = clock }
   @last_ran = clock
   may_miss_news = @now < @resumed_at or @next_expiry <= clock
