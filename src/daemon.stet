@@ -8,7 +8,7 @@ import tasks
 import server/config
 import server/listener { Connection }
 import server/saved_state
-import ./board { Fate, GuardStatus, Receipt, ReceiptKind, Shared, WaitStatus, Version, WaiterId }
+import ./board { Fate, GuardStatus, Receipt, ReceiptKind, Shared, Version, WaitStatus, WaiterId }
 import ./conditions { Condition }
 import ./facts { Uptime, end_of_time, uptime }
 import ./inbox { Inbox }
