@@ -1,91 +1,30 @@
-// Each part of a condition knows when it's next *due* to change by itself. So a look at an expiry,
-// or at the end of a holding period, visits only the parts that it's about.
+// The terms and lemmas that the claims about a Progress use. None of this runs.
 part of watch
 
-// Does what `progress_of` does, for a look at which no report is new.
-fn Progress.pass_to(
-  edit self,
-  condition: Condition,
-  reports: Map<Text, Report>,
-  now: Uptime,
-  past: ProofOnly<List<Look>>,
-) {
-  spec look = Look { at: now, reports }
-  spec looks = past + [look]
-  proved require past.last() is some(latest)
-    and latest.at <= now
-    and identical(latest.reports, reports)
-  proved require is_in_order(past), is_up_to_date(self, condition, past)
-  claim is_up_to_date(self, condition, looks)
-
-  if now < @due {
-    proof can_be_passed_over(self, condition, past, look)
-    return
+// Whether `progress` is right, for a condition and all of its parts, after these looks.
+spec fn describes(progress: Progress, condition: Condition, looks: [Look]) -> Bool {
+  progress.since == true_since(condition, looks) and match condition {
+    :fact(_, _) => true
+    :at_least(_, parts) => progress.parts.size == parts.size
+      and progress.true_parts == progress.parts.count(part => part.since is not none)
+      and every index in 0..parts.size { describes(progress.parts[index], parts[index], looks) }
+    :held(part, _) => progress.parts.size == 1 and describes(progress.parts[0], part, looks)
   }
-
-  is_met = match condition {
-    :fact(name, wanted) => {
-      @due = reports.get(name)?.next_expiry(now) else end_of_time
-      reports.get(name) is some(report) and report.is_current(now) and report.value == wanted
-    }
-    :at_least(count, parts) => {
-      // This is why the other parts needn't be visited.
-      prove every at in 0..parts.size {
-        if now < @parts[at].due { is_up_to_date(@parts[at], parts[at], looks) }
-      } by {
-        can_be_passed_over(@parts[at], parts[at], past, look)
-      }
-
-      positions = @agenda.due_by(now)
-      for done, at in positions {
-        invariant @parts.size == parts.size and @since == old @since and has_totals(self)
-        invariant every later in done..positions.size {
-          is_up_to_date(@parts[positions[later]], parts[positions[later]], past)
-        }
-
-        invariant every each in 0..parts.size {
-          positions[done..].has(each) or is_up_to_date(@parts[each], parts[each], looks)
-        }
-
-        was_true = @parts[at].since is not none
-        @parts[at].pass_to(parts[at], reports, now, past)
-        @count_in(at, was_true)
-      }
-
-      prove every at in 0..parts.size { is_up_to_date(@parts[at], parts[at], looks) }
-      prove every at in 0..parts.size {
-        (@parts[at].since is not none) == is_true(parts[at], looks)
-      }
-
-      @due = earliest_due(@agenda, proof_only(@parts), proof_only(now))
-      @true_parts >= count
-    }
-    :held(part, period) => {
-      @parts[0].pass_to(part, reports, now, past)
-      proof meaning.holding_needs_one_time(part, period, looks)
-      @last_takeover = max(@last_takeover, @parts[0].last_takeover)
-      @due = @parts[0].due_when_held(period, now)
-      @parts[0].since is some(since) and now - since >= period
-    }
-  }
-
-  @conclude(condition, is_met, now)
 }
 
-fn earliest_due(
-  agenda: Agenda,
-  parts: ProofOnly<List<Progress>>,
-  now: ProofOnly<Uptime>,
-) -> Uptime {
-  proved require lists_each_due(agenda, parts), every at in 0..parts.size { parts[at].due >= now }
-  claim result >= now and every at in 0..parts.size { result <= parts[at].due }
-
-  agenda.earliest()
+spec fn has_totals(progress: Progress) -> Bool {
+  progress.true_parts == progress.parts.count(part => part.since is not none)
+    and lists_each_due(progress.agenda, progress.parts)
 }
 
-// When a holding period around this part is due.
-fn Progress.due_when_held(self, period: Duration, now: Uptime) -> Uptime {
-  if @since is some(since) and now - since < period { min(@due, since + period) } else { @due }
+// Whether a look differs from the one before only by this report.
+spec fn is_next_report(past: [Look], look: Look, name: Text, report: Report) -> Bool {
+  past.last() is some(latest)
+    and look.at == latest.at
+    and look.reports.get(name) == report
+    and every other: Text {
+      other == name or look.reports.get(other) == latest.reports.get(other)
+    }
 }
 
 spec fn is_up_to_date(progress: Progress, condition: Condition, looks: [Look]) -> Bool {
@@ -135,6 +74,42 @@ spec fn is_quiet_until(due: Uptime, condition: Condition, looks: [Look]) -> Bool
     and every moment: Uptime {
       if latest.at <= moment < due { no_hold_ends(condition, looks, moment) }
     }
+}
+
+// A look needs no work where none of a condition's facts has changed, and no holding period ended.
+proof fn stays_right(progress: Progress, condition: Condition, past: [Look], look: Look) {
+  require past.size > 0
+
+  spec latest = past[past.size - 1]
+
+  require is_in_order(past), latest.at <= look.at, describes(progress, condition, past)
+  require look.at == latest.at or no_hold_ends(condition, past, look.at)
+  require every name: Text {
+    if mentions(condition, name) {
+      is_known(look, name, true) == is_known(latest, name, true)
+        and is_known(look, name, false) == is_known(latest, name, false)
+    }
+  }
+
+  claim describes(progress, condition, past + [look])
+
+  match condition {
+    :fact(name, _) => prove mentions(condition, name)
+    :at_least(_, parts) => {
+      prove every at in 0..parts.size {
+        describes(progress.parts[at], parts[at], past + [look])
+      } by {
+        stays_right(progress.parts[at], parts[at], past, look)
+      }
+    }
+    :held(part, period) => {
+      stays_right(progress.parts[0], part, past, look)
+      meaning.holding_needs_one_time(part, period, past)
+      meaning.holding_needs_one_time(part, period, past + [look])
+    }
+  }
+
+  prove is_true(condition, past + [look]) == is_true(condition, past)
 }
 
 proof fn nothing_is_sooner(progress: Progress, condition: Condition, looks: [Look]) {
