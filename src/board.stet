@@ -106,7 +106,7 @@ pub type ReceiptKind = report | withdrawal(count: Size)
 pub type Fate =
   | accepted
   | too_late
-  | unordered  // There's no telling whether it came before a report or withdrawal that disagrees.
+  | unordered  // It's a report that can't be put in order with an update that disagrees.
 
 pub fn Board.apply(edit self, edit tx: Tx, update: Update) -> Receipt {
   match update {

@@ -51,8 +51,7 @@ fn failure(kind: ReceiptKind, fate: Fate, is_saved: Bool) -> Str? {
     (:report, :too_late) => "the report arrived too late, so the fact is now unknown"
     (:report, :unordered) => "the report's order couldn't be told, so the fact is now unknown"
     (:withdrawal(_), :accepted) => "the withdrawal is in effect, but hasn't been saved"
-    (:withdrawal(_), :too_late) =>
+    (:withdrawal(_), _) =>
       "the withdrawal arrived too late, so even newer facts under its prefix are now unknown"
-    (:withdrawal(_), :unordered) => panic("a withdrawal has no value to disagree with")
   }
 }
