@@ -7,10 +7,10 @@ part of watch
 // How a condition stands.
 data Progress {
   since: Uptime?,  // when it last became true, or none if it isn't true
-  parts: List<Progress>,
-  true_parts: Size,
-  due: Uptime,     // when a report in it next expires, or a holding period in it ends
-  agenda: Agenda,  // for a list of conditions, when each is due
+  parts: List<Progress> = [],
+  due: Uptime = end_of_time,    // when a report in it next expires, or a holding period in it ends
+  true_parts: Size = 0,         // for a list of conditions, how many are true
+  agenda: Agenda = Agenda([]),  // for a list of conditions, when each is due
 
   // No holding period in it ended after this, and none of its facts came true after it. A fact has
   // been true since its report was sent, though that was read later.
@@ -36,13 +36,11 @@ fn progress_of(
   claim describes(result, condition, looks)
   claim is_on_schedule(result, condition, reports, now)
 
-  var parts = List<Progress>(), agenda = Agenda([]), due = end_of_time
-  is_met = match condition {
-    :fact(name, wanted) => {
-      due = reports.get(name)?.next_expiry(now) else end_of_time
-      reports.get(name) is some(report) and report.is_current(now) and report.value == wanted
-    }
+  var progress = Progress { since: before?.since, last_takeover: before?.last_takeover else 0s }
+  match condition {
+    :fact(name, wanted) => progress.judge_fact(reports.get(name), wanted, now)
     :at_least(count, conditions) => {
+      var parts = List<Progress>()
       for index, part in conditions {
         invariant parts.size == index
         invariant every done in 0..index { describes(parts[done], conditions[done], looks) }
@@ -53,34 +51,21 @@ fn progress_of(
         parts.push(progress_of(part, before?.parts[index], reports, now, past))
       }
 
-      agenda = Agenda(parts.map(part => part.due))
-      due = earliest_due(agenda, proof_only(parts), proof_only(now))
       prove every at in 0..parts.size {
         (parts[at].since is not none) == is_true(conditions[at], looks)
       }
 
-      parts.count(part => part.since is not none) >= count
+      progress.set_parts(parts)
+      progress.judge_list(count, now)
     }
     :held(part, period) => {
-      parts.push(progress_of(part, before?.parts[0], reports, now, past))
+      progress.parts.push(progress_of(part, before?.parts[0], reports, now, past))
       proof meaning.holding_needs_one_time(part, period, looks)
-      due = parts[0].due_when_held(period, now)
-      parts[0].since is some(since) and now - since >= period
+      progress.judge_period(period, now)
     }
   }
 
-  since: Uptime? = if is_met { before?.since else now } else { none }
-  var last_takeover = before?.last_takeover else 0s
-  for part in parts { last_takeover = max(last_takeover, part.last_takeover) }
-  if condition is :held(_, _) and since is some(ended) { last_takeover = max(last_takeover, ended) }
-  Progress {
-    since,
-    true_parts: parts.count(part => part.since is not none),
-    parts,
-    due,
-    agenda,
-    last_takeover,
-  }
+  progress
 }
 
 // Does what `progress_of` does, for a look at which only this fact's report is new.
@@ -100,13 +85,12 @@ fn Progress.revise(
   proved require is_index_of(index, condition), is_up_to_date(self, condition, past)
   claim is_up_to_date(self, condition, looks)
 
-  is_met = match condition {
+  match condition {
     :fact(own_name, wanted) => {
       if own_name != name { return }
 
       @last_takeover = min(if @since is none { now } else { @last_takeover }, sent)
-      @due = report.next_expiry(now)
-      report.is_current(now) and report.value == wanted
+      @judge_fact(report, wanted, now)
     }
     :at_least(count, parts) => {
       // This is why the other parts needn't be visited.
@@ -138,33 +122,13 @@ fn Progress.revise(
         (@parts[at].since is not none) == is_true(parts[at], looks)
       }
 
-      @due = earliest_due(@agenda, proof_only(@parts), proof_only(now))
-      @true_parts >= count
+      @judge_list(count, now)
     }
     :held(part, period) => {
       @parts[0].revise(part, index, name, report, sent, now, past, look)
       proof meaning.holding_needs_one_time(part, period, looks)
-      @last_takeover = max(@last_takeover, @parts[0].last_takeover)
-      @due = @parts[0].due_when_held(period, now)
-      @parts[0].since is some(since) and now - since >= period
+      @judge_period(period, now)
     }
-  }
-
-  @conclude(condition, is_met, now)
-}
-
-// Brings a list's totals up to date, after this part has changed.
-inline fn Progress.count_in(edit self, at: Size, was_true: Bool) {
-  if was_true { @true_parts -= 1 }
-  if @parts[at].since is not none { @true_parts += 1 }
-  @last_takeover = max(@last_takeover, @parts[at].last_takeover)
-  @agenda.set(at, @parts[at].due)
-}
-
-fn Progress.conclude(edit self, condition: Condition, is_met: Bool, now: Uptime) {
-  @since = if is_met { @since else now } else { none }
-  if condition is :held(_, _) and @since is some(ended) {
-    @last_takeover = max(@last_takeover, ended)
   }
 }
 
@@ -189,11 +153,8 @@ fn Progress.pass_to(
     return
   }
 
-  is_met = match condition {
-    :fact(name, wanted) => {
-      @due = reports.get(name)?.next_expiry(now) else end_of_time
-      reports.get(name) is some(report) and report.is_current(now) and report.value == wanted
-    }
+  match condition {
+    :fact(name, wanted) => @judge_fact(reports.get(name), wanted, now)
     :at_least(count, parts) => {
       // This is why the other parts needn't be visited.
       prove every at in 0..parts.size {
@@ -223,33 +184,58 @@ fn Progress.pass_to(
         (@parts[at].since is not none) == is_true(parts[at], looks)
       }
 
-      @due = earliest_due(@agenda, proof_only(@parts), proof_only(now))
-      @true_parts >= count
+      @judge_list(count, now)
     }
     :held(part, period) => {
       @parts[0].pass_to(part, reports, now, past)
       proof meaning.holding_needs_one_time(part, period, looks)
-      @last_takeover = max(@last_takeover, @parts[0].last_takeover)
-      @due = @parts[0].due_when_held(period, now)
-      @parts[0].since is some(since) and now - since >= period
+      @judge_period(period, now)
     }
   }
-
-  @conclude(condition, is_met, now)
 }
 
-fn earliest_due(
-  agenda: Agenda,
-  parts: ProofOnly<List<Progress>>,
-  now: ProofOnly<Uptime>,
-) -> Uptime {
-  proved require lists_each_due(agenda, parts), every at in 0..parts.size { parts[at].due >= now }
-  claim result >= now and every at in 0..parts.size { result <= parts[at].due }
-
-  agenda.earliest()
+// Gives a list its parts, and works out their totals.
+fn Progress.set_parts(edit self, take parts: List<Progress>) {
+  @true_parts = parts.count(part => part.since is not none)
+  for part in parts { @last_takeover = max(@last_takeover, part.last_takeover) }
+  @agenda = Agenda(parts.map(part => part.due))
+  @parts = parts
 }
 
-// When a holding period around this part is due.
-fn Progress.due_when_held(self, period: Duration, now: Uptime) -> Uptime {
-  if @since is some(since) and now - since < period { min(@due, since + period) } else { @due }
+// Brings a list's totals up to date, after this part has changed.
+inline fn Progress.count_in(edit self, at: Size, was_true: Bool) {
+  if was_true { @true_parts -= 1 }
+  if @parts[at].since is not none { @true_parts += 1 }
+  @last_takeover = max(@last_takeover, @parts[at].last_takeover)
+  @agenda.set(at, @parts[at].due)
+}
+
+// The rule for each kind of condition, whose parts have to be up to date already.
+
+fn Progress.judge_fact(edit self, latest: Report?, wanted: Bool, now: Uptime) {
+  @due = latest?.next_expiry(now) else end_of_time
+  @conclude(latest is some(report) and report.is_current(now) and report.value == wanted, now)
+}
+
+fn Progress.judge_list(edit self, count: Size, now: Uptime) {
+  proved require lists_each_due(@agenda, @parts),
+    every at in 0..@parts.size { @parts[at].due >= now }
+  claim @due >= now and every at in 0..@parts.size { @due <= @parts[at].due }
+
+  @due = @agenda.earliest()
+  @conclude(@true_parts >= count, now)
+}
+
+fn Progress.judge_period(edit self, period: Duration, now: Uptime) {
+  began = @parts[0].since
+  is_over = began is some(start) and now - start >= period
+  @due = @parts[0].due
+  if began is some(start) and not is_over { @due = min(@due, start + period) }
+  @conclude(is_over, now)
+  @last_takeover = max(@last_takeover, @parts[0].last_takeover)
+  if @since is some(ended) { @last_takeover = max(@last_takeover, ended) }
+}
+
+fn Progress.conclude(edit self, is_met: Bool, now: Uptime) {
+  @since = if is_met { @since else now } else { none }
 }
