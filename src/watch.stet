@@ -121,11 +121,8 @@ pub fn Watch.hear(edit self, name: Str, report: Report, sent: Uptime, is_past: B
     @looks,
     proof_only(Look { at: @now, reports: @reports }),
   )
-  @looks = proof_only(@looks + [Look { at: @now, reports: @reports }])
-  if @guard.is_broken_by(@progress) {
-    blockers = blockers_of(@condition, @progress, @reports, @now, @looks)
-    @guard.record(if is_past { :late_report } else { :blocked(blockers, @now) }, @now)
-  }
+  gap_start: Uptime? = if is_past { @now } else { none }
+  add_look(edit @looks, edit @guard, @condition, @progress, @reports, @now, gap_start)
 }
 
 // Takes in reports that have all expired, in a single look, so that a lapse names all of them.
@@ -138,10 +135,7 @@ pub fn Watch.hear_together(edit self, expired: Map<Text, Report>) {
 
   for name, report in expired { @reports[name] = report }
   @progress = progress_of(@condition, @progress, @reports, @now, @looks)
-  @looks = proof_only(@looks + [Look { at: @now, reports: @reports }])
-  if @guard.is_broken_by(@progress) {
-    @guard.record(:blocked(blockers_of(@condition, @progress, @reports, @now, @looks), @now), @now)
-  }
+  add_look(edit @looks, edit @guard, @condition, @progress, @reports, @now)
 }
 
 // Restarts each holding period in which this news may show a gap, by having the facts that took
@@ -161,11 +155,9 @@ pub fn Watch.allow_for(edit self, news: LateNews) {
   var rest = copy @reports
   for name in latecomers { _ = rest.swap_remove(name) }
   lapsed = progress_of(@condition, @progress, rest, @now, @looks)
-  @looks = proof_only(@looks + [Look { at: @now, reports: rest }])
-  if @guard.is_broken_by(lapsed) { @guard.record(:late_report, gap_start) }
+  add_look(edit @looks, edit @guard, @condition, lapsed, rest, @now, gap_start)
   @progress = progress_of(@condition, lapsed, @reports, @now, @looks)
-  @looks = proof_only(@looks + [Look { at: @now, reports: @reports }])
-  if @guard.is_broken_by(@progress) { @guard.record(:late_report, gap_start) }
+  add_look(edit @looks, edit @guard, @condition, @progress, @reports, @now, gap_start)
 }
 
 // Lets time pass in which no report arrived. If the daemon has been down since the latest look, and
@@ -226,9 +218,26 @@ fn Watch.look(edit self, now: Uptime) {
 
   proof nothing_is_sooner(@progress, @condition, @looks)
   @progress.pass_to(@condition, @reports, now, @looks)
-  @looks = proof_only(@looks + [Look { at: now, reports: @reports }])
   @now = now
-  if @guard.is_broken_by(@progress) {
-    @guard.record(:blocked(blockers_of(@condition, @progress, @reports, now, @looks), now), now)
-  }
+  add_look(edit @looks, edit @guard, @condition, @progress, @reports, @now)
+}
+
+// Adds the look that gave this progress, and tells the guard of any lapse. That's put down to the
+// facts in the way, unless the look stands for a gap that late news shows from `gap_start`. This
+// takes a watch's fields one by one, because the watch's claims hold again only once it returns.
+fn add_look(
+  edit looks: ProofOnly<List<Look>>,
+  edit guard: Guard,
+  condition: Condition,
+  progress: Progress,
+  reports: Map<Text, Report>,
+  now: Uptime,
+  gap_start: Uptime? = none,
+) {
+  proved require describes(progress, condition, looks + [Look { at: now, reports }])
+
+  looks = proof_only(looks + [Look { at: now, reports }])
+  if not guard.is_broken_by(progress) { return }
+  if gap_start is some(start) { return guard.record(:late_report, start) }
+  guard.record(:blocked(blockers_of(condition, progress, reports, now, looks), now), now)
 }
