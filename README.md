@@ -90,35 +90,7 @@ holds run --grace 30s 'not range/lightning' -- sh -c 'holds run --grace 20s sat1
 A frozen `holds run`, as after Ctrl-Z, can't begin to stop anything until it runs again, and its step runs on meanwhile. It can't stop a process that has become another user, as under sudo, or work that the step handed to another service. A helper process, the step's parent, tracks what the step starts. If it's killed, even alone, the step's work may run on, and `holds run` just says that the step failed. The helper's own parent, `/proc/self/exe --keep-step`, times the grace. If that's killed, the step gets a SIGTERM and a grace, even if it has had them already, and `holds run` doesn't wait for it. The steps of any runs inside it get that SIGTERM as well as their own. As process 1 of a container, `holds run` sees a step's end only once its leftovers are gone too, and gives `step failed 127` for one that can't start. And bad news can't stop a step until the daemon has read it, so send it on a connection with no replies outstanding, as `holds report` does. Behind an earlier request, it's read only once that's answered: up to 5 s later if the disk is failing, or a minute if its client leaves its replies unread. The half second counts from then, though such news still rules out an exit code of 0.
 
 ## The protocol
-A client of your own sends lines, and keeps the connection open until it has its answer.
-
-| Request | Replies |
-|-|-|
-| `report NAME VALUE LIFETIME SENT` | `ok` |
-| `withdraw PREFIX SENT` | `withdrew N` |
-| `wait CONDITION` | any number of `waiting NAME=STATE …`, and then `released SENT` |
-| `facts` | `fact NAME VALUE TIME` for each, and then `ok` |
-| `guard GUARD` | those of `wait`, and then `lapsed …` or `held` |
-
-Any request may get `failed REASON`, or `refused REASON`, which also closes the connection. SENT is the machine's uptime when the line was sent, such as `5021.372816s`. Read it from CLOCK_BOOTTIME, or else from /proc/uptime. A report's lifetime counts from its SENT, and one without it is refused. SENT guards against a message that sat in the socket while its reader was stopped: a report that's over 5 s old makes its fact unknown, and `holds wait` asks again if its release is that old. It also puts a fact's reports in order, so one that was overtaken on its way gets `ok` and replaces nothing.
-
-A withdrawal needs its SENT too, as in `withdraw sat1/ 5021.372816s`, and takes its place in that order as a report of `0s` would. So it takes a report that was sent before it, and spares one that was sent after it, whichever arrives first. But a withdrawal that's stamped from /proc/uptime can't be ordered against a report in the same hundredth of a second, so such a report may stand though it was sent first.
-
-The daemon does nothing else during a withdrawal. With 100,000 facts on hand, each takes about 3 ms, and one that takes them all can take half a second. On a machine so slow that it takes over a second, that counts as downtime.
-
-/proc/uptime rounds down to a hundredth of a second, so it can't always show that order. A report with an exact SENT wins if it arrives after one that was rounded down to the same hundredth, though it may be the older. A rounded one that arrives second may get `failed the report's order couldn't be told`, and leave its fact unknown. If two clients may report one fact that close together, have both use CLOCK_BOOTTIME, as `holds report` does.
-
-Before it releases anyone, the daemon reads the reports and withdrawals that are already in its sockets. To do that it connects to its own socket, so leave that file where it is. NOTES.md has the details of both.
-
-### Guarding a step of your own
-Send `guard GUARD`. To wait for another condition at the same time, send `after CONDITION` on the line before it. Start your step at `released`, unless more has arrived already. From then on you can send only these:
-
-| Line | Reply |
-|-|-|
-| `ping` | `pong`, unless there's a lapse to tell of |
-| `done`, once your step has ended | `held`, if the guard held until then, counting every report already written to the socket. That can take several seconds, in which `ping` still works |
-
-At a lapse, the daemon sends `lapsed NAME=STATE …`, `lapsed late report` or `lapsed daemon down` without being asked. That or `held` ends the guard, and any `ping` or `done` that it hadn't read is refused. A daemon that's dead or frozen can't tell you so. So send `ping` a few times a second, and count a closed connection, or over 2 s with no reply, as a lapse.
+[PROTOCOL.md](PROTOCOL.md) describes the socket's lines, for a client of your own.
 
 ## What's proved, and what's tested
 The proofs cover the decisions below, one at a time. The code that joins them up is only tested: reading and parsing requests, reading the clock, waking clients on time, wording the replies, and the commands' reading of them. So what a command prints, and its exit code, always rest on tests too.

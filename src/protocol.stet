@@ -1,5 +1,4 @@
-// The lines that pass over the socket: requests here, and replies in its part. README.md describes
-// them.
+// The lines that pass over the socket, which PROTOCOL.md describes. This file has the requests.
 part protocol_replies
 
 import time
