@@ -5,8 +5,8 @@
 import tasks
 import ./board { Receipt }
 import ./facts { Uptime, end_of_time }
-import ./protocol { Refusal, Update }
 import ./pacing
+import ./protocol { Refusal, Update }
 
 // How long a change goes on taking updates. Nothing else runs meanwhile, so this has to be well
 // short of what counts as downtime.
